@@ -1,0 +1,206 @@
+// Exact geometry on whole centimeters. Shapes that only touch don't overlap.
+
+pub type Axis = x | y
+
+pub fn Axis.other(self) -> Axis {
+  if self is :x { :y } else { :x }
+}
+
+pub data Point { x: Int, y: Int }
+
+pub fn Point.on(self, axis: Axis) -> Int {
+  if axis is :x { @x } else { @y }
+}
+
+// A stretch of one axis. It's empty if `high` isn't above `low`.
+pub data Span { low: Int, high: Int }
+
+pub fn Span.starting_at(low: Int, length: Int) -> Span { Span { low, high: low + length } }
+
+pub fn Span.between(a: Int, b: Int) -> Span { Span { low: min(a, b), high: max(a, b) } }
+
+pub fn Span.length(self) -> Int { @high - @low }
+
+pub fn Span.covers(self, other: Span) -> Bool { @low <= other.low and other.high <= @high }
+
+pub fn Span.overlaps(self, other: Span) -> Bool { max(@low, other.low) < min(@high, other.high) }
+
+pub fn Span.intersection(self, other: Span) -> Span {
+  Span { low: max(@low, other.low), high: min(@high, other.high) }
+}
+
+pub fn Span.hull(self, other: Span) -> Span {
+  Span { low: min(@low, other.low), high: max(@high, other.high) }
+}
+
+fn Span.distance_to(self, at: Int) -> Int { max(max(@low - at, at - @high), 0) }
+
+pub data Rect { x: Span, y: Span }
+
+// The rectangle that takes up `along` on the axis, and `across` on the other one.
+pub fn Rect.oriented(axis: Axis, along: Span, across: Span) -> Rect {
+  if axis is :x { Rect { x: along, y: across } } else { Rect { x: across, y: along } }
+}
+
+pub fn Rect.on(self, axis: Axis) -> Span {
+  if axis is :x { @x } else { @y }
+}
+
+pub fn Rect.is_empty(self) -> Bool { @x.high <= @x.low or @y.high <= @y.low }
+
+pub fn Rect.overlaps(self, other: Rect) -> Bool { @x.overlaps(other.x) and @y.overlaps(other.y) }
+
+pub fn Rect.intersection(self, other: Rect) -> Rect {
+  Rect { x: @x.intersection(other.x), y: @y.intersection(other.y) }
+}
+
+pub fn Rect.hull(self, other: Rect) -> Rect { Rect { x: @x.hull(other.x), y: @y.hull(other.y) } }
+
+// The square of the distance from the point to the nearest part of the rectangle.
+pub fn Rect.squared_distance_to(self, point: Point) -> Int {
+  dx = @x.distance_to(point.x)
+  dy = @y.distance_to(point.y)
+  dx * dx + dy * dy
+}
+
+pub data Segment { from: Point, to: Point }
+
+pub fn Segment.on(self, axis: Axis) -> Span { Span.between(@from.on(axis), @to.on(axis)) }
+
+pub fn Segment.squared_length(self) -> Int {
+  (@to.x - @from.x) * (@to.x - @from.x) + (@to.y - @from.y) * (@to.y - @from.y)
+}
+
+// Positive if the point is to the left of the segment's line, and zero if it's on that line.
+pub fn Segment.side(self, point: Point) -> Int {
+  (@to.x - @from.x) * (point.y - @from.y) - (@to.y - @from.y) * (point.x - @from.x)
+}
+
+// Whether the segments have any point in common, even an end.
+pub fn Segment.meets(self, other: Segment) -> Bool {
+  Axis.all.all(axis => @on(axis).intersection(other.on(axis)).length() >= 0)
+    and @side(other.from).sign() * @side(other.to).sign() <= 0
+    and other.side(@from).sign() * other.side(@to).sign() <= 0
+}
+
+// Whether any part of the segment is strictly inside the rectangle.
+pub fn Segment.enters(self, area: Rect) -> Bool {
+  require not area.is_empty(), @from != @to
+
+  for axis in Axis.all {
+    if @on(axis).high <= area.on(axis).low or @on(axis).low >= area.on(axis).high { return false }
+  }
+
+  a = @side(Point { x: area.x.low, y: area.y.low })
+  b = @side(Point { x: area.x.high, y: area.y.low })
+  c = @side(Point { x: area.x.low, y: area.y.high })
+  d = @side(Point { x: area.x.high, y: area.y.high })
+  (a > 0 or b > 0 or c > 0 or d > 0) and (a < 0 or b < 0 or c < 0 or d < 0)
+}
+
+// The stretch of the axis that the segment passes over while it's within `band` on the other axis,
+// rounded outward. The segment has to reach the band.
+pub fn Segment.shadow(self, axis: Axis, band: Span) -> Span {
+  rise = @to.on(axis.other()) - @from.on(axis.other())
+  if rise == 0 { return @on(axis) }
+
+  run = @to.on(axis) - @from.on(axis)
+  within = @on(axis.other()).intersection(band)
+  first = (within.low - @from.on(axis.other())) * run * rise.sign()
+  last = (within.high - @from.on(axis.other())) * run * rise.sign()
+  Span {
+    low: @from.on(axis) + min(first, last).floor_div(rise.abs()),
+    high: @from.on(axis) + max(first, last).ceil_div(rise.abs()),
+  }
+}
+
+// A closed outline that never crosses or touches itself. Its edges go counterclockwise, so the
+// inside is to the left of each.
+pub type Polygon { pub readonly edges: List<Segment>, pub readonly bounds: Rect }
+
+pub table OutlineFault | message: Str {
+  too_few_corners      | "needs at least three different corners"
+  crosses_itself       | "crosses or touches itself"
+}
+
+// The corners may go either way around, and the first may be repeated at the end.
+pub fn Polygon.new(corners: [Point]) -> Polygon {
+  var edges = List<Segment>()
+  for i, from in corners {
+    to = corners[(i + 1) % corners.size]
+    if from != to { edges.push(Segment { from, to }) }
+  }
+
+  if edges.size < 3 { fail OutlineFault.too_few_corners }
+  if crosses_itself(edges) { fail OutlineFault.crosses_itself }
+
+  var twice_area: i128 = 0, bounds = Rect { x: edges[0].on(:x), y: edges[0].on(:y) }
+  for edge in edges {
+    twice_area += edge.side(corners[0])
+    bounds = bounds.hull(Rect { x: edge.on(:x), y: edge.on(:y) })
+  }
+
+  if twice_area < 0 {
+    edges = edges.reversed().map(edge => Segment { from: edge.to, to: edge.from })
+  }
+
+  Polygon { edges: straightened(edges), bounds }
+}
+
+// Joins the edges that continue each other, so that a straight side is always one edge.
+fn straightened(edges: [Segment]) -> List<Segment> {
+  var turns = List<Point>()
+  for i, edge in edges {
+    if edges[(i - 1).floor_mod(edges.size)].side(edge.to) != 0 { turns.push(edge.from) }
+  }
+
+  List.filled_by(turns.size, i => Segment { from: turns[i], to: turns[(i + 1) % turns.size] })
+}
+
+fn crosses_itself(edges: [Segment]) -> Bool {
+  // An edge that doubles back meets one that isn't its neighbor, except in a triangle.
+  if edges.size == 3 { return edges[0].side(edges[1].to) == 0 }
+  for i, edge in edges {
+    end = if i == 0 { edges.size - 1 } else { edges.size }
+    for j in i + 2..end {
+      if edge.meets(edges[j]) { return true }
+    }
+  }
+
+  false
+}
+
+// Whether the rectangle's center is inside. If no edge enters the rectangle, that's the answer for
+// all of it.
+pub fn Polygon.surrounds_center(self, area: Rect) -> Bool {
+  // Everything is doubled, since the center may be at half a centimeter.
+  center = Point { x: area.x.low + area.x.high, y: area.y.low + area.y.high }
+  crossings = @edges.count(edge => {
+    from = Point { x: 2 * edge.from.x, y: 2 * edge.from.y }
+    to = Point { x: 2 * edge.to.x, y: 2 * edge.to.y }
+    (from.y > center.y) != (to.y > center.y)
+      and (Segment { from, to }.side(center) > 0) == (to.y > from.y)
+  })
+
+  crossings % 2 == 1
+}
+
+pub fn Polygon.encloses(self, area: Rect) -> Bool {
+  not @edges.any(edge => edge.enters(area)) and @surrounds_center(area)
+}
+
+pub data Circle { center: Point, radius: Int }
+
+pub fn Circle.overlaps(self, area: Rect) -> Bool {
+  area.squared_distance_to(@center) < @radius * @radius
+}
+
+pub type Shape = circle(Circle) | polygon(Polygon)
+
+pub fn Shape.overlaps(self, area: Rect) -> Bool {
+  match self {
+    :circle(circle) => circle.overlaps(area)
+    :polygon(polygon) => polygon.bounds.overlaps(area)
+      and (polygon.edges.any(edge => edge.enters(area)) or polygon.surrounds_center(area))
+  }
+}

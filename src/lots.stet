@@ -1,0 +1,139 @@
+// What the office gives us: the lot's shapes and dimensions, read from a lot file and checked.
+import json { Json }
+import ./geometry { Axis, Circle, Point, Polygon, Rect, Segment, Shape, Span }
+
+// These keep every product of two distances well within an Int. The limit is 1,000 km.
+type Coordinate = Int where -100_000_000 <= it <= 100_000_000
+pub type Length = Int where 1 <= it <= 100_000_000
+
+// How far a gatepost may be from the boundary. Few points on a slanted edge are whole centimeters.
+const post_tolerance = 5
+
+pub data Lot {
+  boundary: Polygon,
+  obstacles: List<Obstacle>,
+  entrances: List<Entrance>,
+  stall_width: Length,
+  stall_depth: Length,
+  aisle_width: Length,
+  accessible: AccessibleRequest?,
+  step: Length,
+}
+
+pub data Obstacle { name: Text, shape: Shape }
+
+// A gap in an edge of the boundary. Cars drive in along `axis`, which is the one that's closer to
+// square with the edge, and `gap` is the stretch of the other axis between the gateposts.
+pub data Entrance { name: Text, edge: Segment, axis: Axis, gap: Span }
+
+pub data AccessibleRequest { count: Size, width: Length, doorway: Point, max_distance: Length? }
+
+pub fn Lot.accessible_wanted(self) -> Int {
+  if @accessible is some(request) { request.count } else { 0 }
+}
+
+// Whether the lot is on the edge's high side, so that cars drive in as their coordinate rises.
+pub fn Entrance.leads_up(self) -> Bool {
+  if @axis is :y { @edge.to.x > @edge.from.x } else { @edge.to.y < @edge.from.y }
+}
+
+type Pair = (Coordinate, Coordinate)
+
+data LotFile {
+  boundary: List<Pair>,
+  obstacles: List<ObstacleEntry> = [],
+  entrances: List<EntranceEntry>,
+  stall_width: Length,
+  stall_depth: Length,
+  aisle_width: Length,
+  accessible: AccessibleEntry?,
+  step: Length = 50,
+}
+
+data ObstacleEntry { name: Text, center: Pair?, radius: Length?, corners: List<Pair>? }
+data EntranceEntry { name: Text, from: Pair, to: Pair }
+data AccessibleEntry { count: Size, width: Length, doorway: Pair, max_distance: Length? }
+
+LotFile is Json
+
+pub data InvalidLot { message: Text }
+
+fn invalid(path: Str, problem: Str) -> InvalidLot {
+  InvalidLot { message: "\"{path}\": {problem}" }
+}
+
+pub fn parse(source: [u8]) -> Lot {
+  file = json.decode_strict<LotFile>(source) catch e { fail InvalidLot { message: "{e}" } }
+  boundary = read_outline("boundary", file.boundary)
+
+  var obstacles = List<Obstacle>()
+  for i, entry in file.obstacles { obstacles.push(read_obstacle("obstacles[{i}]", entry)) }
+
+  if file.entrances.is_empty() { fail invalid("entrances", "the lot needs an entrance") }
+  var entrances = List<Entrance>()
+  for i, entry in file.entrances {
+    entrances.push(read_entrance("entrances[{i}]", entry, boundary, file.aisle_width))
+  }
+
+  if file.accessible is some(entry) and entry.width <= file.stall_width {
+    fail invalid("accessible.width", "must be more than stall_width")
+  }
+
+  Lot {
+    boundary,
+    obstacles,
+    entrances,
+    stall_width: file.stall_width,
+    stall_depth: file.stall_depth,
+    aisle_width: file.aisle_width,
+    accessible: file.accessible.map(entry => AccessibleRequest {
+      count: entry.count,
+      width: entry.width,
+      doorway: point(entry.doorway),
+      max_distance: entry.max_distance,
+    }),
+    step: file.step,
+  }
+}
+
+fn point(pair: Pair) -> Point { Point { x: pair.0, y: pair.1 } }
+
+fn read_outline(path: Str, corners: [Pair]) -> Polygon {
+  Polygon(corners.map(corner => point(corner))) catch fault { fail invalid(path, fault.message) }
+}
+
+fn read_obstacle(path: Str, entry: ObstacleEntry) -> Obstacle {
+  shape: Shape = match (entry.center, entry.radius, entry.corners) {
+    (some(center), some(radius), none) => :circle(Circle { center: point(center), radius })
+    (none, none, some(corners)) => :polygon(read_outline("{path}.corners", corners))
+    else => fail invalid(path, "needs either a center and a radius, or corners")
+  }
+
+  Obstacle { name: entry.name, shape }
+}
+
+fn read_entrance(path: Str, entry: EntranceEntry, boundary: Polygon, aisle_width: Int) -> Entrance {
+  posts = Segment { from: point(entry.from), to: point(entry.to) }
+  edge = boundary.edges.first_where(each => is_near(each, posts.from) and is_near(each, posts.to))
+    else fail invalid(path, "both gateposts must be on the same edge of the boundary")
+
+  side: Axis = if edge.on(:x).length() >= edge.on(:y).length() { :x } else { :y }
+  gap = posts.on(side).intersection(edge.on(side))
+
+  // Along a slanted edge, the entrance is longer than its gap by the edge's own ratio.
+  opening = i128(max(gap.length(), 0))
+  needed = i128(aisle_width) * edge.on(side).length()
+  if opening * opening * edge.squared_length() < needed * needed {
+    fail invalid(path, "the entrance is narrower than an aisle")
+  }
+
+  Entrance { name: entry.name, edge, axis: side.other(), gap }
+}
+
+fn is_near(edge: Segment, post: Point) -> Bool {
+  reach = post_tolerance + 1
+  edge.enters(Rect {
+    x: Span { low: post.x - reach, high: post.x + reach },
+    y: Span { low: post.y - reach, high: post.y + reach },
+  })
+}

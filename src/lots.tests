@@ -1,0 +1,64 @@
+const sample = """
+  \{
+    "boundary": [[0, 0], [4000, 0], [5000, 3000], [0, 3000]],
+    "obstacles": [
+      \{"name": "oak", "center": [900, 900], "radius": 150},
+      \{"name": "shed", "corners": [[0, 2500], [400, 2500], [0, 3000]]}
+    ],
+    "entrances": [
+      \{"name": "south", "from": [1700, 0], "to": [1000, 0]},
+      \{"name": "east", "from": [4333, 1000], "to": [4523, 1570]}
+    ],
+    "stall_width": 250, "stall_depth": 500, "aisle_width": 600,
+    "accessible": \{"count": 2, "width": 360, "doorway": [0, 1500]}
+  }
+  """
+
+// The message for the sample with one piece of its text replaced.
+fn complaint(piece: Str, replacement: Str) -> Text {
+  _ = parse(sample.replace(piece, replacement)) catch e { return e.message }
+  "accepted"
+}
+
+test "a lot file is read" {
+  lot = parse(sample)
+  expect lot.obstacles.map(obstacle => obstacle.name) == ["oak", "shed"]
+  expect lot.accessible_wanted() == 2 and lot.step == 50
+
+  [south, east] = lot.entrances else panic("expected two entrances")
+  expect south.axis == :y and south.leads_up() and south.gap == Span { low: 1000, high: 1700 }
+  expect east.axis == :x and not east.leads_up() and east.gap == Span { low: 1000, high: 1570 }
+}
+
+test "an entrance has to be on the boundary" {
+  off_edge = `"entrances[0]": both gateposts must be on the same edge of the boundary`
+  expect complaint("[1700, 0]", each("[1700, 5]", "[1700, -5]")) == "accepted"
+  expect complaint("[1700, 0]", each("[1700, 6]", "[0, 1700]", "[4100, 0]")) == off_edge
+}
+
+test "an entrance is measured along its edge, and has to be as wide as an aisle" {
+  expect complaint("[1700, 0]", "[1600, 0]") == "accepted"
+  expect complaint("[1700, 0]", each("[1599, 0]", "[1000, 0]"))
+    == `"entrances[0]": the entrance is narrower than an aisle`
+  expect complaint("[4523, 1570]", "[4523, 1569]")
+    == `"entrances[1]": the entrance is narrower than an aisle`
+}
+
+test "a mistake is reported with its place" {
+  expect complaint("[4000, 0], [5000, 3000]", "[5000, 3000], [4000, 0]")
+    == `"boundary": crosses or touches itself`
+  expect complaint(", [400, 2500]", "")
+    == `"obstacles[1].corners": needs at least three different corners`
+  expect complaint(`, "radius": 150`, "")
+    == `"obstacles[0]": needs either a center and a radius, or corners`
+  expect complaint("360", "250") == `"accessible.width": must be more than stall_width`
+  expect complaint(": 600", ": 0") == `"aisle_width": must be 1 to 100000000`
+  expect complaint("[900, 900]", each("[900.5, 900]", "[900]", "[100000001, 0]")).contains("center")
+  expect complaint("obstacles", "obstacels").contains("obstacels")
+}
+
+test "a damaged file is read or refused, and never panics" (position: u16, byte: u8) {
+  var source = copy sample.bytes
+  source[Int(position) % source.size] = byte
+  _ = parse(source) catch _ { return }
+}

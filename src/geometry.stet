@@ -33,7 +33,7 @@ pub fn Span.hull(self, other: Span) -> Span {
   Span { low: min(@low, other.low), high: max(@high, other.high) }
 }
 
-fn Span.distance_to(self, at: Int) -> Int { max(max(@low - at, at - @high), 0) }
+pub fn Span.distance_to(self, at: Int) -> Int { max(max(@low - at, at - @high), 0) }
 
 pub data Rect { x: Span, y: Span }
 

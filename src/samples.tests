@@ -1,5 +1,8 @@
 // Shorthand and sample lots that the tests of several modules share.
+import json
+import random
 import ./geometry { Point, Polygon, Rect, Span }
+import ./lots { Lot }
 
 pub fn rect(left: Int, bottom: Int, right: Int, top: Int) -> Rect {
   Rect { x: Span { low: left, high: right }, y: Span { low: bottom, high: top } }
@@ -7,4 +10,57 @@ pub fn rect(left: Int, bottom: Int, right: Int, top: Int) -> Rect {
 
 pub fn outline(corners: [(Int, Int)]) -> Polygon {
   Polygon(corners.map(((x, y)) => Point { x, y }))
+}
+
+// A lot with stalls of 250 by 500 and aisles of 600. `more` holds further members of its file.
+pub fn lot_of(corners: [(Int, Int)], gates: [((Int, Int), (Int, Int))], more: [Str] = []) -> Lot {
+  entrances = gates.map(((from, to)) => {
+    "\{\"name\": \"gate\", \"from\": {json.encode(from)}, \"to\": {json.encode(to)}}"
+  })
+
+  var members: List<Text> = [
+    "\"boundary\": {json.encode(corners)}",
+    "\"entrances\": [{entrances.join(", ")}]",
+    `"stall_width": 250, "stall_depth": 500, "aisle_width": 600`,
+  ]
+  for member in more { members.push(member) }
+  lots.parse("\{{members.join(", ")}}")
+}
+
+// A rectangular lot whose entrance is on its west side, from y = 500 to y = 1100.
+pub fn plain_lot(width: Int, height: Int) -> Lot {
+  lot_of([(0, 0), (width, 0), (width, height), (0, height)], [((0, 500), (0, 1100))])
+}
+
+pub fn tree(x: Int, y: Int, radius: lots.Length) -> lots.Obstacle {
+  lots.Obstacle { name: "tree", shape: :circle(geometry.Circle { center: Point { x, y }, radius }) }
+}
+
+pub fn shed(corners: [(Int, Int)]) -> lots.Obstacle {
+  lots.Obstacle { name: "shed", shape: :polygon(outline(corners)) }
+}
+
+// A lot of about 40 m by 40 m with slanted sides, deep notches, trees, sheds and two entrances.
+pub fn random_lot(seed: u32) -> Lot {
+  var rng = random.new(seed), corners = List<(Int, Int)>()
+  for (dx, dy) in [(1, 0), (1, 1), (0, 1), (-1, 1), (-1, 0), (-1, -1), (0, -1), (1, -1)] {
+    reach = if rng.below(2) == 0 { 2000 } else { 900 + rng.below(1500) }
+    corners.push((dx * reach, dy * reach))
+  }
+
+  gates = [rng.below(4), 4 + rng.below(4)].map(i => (corners[i], corners[(i + 1) % 8]))
+  var lot = lot_of(corners, gates[..])
+  for _ in 0..rng.below(7) {
+    x = rng.below(4000) - 2000
+    y = rng.below(4000) - 2000
+    lot.obstacles.push(
+      if rng.below(3) == 0 {
+        shed([(x, y), (x + 1 + rng.below(900), y - rng.below(300)), (x, y + 1 + rng.below(900))])
+      } else {
+        tree(x, y, 1 + rng.below(250))
+      }
+    )
+  }
+
+  lot
 }

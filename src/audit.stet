@@ -1,0 +1,96 @@
+// Checks a finished layout against the rules, one rectangle at a time. It knows nothing of how the
+// layout was found, and has to stay that way, so that a slip in the search can't also hide itself.
+import ./geometry { Rect }
+import ./layouts { Aisle, Apron, Layout, Stall }
+import ./lots { Lot }
+
+pub type Fault =
+  | stall_misshapen
+  | stall_blocked
+  | stall_overlaps
+  | stall_off_aisle
+  | stall_far_from_doorway
+  | aisle_narrow
+  | aisle_blocked
+  | aisle_cut_off
+
+pub fn find_fault(lot: Lot, layout: Layout) -> Fault? {
+  for i, aisle in layout.aisles {
+    if not fits_a_car(lot, aisle.area) { return :aisle_narrow }
+    if not is_clear(lot, aisle.area) { return :aisle_blocked }
+    if not is_connected(lot, aisle, layout.aisles[..i], layout.aprons) { return :aisle_cut_off }
+  }
+
+  for i, stall in layout.stalls {
+    if not has_its_size(lot, stall) { return :stall_misshapen }
+    if not is_clear(lot, stall.area) { return :stall_blocked }
+    if layout.stalls[..i].any(other => other.area.overlaps(stall.area))
+        or layout.aisles.any(aisle => aisle.area.overlaps(stall.area))
+        or layout.aprons.any(apron => apron.area.overlaps(stall.area)) {
+      return :stall_overlaps
+    }
+
+    if not layout.aisles.any(aisle => opens_onto(stall, aisle)) { return :stall_off_aisle }
+    if stall.is_accessible and not is_near_doorway(lot, stall) { return :stall_far_from_doorway }
+  }
+
+  none
+}
+
+fn is_clear(lot: Lot, area: Rect) -> Bool {
+  lot.boundary.encloses(area) and not lot.obstacles.any(obstacle => obstacle.shape.overlaps(area))
+}
+
+// Whether the area is an aisle's width both ways.
+fn fits_a_car(lot: Lot, area: Rect) -> Bool {
+  area.x.length() >= lot.aisle_width and area.y.length() >= lot.aisle_width
+}
+
+fn is_connected(lot: Lot, aisle: Aisle, earlier: [Aisle], aprons: [Apron]) -> Bool {
+  earlier.any(other => fits_a_car(lot, other.area.intersection(aisle.area)))
+    or aprons.any(apron => leads_into(lot, apron, aisle))
+}
+
+fn leads_into(lot: Lot, apron: Apron, aisle: Aisle) -> Bool {
+  entrance = lot.entrances[apron.entrance]
+  width = apron.area.on(entrance.axis.other())
+  if not entrance.gap.covers(width) or not aisle.area.on(entrance.axis.other()).covers(width) {
+    return false
+  }
+
+  // An entrance is at least an aisle wide, but a slanted one's gap can be less.
+  if width.length() < min(lot.aisle_width, entrance.gap.length()) { return false }
+
+  depth = apron.area.on(entrance.axis)
+  run = aisle.area.on(entrance.axis)
+  meets_aisle = if entrance.leads_up() { depth.high == run.low } else { depth.low == run.high }
+  if not meets_aisle or not depth.covers(entrance.edge.shadow(entrance.axis, width)) {
+    return false
+  }
+
+  apron.area.is_empty()
+    or not (lot.boundary.edges.any(edge => edge != entrance.edge and edge.enters(apron.area))
+      or lot.obstacles.any(obstacle => obstacle.shape.overlaps(apron.area)))
+}
+
+fn has_its_size(lot: Lot, stall: Stall) -> Bool {
+  width = if stall.is_accessible {
+    lot.accessible?.width else return false
+  } else {
+    lot.stall_width
+  }
+
+  stall.area.on(stall.front.axis).length() == lot.stall_depth
+    and stall.area.on(stall.front.axis.other()).length() == width
+}
+
+fn opens_onto(stall: Stall, aisle: Aisle) -> Bool {
+  front = stall.front_line()
+  aisle.area.x.covers(front.x) and aisle.area.y.covers(front.y)
+}
+
+fn is_near_doorway(lot: Lot, stall: Stall) -> Bool {
+  request = lot.accessible else return false
+  limit = request.max_distance else return true
+  stall.area.squared_distance_to(request.doorway) <= limit * limit
+}

@@ -1,0 +1,84 @@
+import ./geometry { Point }
+import ./samples { lot_of, plain_lot, rect, tree }
+
+// One aisle straight in from `plain_lot`'s entrance, with one stall on it.
+fn sound_layout() -> Layout {
+  Layout {
+    stalls: [Stall { area: rect(0, 0, 250, 500), front: :north }],
+    aisles: [Aisle { area: rect(0, 500, 2000, 1100), kind: :row }],
+    aprons: [Apron { entrance: 0, area: rect(0, 500, 0, 1100) }],
+  }
+}
+
+fn fault_with_stall(stall: Stall) -> Fault? {
+  var lot = plain_lot(3000, 1550), layout = sound_layout()
+  lot.obstacles.push(tree(1000, 250, 10))
+  lot.accessible = lots.AccessibleRequest {
+    count: 1,
+    width: 360,
+    doorway: Point { x: 0, y: 0 },
+    max_distance: 500,
+  }
+
+  layout.stalls.push(stall)
+  find_fault(lot, layout)
+}
+
+fn fault_with_aisle(area: Rect) -> Fault? {
+  var lot = plain_lot(3000, 3000), layout = sound_layout()
+  lot.obstacles.push(tree(100, 2000, 10))
+  layout.aisles.push(Aisle { area, kind: :cross })
+  find_fault(lot, layout)
+}
+
+test "each way for a stall to be wrong is found" {
+  cases: List<(Rect, layouts.Side, Fault?)> = [
+    (rect(250, 0, 500, 500), :north, none),
+    (rect(250, 0, 499, 500), :north, :stall_misshapen),
+    (rect(250, 1, 500, 500), :north, :stall_misshapen),
+    (rect(250, 1100, 500, 1600), :south, :stall_blocked),
+    (rect(900, 0, 1150, 500), :north, :stall_blocked),
+    (rect(249, 0, 499, 500), :north, :stall_overlaps),
+    (rect(250, 1, 500, 501), :north, :stall_overlaps),
+    (rect(250, 0, 500, 500), :south, :stall_off_aisle),
+    (rect(1751, 0, 2001, 500), :north, :stall_off_aisle),
+  ]
+  for (area, front, fault) in cases { expect fault_with_stall(Stall { area, front }) == fault }
+}
+
+test "an accessible stall has to be wide, and near enough" {
+  stall = Stall { area: rect(500, 0, 860, 500), front: :north, is_accessible: true }
+  expect fault_with_stall(stall) is none
+  expect fault_with_stall(Stall { ..stall, area: rect(500, 0, 750, 500) }) == :stall_misshapen
+  expect fault_with_stall(Stall { ..stall, area: rect(501, 0, 861, 500) })
+    == :stall_far_from_doorway
+}
+
+test "an aisle has to be wide, clear, and joined over its full width" {
+  expect fault_with_aisle(rect(1400, 500, 2000, 3000)) is none
+  expect fault_with_aisle(rect(1401, 500, 2000, 3000)) == :aisle_narrow
+  expect fault_with_aisle(each(rect(1400, 500, 2000, 3001), rect(0, 500, 600, 3000)))
+    == :aisle_blocked
+  expect fault_with_aisle(each(rect(1401, 500, 2001, 3000), rect(1400, 1100, 2000, 3000)))
+    == :aisle_cut_off
+}
+
+test "an apron has to lead from between the gateposts to its aisle" {
+  lot = lot_of([(0, 0), (3000, 0), (3000, 3000), (300, 3000)], [((50, 500), (110, 1100))])
+  var layout = Layout {
+    stalls: [],
+    aisles: [Aisle { area: rect(110, 500, 2000, 1100), kind: :driveway }],
+    aprons: [Apron { entrance: 0, area: rect(50, 500, 110, 1100) }],
+  }
+
+  expect find_fault(lot, layout) is none
+  expect find_fault(Lot { ..lot, obstacles: [tree(90, 600, 5)] }, layout) == :aisle_cut_off
+
+  layout.aprons[0].area = each(
+    rect(51, 500, 110, 1100),
+    rect(50, 500, 109, 1100),
+    rect(50, 501, 110, 1100),
+    rect(40, 499, 110, 1099),
+  )
+  expect find_fault(lot, layout) == :aisle_cut_off
+}

@@ -76,6 +76,11 @@ pub fn Segment.side(self, point: Point) -> Int {
   (@to.x - @from.x) * (point.y - @from.y) - (@to.y - @from.y) * (point.x - @from.x)
 }
 
+// Whether a step up the axis from the segment goes to its left.
+pub fn Segment.left_is_high(self, axis: Axis) -> Bool {
+  if axis is :y { @to.x > @from.x } else { @to.y < @from.y }
+}
+
 // Whether the segments have any point in common, even an end.
 pub fn Segment.meets(self, other: Segment) -> Bool {
   Axis.all.all(axis => @on(axis).intersection(other.on(axis)).length() >= 0)

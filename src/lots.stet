@@ -33,9 +33,7 @@ pub fn Lot.accessible_wanted(self) -> Int {
 }
 
 // Whether the lot is on the edge's high side, so that cars drive in as their coordinate rises.
-pub fn Entrance.leads_up(self) -> Bool {
-  if @axis is :y { @edge.to.x > @edge.from.x } else { @edge.to.y < @edge.from.y }
-}
+pub fn Entrance.leads_up(self) -> Bool { @edge.left_is_high(@axis) }
 
 type Pair = (Coordinate, Coordinate)
 

@@ -1,0 +1,43 @@
+import ./audit
+import ./layouts { Aisle, Apron, Layout }
+import ./samples { lot_of, plain_lot, random_lot, rect, tree }
+
+test "an entrance of just an aisle's width has one approach" {
+  lot = plain_lot(3000, 3000)
+  expect approaches(lot, lot.entrances[0])
+    == [Approach { apron: rect(0, 500, 0, 1100), landing: rect(0, 500, 600, 1100) }]
+}
+
+test "a post in or just behind an entrance blocks it" {
+  lot = Lot { ..plain_lot(3000, 3000), obstacles: [tree(each(0, 100, 500), 800, 10)] }
+  expect approaches(lot, lot.entrances[0]).is_empty()
+}
+
+test "a driveway slides along a wide entrance to pass a post" {
+  var lot = lot_of([(0, 0), (3000, 0), (3000, 3000), (0, 3000)], [((1000, 3000), (2000, 3000))])
+  lot.obstacles.push(tree(1300, 2900, 50))
+  expect approaches(lot, lot.entrances[0]).map(approach => approach.landing)
+    == [rect(1350, 2400, 1950, 3000), rect(1400, 2400, 2000, 3000)]
+}
+
+test "on a slanted edge, the driveway takes in the whole entrance" {
+  lot = lot_of([(0, 0), (4000, 3000), (0, 3000)], [((2000, 1500), (2480, 1860))])
+  expect approach_at(lot, lot.entrances[0], 2000)
+    == Approach { apron: rect(2000, 1500, 2480, 1950), landing: rect(2000, 1950, 2600, 2550) }
+  expect approach_at(lot, lot.entrances[0], each(1879, 2001)) is none
+}
+
+test "every approach passes the audit" (seed: u32) {
+  lot = random_lot(seed)
+  for i, entrance in lot.entrances {
+    for approach in approaches(lot, entrance) {
+      layout = Layout {
+        stalls: [],
+        aisles: [Aisle { area: approach.landing, kind: :driveway }],
+        aprons: [Apron { entrance: i, area: approach.apron }],
+      }
+
+      expect audit.find_fault(lot, layout) is none
+    }
+  }
+}

@@ -1,0 +1,124 @@
+// Connects a pattern's bays to the entrances, with driveways and cross aisles.
+import ./approaches { Approach, approach_at, approaches }
+import ./geometry { Axis, Rect, Span }
+import ./grid { Grid }
+import ./layouts { Aisle, Apron }
+import ./lots { Entrance, Lot }
+import ./paths { Path, Pose, Search, legs }
+import ./rows { Bay }
+
+// A driveway leaves from an apron, and a cross aisle from an earlier branch, by its index.
+pub type Root = apron(Apron) | branch(Int)
+
+// A way from a root to a bay. `bay` is none if a driveway finds no bay that isn't connected
+// already.
+pub data Branch { root: Root, legs: List<Rect>, bay: Bay? }
+
+// The ground that stalls have to keep off for the branch's sake.
+pub fn Branch.ground(self) -> List<Rect> {
+  if @root is :apron(apron) { @legs + [apron.area] } else { @legs }
+}
+
+// The branch's aisles in driving order, leaving out a leg that only runs along its bay's aisle.
+pub fn Branch.aisles(self) -> List<Aisle> {
+  kind: layouts.AisleKind = if @root is :apron(_) { :driveway } else { :cross }
+  var found = @legs.map(area => Aisle { area, kind })
+  if @bay is some(bay) {
+    found.retain(aisle => bay.aisle.hull(aisle.area) != bay.aisle)
+    found.push(Aisle { area: bay.aisle, kind: :row })
+  }
+
+  found
+}
+
+type Builder {
+  grid: Grid,
+  unconnected: List<Bay?>,
+  branches: List<Branch>,
+  onward: Search,  // starts from everywhere that the branches have reached
+}
+
+// Gives each entrance that isn't blocked a driveway. Then it keeps adding the cheapest cross aisle
+// to another bay, until no more can be reached.
+pub fn connect(lot: Lot, axis: Axis, bays: [Bay]) -> List<Branch> {
+  // Each open entrance has its outermost approaches on the grid, whatever the pattern is.
+  var landings = List<Rect>()
+  for entrance in lot.entrances {
+    found = approaches(lot, entrance)
+    if not found.is_empty() {
+      landings += [found[0].landing, found[found.size - 1].landing]
+    }
+  }
+
+  places = Grid(lot, axis, bays, landings)
+  var builder = Builder {
+    onward: Search(places),
+    grid: places,
+    unconnected: bays.map(bay => some(bay)),
+    branches: [],
+  }
+
+  for index in 0..lot.entrances.size { builder.add_driveway(lot, index) }
+  builder.add_cross_aisles()
+  builder.branches
+}
+
+fn Builder.add_driveway(edit self, lot: Lot, index: Size) {
+  entrance = lot.entrances[index]
+  choices =
+    @grid.positions_on(entrance.axis.other()).filter_map(lane => approach_at(lot, entrance, lane))
+  if choices.is_empty() { return }
+
+  var search = Search(@grid)
+  for choice, approach in choices {
+    cell = @first_cell(entrance, approach) else continue
+    pose = Pose { cell, is_along: entrance.axis == @grid.axis }
+    search.add_start(@grid, pose, @grid.standing_cost(cell), origin: choice)
+  }
+
+  // With no bay in reach, the driveway is just its landing.
+  path = search.path_to_bay(@grid, _ => true) else Path { origin: 0, poses: [] }
+  approach = choices[path.origin]
+  @add_branch(:apron(Apron { entrance: index, area: approach.apron }), [approach.landing], path)
+}
+
+// The first cell from the landing inward, which is at most a square away from it.
+fn Builder.first_cell(self, entrance: Entrance, approach: Approach) -> grid.Cell? {
+  Span { low, high } = approach.landing.on(entrance.axis)
+  ahead = if entrance.leads_up() {
+    Span { low, high: high + (high - low) }
+  } else {
+    Span { low: low - (high - low), high }
+  }
+
+  cells =
+    @grid.cells_in(Rect.oriented(entrance.axis, ahead, approach.landing.on(entrance.axis.other())))
+  cell = try if entrance.leads_up() { cells.first() } else { cells.last() }
+  if @grid.has_room_at(cell) { cell } else { none }
+}
+
+fn Builder.add_cross_aisles(edit self) {
+  while @unconnected.any(bay => bay is not none) {
+    path = @onward.path_to_bay(@grid, bay => @unconnected[bay] is not none) else return
+    @add_branch(:branch(path.origin), [], path)
+  }
+}
+
+fn Builder.add_branch(edit self, root: Root, lead_in: [Rect], path: Path) {
+  origin = @branches.size
+  for pose in path.poses { @onward.add_start(@grid, pose, 0, origin) }
+
+  var bay: Bay? = none
+  if path.poses.last() is some(end) and @grid.bay_at(end.cell) is some(index) {
+    bay = @unconnected[index].take()
+  }
+
+  if bay is some(reached) {
+    for cell in @grid.cells_in(reached.aisle) {
+      @onward.add_start(@grid, Pose { cell, is_along: true }, 0, origin)
+    }
+  }
+
+  trail = lead_in + path.poses.map(pose => @grid.square(pose.cell))
+  @branches.push(Branch { root, legs: legs(trail), bay })
+}

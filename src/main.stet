@@ -3,6 +3,7 @@ import cli
 import io
 import system
 import ./lots
+import ./planner
 
 // Lays out rows of parking stalls and aisles in a lot. LOT is a JSON file, or - for standard input.
 data Options { file: cli.FileOrDash }
@@ -17,6 +18,6 @@ fn main() -> u8 {
   options = cli.read<Options>("parkplan") catch e { return cli.report(e) }
   source = io.reader_or_stdin(options.file.path()).read_all() catch e { return complain(2, "{e}") }
   lot = lots.parse(source) catch e { return complain(2, e.message) }
-  Console.print("{lot.entrances.size.with_noun("entrance", "entrances")}")
+  Console.print(planner.plan(lot).layout.stalls.size.with_noun("stall", "stalls"))
   0
 }

@@ -1,0 +1,39 @@
+// Lays out each row pattern, and picks the best.
+import parallel
+import ./audit
+import ./layouts { Layout }
+import ./lots { Lot }
+import ./network { Branch }
+import ./rows { Pattern }
+import ./stalls
+
+pub data Plan { pattern: Pattern, layout: Layout, patterns_tried: Int }
+
+pub fn plan(lot: Lot) -> Plan {
+  claim audit.find_fault(lot, result.layout) is none
+
+  patterns = rows.patterns(lot)
+  counts = parallel.map(patterns, pattern => lay_out(lot, pattern).stalls.size)
+  best = counts.find_max_by(count => count) else panic("each direction has a pattern")
+
+  layout = lay_out(lot, patterns[best])
+  if audit.find_fault(lot, layout) is some(fault) { panic("the layout failed its audit: {fault}") }
+  Plan { pattern: patterns[best], layout, patterns_tried: patterns.size }
+}
+
+pub fn lay_out(lot: Lot, pattern: Pattern) -> Layout {
+  build(lot, network.connect(lot, pattern.axis, rows.bays(lot, pattern)))
+}
+
+fn build(lot: Lot, branches: [Branch]) -> Layout {
+  ground = branches.flat_map(branch => branch.ground())
+  runs = branches
+    .filter_map(branch => branch.bay)
+    .flat_map(bay => bay.runs)
+    .flat_map(run => stalls.outside(run, ground))
+  Layout {
+    stalls: stalls.fill(lot, runs),
+    aisles: branches.flat_map(branch => branch.aisles()),
+    aprons: branches.filter_map(branch => if branch.root is :apron(apron) { apron } else { none }),
+  }
+}

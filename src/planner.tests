@@ -1,0 +1,41 @@
+import ./geometry { Axis }
+import ./samples { lot_of, plain_lot, random_lot, shed, tree }
+
+fn stall_count(lot: Lot) -> Int { plan(lot).layout.stalls.size }
+
+test "a lot that's one bay deep is filled" {
+  expect stall_count(plain_lot(2500, 1600)) == 20
+  expect stall_count(plain_lot(2499, 1600)) == 18
+}
+
+test "a second bay costs a cross aisle through two rows" {
+  // Four rows of 40, and 600 takes three stalls from each of the middle two.
+  expect stall_count(plain_lot(10_000, 3200)) == 154
+}
+
+test "rows run whichever way holds more" {
+  best = plan(plain_lot(1600, 5100))
+  expect best.pattern == Pattern { axis: :y, offset: 500 }
+  expect best.layout.stalls.size == 20 + 18
+}
+
+test "the offset moves an aisle out of a lamp post's way" {
+  lot = Lot { ..plain_lot(5000, 1800), obstacles: [tree(2100, 600, 20)] }
+  expect plan(lot).pattern == Pattern { axis: :x, offset: 650 }
+}
+
+test "stalls that no car can reach aren't counted" {
+  wall = shed([(1000, 0), (1010, 0), (1010, 1001), (1000, 1001)])
+  expect stall_count(Lot { ..plain_lot(9000, 1600), obstacles: [wall] }) == 8
+  expect stall_count(Lot { ..plain_lot(9000, 1600), obstacles: [tree(0, 800, 20)] }) == 0
+}
+
+test "a lot with no room for a stall has none" {
+  expect stall_count(lot_of([(0, 0), (700, 0), (700, each(1, 700))], [((0, 0), (700, 0))])) == 0
+}
+
+test "every pattern's layout passes the audit" (seed: u32, axis: Axis, offset: u16) {
+  lot = random_lot(seed)
+  layout = lay_out(lot, Pattern { axis, offset: Int(offset) * 7 % 1600 })
+  expect audit.find_fault(lot, layout) is none
+}

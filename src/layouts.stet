@@ -37,3 +37,5 @@ pub data Apron { entrance: Size, area: Rect }
 
 // The aisles are in driving order: each starts at an apron, or joins an earlier one.
 pub data Layout { stalls: List<Stall>, aisles: List<Aisle>, aprons: List<Apron> }
+
+pub fn Layout.accessible_count(self) -> Int { @stalls.count(stall => stall.is_accessible) }

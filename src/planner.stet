@@ -4,6 +4,7 @@ import ./audit
 import ./layouts { Layout }
 import ./lots { Lot }
 import ./network { Branch }
+import ./ranking
 import ./rows { Pattern }
 import ./stalls
 
@@ -13,8 +14,8 @@ pub fn plan(lot: Lot) -> Plan {
   claim audit.find_fault(lot, result.layout) is none
 
   patterns = rows.patterns(lot)
-  counts = parallel.map(patterns, pattern => lay_out(lot, pattern).stalls.size)
-  best = counts.find_max_by(count => count) else panic("each direction has a pattern")
+  scores = parallel.map(patterns, pattern => ranking.score(lot, lay_out(lot, pattern)))
+  best = ranking.find_best(scores)
 
   layout = lay_out(lot, patterns[best])
   if audit.find_fault(lot, layout) is some(fault) { panic("the layout failed its audit: {fault}") }

@@ -1,5 +1,5 @@
 import ./geometry { Axis }
-import ./samples { lot_of, plain_lot, random_lot, shed, tree }
+import ./samples { lot_of, plain_lot, random_lot, shed, tree, with_doorway }
 
 fn stall_count(lot: Lot) -> Int { plan(lot).layout.stalls.size }
 
@@ -34,8 +34,22 @@ test "a lot with no room for a stall has none" {
   expect stall_count(lot_of([(0, 0), (700, 0), (700, each(1, 700))], [((0, 0), (700, 0))])) == 0
 }
 
+test "a layout with the accessible stalls beats a fuller one without them" {
+  // The fullest layout has its aisle at the doorway, so no stall is within a meter of it.
+  lot = with_doorway(plain_lot(5000, 1600), 5000, 800, 1, max_distance: 100)
+  fullest = lay_out(lot, Pattern { axis: :x, offset: 500 })
+  best = plan(lot).layout
+  expect fullest.accessible_count() == 0 and best.accessible_count() == 1
+  expect best.stalls.size < fullest.stalls.size
+}
+
+test "if the request can't be met, the layout that comes closest wins" {
+  expect plan(with_doorway(plain_lot(1100, 1600), 0, 0, 99)).layout.accessible_count() == 6
+}
+
 test "every pattern's layout passes the audit" (seed: u32, axis: Axis, offset: u16) {
   lot = random_lot(seed)
   layout = lay_out(lot, Pattern { axis, offset: Int(offset) * 7 % 1600 })
   expect audit.find_fault(lot, layout) is none
+  expect layout.accessible_count() <= lot.accessible_wanted()
 }

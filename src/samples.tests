@@ -32,6 +32,18 @@ pub fn plain_lot(width: Int, height: Int) -> Lot {
   lot_of([(0, 0), (width, 0), (width, height), (0, height)], [((0, 500), (0, 1100))])
 }
 
+// The lot, with a request for accessible stalls that are 360 wide.
+pub fn with_doorway(
+  lot: Lot,
+  x: Int,
+  y: Int,
+  count: Size,
+  max_distance: lots.Length? = none,
+) -> Lot {
+  request = lots.AccessibleRequest { count, width: 360, doorway: Point { x, y }, max_distance }
+  Lot { ..lot, accessible: request }
+}
+
 pub fn tree(x: Int, y: Int, radius: lots.Length) -> lots.Obstacle {
   lots.Obstacle { name: "tree", shape: :circle(geometry.Circle { center: Point { x, y }, radius }) }
 }
@@ -62,5 +74,6 @@ pub fn random_lot(seed: u32) -> Lot {
     )
   }
 
-  lot
+  limit = if rng.below(2) == 0 { lots.Length.of(300 + rng.below(1500)) } else { none }
+  with_doorway(lot, rng.below(4000) - 2000, rng.below(4000) - 2000, rng.below(6), limit)
 }

@@ -1,0 +1,50 @@
+// Decides which of two layouts is better.
+import ./layouts { Layout }
+import ./lots { Lot }
+
+// `farthest` is the square of the distance from the doorway to the farthest accessible stall.
+pub data Score { accessible: Int, stalls: Int, farthest: Int }
+
+pub fn score(lot: Lot, layout: Layout) -> Score {
+  var farthest = 0
+  if lot.accessible is some(request) {
+    for stall in layout.stalls {
+      if stall.is_accessible {
+        farthest = max(farthest, stall.area.squared_distance_to(request.doorway))
+      }
+    }
+  }
+
+  Score { accessible: layout.accessible_count(), stalls: layout.stalls.size, farthest }
+}
+
+// No layout has more accessible stalls than were requested, so more of them is always better.
+pub fn Score.beats(self, other: Score) -> Bool {
+  if @accessible != other.accessible { return @accessible > other.accessible }
+  if @stalls != other.stalls { return @stalls > other.stalls }
+  @farthest < other.farthest
+}
+
+// The index of the best score. Of equal ones, it's the first.
+pub fn find_best(scores: [Score]) -> Size {
+  require not scores.is_empty()
+  claim result < scores.size
+  claim every other in scores { not other.beats(scores[result]) }
+
+  var best = 0
+  for i, each in scores {
+    if each.beats(scores[best]) { best = i }
+  }
+
+  best
+}
+
+test "accessible stalls come first, then the total, and then nearness" {
+  best = Score { accessible: 2, stalls: 10, farthest: 900 }
+  others = [
+    Score { accessible: 1, stalls: 99, farthest: 0 },
+    Score { accessible: 2, stalls: 9, farthest: 0 },
+    Score { accessible: 2, stalls: 10, farthest: 901 },
+  ]
+  expect find_best(others[..] + [best, best]) == 3
+}

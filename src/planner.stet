@@ -23,7 +23,30 @@ pub fn plan(lot: Lot) -> Plan {
 }
 
 pub fn lay_out(lot: Lot, pattern: Pattern) -> Layout {
-  build(lot, network.connect(lot, pattern.axis, rows.bays(lot, pattern)))
+  build(lot, pruned(lot, network.connect(lot, pattern.axis, rows.bays(lot, pattern))))
+}
+
+// Drops each cross aisle, with all that's reached by it, unless the layout is better for having it.
+fn pruned(lot: Lot, branches: [Branch]) -> List<Branch> {
+  var kept = Set.of(List.filled_by(branches.size, i => i))
+  var best = ranking.score(lot, build(lot, branches))
+  for dropped, branch in reverse branches {
+    if branch.root is :apron(_) { continue }
+
+    var trial = Set<Int>()
+    for i in kept {
+      is_cut_off = i == dropped or (branches[i].root is :branch(parent) and not trial.has(parent))
+      if not is_cut_off { trial.add(i) }
+    }
+
+    score = ranking.score(lot, build(lot, trial.map(i => branches[i])))
+    if not best.beats(score) {
+      kept = trial
+      best = score
+    }
+  }
+
+  kept.map(i => branches[i])
 }
 
 fn build(lot: Lot, branches: [Branch]) -> Layout {

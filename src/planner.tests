@@ -13,6 +13,21 @@ test "a second bay costs a cross aisle through two rows" {
   expect stall_count(plain_lot(10_000, 3200)) == 154
 }
 
+test "a cross aisle that costs more stalls than it reaches is left out" {
+  // The second bay is a notch with room for two stalls, and reaching it would cost three.
+  lot = lot_of(
+    [(0, 0), (5000, 0), (5000, 1600), (600, 1600), (600, 3200), (0, 3200)],
+    [((0, 500), (0, 1100))],
+  )
+  layout = lay_out(lot, Pattern { axis: :x, offset: 500 })
+  expect layout.stalls.size == 40 and layout.aisles.size == 1
+
+  // It stays if it's the only way to an accessible stall.
+  needed =
+    lay_out(with_doorway(lot, 0, 3200, 1, max_distance: 100), Pattern { axis: :x, offset: 500 })
+  expect needed.accessible_count() == 1 and needed.stalls.size < 40
+}
+
 test "rows run whichever way holds more" {
   best = plan(plain_lot(1600, 5100))
   expect best.pattern == Pattern { axis: :y, offset: 500 }

@@ -162,6 +162,15 @@ fn straightened(edges: [Segment]) -> List<Segment> {
   List.filled_by(turns.size, i => Segment { from: turns[i], to: turns[(i + 1) % turns.size] })
 }
 
+pub fn Rect.outline(self) -> Polygon {
+  require not @is_empty()
+
+  corners = [(@x.low, @y.low), (@x.high, @y.low), (@x.high, @y.high), (@x.low, @y.high)]
+  Polygon(corners.map(((x, y)) => Point { x, y })) catch _ {
+    panic("a rectangle is a sound outline")
+  }
+}
+
 fn crosses_itself(edges: [Segment]) -> Bool {
   // An edge that doubles back meets one that isn't its neighbor, except in a triangle.
   if edges.size == 3 { return edges[0].side(edges[1].to) == 0 }

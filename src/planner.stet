@@ -1,11 +1,12 @@
 // Lays out each row pattern, and picks the best.
 import parallel
 import ./audit
+import ./geometry { Rect }
 import ./layouts { Layout }
-import ./lots { Lot }
+import ./lots { Lot, Obstacle }
 import ./network { Branch }
 import ./ranking
-import ./rows { Pattern }
+import ./rows { Pattern, Run }
 import ./stalls
 
 pub data Plan { pattern: Pattern, layout: Layout, patterns_tried: Int }
@@ -23,7 +24,25 @@ pub fn plan(lot: Lot) -> Plan {
 }
 
 pub fn lay_out(lot: Lot, pattern: Pattern) -> Layout {
-  build(lot, pruned(lot, network.connect(lot, pattern.axis, rows.bays(lot, pattern))))
+  bays = rows.bays(lot, pattern)
+  branches = network.connect(lot, pattern.axis, bays)
+  plain = build(lot, pruned(lot, branches))
+  if build(lot, branches).accessible_count() >= lot.accessible_wanted() { return plain }
+
+  // A cross aisle may have taken the only room near the doorway. Pruning wins that back by giving
+  // up the bays beyond it, so also try routing around it.
+  reserved = Lot { ..lot, obstacles: lot.obstacles + accessible_places(lot, branches) }
+  detoured = build(lot, pruned(lot, network.connect(reserved, pattern.axis, bays)))
+  if ranking.score(lot, detoured).beats(ranking.score(lot, plain)) { detoured } else { plain }
+}
+
+// Where the accessible stalls would be if cross aisles took no room.
+fn accessible_places(lot: Lot, branches: [Branch]) -> List<Obstacle> {
+  driveways =
+    branches.filter(branch => branch.root is :apron(_)).flat_map(branch => branch.ground())
+  stalls.fill(lot, runs_of(branches, driveways))
+    .filter(stall => stall.is_accessible)
+    .map(stall => Obstacle { name: "accessible stall", shape: :polygon(stall.area.outline()) })
 }
 
 // Drops each cross aisle, with all that's reached by it, unless the layout is better for having it.
@@ -50,14 +69,15 @@ fn pruned(lot: Lot, branches: [Branch]) -> List<Branch> {
 }
 
 fn build(lot: Lot, branches: [Branch]) -> Layout {
-  ground = branches.flat_map(branch => branch.ground())
-  runs = branches
-    .filter_map(branch => branch.bay)
-    .flat_map(bay => bay.runs)
-    .flat_map(run => stalls.outside(run, ground))
   Layout {
-    stalls: stalls.fill(lot, runs),
+    stalls: stalls.fill(lot, runs_of(branches, branches.flat_map(branch => branch.ground()))),
     aisles: branches.flat_map(branch => branch.aisles()),
     aprons: branches.filter_map(branch => if branch.root is :apron(apron) { apron } else { none }),
   }
+}
+
+// The runs of the branches' bays, less the ground that's kept open.
+fn runs_of(branches: [Branch], ground: [Rect]) -> List<Run> {
+  runs = branches.filter_map(branch => branch.bay).flat_map(bay => bay.runs)
+  runs.flat_map(run => stalls.outside(run, ground))
 }

@@ -58,6 +58,12 @@ test "a layout with the accessible stalls beats a fuller one without them" {
   expect best.stalls.size < fullest.stalls.size
 }
 
+test "a cross aisle makes way for the accessible stalls, wherever the doorway is" {
+  lot = with_doorway(plain_lot(3100, 3200), 250 * each(0..=12), 1600, 2, max_distance: 10)
+  layout = lay_out(lot, Pattern { axis: :x, offset: 500 })
+  expect layout.accessible_count() == 2 and layout.aisles.count(aisle => aisle.kind is :row) == 2
+}
+
 test "if the request can't be met, the layout that comes closest wins" {
   expect plan(with_doorway(plain_lot(1100, 1600), 0, 0, 99)).layout.accessible_count() == 6
 }

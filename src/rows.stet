@@ -54,29 +54,33 @@ pub fn patterns(lot: Lot) -> List<Pattern> {
 
 // The pattern's bays that have room for a stall, whether or not a car can get to them.
 pub fn bays(lot: Lot, pattern: Pattern) -> List<Bay> {
-  across = pattern.axis.other()
-  extent = lot.boundary.bounds.on(across)
+  extent = lot.boundary.bounds.on(pattern.axis.other())
   var found = List<Bay>()
   for low in extent.low + pattern.offset..=extent.high - lot.aisle_width by pitch(lot) {
     band = Span.starting_at(low, lot.aisle_width)
-    runs = clear_runs(
-      lot,
-      Span.starting_at(low - lot.stall_depth, lot.stall_depth),
-      Side.facing(across, true),
-    ) + clear_runs(lot, Span.starting_at(band.high, lot.stall_depth), Side.facing(across, false))
     for span in clear_spans(lot, pattern.axis, band) {
-      beside = runs
-        .map(run => Run { ..run, along: run.along.intersection(span) })
-        .filter(run => run.along.length() >= lot.stall_width)
-      if span.length() >= lot.aisle_width and not beside.is_empty() {
-        found.push(Bay { aisle: Rect.oriented(pattern.axis, span, band), runs: beside })
-      }
+      if span.length() < lot.aisle_width { continue }
+      aisle = Rect.oriented(pattern.axis, span, band)
+      runs = runs_beside(lot, pattern.axis, aisle)
+      if not runs.is_empty() { found.push(Bay { aisle, runs }) }
     }
   }
 
   found
 }
 
-fn clear_runs(lot: Lot, across: Span, front: Side) -> List<Run> {
-  clear_spans(lot, front.axis.other(), across).map(along => Run { along, across, front })
+// The runs that have room for a stall, on both sides of an aisle that goes along the axis.
+pub fn runs_beside(lot: Lot, axis: Axis, aisle: Rect) -> List<Run> {
+  band = aisle.on(axis.other())
+  var runs = List<Run>()
+  for (low, faces_high) in [(band.low - lot.stall_depth, true), (band.high, false)] {
+    across = Span.starting_at(low, lot.stall_depth)
+    for span in clear_spans(lot, axis, across) {
+      along = span.intersection(aisle.on(axis))
+      if along.length() < lot.stall_width { continue }
+      runs.push(Run { along, across, front: Side.facing(axis.other(), faces_high) })
+    }
+  }
+
+  runs
 }

@@ -1,0 +1,38 @@
+import ./audit
+import ./geometry { Axis }
+import ./lots { Obstacle }
+import ./rows { Pattern }
+import ./samples { plain_lot, random_lot, shed, tree }
+
+// The losses in a lot that holds two rows of 20 when it's clear.
+fn losses_to(take obstacles: List<Obstacle>) -> List<Int> {
+  lot = Lot { ..plain_lot(5000, 1600), obstacles }
+  lost_stalls(lot, planner.plan(lot))
+}
+
+test "an obstacle is charged the stalls that it takes from its row" {
+  expect losses_to([tree(1100, 200, 20), tree(3000, 1400, 200)]) == [1, 2]
+}
+
+test "an obstacle that's outside the lot, or only touches it, costs nothing" {
+  expect losses_to([tree(-500, 0, 100), tree(1000, 1700, 100)]) == [0, 0]
+}
+
+test "an obstacle that blocks the way is charged all that's behind it" {
+  expect losses_to([shed([(4000, 0), (4010, 0), (4010, 1600), (4000, 1600)])]) == [8]
+  expect losses_to([tree(0, 800, 20)]) == [40]
+}
+
+test "two obstacles in the same stall are each charged nothing" {
+  expect losses_to([tree(1100, 100, 20), tree(1100, 300, 20)]) == [0, 0]
+}
+
+test "the layout that a loss is counted from passes the audit" (seed: u32, axis: Axis) {
+  var lot = random_lot(seed)
+  pattern = Pattern { axis, offset: 500 }
+  plan = Plan { pattern, layout: planner.lay_out(lot, pattern), patterns_tried: 1 }
+  expect refilled(lot, plan) == plan.layout
+
+  lot.obstacles.truncate(lot.obstacles.size / 2)
+  expect audit.find_fault(lot, refilled(lot, plan)) is none
+}

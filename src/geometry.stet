@@ -8,6 +8,10 @@ pub fn Axis.other(self) -> Axis {
 
 pub data Point { x: Int, y: Int }
 
+pub fn Point.oriented(axis: Axis, along: Int, across: Int) -> Point {
+  if axis is :x { Point { x: along, y: across } } else { Point { x: across, y: along } }
+}
+
 pub fn Point.on(self, axis: Axis) -> Int {
   if axis is :x { @x } else { @y }
 }

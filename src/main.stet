@@ -3,7 +3,7 @@ import cli
 import io
 import system
 import ./lots
-import ./planner
+import ./reports { Report }
 
 // Lays out rows of parking stalls and aisles in a lot. LOT is a JSON file, or - for standard input.
 data Options { file: cli.FileOrDash }
@@ -18,6 +18,11 @@ fn main() -> u8 {
   options = cli.read<Options>("parkplan") catch e { return cli.report(e) }
   source = io.reader_or_stdin(options.file.path()).read_all() catch e { return complain(2, "{e}") }
   lot = lots.parse(source) catch e { return complain(2, e.message) }
-  Console.print(planner.plan(lot).layout.stalls.size.with_noun("stall", "stalls"))
-  0
+
+  report = Report(lot)
+  io.with_stdout(add => add(report.text())) catch e {
+    return complain(3, "the output is incomplete: {e}")
+  }
+
+  if report.shortfall() is some(message) { complain(1, message) } else { 0 }
 }

@@ -1,5 +1,5 @@
 // These tests run the real main on a simulated machine.
-import server/scenarios { CommandResult, run_command }
+import server/scenarios { CommandResult, run_command, start_command }
 
 const small_lot = """
   \{
@@ -30,5 +30,70 @@ test "a lot that can't be read ends with 2" with scenarios {
       exit_code: 2,
       stderr: "parkplan: \"entrances[0]\": the entrance is narrower than an aisle\n",
     }
+  })
+}
+
+test "the plan is printed in full" with scenarios {
+  expected = """
+    Stalls      6
+    Accessible  1 of them, for 1 requested
+    Rows        along x at offset 500, the best of 64 patterns
+    Paint       5610 cm in 10 lines
+
+    Entrances
+      west  open
+
+    Stalls lost to each obstacle
+      lamp  1
+
+    Aisles
+      row  x 0 to 1000  y 500 to 1100
+
+    Stalls
+      1  x 0 to 250    y 0 to 500      opens north  standard
+      2  x 250 to 500  y 0 to 500      opens north  standard
+      3  x 500 to 750  y 0 to 500      opens north  standard
+      4  x 0 to 360    y 1100 to 1600  opens south  accessible
+      5  x 360 to 610  y 1100 to 1600  opens south  standard
+      6  x 610 to 860  y 1100 to 1600  opens south  standard
+
+    Paint lines
+      (0, 0)       to (750, 0)     750 cm
+      (0, 1600)    to (860, 1600)  860 cm
+      (0, 0)       to (0, 500)     500 cm
+      (0, 1100)    to (0, 1600)    500 cm
+      (250, 0)     to (250, 500)   500 cm
+      (360, 1100)  to (360, 1600)  500 cm
+      (500, 0)     to (500, 500)   500 cm
+      (610, 1100)  to (610, 1600)  500 cm
+      (750, 0)     to (750, 500)   500 cm
+      (860, 1100)  to (860, 1600)  500 cm
+
+    """
+  with_tool(() => {
+    expect run_command("lot.json") == CommandResult { stdout: expected }
+  })
+}
+
+test "a plan that falls short is still printed, and ends with 1" with scenarios {
+  with_tool(() => {
+    short = run_command("-", input: small_lot.replace(`"count": 1`, `"count": 9`))
+    expect short.exit_code == 1 and short.stdout.contains("4 of them, for 9 requested")
+    expect short.stderr == "parkplan: found room for only 4 of the 9 accessible stalls\n"
+
+    blocked = run_command("-", input: small_lot.replace("[900, 100]", "[0, 800]"))
+    expect blocked.exit_code == 1 and blocked.stdout.contains("west  blocked")
+    expect blocked.stderr == "parkplan: no entrance has room for a full-width driveway\n"
+
+    deep = run_command("-", input: small_lot.replace(`depth": 500`, `depth": 1500`))
+    expect deep.exit_code == 1 and deep.stderr == "parkplan: found no stall that a car can reach\n"
+  })
+}
+
+test "a reader that goes away ends the tool with 141" with scenarios {
+  with_tool(() => {
+    process = start_command("lot.json")
+    process.close_output()
+    expect process.wait_for_exit(1m) == 141
   })
 }

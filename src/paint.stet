@@ -1,9 +1,16 @@
 // The lines to paint. Each stall has a line along both sides and its back, and an open front.
-import ./geometry { Axis, Span }
+import ./geometry { Axis, Point, Segment, Span }
 import ./layouts { Side, Stall }
 
 // A line that runs along `axis`, at `at` on the other one.
 pub data Line { axis: Axis, at: Int, along: Span }
+
+pub fn Line.segment(self) -> Segment {
+  Segment {
+    from: Point.oriented(@axis, @along.low, @at),
+    to: Point.oriented(@axis, @along.high, @at),
+  }
+}
 
 // The stalls' lines, with those that overlap or continue each other made into one.
 pub fn lines(stalls: [Stall]) -> List<Line> { merged(stalls.flat_map(stall => outline(stall))) }

@@ -1,0 +1,97 @@
+// All that the command says about a lot, and its plain-text form.
+import unicode
+import ./geometry { Rect, Segment }
+import ./layouts { Aisle, Apron, Stall }
+import ./losses
+import ./lots { Lot }
+import ./paint { Line }
+import ./planner
+import ./rows { Pattern }
+
+pub data Report {
+  lot: Lot,
+  pattern: Pattern,
+  patterns_tried: Int,
+  stalls: List<Stall>,
+  aisles: List<Aisle>,
+  aprons: List<Apron>,
+  paint: List<Line>,
+  lost_stalls: List<Int>,
+}
+
+pub fn Report.new(lot: Lot) -> Report {
+  plan = planner.plan(lot)
+  axis = plan.pattern.axis
+  Report {
+    lot,
+    pattern: plan.pattern,
+    patterns_tried: plan.patterns_tried,
+    stalls: plan.layout.stalls.sorted_by(
+      stall => (stall.area.on(axis.other()).low, stall.area.on(axis).low)
+    ),
+    aisles: plan.layout.aisles,
+    aprons: plan.layout.aprons,
+    paint: paint.lines(plan.layout.stalls),
+    lost_stalls: losses.lost_stalls(lot, plan),
+  }
+}
+
+pub fn Report.accessible_count(self) -> Int { @stalls.count(stall => stall.is_accessible) }
+
+pub fn Report.is_open(self, entrance: Int) -> Bool {
+  @aprons.any(apron => apron.entrance == entrance)
+}
+
+// What keeps the layout from being what was asked for, if anything does.
+pub fn Report.shortfall(self) -> Text? {
+  if @aprons.is_empty() { return "no entrance has room for a full-width driveway" }
+  if @stalls.is_empty() { return "found no stall that a car can reach" }
+  if @accessible_count() >= @lot.accessible_wanted() { return none }
+  "found room for only {@accessible_count()} of the {@lot.accessible_wanted()} accessible stalls"
+}
+
+pub fn Report.text(self) -> Text {
+  summary: List<List<Text>> = [
+    ["Stalls", "{@stalls.size}"],
+    ["Accessible", "{@accessible_count()} of them, for {@lot.accessible_wanted()} requested"],
+    [
+      "Rows",
+      "along {@pattern.axis} at offset {@pattern.offset}, the best of {@patterns_tried} patterns",
+    ],
+    ["Paint", "{paint.total_length(@paint)} cm in {@paint.size.with_noun("line", "lines")}"],
+  ]
+
+  var entrances = List<List<Text>>(), obstacles = List<List<Text>>(), stalls = List<List<Text>>()
+  for i, entrance in @lot.entrances {
+    entrances.push([entrance.name, if @is_open(i) { "open" } else { "blocked" }])
+  }
+
+  for i, obstacle in @lot.obstacles { obstacles.push([obstacle.name, "{@lost_stalls[i]}"]) }
+  for i, stall in @stalls {
+    kind = if stall.is_accessible { "accessible" } else { "standard" }
+    stalls.push(["{i + 1}"] + extent(stall.area) + ["opens {stall.front}", kind])
+  }
+
+  unicode.format_table(summary, [])
+    + section("Entrances", entrances)
+    + section("Stalls lost to each obstacle", obstacles)
+    + section("Aisles", @aisles.map(aisle => aisle_cells(aisle)))
+    + section("Stalls", stalls)
+    + section("Paint lines", @paint.map(line => line_cells(line)))
+}
+
+fn section(title: Str, cells: [List<Text>]) -> Text {
+  if cells.is_empty() { return "" }
+  "\n{title}\n" + unicode.format_table(cells, []).lines().map(line => "  {line}\n").join("")
+}
+
+fn extent(area: Rect) -> List<Text> {
+  ["x {area.x.low} to {area.x.high}", "y {area.y.low} to {area.y.high}"]
+}
+
+fn aisle_cells(aisle: Aisle) -> List<Text> { ["{aisle.kind}"] + extent(aisle.area) }
+
+fn line_cells(line: Line) -> List<Text> {
+  Segment { from, to } = line.segment()
+  ["({from.x}, {from.y})", "to ({to.x}, {to.y})", "{line.along.length()} cm"]
+}

@@ -2,13 +2,19 @@
 import cli
 import io
 import system
+import ./export
 import ./lots
 import ./reports { Report }
 
 // Lays out rows of parking stalls and aisles in a lot. LOT is a JSON file, or - for standard input.
-data Options { file: cli.FileOrDash }
+data Options {
+  file: cli.FileOrDash,
+  format: Format = :text,  // how to print the plan
+}
 
-Options is cli.Cli { file as "LOT" }
+type Format = text | json
+
+Options is cli.Cli { file as "LOT", format as "-f --format" }
 
 fn complain(exit_code: u8, message: Str) -> u8 {
   io.report(exit_code, "parkplan: {system.unquoted_line(message)}")
@@ -20,9 +26,12 @@ fn main() -> u8 {
   lot = lots.parse(source) catch e { return complain(2, e.message) }
 
   report = Report(lot)
-  io.with_stdout(add => add(report.text())) catch e {
-    return complain(3, "the output is incomplete: {e}")
+  output = match options.format {
+    :text => report.text()
+    :json => export.to_json(report)
   }
+
+  io.with_stdout(add => add(output)) catch e { return complain(3, "the output is incomplete: {e}") }
 
   if report.shortfall() is some(message) { complain(1, message) } else { 0 }
 }

@@ -75,6 +75,21 @@ test "the plan is printed in full" with scenarios {
   })
 }
 
+test "the plan is printed as JSON" with scenarios {
+  with_tool(() => {
+    printed = run_command("lot.json --format json").stdout
+    expect printed.starts_with(
+      `{"stall_count":6,"accessible_count":1,"accessible_requested":1,"paint_length":5610,`
+        + `"pattern":{"rows_along":"x","offset":500,"patterns_tried":64},`
+        + `"entrances":[{"name":"west","open":true,"apron":{"x":[0,0],"y":[500,1100]}}],`
+        + `"obstacles":[{"name":"lamp","stalls_lost":1}],`
+        + `"aisles":[{"kind":"row","x":[0,1000],"y":[500,1100]}],`
+        + `"stalls":[{"x":[0,250],"y":[0,500],"opens":"north","accessible":false},`
+    )
+    expect printed.ends_with(`{"from":[860,1100],"to":[860,1600]}]}` + "\n")
+  })
+}
+
 test "a plan that falls short is still printed, and ends with 1" with scenarios {
   with_tool(() => {
     short = run_command("-", input: small_lot.replace(`"count": 1`, `"count": 9`))

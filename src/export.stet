@@ -1,0 +1,71 @@
+// The report as JSON, for other programs.
+import json { Json }
+import ./geometry { Axis, Rect, Segment }
+import ./layouts { AisleKind, Side }
+import ./paint
+import ./reports { Report }
+
+type Pair = (Int, Int)
+
+data Document {
+  stall_count: Int,
+  accessible_count: Int,
+  accessible_requested: Int,
+  paint_length: Int,
+  pattern: PatternEntry,
+  entrances: List<EntranceEntry>,
+  obstacles: List<ObstacleEntry>,
+  aisles: List<AisleEntry>,
+  stalls: List<StallEntry>,
+  paint_lines: List<LineEntry>,
+}
+
+data PatternEntry { rows_along: Axis, offset: Int, patterns_tried: Int }
+data EntranceEntry { name: Text, open: Bool, apron: Extent? }
+data ObstacleEntry { name: Text, stalls_lost: Int }
+data AisleEntry { kind: AisleKind, x: Pair, y: Pair }
+data StallEntry { x: Pair, y: Pair, opens: Side, accessible: Bool }
+data LineEntry { from: Pair, to: Pair }
+data Extent { x: Pair, y: Pair }
+
+Document is Json
+
+pub fn to_json(report: Report) -> Text {
+  Report { lot, pattern, patterns_tried, .. } = report
+  document = Document {
+    stall_count: report.stalls.size,
+    accessible_count: report.accessible_count(),
+    accessible_requested: lot.accessible_wanted(),
+    paint_length: paint.total_length(report.paint),
+    pattern: PatternEntry { rows_along: pattern.axis, offset: pattern.offset, patterns_tried },
+    entrances: List.filled_by(lot.entrances.size, i => EntranceEntry {
+      name: lot.entrances[i].name,
+      open: report.is_open(i),
+      apron: report.aprons
+        .first_where(apron => apron.entrance == i)
+        .map(apron => extent(apron.area)),
+    }),
+    obstacles: List.filled_by(lot.obstacles.size, i => ObstacleEntry {
+      name: lot.obstacles[i].name,
+      stalls_lost: report.lost_stalls[i],
+    }),
+    aisles: report.aisles.map(aisle => {
+      Extent { x, y } = extent(aisle.area)
+      AisleEntry { kind: aisle.kind, x, y }
+    }),
+    stalls: report.stalls.map(stall => {
+      Extent { x, y } = extent(stall.area)
+      StallEntry { x, y, opens: stall.front, accessible: stall.is_accessible }
+    }),
+    paint_lines: report.paint.map(line => {
+      Segment { from, to } = line.segment()
+      LineEntry { from: (from.x, from.y), to: (to.x, to.y) }
+    }),
+  }
+
+  json.encode(document) + "\n"
+}
+
+fn extent(area: Rect) -> Extent {
+  Extent { x: (area.x.low, area.x.high), y: (area.y.low, area.y.high) }
+}

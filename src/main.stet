@@ -2,6 +2,7 @@
 import cli
 import io
 import system
+import ./drawing
 import ./export
 import ./lots
 import ./reports { Report }
@@ -12,7 +13,7 @@ data Options {
   format: Format = :text,  // how to print the plan
 }
 
-type Format = text | json
+type Format = text | json | svg
 
 Options is cli.Cli { file as "LOT", format as "-f --format" }
 
@@ -29,6 +30,7 @@ fn main() -> u8 {
   output = match options.format {
     :text => report.text()
     :json => export.to_json(report)
+    :svg => drawing.to_svg(report)
   }
 
   io.with_stdout(add => add(output)) catch e { return complain(3, "the output is incomplete: {e}") }

@@ -90,6 +90,16 @@ test "the plan is printed as JSON" with scenarios {
   })
 }
 
+test "the plan is drawn with north up, and names are escaped" with scenarios {
+  with_tool(() => {
+    drawn = run_command("- -f svg", input: small_lot.replace("lamp", "<lamp> & post")).stdout
+    expect drawn.starts_with("<svg ") and drawn.ends_with("</svg>\n")
+    expect drawn.count("<line ") == 10 + 1  // The paint lines, and the entrance.
+    expect drawn.contains("<rect x='0' y='-1600' width='360' height='500' fill='#2166c4'/>")
+    expect drawn.contains(">&lt;lamp&gt; &amp; post: 1 lost<")
+  })
+}
+
 test "a plan that falls short is still printed, and ends with 1" with scenarios {
   with_tool(() => {
     short = run_command("-", input: small_lot.replace(`"count": 1`, `"count": 9`))

@@ -1,0 +1,120 @@
+// The report as an SVG drawing, with north up. SVG's y runs down, so every y is negated.
+import markup
+import printf
+import ./geometry { Point, Polygon, Rect, Segment, Span }
+import ./lots { Entrance, Obstacle }
+import ./paint
+import ./reports { Report }
+
+pub fn to_svg(report: Report) -> Text {
+  lot = report.lot
+  bounds = lot.boundary.bounds
+  font_size = max(bounds.x.length(), bounds.y.length()).ceil_div(60)
+  stroke = lot.stall_width.ceil_div(25)
+
+  var ground = report.aprons.map(apron => patch(apron.area, "#737a82"))
+  ground += report.aisles.map(aisle => patch(aisle.area, "#737a82"))
+  for stall in report.stalls {
+    if stall.is_accessible { ground.push(patch(stall.area, "#2166c4")) }
+  }
+
+  var marks = report.paint.map(each => line(each.segment(), "#ffffff", stroke))
+  var labels = List<Html>()
+  for i, entrance in lot.entrances {
+    marks.push(
+      line(gateway(entrance), if report.is_open(i) { "#f5b800" } else { "#d62828" }, 4 * stroke)
+    )
+    Segment { from, to } = gateway(entrance)
+    labels.push(label(Point { x: (from.x + to.x) / 2, y: (from.y + to.y) / 2 }, entrance.name))
+  }
+
+  for i, obstacle in lot.obstacles {
+    marks.push(shape(obstacle))
+    if report.lost_stalls[i] > 0 {
+      labels.push(label(top_of(obstacle), "{obstacle.name}: {report.lost_stalls[i]} lost"))
+    }
+  }
+
+  if lot.accessible is some(request) {
+    marks.push(disc(request.doorway, 6 * stroke, "#7ab8ff"))
+    labels.push(label(request.doorway, "doorway"))
+  }
+
+  caption =
+    "{report.stalls.size.with_noun("stall", "stalls")}, {report.accessible_count()} accessible, "
+      + "{paint.total_length(report.paint).with_commas()} cm of paint"
+  labels.push(
+    label(
+      Point { x: (bounds.x.low + bounds.x.high) / 2, y: bounds.y.high + 2 * font_size },
+      caption,
+    )
+  )
+
+  margin = 5 * font_size
+  view = Rect { x: widened(bounds.x, margin), y: widened(bounds.y, margin) }
+  drawing: Html = """
+    <svg xmlns="http://www.w3.org/2000/svg" viewBox="{view.x.low} {-view.y.high} {view.x.length()} {view.y.length()}">
+    <clipPath id="lot">{area(lot.boundary, "#000000")}</clipPath>
+    {patch(view, "#eef2e6")}{area(lot.boundary, "#4a5057")}
+    <g clip-path="url(#lot)">{ground}</g>
+    {marks}
+    <g font-family="sans-serif" font-size="{font_size}" text-anchor="middle" paint-order="stroke" stroke="#ffffff" stroke-width="{font_size / 4}" stroke-linejoin="round">{labels}</g>
+    </svg>
+    """
+  "{drawing.text()}\n"
+}
+
+fn widened(span: Span, margin: Int) -> Span {
+  Span { low: span.low - margin, high: span.high + margin }
+}
+
+// The part of the edge that's between the gateposts, to the nearest centimeter or so.
+fn gateway(entrance: Entrance) -> Segment {
+  Segment { from: post(entrance, entrance.gap.low), to: post(entrance, entrance.gap.high) }
+}
+
+fn post(entrance: Entrance, at: Int) -> Point {
+  depth = entrance.edge.shadow(entrance.axis, Span { low: at, high: at }).low
+  Point.oriented(entrance.axis, depth, at)
+}
+
+fn top_of(obstacle: Obstacle) -> Point {
+  match obstacle.shape {
+    :circle(circle) => Point { x: circle.center.x, y: circle.center.y + circle.radius }
+    :polygon(polygon) => Point {
+      x: (polygon.bounds.x.low + polygon.bounds.x.high) / 2,
+      y: polygon.bounds.y.high,
+    }
+  }
+}
+
+fn shape(obstacle: Obstacle) -> Html {
+  match obstacle.shape {
+    :circle(circle) => disc(circle.center, circle.radius, "#5fb35f")
+    :polygon(polygon) => area(polygon, "#b08d62")
+  }
+}
+
+fn patch(rect: Rect, color: Str) -> Html {
+  Rect { x, y } = rect
+  "<rect x='{x.low}' y='{-y.high}' width='{x.length()}' height='{y.length()}' fill='{color}'/>"
+}
+
+fn area(polygon: Polygon, color: Str) -> Html {
+  points = polygon.edges.map(edge => "{edge.from.x},{-edge.from.y}").join(" ")
+  "<polygon points='{points}' fill='{color}'/>"
+}
+
+fn disc(center: Point, radius: Int, color: Str) -> Html {
+  "<circle cx='{center.x}' cy='{-center.y}' r='{radius}' fill='{color}'/>"
+}
+
+fn line(segment: Segment, color: Str, width: Int) -> Html {
+  Segment { from, to } = segment
+  "<line x1='{from.x}' y1='{-from.y}' x2='{to.x}' y2='{-to.y}' stroke='{color}' stroke-width='{width}'/>"
+}
+
+// XML has no way to write most control characters, even escaped.
+fn label(above: Point, words: Str) -> Html {
+  "<text x='{above.x}' y='{-above.y}' dy='-0.5em'>{printf.replace_control_chars(words)}</text>"
+}

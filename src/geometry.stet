@@ -92,9 +92,21 @@ pub fn Segment.meets(self, other: Segment) -> Bool {
     and other.side(@from).sign() * other.side(@to).sign() <= 0
 }
 
+// Whether the point (x / scale, y / scale) is strictly inside the area.
+spec fn is_inside(area: Rect, x: Int, y: Int, scale: Int) -> Bool {
+  scale * area.x.low < x < scale * area.x.high and scale * area.y.low < y < scale * area.y.high
+}
+
 // Whether any part of the segment is strictly inside the rectangle.
 pub fn Segment.enters(self, area: Rect) -> Bool {
   require not area.is_empty(), @from != @to
+
+  // If it says no, then no mix of the two ends, in any proportion, is inside.
+  claim every near: Int, far: Int {
+    if not result and near >= 0 and far >= 0 and near + far > 0 {
+      not is_inside(area, near * @from.x + far * @to.x, near * @from.y + far * @to.y, near + far)
+    }
+  }
 
   for axis in Axis.all {
     if @on(axis).high <= area.on(axis).low or @on(axis).low >= area.on(axis).high { return false }
@@ -207,9 +219,39 @@ pub fn Polygon.encloses(self, area: Rect) -> Bool {
   not @edges.any(edge => edge.enters(area)) and @surrounds_center(area)
 }
 
+spec fn squared(n: Int) -> Int { n * n }
+
+// No point `at / scale` of the span is nearer to `from` than `distance_to` says.
+proof fn no_nearer(span: Span, from: Int, at: Int, scale: Int) {
+  spec gap = max(max(span.low - from, from - span.high), 0)
+  claim if scale > 0 and scale * span.low < at < scale * span.high {
+    squared(at - scale * from) >= squared(scale) * squared(gap)
+  }
+
+  if scale > 0 and scale * span.low < at < scale * span.high {
+    prove 0 <= scale * gap <= (at - scale * from).abs()
+    squares_rise(scale * gap, at - scale * from)
+  }
+}
+
+proof fn squares_rise(small: Int, large: Int) {
+  require 0 <= small <= large.abs()
+  claim squared(small) <= squared(large)
+}
+
 pub data Circle { center: Point, radius: Int }
 
 pub fn Circle.overlaps(self, area: Rect) -> Bool {
+  // If it says no, then no point (x / scale, y / scale) of the area is inside the circle.
+  claim every x: Int, y: Int, scale: Int {
+    if not result and scale > 0 and is_inside(area, x, y, scale) {
+      squared(x - scale * @center.x) + squared(y - scale * @center.y) >= squared(scale * @radius)
+    }
+  } by {
+    no_nearer(area.x, @center.x, x, scale)
+    no_nearer(area.y, @center.y, y, scale)
+  }
+
   area.squared_distance_to(@center) < @radius * @radius
 }
 

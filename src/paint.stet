@@ -1,6 +1,6 @@
 // The lines to paint. Each stall has a line along both sides and its back, and an open front.
-import ./geometry { Axis, Point, Segment, Span }
-import ./layouts { Side, Stall }
+import ./geometry { Axis, Point, Rect, Segment, Span }
+import ./layouts { Stall }
 
 // A line that runs along `axis`, at `at` on the other one.
 pub data Line { axis: Axis, at: Int, along: Span }
@@ -12,24 +12,85 @@ pub fn Line.segment(self) -> Segment {
   }
 }
 
+// One centimeter of a line, from `along` to `along + 1`.
+data Mark { axis: Axis, at: Int, along: Int }
+
+spec fn covers(line: Line, mark: Mark) -> Bool {
+  line.axis == mark.axis and line.at == mark.at and line.along.low <= mark.along < line.along.high
+}
+
+spec fn is_painted(lines: [Line], mark: Mark) -> Bool {
+  any line in lines { covers(line, mark) }
+}
+
+// Whether the mark is on one of the stall's four sides, other than its front.
+spec fn needs_paint(stall: Stall, mark: Mark) -> Bool {
+  Rect { x, y } = stall.area
+  match mark.axis {
+    :x => x.low <= mark.along < x.high
+      and ((mark.at == y.low and stall.front != :south)
+        or (mark.at == y.high and stall.front != :north))
+    :y => y.low <= mark.along < y.high
+      and ((mark.at == x.low and stall.front != :west)
+        or (mark.at == x.high and stall.front != :east))
+  }
+}
+
 // The stalls' lines, with those that overlap or continue each other made into one.
-pub fn lines(stalls: [Stall]) -> List<Line> { merged(stalls.flat_map(stall => outline(stall))) }
+pub fn lines(stalls: [Stall]) -> List<Line> {
+  // Just what the stalls need is painted, and no centimeter is in two lines.
+  claim every mark: Mark {
+    is_painted(result, mark) == any stall in stalls { needs_paint(stall, mark) }
+  }
+
+  claim every mark: Mark {
+    every i in 0..result.size {
+      every j in 0..i { not (covers(result[i], mark) and covers(result[j], mark)) }
+    }
+  }
+
+  merged(stalls.flat_map(stall => outline(stall)))
+}
 
 pub fn total_length(lines: [Line]) -> Int { lines.sum(line => line.along.length()) }
 
 fn outline(stall: Stall) -> List<Line> {
-  Side.all.filter(side => side != stall.front).map(side => edge(stall, side))
+  claim every mark: Mark { is_painted(result, mark) == needs_paint(stall, mark) }
+
+  Rect { x, y } = stall.area
+  var found = List<Line>()
+  if stall.front != :south { found.push(Line { axis: :x, at: y.low, along: x }) }
+  if stall.front != :north { found.push(Line { axis: :x, at: y.high, along: x }) }
+  if stall.front != :west { found.push(Line { axis: :y, at: x.low, along: y }) }
+  if stall.front != :east { found.push(Line { axis: :y, at: x.high, along: y }) }
+  found
 }
 
-fn edge(stall: Stall, side: Side) -> Line {
-  depth = stall.area.on(side.axis)
-  at = if side.is_high { depth.high } else { depth.low }
-  Line { axis: side.axis.other(), at, along: stall.area.on(side.axis.other()) }
+fn sort_key(line: Line) -> (Int, Int, Int) { (Int(line.axis), line.at, line.along.low) }
+
+// Whether `a` sorts before `b`, and doesn't reach it.
+spec fn is_before(a: Line, b: Line) -> Bool {
+  sort_key(a) <= sort_key(b) and (a.axis != b.axis or a.at != b.at or a.along.high < b.along.low)
 }
 
 fn merged(pieces: [Line]) -> List<Line> {
+  claim every mark: Mark { is_painted(result, mark) == is_painted(pieces, mark) }
+  claim every i in 0..result.size {
+    every j in 0..i { is_before(result[j], result[i]) }
+  }
+
+  sorted = pieces.sorted_by(line => sort_key(line))
   var found = List<Line>()
-  for piece in pieces.sorted_by(line => (Int(line.axis), line.at, line.along.low)) {
+  for done, piece in sorted {
+    invariant every mark: Mark { is_painted(found, mark) == is_painted(sorted[..done], mark) }
+    invariant every i in 0..found.size {
+      every j in 0..i { is_before(found[j], found[i]) }
+    }
+
+    invariant every line in found {
+      every later in sorted[done..] { sort_key(line) <= sort_key(later) }
+    }
+
     if edit found.last() is some(last)
         and last.axis == piece.axis
         and last.at == piece.at

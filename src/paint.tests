@@ -1,3 +1,4 @@
+import ./layouts { Side }
 import ./samples { rect }
 
 test "a stall has two sides and a back" {

@@ -11,8 +11,18 @@ import ./stalls
 
 pub data Plan { pattern: Pattern, layout: Layout, patterns_tried: Int }
 
+spec fn accessible_in(layout: Layout) -> Int { layout.stalls.count(stall => stall.is_accessible) }
+
+spec fn is_no_worse(chosen: Layout, other: Layout) -> Bool {
+  accessible_in(chosen) > accessible_in(other)
+    or (accessible_in(chosen) == accessible_in(other) and chosen.stalls.size >= other.stalls.size)
+}
+
 pub fn plan(lot: Lot) -> Plan {
   claim audit.find_fault(lot, result.layout) is none
+
+  // No layout that was tried has more accessible stalls, or as many of those and more in all.
+  claim every pattern in rows.patterns(lot) { is_no_worse(result.layout, lay_out(lot, pattern)) }
 
   patterns = rows.patterns(lot)
   scores = parallel.map(patterns, pattern => ranking.score(lot, lay_out(lot, pattern)))

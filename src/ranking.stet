@@ -6,6 +6,9 @@ import ./lots { Lot }
 pub data Score { accessible: Int, stalls: Int, farthest: Int }
 
 pub fn score(lot: Lot, layout: Layout) -> Score {
+  claim result.accessible == layout.stalls.count(stall => stall.is_accessible)
+  claim result.stalls == layout.stalls.size
+
   var farthest = 0
   if lot.accessible is some(request) {
     for stall in layout.stalls {

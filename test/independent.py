@@ -1,0 +1,176 @@
+#!/usr/bin/env python3
+"""Runs the built program on made-up lots, and checks what it prints against the spec.
+
+Nothing here shares a method with the program. Shapes are compared by clipping them and measuring
+their area in exact fractions, and paint is counted a centimeter at a time.
+"""
+import json
+import math
+import os
+import random
+import subprocess
+from fractions import Fraction
+
+
+def area_within(corners, box):
+    for axis, name in enumerate("xy"):
+        for limit, sign in zip(box[name], (1, -1)):
+            kept = []
+            for a, b in zip(corners, corners[1:] + corners[:1]):
+                da, db = sign * (a[axis] - limit), sign * (b[axis] - limit)
+                if da >= 0:
+                    kept.append(a)
+                if da * db < 0:
+                    kept.append([p + (q - p) * Fraction(da) / (da - db) for p, q in zip(a, b)])
+            corners = kept
+    pairs = zip(corners, corners[1:] + corners[:1])
+    return abs(sum(a[0] * b[1] - a[1] * b[0] for a, b in pairs)) / Fraction(2)
+
+
+def size(box):
+    return [box[name][1] - box[name][0] for name in "xy"]
+
+
+def shared(a, b):
+    """How much two boxes have in common in their thinner direction. It's 0 if they only touch."""
+    return min(min(a[name][1], b[name][1]) - max(a[name][0], b[name][0]) for name in "xy")
+
+
+def squared_distance(point, box):
+    return sum((at - min(max(at, box[name][0]), box[name][1])) ** 2 for at, name in zip(point, "xy"))
+
+
+def check_clear(lot, box):
+    assert area_within(lot["boundary"], box) == math.prod(size(box)), ("outside the lot", box)
+    for obstacle in lot["obstacles"]:
+        if "corners" in obstacle:
+            assert area_within(obstacle["corners"], box) == 0, ("on an obstacle", box)
+        else:
+            assert squared_distance(obstacle["center"], box) >= obstacle["radius"] ** 2, box
+
+
+def sides(box):
+    (left, right), (bottom, top) = box["x"], box["y"]
+    return {
+        "south": ((left, bottom), (right, bottom)),
+        "north": ((left, top), (right, top)),
+        "west": ((left, bottom), (left, top)),
+        "east": ((right, bottom), (right, top)),
+    }
+
+
+def centimeters(start, end):
+    if start[1] == end[1]:
+        return [("x", x, start[1]) for x in range(start[0], end[0])]
+    return [("y", start[0], y) for y in range(start[1], end[1])]
+
+
+def check_aisles(lot, plan):
+    width, aisles, reached = lot["aisle_width"], plan["aisles"], []
+    for given, found in zip(lot["entrances"], plan["entrances"], strict=True):
+        if found["open"]:
+            posts = {name: sorted([given["from"][i], given["to"][i]]) for i, name in enumerate("xy")}
+            assert shared(found["apron"], posts) >= -5, "an apron is away from its entrance"
+            reached += [aisle for aisle in aisles if shared(aisle, found["apron"]) == 0]
+    for aisle in reached:  # The list grows as it's walked.
+        reached += [each for each in aisles if each not in reached and shared(aisle, each) >= width]
+    for aisle in aisles:
+        assert min(size(aisle)) >= width and aisle in reached, ("narrow or cut off", aisle)
+        check_clear(lot, aisle)
+
+
+def check_stalls(lot, plan):
+    stalls, request = plan["stalls"], lot["accessible"]
+    for i, stall in enumerate(stalls):
+        wanted = [request["width"] if stall["accessible"] else lot["stall_width"], lot["stall_depth"]]
+        assert size(stall) == (wanted if stall["opens"] in ("north", "south") else wanted[::-1])
+        check_clear(lot, stall)
+        assert all(shared(stall, other) <= 0 for other in stalls[:i] + plan["aisles"]), stall
+        front = sides(stall)[stall["opens"]]
+        assert any(all(squared_distance(end, aisle) == 0 for end in front) for aisle in plan["aisles"])
+        if stall["accessible"] and "max_distance" in request:
+            assert squared_distance(request["doorway"], stall) <= request["max_distance"] ** 2
+    assert plan["stall_count"] == len(stalls)
+    assert plan["accessible_count"] == sum(stall["accessible"] for stall in stalls) <= request["count"]
+
+
+def check_paint(plan):
+    needed = set()
+    for stall in plan["stalls"]:
+        for name, side in sides(stall).items():
+            if name != stall["opens"]:
+                needed.update(centimeters(*side))
+    painted = [mark for line in plan["paint_lines"] for mark in centimeters(line["from"], line["to"])]
+    assert set(painted) == needed and plan["paint_length"] == len(painted) == len(needed)
+
+
+def made_up_lot(rng):
+    """A star-shaped lot at any angle, which is sometimes tiny, and sometimes far from the origin."""
+    unit = rng.choice([2, 7, 100])
+    origin = rng.choice([0, 99_990_000, -99_990_000])
+    aisle = rng.randint(4 * unit, 7 * unit)
+
+    def anywhere():
+        return [origin + rng.randint(-25 * unit, 25 * unit) for _ in "xy"]
+
+    count, turn, boundary = rng.randint(4, 8), rng.choice([0, math.pi / 4, rng.random()]), []
+    for i in range(count):
+        angle, reach = turn + 2 * math.pi * i / count, rng.choice([30, rng.uniform(14, 35)]) * unit
+        boundary.append([origin + round(reach * f(angle)) for f in (math.cos, math.sin)])
+
+    entrances = []
+    for i in rng.sample(range(count), rng.randint(1, 3)):
+        a, b = boundary[i - 1], boundary[i]
+        part = min((aisle + rng.choice([3, 3 * unit])) / math.dist(a, b), 1)
+        start = rng.uniform(0, 1 - part)
+        posts = [[round(p + (q - p) * t) for p, q in zip(a, b)] for t in (start, start + part)]
+        entrances.append({"name": "gate", "from": posts[0], "to": posts[1]})
+
+    obstacles = [
+        {"name": "tree", "center": anywhere(), "radius": rng.randint(1, 2 * unit)}
+        for _ in range(rng.randint(0, 6))
+    ]
+    for x, y in [anywhere() for _ in range(rng.randint(0, 2))]:
+        hook = [(0, 0), (9, 1), (9, 2), (1, 2), (1, 8), (0, 8)]
+        obstacles.append({"name": "wall", "corners": [[x + i * unit, y + j * unit] for i, j in hook]})
+
+    request = {"count": rng.randint(0, 5), "width": 4 * unit, "doorway": anywhere()}
+    if rng.random() < 0.5:
+        request["max_distance"] = rng.randint(unit, 20 * unit)
+    return {
+        "boundary": boundary[:: rng.choice([1, -1])],
+        "obstacles": obstacles,
+        "entrances": entrances,
+        "stall_width": rng.randint(2 * unit, 3 * unit),
+        "stall_depth": rng.randint(4 * unit, 8 * unit),
+        "aisle_width": aisle,
+        "accessible": request,
+        "step": unit,
+    }
+
+
+def main():
+    seeds, with_stalls = range(int(os.environ.get("LOTS", 100))), 0
+    for seed in seeds:
+        lot = made_up_lot(random.Random(seed))
+        command = [os.environ["PROGRAM"], "-", "--format", "json"]
+        run = subprocess.run(command, input=json.dumps(lot), capture_output=True, text=True)
+        try:
+            assert run.returncode in (0, 1), run.stderr
+            plan = json.loads(run.stdout)
+            is_met = plan["stalls"] and plan["accessible_count"] == lot["accessible"]["count"]
+            assert run.returncode == (0 if is_met else 1)
+            check_aisles(lot, plan)
+            check_stalls(lot, plan)
+            check_paint(plan)
+        except AssertionError:
+            print(f"lot {seed}: {json.dumps(lot)}")
+            raise
+        with_stalls += bool(plan["stalls"])
+
+    # A planner that never placed a stall would pass everything above.
+    print(f"{with_stalls} of {len(seeds)} lots have stalls")
+    assert with_stalls >= 0.8 * len(seeds)
+
+
+main()

@@ -1,56 +1,56 @@
 // Finds the ways that a full-width driveway can start from an entrance.
 import ./clearance { clear_spans }
-import ./geometry { Rect, Span }
+import ./geometry { Axis, Rect, Span }
 import ./lots { Entrance, Lot }
 
 // Driveways are tried at about this many positions for each aisle's width of an entrance.
 const tries_per_width = 12
 
-// `landing` is the first aisle-wide square that's inside the lot, and `apron` leads to it.
-pub data Approach { apron: Rect, landing: Rect }
+// A way in along `axis`. `landing` is the first aisle-wide square that's inside the lot, and
+// `apron` leads to it.
+pub data Approach { axis: Axis, apron: Rect, landing: Rect }
 
-// Where the driveway's low side can be. It passes between the gateposts or, if a slant makes their
-// gap too small for that, takes in the whole gap.
-fn lane_range(lot: Lot, entrance: Entrance) -> Span {
-  Span.between(entrance.gap.low, entrance.gap.high - lot.aisle_width)
-}
-
-// The entrance's approaches, from one side of it to the other. There are none if it's blocked.
+// The entrance's approaches from one side of it to the other, along the first of its axes that has
+// any. There are none if it's blocked.
 pub fn approaches(lot: Lot, entrance: Entrance) -> List<Approach> {
-  range = lane_range(lot, entrance)
-  var lanes = List<Int>()
-  for lane in range.low..range.high by lot.aisle_width.ceil_div(tries_per_width) {
-    lanes.push(lane)
+  for axis in entrance.axes() {
+    range = lane_range(lot, entrance, axis)
+    var lanes = List<Int>()
+    for lane in range.low..range.high by lot.aisle_width.ceil_div(tries_per_width) {
+      lanes.push(lane)
+    }
+
+    lanes.push(range.high)
+
+    found = lanes.filter_map(lane => approach_at(lot, entrance, axis, lane))
+    if not found.is_empty() { return found }
   }
 
-  lanes.push(range.high)
-  lanes.filter_map(lane => approach_at(lot, entrance, lane))
+  []
+}
+
+// Where the driveway's low side can be. It passes between the gateposts if it can. If a slant makes
+// their gap too small, it's flush with the inner post, so that cars have its full width to swing
+// around that.
+fn lane_range(lot: Lot, entrance: Entrance, axis: Axis) -> Span {
+  gap = entrance.gap(axis)
+  last = gap.high - lot.aisle_width
+  if gap.low <= last { return Span { low: gap.low, high: last } }
+  Span.starting_at(if entrance.inner_post(axis) == gap.low { gap.low } else { last }, 0)
 }
 
 // The approach whose driveway has its low side at `lane`.
-pub fn approach_at(lot: Lot, entrance: Entrance, lane: Int) -> Approach? {
-  if not lane_range(lot, entrance).covers(Span { low: lane, high: lane }) { return none }
+pub fn approach_at(lot: Lot, entrance: Entrance, axis: Axis, lane: Int) -> Approach? {
+  if not lane_range(lot, entrance, axis).covers(Span.starting_at(lane, 0)) { return none }
   band = Span.starting_at(lane, lot.aisle_width)
-  opening = band.intersection(entrance.gap)
-  gate = entrance.edge.shadow(entrance.axis, opening)
+  gate = entrance.edge.shadow(axis, band.intersection(entrance.gap(axis)))
+  start = if entrance.leads_up(axis) { gate.high } else { gate.low - lot.aisle_width }
+  square = Span.starting_at(start, lot.aisle_width)
+  if not clear_spans(lot, axis, band).any(span => span.covers(square)) { return none }
 
-  // A driveway that's wider than the gap clears a slanted edge a little past the gateposts.
-  leeway = lot.aisle_width / 2
-  spans = clear_spans(lot, entrance.axis, band).filter(span => span.length() >= lot.aisle_width)
-  (depth, start) = if entrance.leads_up() {
-    span = try spans.first_where(each => gate.high <= each.low <= gate.high + leeway)
-    (Span { low: gate.low, high: span.low }, span.low)
-  } else {
-    span = try spans.last_where(each => gate.low - leeway <= each.high <= gate.low)
-    (Span { low: span.high, high: gate.high }, span.high - lot.aisle_width)
-  }
-
-  apron = Rect.oriented(entrance.axis, depth, opening)
+  apron = Rect.oriented(axis, gate, band)
   if not apron.is_empty() and is_obstructed(lot, entrance, apron) { return none }
-  Approach {
-    apron,
-    landing: Rect.oriented(entrance.axis, Span.starting_at(start, lot.aisle_width), band),
-  }
+  Approach { axis, apron, landing: Rect.oriented(axis, square, band) }
 }
 
 fn is_obstructed(lot: Lot, entrance: Entrance, apron: Rect) -> Bool {

@@ -5,7 +5,7 @@ import ./samples { lot_of, plain_lot, random_lot, rect, tree }
 test "an entrance of just an aisle's width has one approach" {
   lot = plain_lot(3000, 3000)
   expect approaches(lot, lot.entrances[0])
-    == [Approach { apron: rect(0, 500, 0, 1100), landing: rect(0, 500, 600, 1100) }]
+    == [Approach { axis: :x, apron: rect(0, 500, 0, 1100), landing: rect(0, 500, 600, 1100) }]
 }
 
 test "a post in or just behind an entrance blocks it" {
@@ -20,11 +20,21 @@ test "a driveway slides along a wide entrance to pass a post" {
     == [rect(1350, 2400, 1950, 3000), rect(1400, 2400, 2000, 3000)]
 }
 
-test "on a slanted edge, the driveway takes in the whole entrance" {
+test "a driveway that's wider than a slanted entrance's gap is flush with its inner post" {
   lot = lot_of([(0, 0), (4000, 3000), (0, 3000)], [((2000, 1500), (2480, 1860))])
-  expect approach_at(lot, lot.entrances[0], 2000)
-    == Approach { apron: rect(2000, 1500, 2480, 1950), landing: rect(2000, 1950, 2600, 2550) }
-  expect approach_at(lot, lot.entrances[0], each(1879, 2001)) is none
+  expect approaches(lot, lot.entrances[0]) == [
+    Approach {
+      axis: :y,
+      apron: rect(1880, 1500, 2480, 1860),
+      landing: rect(1880, 1860, 2480, 2460),
+    },
+  ]
+  expect approach_at(lot, lot.entrances[0], :y, each(1879, 1881)) is none
+}
+
+test "a slanted entrance near a corner is entered along the other axis" {
+  lot = lot_of([(0, 0), (6000, 0), (3000, 3100)], [((3200, 2893), (3620, 2459))])
+  expect approaches(lot, lot.entrances[0]).map(approach => approach.axis) == [:y]
 }
 
 test "every approach passes the audit" (seed: u32) {
@@ -34,7 +44,7 @@ test "every approach passes the audit" (seed: u32) {
       layout = Layout {
         stalls: [],
         aisles: [Aisle { area: approach.landing, kind: :driveway }],
-        aprons: [Apron { entrance: i, area: approach.apron }],
+        aprons: [Apron { entrance: i, axis: approach.axis, area: approach.apron }],
       }
 
       expect audit.find_fault(lot, layout) is none

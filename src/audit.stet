@@ -53,18 +53,22 @@ fn is_connected(lot: Lot, aisle: Aisle, earlier: [Aisle], aprons: [Apron]) -> Bo
 
 fn leads_into(lot: Lot, apron: Apron, aisle: Aisle) -> Bool {
   entrance = lot.entrances[apron.entrance]
-  width = apron.area.on(entrance.axis.other())
-  if not entrance.gap.covers(width) or not aisle.area.on(entrance.axis.other()).covers(width) {
+  axis = apron.axis
+  width = apron.area.on(axis.other())
+  if width.length() < lot.aisle_width or not aisle.area.on(axis.other()).covers(width) {
     return false
   }
 
-  // An entrance is at least an aisle wide, but a slanted one's gap can be less.
-  if width.length() < min(lot.aisle_width, entrance.gap.length()) { return false }
+  // An entrance is at least an aisle wide, but a slanted one's gap can be less. Then nothing but a
+  // driveway that's flush with the inner gatepost leaves a full width to pass that by.
+  gap = entrance.gap(axis)
+  is_flush = width.covers(gap) and [width.low, width.high].has(entrance.inner_post(axis))
+  if not entrance.axes().has(axis) or not (gap.covers(width) or is_flush) { return false }
 
-  depth = apron.area.on(entrance.axis)
-  run = aisle.area.on(entrance.axis)
-  meets_aisle = if entrance.leads_up() { depth.high == run.low } else { depth.low == run.high }
-  if not meets_aisle or not depth.covers(entrance.edge.shadow(entrance.axis, width)) {
+  depth = apron.area.on(axis)
+  run = aisle.area.on(axis)
+  meets_aisle = if entrance.leads_up(axis) { depth.high == run.low } else { depth.low == run.high }
+  if not meets_aisle or not depth.covers(entrance.edge.shadow(axis, width.intersection(gap))) {
     return false
   }
 

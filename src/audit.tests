@@ -6,7 +6,7 @@ fn sound_layout() -> Layout {
   Layout {
     stalls: [Stall { area: rect(0, 0, 250, 500), front: :north }],
     aisles: [Aisle { area: rect(0, 500, 2000, 1100), kind: :row }],
-    aprons: [Apron { entrance: 0, area: rect(0, 500, 0, 1100) }],
+    aprons: [Apron { entrance: 0, axis: :x, area: rect(0, 500, 0, 1100) }],
   }
 }
 
@@ -68,7 +68,7 @@ test "an apron has to lead from between the gateposts to its aisle" {
   var layout = Layout {
     stalls: [],
     aisles: [Aisle { area: rect(110, 500, 2000, 1100), kind: :driveway }],
-    aprons: [Apron { entrance: 0, area: rect(50, 500, 110, 1100) }],
+    aprons: [Apron { entrance: 0, axis: :x, area: rect(50, 500, 110, 1100) }],
   }
 
   expect find_fault(lot, layout) is none
@@ -81,4 +81,16 @@ test "an apron has to lead from between the gateposts to its aisle" {
     rect(40, 499, 110, 1099),
   )
   expect find_fault(lot, layout) == :aisle_cut_off
+}
+
+test "a slanted entrance isn't pinched between its inner post and the driveway's far side" {
+  lot = lot_of([(0, 0), (4000, 3000), (0, 3000)], [((2000, 1500), (2480, 1860))])
+  (left, right) = each((1880, 2480), (2000, 2480), (2000, 2600))
+  layout = Layout {
+    stalls: [],
+    aisles: [Aisle { area: rect(right - 600, 1950, right, 3000), kind: :driveway }],
+    aprons: [Apron { entrance: 0, axis: :y, area: rect(left, 1500, right, 1950) }],
+  }
+
+  expect find_fault(lot, layout) == if left == 1880 { none } else { :aisle_cut_off }
 }

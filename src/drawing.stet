@@ -70,12 +70,9 @@ fn widened(span: Span, margin: Int) -> Span {
 
 // The part of the edge that's between the gateposts, to the nearest centimeter or so.
 fn gateway(entrance: Entrance) -> Segment {
-  Segment { from: post(entrance, entrance.gap.low), to: post(entrance, entrance.gap.high) }
-}
-
-fn post(entrance: Entrance, at: Int) -> Point {
-  depth = entrance.edge.shadow(entrance.axis, Span { low: at, high: at }).low
-  Point.oriented(entrance.axis, depth, at)
+  Rect { x, y } = entrance.posts
+  (left, right) = if entrance.edge.is_rising() { (y.low, y.high) } else { (y.high, y.low) }
+  Segment { from: Point { x: x.low, y: left }, to: Point { x: x.high, y: right } }
 }
 
 fn top_of(obstacle: Obstacle) -> Point {

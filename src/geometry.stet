@@ -71,6 +71,13 @@ pub data Segment { from: Point, to: Point }
 
 pub fn Segment.on(self, axis: Axis) -> Span { Span.between(@from.on(axis), @to.on(axis)) }
 
+pub fn Segment.longer_axis(self) -> Axis {
+  if @on(:x).length() >= @on(:y).length() { :x } else { :y }
+}
+
+// Whether a slanted segment's y goes up with its x.
+pub fn Segment.is_rising(self) -> Bool { (@to.x > @from.x) == (@to.y > @from.y) }
+
 pub fn Segment.squared_length(self) -> Int {
   (@to.x - @from.x) * (@to.x - @from.x) + (@to.y - @from.y) * (@to.y - @from.y)
 }

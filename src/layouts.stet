@@ -30,10 +30,10 @@ pub type AisleKind = row | cross | driveway
 
 pub data Aisle { area: Rect, kind: AisleKind }
 
-// The ground between an entrance, by its index in the lot, and the square end of its driveway. It
-// has no depth on an edge that runs along an axis. On a slanted one, a corner of it is in the
-// street.
-pub data Apron { entrance: Size, area: Rect }
+// The ground between an entrance, by its index in the lot, and the square end of a driveway that
+// runs along `axis`. It has no depth on an edge that's square to that. On a slanted one, a corner
+// of it is in the street.
+pub data Apron { entrance: Size, axis: Axis, area: Rect }
 
 // The aisles are in driving order: each starts at an apron, or joins an earlier one.
 pub data Layout { stalls: List<Stall>, aisles: List<Aisle>, aprons: List<Apron> }

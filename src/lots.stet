@@ -22,9 +22,8 @@ pub data Lot {
 
 pub data Obstacle { name: Text, shape: Shape }
 
-// A gap in an edge of the boundary. Cars drive in along `axis`, which is the one that's closer to
-// square with the edge, and `gap` is the stretch of the other axis between the gateposts.
-pub data Entrance { name: Text, edge: Segment, axis: Axis, gap: Span }
+// An opening in an edge of the boundary. The gateposts are at opposite corners of `posts`.
+pub data Entrance { name: Text, edge: Segment, posts: Rect }
 
 pub data AccessibleRequest { count: Size, width: Length, doorway: Point, max_distance: Length? }
 
@@ -32,8 +31,24 @@ pub fn Lot.accessible_wanted(self) -> Int {
   if @accessible is some(request) { request.count } else { 0 }
 }
 
-// Whether the lot is on the edge's high side, so that cars drive in as their coordinate rises.
-pub fn Entrance.leads_up(self) -> Bool { @edge.left_is_high(@axis) }
+// The axes that cars can drive in along, beginning with the one that's closer to square with the
+// edge. The other would only hug the fence, unless the edge is well slanted.
+pub fn Entrance.axes(self) -> List<Axis> {
+  long = @edge.longer_axis()
+  is_slanted = 3 * @edge.on(long.other()).length() >= @edge.on(long).length()
+  if is_slanted { [long.other(), long] } else { [long.other()] }
+}
+
+// The stretch between the gateposts, as a car that's driving along the axis sees it.
+pub fn Entrance.gap(self, axis: Axis) -> Span { @posts.on(axis.other()) }
+
+// Whether cars drive in toward the axis's high end.
+pub fn Entrance.leads_up(self, axis: Axis) -> Bool { @edge.left_is_high(axis) }
+
+// The end of the gap whose gatepost a car passes last, on a slanted edge.
+pub fn Entrance.inner_post(self, axis: Axis) -> Int {
+  if @edge.is_rising() == @leads_up(axis) { @gap(axis).high } else { @gap(axis).low }
+}
 
 type Pair = (Coordinate, Coordinate)
 
@@ -115,7 +130,7 @@ fn read_entrance(path: Str, entry: EntranceEntry, boundary: Polygon, aisle_width
   edge = boundary.edges.first_where(each => is_near(each, posts.from) and is_near(each, posts.to))
     else fail invalid(path, "both gateposts must be on the same edge of the boundary")
 
-  side: Axis = if edge.on(:x).length() >= edge.on(:y).length() { :x } else { :y }
+  side = edge.longer_axis()
   gap = posts.on(side).intersection(edge.on(side))
 
   // Along a slanted edge, the entrance is longer than its gap by the edge's own ratio.
@@ -125,7 +140,11 @@ fn read_entrance(path: Str, entry: EntranceEntry, boundary: Polygon, aisle_width
     fail invalid(path, "the entrance is narrower than an aisle")
   }
 
-  Entrance { name: entry.name, edge, axis: side.other(), gap }
+  Entrance {
+    name: entry.name,
+    edge,
+    posts: Rect.oriented(side, gap, edge.shadow(side.other(), gap)),
+  }
 }
 
 fn is_near(edge: Segment, post: Point) -> Bool {

@@ -26,8 +26,12 @@ test "a lot file is read" {
   expect lot.accessible_wanted() == 2 and lot.step == 50
 
   [south, east] = lot.entrances else panic("expected two entrances")
-  expect south.axis == :y and south.leads_up() and south.gap == Span { low: 1000, high: 1700 }
-  expect east.axis == :x and not east.leads_up() and east.gap == Span { low: 1000, high: 1570 }
+  expect south.axes() == [:y]
+    and south.leads_up(:y)
+    and south.gap(:y) == Span { low: 1000, high: 1700 }
+  expect east.axes() == [:x, :y] and not east.leads_up(:x) and east.leads_up(:y)
+  expect east.gap(:x) == Span { low: 1000, high: 1570 }
+  expect east.inner_post(:x) == 1000 and east.inner_post(:y) == 4524
 }
 
 test "an entrance has to be on the boundary" {

@@ -65,35 +65,36 @@ pub fn connect(lot: Lot, axis: Axis, bays: [Bay]) -> List<Branch> {
 
 fn Builder.add_driveway(edit self, lot: Lot, index: Size) {
   entrance = lot.entrances[index]
+  first = approaches(lot, entrance).first() else return
+  axis = first.axis
   choices =
-    @grid.positions_on(entrance.axis.other()).filter_map(lane => approach_at(lot, entrance, lane))
-  if choices.is_empty() { return }
+    @grid.positions_on(axis.other()).filter_map(lane => approach_at(lot, entrance, axis, lane))
 
   var search = Search(@grid)
   for choice, approach in choices {
     cell = @first_cell(entrance, approach) else continue
-    pose = Pose { cell, is_along: entrance.axis == @grid.axis }
+    pose = Pose { cell, is_along: axis == @grid.axis }
     search.add_start(@grid, pose, @grid.standing_cost(cell), origin: choice)
   }
 
   // With no bay in reach, the driveway is just its landing.
   path = search.path_to_bay(@grid, _ => true) else Path { origin: 0, poses: [] }
   approach = choices[path.origin]
-  @add_branch(:apron(Apron { entrance: index, area: approach.apron }), [approach.landing], path)
+  @add_branch(
+    :apron(Apron { entrance: index, axis, area: approach.apron }),
+    [approach.landing],
+    path,
+  )
 }
 
 // The first cell from the landing inward, which is at most a square away from it.
 fn Builder.first_cell(self, entrance: Entrance, approach: Approach) -> grid.Cell? {
-  Span { low, high } = approach.landing.on(entrance.axis)
-  ahead = if entrance.leads_up() {
-    Span { low, high: high + (high - low) }
-  } else {
-    Span { low: low - (high - low), high }
-  }
-
-  cells =
-    @grid.cells_in(Rect.oriented(entrance.axis, ahead, approach.landing.on(entrance.axis.other())))
-  cell = try if entrance.leads_up() { cells.first() } else { cells.last() }
+  Approach { axis, landing, .. } = approach
+  Span { low, high } = landing.on(axis)
+  leads_up = entrance.leads_up(axis)
+  ahead = Span.starting_at(if leads_up { low } else { low - (high - low) }, 2 * (high - low))
+  cells = @grid.cells_in(Rect.oriented(axis, ahead, landing.on(axis.other())))
+  cell = try if leads_up { cells.first() } else { cells.last() }
   if @grid.has_room_at(cell) { cell } else { none }
 }
 

@@ -39,9 +39,8 @@ pub fn patterns(lot: Lot) -> List<Pattern> {
     }
 
     for entrance in lot.entrances {
-      if entrance.axis == axis {
-        starts += [entrance.gap.low, entrance.gap.high - lot.aisle_width]
-      }
+      if not entrance.axes().has(axis) { continue }
+      starts += [entrance.gap(axis).low, entrance.gap(axis).high - lot.aisle_width]
     }
 
     for start in starts {

@@ -71,6 +71,8 @@ def check_aisles(lot, plan):
         if found["open"]:
             posts = {name: sorted([given["from"][i], given["to"][i]]) for i, name in enumerate("xy")}
             assert shared(found["apron"], posts) >= -5, "an apron is away from its entrance"
+            assert max(size(found["apron"])) >= width, "an apron is narrow"
+            assert all(shared(stall, found["apron"]) <= 0 for stall in plan["stalls"])
             reached += [aisle for aisle in aisles if shared(aisle, found["apron"]) == 0]
     for aisle in reached:  # The list grows as it's walked.
         reached += [each for each in aisles if each not in reached and shared(aisle, each) >= width]

@@ -37,7 +37,7 @@ test "the plan is printed in full" with scenarios {
   expected = """
     Stalls      6
     Accessible  1 of them, for 1 requested
-    Rows        along x at offset 500, the best of 64 patterns
+    Rows        along x at offset 500, the best of 32 patterns
     Paint       5610 cm in 10 lines
 
     Entrances
@@ -80,7 +80,7 @@ test "the plan is printed as JSON" with scenarios {
     printed = run_command("lot.json --format json").stdout
     expect printed.starts_with(
       `{"stall_count":6,"accessible_count":1,"accessible_requested":1,"paint_length":5610,`
-        + `"pattern":{"rows_along":"x","offset":500,"patterns_tried":64},`
+        + `"pattern":{"rows_along":"x","offset":500,"patterns_tried":32},`
         + `"entrances":[{"name":"west","open":true,"apron":{"x":[0,0],"y":[500,1100]}}],`
         + `"obstacles":[{"name":"lamp","stalls_lost":1}],`
         + `"aisles":[{"kind":"row","x":[0,1000],"y":[500,1100]}],`

@@ -25,9 +25,14 @@ pub fn pitch(lot: Lot) -> Int { 2 * lot.stall_depth + lot.aisle_width }
 pub fn patterns(lot: Lot) -> List<Pattern> {
   var found = Set<Pattern>()
   for axis in Axis.all {
-    low = lot.boundary.bounds.on(axis.other()).low
-    var starts = List<Int>()
-    for shift in 0..pitch(lot) by lot.step { starts.push(low + lot.stall_depth + shift) }
+    Span { low, high } = lot.boundary.bounds.on(axis.other())
+
+    // The steps go both ways from a first row that's flush with the lot's low side, for as long as
+    // the aisle is in the lot.
+    var starts: List<Int> = [low + lot.stall_depth]
+    end = min(low + pitch(lot), high - lot.aisle_width + 1)
+    for start in low + lot.stall_depth % lot.step..end by lot.step { starts.push(start) }
+
     for edge in lot.boundary.edges {
       reach = edge.on(axis.other())
       if reach.length() > 0 { continue }

@@ -10,6 +10,10 @@ test "patterns go in both directions, at every step and flush with the far edge"
   expect offsets[1] == [0, 100, 500, 900, 1000, 1300]
 }
 
+test "offsets that put no aisle in the lot aren't stepped through" {
+  expect patterns(Lot { ..plain_lot(1100, 1100), stall_depth: 100_000_000 }).size < 30
+}
+
 test "a bay has a row on each side that fits" {
   found = bays(plain_lot(2000, 2700), Pattern { axis: :x, offset: 500 })
   expect found.map(bay => bay.aisle) == [rect(0, 500, 2000, 1100), rect(0, 2100, 2000, 2700)]

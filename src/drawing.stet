@@ -8,7 +8,11 @@ import ./reports { Report }
 
 pub fn to_svg(report: Report) -> Text {
   lot = report.lot
-  bounds = lot.boundary.bounds
+  var bounds = lot.boundary.bounds
+  if lot.accessible?.doorway is some(door) {
+    bounds = bounds.hull(Rect { x: Span.starting_at(door.x, 0), y: Span.starting_at(door.y, 0) })
+  }
+
   font_size = max(bounds.x.length(), bounds.y.length()).ceil_div(60)
   stroke = lot.stall_width.ceil_div(25)
 
@@ -111,7 +115,8 @@ fn line(segment: Segment, color: Str, width: Int) -> Html {
   "<line x1='{from.x}' y1='{-from.y}' x2='{to.x}' y2='{-to.y}' stroke='{color}' stroke-width='{width}'/>"
 }
 
-// XML has no way to write most control characters, even escaped.
+// XML has no way to write most control characters, U+FFFE or U+FFFF, even escaped.
 fn label(above: Point, words: Str) -> Html {
-  "<text x='{above.x}' y='{-above.y}' dy='-0.5em'>{printf.replace_control_chars(words)}</text>"
+  safe = printf.replace_control_chars(words).replace("\u{FFFE}", "?").replace("\u{FFFF}", "?")
+  "<text x='{above.x}' y='{-above.y}' dy='-0.5em'>{safe}</text>"
 }

@@ -100,6 +100,18 @@ test "the plan is drawn with north up, and names are escaped" with scenarios {
   })
 }
 
+test "a drawing leaves out what XML can't hold, and takes in a doorway outside the lot"
+    with scenarios {
+  with_tool(() => {
+    lot = small_lot
+      .replace("lamp", `a\u0000\uffff`)
+      .replace(`"doorway": [0, 1600]`, `"doorway": [0, 6000]`)
+    drawn = run_command("- -f svg", input: lot).stdout
+    expect not drawn.contains("\u{0}") and not drawn.contains("\u{FFFF}")
+    expect drawn.contains(`viewBox="-500 -6500 2000 7000"`)
+  })
+}
+
 test "a plan that falls short is still printed, and ends with 1" with scenarios {
   with_tool(() => {
     short = run_command("-", input: small_lot.replace(`"count": 1`, `"count": 9`))

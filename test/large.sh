@@ -1,0 +1,26 @@
+#!/bin/sh
+# Plans a lot of about 300 m by 300 m with 289 lamp posts, which is large for any campus.
+set -eu
+
+posts=$(awk 'BEGIN {
+  for (i = 0; i < 289; i++)
+    printf "%s{\"name\": \"post\", \"center\": [%d, %d], \"radius\": 25}",
+      (i ? "," : ""), 1000 + i % 17 * 1730, 1500 + int(i / 17) * 1570
+}')
+
+cat > lot.json <<END
+{
+  "boundary": [[0, 0], [30000, 0], [33000, 20000], [15000, 30000], [-3000, 27000]],
+  "obstacles": [$posts],
+  "entrances": [{"name": "south", "from": [1000, 0], "to": [1800, 0]}],
+  "stall_width": 250, "stall_depth": 500, "aisle_width": 600,
+  "accessible": {"count": 40, "width": 360, "doorway": [15000, 30000]}
+}
+END
+
+"$PROGRAM" lot.json > out
+grep -q '^Accessible  40 of them' out
+
+# The lot is 892.5 million square cm, and a stall with its half of the aisle takes 200,000.
+stalls=$(awk 'NR == 1 { print $2 }' out)
+[ "$stalls" -ge 3800 ] && [ "$stalls" -le 4462 ] || { echo "got $stalls stalls"; exit 1; }

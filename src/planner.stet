@@ -43,6 +43,7 @@ pub fn lay_out(lot: Lot, pattern: Pattern) -> Layout {
   // up the bays beyond it, so also try routing around it.
   reserved = Lot { ..lot, obstacles: lot.obstacles + accessible_places(lot, branches) }
   detoured = build(lot, pruned(lot, network.connect(reserved, pattern.axis, bays)))
+  if detoured.aprons.size < plain.aprons.size { return plain }  // It would close an entrance.
   if ranking.score(lot, detoured).beats(ranking.score(lot, plain)) { detoured } else { plain }
 }
 

@@ -1,3 +1,4 @@
+import ./approaches { approaches }
 import ./geometry { Axis }
 import ./samples { lot_of, plain_lot, random_lot, shed, tree, with_doorway }
 
@@ -64,6 +65,13 @@ test "a cross aisle makes way for the accessible stalls, wherever the doorway is
   expect layout.accessible_count() == 2 and layout.aisles.count(aisle => aisle.kind is :row) == 2
 }
 
+test "accessible stalls are never put across an entrance" {
+  gates = [((0, 500), (0, 1100)), ((1013 + each(0, 100, 200), 0), (1913, 0))]
+  open = lot_of([(0, 0), (3000, 0), (3000, 1600), (0, 1600)], gates[..])
+  lot = with_doorway(open, 1300 + 100 * each(0..4), 0, 9, max_distance: 550)
+  expect lay_out(lot, Pattern { axis: :x, offset: 500 }).aprons.size == 2
+}
+
 test "if the request can't be met, the layout that comes closest wins" {
   expect plan(with_doorway(plain_lot(1100, 1600), 0, 0, 99)).layout.accessible_count() == 6
 }
@@ -73,4 +81,5 @@ test "every pattern's layout passes the audit" (seed: u32, axis: Axis, offset: u
   layout = lay_out(lot, Pattern { axis, offset: Int(offset) * 7 % 1600 })
   expect audit.find_fault(lot, layout) is none
   expect layout.accessible_count() <= lot.accessible_wanted()
+  expect layout.aprons.size == lot.entrances.count(each => not approaches(lot, each).is_empty())
 }

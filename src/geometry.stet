@@ -236,7 +236,6 @@ proof fn no_nearer(span: Span, from: Int, at: Int, scale: Int) {
   }
 
   if scale > 0 and scale * span.low < at < scale * span.high {
-    prove 0 <= scale * gap <= (at - scale * from).abs()
     squares_rise(scale * gap, at - scale * from)
   }
 }

@@ -83,6 +83,8 @@ fn merged(pieces: [Line]) -> List<Line> {
   var found = List<Line>()
   for done, piece in sorted {
     invariant every mark: Mark { is_painted(found, mark) == is_painted(sorted[..done], mark) }
+
+    // The lines so far are in order and apart, so a piece can only join the last of them.
     invariant every i in 0..found.size {
       every j in 0..i { is_before(found[j], found[i]) }
     }

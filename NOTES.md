@@ -11,6 +11,9 @@ SPEC.md is a short brief. These are the readings that the owner should confirm.
 - **How near is "near a doorway"?** As near as the rows allow, in a straight line, unless the file
   sets `max_distance`. A walking route isn't planned.
 - **May an aisle be a dead end?** Yes. Aisles are two-way, and no room is kept for turning around.
+- **Must the entrances be joined to each other?** No. Each stall is reached from some entrance, so
+  two entrances may serve separate parts of a lot, if that holds more stalls.
+- **Does an accessible stall need a striped strip beside it?** None is added. Include it in `width`.
 
 ## Rules that must always hold
 1. Every stall that's counted lies wholly within the lot, and is clear of every obstacle.
@@ -19,3 +22,25 @@ SPEC.md is a short brief. These are the readings that the owner should confirm.
 3. Every stall is the size that I asked for, and no stall overlaps another stall or an aisle.
 4. A layout without the accessible stalls that I asked for never beats one that has them.
 5. Every stall's lines are painted, and a line that two stalls share is measured once.
+
+## Other rules
+- Touching isn't overlapping: a stall or an aisle may touch the boundary or an obstacle.
+- An obstacle may overlap another, or lie partly or wholly outside the lot.
+- An outline that crosses or touches itself is refused, and so are an unknown member in the lot file
+  and an accessible `width` that isn't more than `stall_width`.
+- Two aisles are connected only if they share a square that's an aisle's width each way.
+- Each entrance that has room for a driveway gets one, even if that costs stalls. It's one aisle
+  wide, and stalls may back onto the rest of a wider entrance.
+- An entrance is "blocked" if no full-width driveway can go straight in from it along an axis, as
+  behind a post or in a sharp corner. That's reported, and stalls may then stand in front of it.
+- The ground between a slanted entrance and its driveway, the `apron` in the JSON, has no stalls.
+- Stalls line only the row aisles, and not the cross aisles or driveways.
+- The offset is the distance from the lot's south side, or west side for rows along y, to the first
+  aisle. Offsets that are flush with a straight edge or an entrance are tried besides the steps.
+- An accessible stall's distance is from the doorway to the stall's nearest point.
+- A row's accessible stalls are side by side. They shift by up to half a stall to save an ordinary
+  one, unless that would put them past `max_distance`.
+- The count of stalls includes the accessible ones, and there are never more of those than requested.
+- A stall has paint along both sides and its back, even against the boundary, and none at its front.
+- A loss is never negative, and is counted with the winner's direction and offset. Planning again
+  without the obstacle may gain more.

@@ -75,6 +75,16 @@ test "the plan is printed in full" with scenarios {
   })
 }
 
+const example: [u8] = embed "../examples/library.json"
+
+test "the example gives what README.md shows" with scenarios {
+  scenarios.run(main, autostart: false, files: [("lot.json", example.utf8_lossy())], () => {
+    printed = run_command("lot.json").stdout
+    expect printed.starts_with("Stalls      120\nAccessible  4 of them, for 4 requested\n")
+    expect printed.contains("old oak    11\n") and printed.contains("90115 cm in 127 lines")
+  })
+}
+
 test "the plan is printed as JSON" with scenarios {
   with_tool(() => {
     printed = run_command("lot.json --format json").stdout

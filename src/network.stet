@@ -39,12 +39,13 @@ type Builder {
 }
 
 // Gives each entrance that isn't blocked a driveway. Then it keeps adding the cheapest cross aisle
-// to another bay, until no more can be reached.
-pub fn connect(lot: Lot, axis: Axis, bays: [Bay]) -> List<Branch> {
+// to another bay, until no more can be reached. `known` holds aprons to fall back on.
+pub fn connect(lot: Lot, axis: Axis, bays: [Bay], known: [Apron] = []) -> List<Branch> {
+  ways = List.filled_by(lot.entrances.size, index => ways_in(lot, index, known))
+
   // Each open entrance has its outermost approaches on the grid, whatever the pattern is.
   var landings = List<Rect>()
-  for entrance in lot.entrances {
-    found = approaches(lot, entrance)
+  for found in ways {
     if not found.is_empty() {
       landings += [found[0].landing, found[found.size - 1].landing]
     }
@@ -58,15 +59,28 @@ pub fn connect(lot: Lot, axis: Axis, bays: [Bay]) -> List<Branch> {
     branches: [],
   }
 
-  for index in 0..lot.entrances.size { builder.add_driveway(lot, index) }
+  for index, found in ways {
+    if found.first() is some(first) { builder.add_driveway(lot, index, first.axis) }
+  }
+
   builder.add_cross_aisles()
   builder.branches
 }
 
-fn Builder.add_driveway(edit self, lot: Lot, index: Size) {
+// Approaches are tried at steps, which can miss a gap that's just an aisle wide.
+fn ways_in(lot: Lot, index: Int, known: [Apron]) -> List<Approach> {
   entrance = lot.entrances[index]
-  first = approaches(lot, entrance).first() else return
-  axis = first.axis
+  found = approaches(lot, entrance)
+  if not found.is_empty() { return found }
+  known
+    .filter(apron => apron.entrance == index)
+    .filter_map(
+      apron => approach_at(lot, entrance, apron.axis, apron.area.on(apron.axis.other()).low)
+    )
+}
+
+fn Builder.add_driveway(edit self, lot: Lot, index: Size, axis: Axis) {
+  entrance = lot.entrances[index]
   choices =
     @grid.positions_on(axis.other()).filter_map(lane => approach_at(lot, entrance, axis, lane))
 

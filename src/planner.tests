@@ -1,3 +1,4 @@
+import random
 import ./approaches { approaches }
 import ./geometry { Axis }
 import ./samples { lot_of, plain_lot, random_lot, shed, tree, with_doorway }
@@ -70,6 +71,25 @@ test "accessible stalls are never put across an entrance" {
   open = lot_of([(0, 0), (3000, 0), (3000, 1600), (0, 1600)], gates[..])
   lot = with_doorway(open, 1300 + 100 * each(0..4), 0, 9, max_distance: 550)
   expect lay_out(lot, Pattern { axis: :x, offset: 500 }).aprons.size == 2
+}
+
+test "a detour gets in by the gap that the accessible stalls leave at an entrance" {
+  open = lot_of([(0, 0), (3100, 0), (3100, 2700), (0, 2700)], [((363, 0), (1250, 0))])
+  lot = with_doorway(open, 550, 900, 8, max_distance: 750)
+  layout = lay_out(lot, Pattern { axis: :x, offset: 500 })
+  expect layout.accessible_count() == 8 and layout.aprons.size == 1
+  expect audit.find_fault(lot, layout) is none
+}
+
+test "a doorway beside an entrance never closes it" (seed: u32, axis: Axis) {
+  var rng = random.new(seed)
+  gate = rng.below(1000)
+  gates = [((gate, 0), (gate + 600 + rng.below(500), 0)), ((0, 500), (0, 1100))]
+  open = lot_of([(0, 0), (3000, 0), (3000, 3200), (0, 3200)], gates[..])
+  limit = lots.Length.of(100 + rng.below(1000))
+  lot = with_doorway(open, gate + rng.below(1000), rng.below(1600), 1 + rng.below(9), limit)
+  layout = lay_out(lot, Pattern { axis, offset: 500 })
+  expect layout.aprons.size == 2 and audit.find_fault(lot, layout) is none
 }
 
 test "if the request can't be met, the layout that comes closest wins" {

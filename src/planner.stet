@@ -34,15 +34,18 @@ pub fn plan(lot: Lot) -> Plan {
 }
 
 pub fn lay_out(lot: Lot, pattern: Pattern) -> Layout {
+  // No layout that's built on the way, in pruning or for a detour, is better than the result.
+  claim every build(_, _) returned tried { is_no_worse(result, tried) }
+
   bays = rows.bays(lot, pattern)
   branches = network.connect(lot, pattern.axis, bays)
-  plain = build(lot, pruned(lot, branches))
+  plain = pruned(lot, branches)
   if build(lot, branches).accessible_count() >= lot.accessible_wanted() { return plain }
 
   // A cross aisle may have taken the only room near the doorway. Pruning wins that back by giving
   // up the bays beyond it, so also try routing around it.
   reserved = Lot { ..lot, obstacles: lot.obstacles + accessible_places(lot, branches) }
-  detoured = build(lot, pruned(lot, network.connect(reserved, pattern.axis, bays, plain.aprons)))
+  detoured = pruned(lot, network.connect(reserved, pattern.axis, bays, plain.aprons))
   if detoured.aprons.size < plain.aprons.size { panic("no driveway's ground is reserved") }
   if ranking.score(lot, detoured).beats(ranking.score(lot, plain)) { detoured } else { plain }
 }
@@ -57,10 +60,17 @@ fn accessible_places(lot: Lot, branches: [Branch]) -> List<Obstacle> {
 }
 
 // Drops each cross aisle, with all that's reached by it, unless the layout is better for having it.
-fn pruned(lot: Lot, branches: [Branch]) -> List<Branch> {
+fn pruned(lot: Lot, branches: [Branch]) -> Layout {
+  claim every build(_, _) returned tried { is_no_worse(result, tried) }
+  claim is_no_worse(result, build(lot, branches))
+
   var kept = Set.of(List.filled_by(branches.size, i => i))
-  var best = ranking.score(lot, build(lot, branches))
+  var best = build(lot, branches)
+  spec whole = best
   for dropped, branch in reverse branches {
+    invariant every build(_, _) returned tried { is_no_worse(best, tried) }
+    invariant is_no_worse(best, whole)
+
     if branch.root is :apron(_) { continue }
 
     var trial = Set<Int>()
@@ -69,14 +79,14 @@ fn pruned(lot: Lot, branches: [Branch]) -> List<Branch> {
       if not is_cut_off { trial.add(i) }
     }
 
-    score = ranking.score(lot, build(lot, trial.map(i => branches[i])))
-    if not best.beats(score) {
+    layout = build(lot, trial.map(i => branches[i]))
+    if not ranking.score(lot, best).beats(ranking.score(lot, layout)) {
       kept = trial
-      best = score
+      best = layout
     }
   }
 
-  kept.map(i => branches[i])
+  best
 }
 
 fn build(lot: Lot, branches: [Branch]) -> Layout {

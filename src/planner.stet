@@ -24,6 +24,13 @@ pub fn plan(lot: Lot) -> Plan {
   // No layout that was tried has more accessible stalls, or as many of those and more in all.
   claim every pattern in rows.patterns(lot) { is_no_worse(result.layout, lay_out(lot, pattern)) }
 
+  // So if any of them has just the accessible stalls that were requested, the winner has too.
+  claim every pattern in rows.patterns(lot) {
+    if accessible_in(lay_out(lot, pattern)) == lot.accessible_wanted() {
+      accessible_in(result.layout) == lot.accessible_wanted()
+    }
+  }
+
   patterns = rows.patterns(lot)
   scores = parallel.map(patterns, pattern => ranking.score(lot, lay_out(lot, pattern)))
   best = ranking.find_best(scores)
@@ -36,6 +43,9 @@ pub fn plan(lot: Lot) -> Plan {
 pub fn lay_out(lot: Lot, pattern: Pattern) -> Layout {
   // No layout that's built on the way, in pruning or for a detour, is better than the result.
   claim every build(_, _) returned tried { is_no_worse(result, tried) }
+
+  // The ranking relies on this when it takes more accessible stalls to be better.
+  claim accessible_in(result) <= lot.accessible_wanted()
 
   bays = rows.bays(lot, pattern)
   branches = network.connect(lot, pattern.axis, bays)
@@ -63,13 +73,14 @@ fn accessible_places(lot: Lot, branches: [Branch]) -> List<Obstacle> {
 fn pruned(lot: Lot, branches: [Branch]) -> Layout {
   claim every build(_, _) returned tried { is_no_worse(result, tried) }
   claim is_no_worse(result, build(lot, branches))
+  claim accessible_in(result) <= lot.accessible_wanted()
 
   var kept = Set.of(List.filled_by(branches.size, i => i))
   var best = build(lot, branches)
   spec whole = best
   for dropped, branch in reverse branches {
     invariant every build(_, _) returned tried { is_no_worse(best, tried) }
-    invariant is_no_worse(best, whole)
+    invariant is_no_worse(best, whole) and accessible_in(best) <= lot.accessible_wanted()
 
     if branch.root is :apron(_) { continue }
 

@@ -16,22 +16,46 @@ pub fn outside(run: Run, ground: [Rect]) -> List<Run> {
 // from the doorway.
 data Block { along: Span, count: Int, farthest: Int }
 
+spec fn has_its_length(lot: Lot, block: Block) -> Bool {
+  block.count >= 0
+    and block.along.high - block.along.low == block.count * (lot.accessible?.width else 1)
+}
+
 pub fn fill(lot: Lot, runs: [Run]) -> List<Stall> {
+  claim result.count(stall => stall.is_accessible) <= lot.accessible_wanted()
+
   var stalls = List<Stall>()
-  for i, block in accessible_blocks(lot, runs) {
-    // Ordinary stalls are packed against the block, so that they share its lines.
-    run = runs[i]
-    var low = run.along.low + (block.along.low - run.along.low) % lot.stall_width
-    loop {
-      is_accessible = block.along.low <= low < block.along.high
-      width = if is_accessible { block.along.length() / block.count } else { lot.stall_width }
-      if low + width > run.along.high { break }
-      stalls.push(Stall { area: slot(run, low, width), front: run.front, is_accessible })
-      low += width
-    }
+  blocks = accessible_blocks(lot, runs)
+  for i, block in blocks {
+    invariant stalls.count(stall => stall.is_accessible) <= blocks[..i].sum(each => each.count)
+
+    stalls += fill_run(lot, runs[i], block)
   }
 
   stalls
+}
+
+fn fill_run(lot: Lot, run: Run, block: Block) -> List<Stall> {
+  proved require has_its_length(lot, block)
+  claim result.count(stall => stall.is_accessible) <= block.count
+
+  // Ordinary stalls are packed against the block, so that they share its lines.
+  var stalls = List<Stall>()
+  var low = run.along.low + (block.along.low - run.along.low) % lot.stall_width
+  spec wide = lot.accessible?.width else 1
+  loop {
+    spec placed = stalls.count(stall => stall.is_accessible)
+
+    invariant placed <= block.count
+    invariant placed == 0 or low >= block.along.low + placed * wide
+
+    is_accessible = block.along.low <= low < block.along.high
+    width = if is_accessible { block.along.length() / block.count } else { lot.stall_width }
+    prove if is_accessible { width == wide and placed < block.count }
+    if low + width > run.along.high { return stalls }
+    stalls.push(Stall { area: slot(run, low, width), front: run.front, is_accessible })
+    low += width
+  }
 }
 
 fn slot(run: Run, low: Int, width: Int) -> Rect {
@@ -41,12 +65,23 @@ fn slot(run: Run, low: Int, width: Int) -> Rect {
 // A block for each run, most of them empty. Each stall goes to the run that can take it nearest to
 // the doorway, until there are enough or no run can take another.
 fn accessible_blocks(lot: Lot, runs: [Run]) -> List<Block> {
+  claim result.sum(each => each.count) <= lot.accessible_wanted()
+  claim every block in result { has_its_length(lot, block) }
+
   var blocks =
     runs.map(run => Block { along: Span.starting_at(run.along.low, 0), count: 0, farthest: 0 })
   request = lot.accessible else return blocks
 
   var offers = runs.map(run => nearest_block(lot, request, run, 1))
-  for _ in 0..request.count {
+  for placed in 0..request.count {
+    invariant blocks.size == offers.size and blocks.sum(each => each.count) == placed
+    invariant every block in blocks { has_its_length(lot, block) }
+    invariant every at, offer in offers {
+      if offer is some(block) {
+        has_its_length(lot, block) and block.count == blocks[at].count + 1
+      }
+    }
+
     i = offers.find_min_by(offer => offer?.farthest else Int.max_value()) else break
     blocks[i] = offers[i] else break
     offers[i] = nearest_block(lot, request, runs[i], blocks[i].count + 1)
@@ -58,6 +93,10 @@ fn accessible_blocks(lot: Lot, runs: [Run]) -> List<Block> {
 // The nearest place for the block that wastes no ordinary stall, unless only one that does is near
 // enough.
 fn nearest_block(lot: Lot, request: AccessibleRequest, run: Run, count: Int) -> Block? {
+  claim if result is some(block) {
+    block.count == count and block.along.high - block.along.low == count * request.width
+  }
+
   length = count * request.width
   spare = run.along.length() - length
   if spare < 0 { return none }

@@ -1,4 +1,7 @@
 // Exact geometry on whole centimeters. Shapes that only touch don't overlap.
+import ./spots { Spot, squared }
+
+part proofs/geometry
 
 pub type Axis = x | y
 
@@ -115,6 +118,8 @@ pub fn Segment.enters(self, area: Rect) -> Bool {
     }
   }
 
+  claim result == not is_apart(area, self)
+
   for axis in Axis.all {
     if @on(axis).high <= area.on(axis).low or @on(axis).low >= area.on(axis).high { return false }
   }
@@ -145,6 +150,21 @@ pub fn Segment.shadow(self, axis: Axis, band: Span) -> Span {
 // A closed outline that never crosses or touches itself. Its edges go counterclockwise, so the
 // inside is to the left of each.
 pub type Polygon { pub readonly edges: List<Segment>, pub readonly bounds: Rect }
+  claim is_closed(@edges)
+  claim are_within(@bounds, @edges)
+
+spec fn is_closed(edges: [Segment]) -> Bool {
+  (edges.size == 0 or edges[edges.size - 1].to == edges[0].from)
+    and every i in 1..edges.size { edges[i - 1].to == edges[i].from }
+}
+
+spec fn is_within(bounds: Rect, corner: Point) -> Bool {
+  bounds.x.low <= corner.x <= bounds.x.high and bounds.y.low <= corner.y <= bounds.y.high
+}
+
+spec fn are_within(bounds: Rect, edges: [Segment]) -> Bool {
+  every edge in edges { is_within(bounds, edge.from) and is_within(bounds, edge.to) }
+}
 
 pub table OutlineFault | message: Str {
   too_few_corners      | "needs at least three different corners"
@@ -163,7 +183,9 @@ pub fn Polygon.new(corners: [Point]) -> Polygon {
   if crosses_itself(edges) { fail OutlineFault.crosses_itself }
 
   var twice_area: i128 = 0, bounds = Rect { x: edges[0].on(:x), y: edges[0].on(:y) }
-  for edge in edges {
+  for i, edge in edges {
+    invariant are_within(bounds, edges[..i])
+
     twice_area += edge.side(corners[0])
     bounds = bounds.hull(Rect { x: edge.on(:x), y: edge.on(:y) })
   }
@@ -177,8 +199,17 @@ pub fn Polygon.new(corners: [Point]) -> Polygon {
 
 // Joins the edges that continue each other, so that a straight side is always one edge.
 fn straightened(edges: [Segment]) -> List<Segment> {
+  claim is_closed(result)
+  claim every bounds: Rect {
+    if are_within(bounds, edges) { are_within(bounds, result) }
+  }
+
   var turns = List<Point>()
   for i, edge in edges {
+    invariant every corner in turns {
+      any each in edges { each.from == corner }
+    }
+
     if edges[(i - 1).floor_mod(edges.size)].side(edge.to) != 0 { turns.push(edge.from) }
   }
 
@@ -210,23 +241,46 @@ fn crosses_itself(edges: [Segment]) -> Bool {
 // Whether the rectangle's center is inside. If no edge enters the rectangle, that's the answer for
 // all of it.
 pub fn Polygon.surrounds_center(self, area: Rect) -> Bool {
+  spec middle = Spot { x: area.x.low + area.x.high, y: area.y.low + area.y.high, scale: 2 }
+  claim every spot: Spot {
+    if spot.is_in_rect(area) and every edge in @edges { is_apart(area, edge) } {
+      result == spot.is_in_polygon(self)
+    }
+  } by {
+    scaled(spot.scale, area.x.low, area.x.high)
+    scaled(spot.scale, area.y.low, area.y.high)
+    all_in_or_all_out(self, area, spot, middle)
+  }
+
   // Everything is doubled, since the center may be at half a centimeter.
   center = Point { x: area.x.low + area.x.high, y: area.y.low + area.y.high }
-  crossings = @edges.count(edge => {
-    from = Point { x: 2 * edge.from.x, y: 2 * edge.from.y }
-    to = Point { x: 2 * edge.to.x, y: 2 * edge.to.y }
-    (from.y > center.y) != (to.y > center.y)
-      and (Segment { from, to }.side(center) > 0) == (to.y > from.y)
-  })
+  var crossings = 0
+  for i, edge in @edges {
+    invariant crossings == middle.crossings(@edges[..i])
+
+    if is_due_east(edge, center) { crossings += 1 }
+  }
 
   crossings % 2 == 1
 }
 
-pub fn Polygon.encloses(self, area: Rect) -> Bool {
-  not @edges.any(edge => edge.enters(area)) and @surrounds_center(area)
+fn is_due_east(edge: Segment, doubled: Point) -> Bool {
+  claim result == Spot { x: doubled.x, y: doubled.y, scale: 2 }.is_due_west_of(edge)
+
+  from = Point { x: 2 * edge.from.x, y: 2 * edge.from.y }
+  to = Point { x: 2 * edge.to.x, y: 2 * edge.to.y }
+  if (from.y > doubled.y) == (to.y > doubled.y) { return false }
+  side = Segment { from, to }.side(doubled)
+  if to.y > from.y { side > 0 } else { side < 0 }
 }
 
-spec fn squared(n: Int) -> Int { n * n }
+pub fn Polygon.encloses(self, area: Rect) -> Bool {
+  claim every spot: Spot {
+    if result and spot.is_in_rect(area) { spot.is_in_polygon(self) }
+  }
+
+  not @edges.any(edge => edge.enters(area)) and @surrounds_center(area)
+}
 
 // No point `at / scale` of the span is nearer to `from` than `distance_to` says.
 proof fn no_nearer(span: Span, from: Int, at: Int, scale: Int) {
@@ -248,25 +302,35 @@ proof fn squares_rise(small: Int, large: Int) {
 pub data Circle { center: Point, radius: Int }
 
 pub fn Circle.overlaps(self, area: Rect) -> Bool {
-  // If it says no, then no point (x / scale, y / scale) of the area is inside the circle.
-  claim every x: Int, y: Int, scale: Int {
-    if not result and scale > 0 and is_inside(area, x, y, scale) {
-      squared(x - scale * @center.x) + squared(y - scale * @center.y) >= squared(scale * @radius)
-    }
+  claim every spot: Spot {
+    if not result and spot.is_in_rect(area) { not spot.is_in_circle(self) }
   } by {
-    no_nearer(area.x, @center.x, x, scale)
-    no_nearer(area.y, @center.y, y, scale)
+    no_nearer(area.x, @center.x, spot.x, spot.scale)
+    no_nearer(area.y, @center.y, spot.y, spot.scale)
   }
 
   area.squared_distance_to(@center) < @radius * @radius
 }
 
+fn Polygon.overlaps(self, area: Rect) -> Bool {
+  claim every spot: Spot {
+    if not result and spot.is_in_rect(area) { not spot.is_in_polygon(self) }
+  } by {
+    if not @bounds.overlaps(area) { out_of_bounds(self, area, spot) }
+  }
+
+  @bounds.overlaps(area) and (@edges.any(edge => edge.enters(area)) or @surrounds_center(area))
+}
+
 pub type Shape = circle(Circle) | polygon(Polygon)
 
 pub fn Shape.overlaps(self, area: Rect) -> Bool {
+  claim every spot: Spot {
+    if not result and spot.is_in_rect(area) { not spot.is_in_shape(self) }
+  }
+
   match self {
     :circle(circle) => circle.overlaps(area)
-    :polygon(polygon) => polygon.bounds.overlaps(area)
-      and (polygon.edges.any(edge => edge.enters(area)) or polygon.surrounds_center(area))
+    :polygon(polygon) => polygon.overlaps(area)
   }
 }

@@ -3,6 +3,7 @@
 import ./geometry { Rect }
 import ./layouts { Aisle, Apron, Layout, Stall }
 import ./lots { Lot }
+import ./rules
 
 pub type Fault =
   | stall_misshapen
@@ -15,6 +16,8 @@ pub type Fault =
   | aisle_cut_off
 
 pub fn find_fault(lot: Lot, layout: Layout) -> Fault? {
+  claim if result is none { rules.is_sound(lot, layout) }
+
   for i, aisle in layout.aisles {
     if not fits_a_car(lot, aisle.area) { return :aisle_narrow }
     if not is_clear(lot, aisle.area) { return :aisle_blocked }
@@ -38,6 +41,8 @@ pub fn find_fault(lot: Lot, layout: Layout) -> Fault? {
 }
 
 fn is_clear(lot: Lot, area: Rect) -> Bool {
+  claim if result { rules.is_open_ground(lot, area) }
+
   lot.boundary.encloses(area) and not lot.obstacles.any(obstacle => obstacle.shape.overlaps(area))
 }
 
@@ -78,6 +83,8 @@ fn leads_into(lot: Lot, apron: Apron, aisle: Aisle) -> Bool {
 }
 
 fn has_its_size(lot: Lot, stall: Stall) -> Bool {
+  claim result == rules.has_its_size(lot, stall)
+
   width = if stall.is_accessible {
     lot.accessible?.width else return false
   } else {
@@ -94,6 +101,8 @@ fn opens_onto(stall: Stall, aisle: Aisle) -> Bool {
 }
 
 fn is_near_doorway(lot: Lot, stall: Stall) -> Bool {
+  claim if result { rules.is_near_enough(lot, stall) }
+
   request = lot.accessible else return false
   limit = request.max_distance else return true
   stall.area.squared_distance_to(request.doorway) <= limit * limit

@@ -54,6 +54,12 @@ test "an accessible stall has to be wide, and near enough" {
     == :stall_far_from_doorway
 }
 
+test "an accessible stall that nobody asked for is found" {
+  var layout = sound_layout()
+  layout.stalls[0].is_accessible = true
+  expect find_fault(plain_lot(3000, 1550), layout) == :stall_misshapen
+}
+
 test "an aisle has to be wide, clear, and joined over its full width" {
   expect fault_with_aisle(rect(1400, 500, 2000, 3000)) is none
   expect fault_with_aisle(rect(1401, 500, 2000, 3000)) == :aisle_narrow

@@ -55,7 +55,13 @@ pub fn Rect.on(self, axis: Axis) -> Span {
 
 pub fn Rect.is_empty(self) -> Bool { @x.high <= @x.low or @y.high <= @y.low }
 
-pub fn Rect.overlaps(self, other: Rect) -> Bool { @x.overlaps(other.x) and @y.overlaps(other.y) }
+pub fn Rect.overlaps(self, other: Rect) -> Bool {
+  claim every spot: Spot {
+    if spot.is_in_rect(self) and spot.is_in_rect(other) { result }
+  }
+
+  @x.overlaps(other.x) and @y.overlaps(other.y)
+}
 
 pub fn Rect.intersection(self, other: Rect) -> Rect {
   Rect { x: @x.intersection(other.x), y: @y.intersection(other.y) }

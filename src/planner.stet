@@ -7,6 +7,7 @@ import ./lots { Lot, Obstacle }
 import ./network { Branch }
 import ./ranking
 import ./rows { Pattern, Run }
+import ./rules
 import ./stalls
 
 pub data Plan { pattern: Pattern, layout: Layout, patterns_tried: Int }
@@ -20,6 +21,7 @@ spec fn is_no_worse(chosen: Layout, other: Layout) -> Bool {
 
 pub fn plan(lot: Lot) -> Plan {
   claim audit.find_fault(lot, result.layout) is none
+  claim rules.is_sound(lot, result.layout)
 
   // No layout that was tried has more accessible stalls, or as many of those and more in all.
   claim every pattern in rows.patterns(lot) { is_no_worse(result.layout, lay_out(lot, pattern)) }

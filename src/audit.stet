@@ -19,12 +19,18 @@ pub fn find_fault(lot: Lot, layout: Layout) -> Fault? {
   claim if result is none { rules.is_sound(lot, layout) }
 
   for i, aisle in layout.aisles {
+    invariant every j in 0..i { rules.can_drive_to(lot, layout.aisles, layout.aprons, j) }
+
     if not fits_a_car(lot, aisle.area) { return :aisle_narrow }
     if not is_clear(lot, aisle.area) { return :aisle_blocked }
     if not is_connected(lot, aisle, layout.aisles[..i], layout.aprons) { return :aisle_cut_off }
   }
 
   for i, stall in layout.stalls {
+    invariant every done in layout.stalls[..i] {
+      rules.can_be_reached(lot, layout.aisles, layout.aprons, done)
+    }
+
     if not has_its_size(lot, stall) { return :stall_misshapen }
     if not is_clear(lot, stall.area) { return :stall_blocked }
     if layout.stalls[..i].any(other => other.area.overlaps(stall.area))
@@ -57,6 +63,8 @@ fn is_connected(lot: Lot, aisle: Aisle, earlier: [Aisle], aprons: [Apron]) -> Bo
 }
 
 fn leads_into(lot: Lot, apron: Apron, aisle: Aisle) -> Bool {
+  claim if result { rules.leads_in(lot, apron, aisle.area) }
+
   entrance = lot.entrances[apron.entrance]
   axis = apron.axis
   width = apron.area.on(axis.other())
@@ -96,6 +104,16 @@ fn has_its_size(lot: Lot, stall: Stall) -> Bool {
 }
 
 fn opens_onto(stall: Stall, aisle: Aisle) -> Bool {
+  // An aisle that stays out of the stall has all its width in front of it.
+  claim every lot: Lot {
+    if result
+        and rules.has_its_size(lot, stall)
+        and rules.share_a_full_width(lot, aisle.area, aisle.area)
+        and not aisle.area.overlaps(stall.area) {
+      rules.is_in_front(lot, aisle.area, stall)
+    }
+  }
+
   front = stall.front_line()
   aisle.area.x.covers(front.x) and aisle.area.y.covers(front.y)
 }

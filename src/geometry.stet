@@ -53,7 +53,13 @@ pub fn Rect.on(self, axis: Axis) -> Span {
   if axis is :x { @x } else { @y }
 }
 
-pub fn Rect.is_empty(self) -> Bool { @x.high <= @x.low or @y.high <= @y.low }
+pub fn Rect.is_empty(self) -> Bool {
+  claim every spot: Spot {
+    if result { not spot.is_in_rect(self) }
+  }
+
+  @x.high <= @x.low or @y.high <= @y.low
+}
 
 pub fn Rect.overlaps(self, other: Rect) -> Bool {
   claim every spot: Spot {
@@ -125,6 +131,11 @@ pub fn Segment.enters(self, area: Rect) -> Bool {
   }
 
   claim result == not is_apart(area, self)
+  claim every spot: Spot {
+    if not result and spot.is_in_rect(area) { not spot.is_on(self) }
+  } by {
+    off_the_edge(area, self, spot)
+  }
 
   for axis in Axis.all {
     if @on(axis).high <= area.on(axis).low or @on(axis).low >= area.on(axis).high { return false }
@@ -140,6 +151,10 @@ pub fn Segment.enters(self, area: Rect) -> Bool {
 // The stretch of the axis that the segment passes over while it's within `band` on the other axis,
 // rounded outward. The segment has to reach the band.
 pub fn Segment.shadow(self, axis: Axis, band: Span) -> Span {
+  claim every spot: Spot {
+    if spot.is_on(self) and spot.is_across(axis, band) { spot.is_along(axis, result) }
+  }
+
   rise = @to.on(axis.other()) - @from.on(axis.other())
   if rise == 0 { return @on(axis) }
 
@@ -147,10 +162,31 @@ pub fn Segment.shadow(self, axis: Axis, band: Span) -> Span {
   within = @on(axis.other()).intersection(band)
   first = (within.low - @from.on(axis.other())) * run * rise.sign()
   last = (within.high - @from.on(axis.other())) * run * rise.sign()
-  Span {
+  shadow = Span {
     low: @from.on(axis) + min(first, last).floor_div(rise.abs()),
     high: @from.on(axis) + max(first, last).ceil_div(rise.abs()),
   }
+
+  spec start = @from.on(axis)
+  spec level = @from.on(axis.other())
+  prove every spot: Spot {
+    if spot.is_on(self) and spot.is_across(axis, band) { spot.is_along(axis, shadow) }
+  } by {
+    (along, across) = if axis is :x { (spot.x, spot.y) } else { (spot.y, spot.x) }
+    between_the_ends(
+      if rise > 0 { run } else { -run },
+      max(rise, -rise),
+      within.low - level,
+      within.high - level,
+      shadow.low - start,
+      shadow.high - start,
+      spot.scale,
+      along - spot.scale * start,
+      across - spot.scale * level,
+    )
+  }
+
+  shadow
 }
 
 // A closed outline that never crosses or touches itself. Its edges go counterclockwise, so the

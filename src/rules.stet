@@ -1,14 +1,17 @@
 // The rules of NOTES.md, as claims state them. They read a lot's and a layout's fields and call
 // none of the program's code, so that a slip there can't also change a rule.
-import ./geometry { Rect }
-import ./layouts { Layout, Stall }
-import ./lots { Lot }
+import ./geometry { Axis, Rect, Segment, Span }
+import ./layouts { Aisle, Apron, Layout, Stall }
+import ./lots { Entrance, Lot }
 import ./spots { Spot, squared }
 
 // All that the audit promises of a layout that passes it.
 pub spec fn is_sound(lot: Lot, layout: Layout) -> Bool {
   has_no_overlap(layout) and every stall in layout.stalls {
-    is_open_ground(lot, stall.area) and has_its_size(lot, stall) and is_near_enough(lot, stall)
+    is_open_ground(lot, stall.area)
+      and can_be_reached(lot, layout.aisles, layout.aprons, stall)
+      and has_its_size(lot, stall)
+      and is_near_enough(lot, stall)
   }
 }
 
@@ -23,6 +26,105 @@ pub spec fn is_open_ground(lot: Lot, area: Rect) -> Bool {
 
 spec fn is_unobstructed(lot: Lot, spot: Spot) -> Bool {
   every obstacle in lot.obstacles { not spot.is_in_shape(obstacle.shape) }
+}
+
+// Rule 2: one aisle holds all the ground in front of the stall, and a car can drive to that aisle.
+pub spec fn can_be_reached(lot: Lot, aisles: [Aisle], aprons: [Apron], stall: Stall) -> Bool {
+  any i, aisle in aisles {
+    is_in_front(lot, aisle.area, stall) and can_drive_to(lot, aisles, aprons, i)
+  }
+}
+
+// Whether the area runs along the stall's whole front, and goes out an aisle's width from it.
+pub spec fn is_in_front(lot: Lot, area: Rect, stall: Stall) -> Bool {
+  Rect { x, y } = stall.area
+  match stall.front {
+    :north => spans(area.x, x.low, x.high) and spans(area.y, y.high, y.high + lot.aisle_width)
+    :south => spans(area.x, x.low, x.high) and spans(area.y, y.low - lot.aisle_width, y.low)
+    :east => spans(area.y, y.low, y.high) and spans(area.x, x.high, x.high + lot.aisle_width)
+    :west => spans(area.y, y.low, y.high) and spans(area.x, x.low - lot.aisle_width, x.low)
+  }
+}
+
+// The aisle is clear and of full width, and so is each one on a way to it from an entrance.
+pub spec fn can_drive_to(lot: Lot, aisles: [Aisle], aprons: [Apron], index: Int) -> Bool {
+  decreases index
+
+  Aisle { area, .. } = aisles.get(index) else return false
+  is_open_ground(lot, area)
+    and share_a_full_width(lot, area, area)
+    and ((any apron in aprons { leads_in(lot, apron, area) }) or any i in 0..index {
+      share_a_full_width(lot, aisles[i].area, area) and can_drive_to(lot, aisles, aprons, i)
+    })
+}
+
+pub spec fn share_a_full_width(lot: Lot, a: Rect, b: Rect) -> Bool {
+  min(a.x.high, b.x.high) - max(a.x.low, b.x.low) >= lot.aisle_width
+    and min(a.y.high, b.y.high) - max(a.y.low, b.y.low) >= lot.aisle_width
+}
+
+// The apron takes a car from its entrance to the aisle, at full width and with nothing in the way.
+pub spec fn leads_in(lot: Lot, apron: Apron, aisle: Rect) -> Bool {
+  entrance = lot.entrances.get(apron.entrance) else return false
+  (depth, width) = along_and_across(apron.area, apron.axis)
+  (run, lane) = along_and_across(aisle, apron.axis)
+  width.high - width.low >= lot.aisle_width
+    and spans(lane, width.low, width.high)
+    and (if inward(entrance, apron.axis) > 0 {
+      depth.high == run.low
+    } else {
+      depth.low == run.high
+    })
+    and passes_the_posts(entrance, apron)
+    and reaches_the_street(entrance, apron)
+    and is_passable(lot, entrance, apron.area)
+}
+
+// 1 if the lot is up the axis from the entrance, or else -1. The lot is to the left of its edges.
+spec fn inward(entrance: Entrance, axis: Axis) -> Int {
+  Segment { from, to } = entrance.edge
+  if (axis is :x and to.y < from.y) or (axis is :y and to.x > from.x) { 1 } else { -1 }
+}
+
+// The apron is between the gateposts. Or it takes in their whole gap, which a slant can make
+// narrow, and is flush with the one that's farther in.
+spec fn passes_the_posts(entrance: Entrance, apron: Apron) -> Bool {
+  (_, width) = along_and_across(apron.area, apron.axis)
+  (_, gap) = along_and_across(entrance.posts, apron.axis)
+  Segment { from, to } = entrance.edge
+  slope = if (to.x > from.x) == (to.y > from.y) { 1 } else { -1 }
+  inner = if slope == inward(entrance, apron.axis) { gap.high } else { gap.low }
+  spans(gap, width.low, width.high)
+    or (spans(width, gap.low, gap.high) and (width.low == inner or width.high == inner))
+}
+
+// Wherever a car on the apron's line passes between the gateposts, it's already on the apron.
+pub spec fn reaches_the_street(entrance: Entrance, apron: Apron) -> Bool {
+  (depth, width) = along_and_across(apron.area, apron.axis)
+  (_, gap) = along_and_across(entrance.posts, apron.axis)
+  every spot: Spot {
+    if spot.is_on(entrance.edge)
+        and spot.is_across(apron.axis, width)
+        and spot.is_across(apron.axis, gap) {
+      spot.is_along(apron.axis, depth)
+    }
+  }
+}
+
+// A corner of an apron may be in the street, but no obstacle or other edge of the lot is in it.
+pub spec fn is_passable(lot: Lot, entrance: Entrance, area: Rect) -> Bool {
+  every spot: Spot {
+    if spot.is_in_rect(area) {
+      is_unobstructed(lot, spot)
+        and every edge in lot.boundary.edges { edge == entrance.edge or not spot.is_on(edge) }
+    }
+  }
+}
+
+spec fn spans(span: Span, low: Int, high: Int) -> Bool { span.low <= low and high <= span.high }
+
+spec fn along_and_across(area: Rect, axis: Axis) -> (Span, Span) {
+  if axis is :x { (area.x, area.y) } else { (area.y, area.x) }
 }
 
 // Rule 3, for sizes.

@@ -1,6 +1,6 @@
 // What it means to be inside a shape, one point at a time. Only claims use these. They call none of
 // geometry's code, so that a slip there can't also change what's claimed.
-import ./geometry { Circle, Point, Polygon, Rect, Segment, Shape }
+import ./geometry { Axis, Circle, Point, Polygon, Rect, Segment, Shape, Span }
 
 // The point (x / scale, y / scale), which may be at any fraction of a centimeter.
 pub spec data Spot { x: Int, y: Int, scale: Int }
@@ -36,6 +36,16 @@ pub spec fn Spot.is_on(self, edge: Segment) -> Bool {
   @side_of(edge) == 0
     and min(@scale * from.x, @scale * to.x) <= @x <= max(@scale * from.x, @scale * to.x)
     and min(@scale * from.y, @scale * to.y) <= @y <= max(@scale * from.y, @scale * to.y)
+}
+
+// Whether the spot is level with the span or one of its ends, on the axis.
+pub spec fn Spot.is_along(self, axis: Axis, span: Span) -> Bool {
+  @scale > 0 and @scale * span.low <= (if axis is :x { @x } else { @y }) <= @scale * span.high
+}
+
+// The same, on the other axis.
+pub spec fn Spot.is_across(self, axis: Axis, span: Span) -> Bool {
+  @is_along(if axis is :x { :y } else { :x }, span)
 }
 
 pub spec fn Spot.crossings(self, edges: [Segment]) -> Int {

@@ -274,3 +274,35 @@ proof fn scaled_within(bounds: Rect, corner: Point, scale: Int) {
   claim scale * bounds.x.low <= scale * corner.x <= scale * bounds.x.high
   claim scale * bounds.y.low <= scale * corner.y <= scale * bounds.y.high
 }
+
+// On a line through the origin, `along` is between its values at the band's two ends.
+proof fn between_the_ends(
+  run: Int,
+  rise: Int,
+  first: Int,
+  last: Int,
+  low: Int,
+  high: Int,
+  scale: Int,
+  along: Int,
+  across: Int,
+) {
+  require rise > 0, scale > 0, along * rise == across * run, scale * first <= across <= scale * last
+  require low * rise <= min(first * run, last * run), max(first * run, last * run) <= high * rise
+  claim scale * low <= along <= scale * high
+
+  if run > 0 {
+    scaled(run, scale * first, across)
+    scaled(run, scale * last, across)
+  } else if run < 0 {
+    scaled(-run, scale * first, across)
+    scaled(-run, scale * last, across)
+  }
+
+  scaled(scale, low * rise, first * run)
+  scaled(scale, low * rise, last * run)
+  scaled(scale, high * rise, first * run)
+  scaled(scale, high * rise, last * run)
+  scaled(rise, scale * low, along)
+  scaled(rise, scale * high, along)
+}

@@ -2,6 +2,8 @@
 import ./geometry { Axis, Point, Rect, Segment, Span }
 import ./layouts { Stall }
 
+part proofs/paint
+
 // A line that runs along `axis`, at `at` on the other one.
 pub data Line { axis: Axis, at: Int, along: Span }
 
@@ -13,7 +15,7 @@ pub fn Line.segment(self) -> Segment {
 }
 
 // One centimeter of a line, from `along` to `along + 1`.
-data Mark { axis: Axis, at: Int, along: Int }
+spec data Mark { axis: Axis, at: Int, along: Int }
 
 spec fn covers(line: Line, mark: Mark) -> Bool {
   line.axis == mark.axis and line.at == mark.at and line.along.low <= mark.along < line.along.high
@@ -36,26 +38,61 @@ spec fn needs_paint(stall: Stall, mark: Mark) -> Bool {
   }
 }
 
+// Just what the stalls need is painted, and no centimeter is in two lines.
+pub spec fn are_lines_of(lines: [Line], stalls: [Stall]) -> Bool {
+  share_nothing(lines) and every mark: Mark {
+    is_painted(lines, mark) == any stall in stalls { needs_paint(stall, mark) }
+  }
+}
+
+spec fn share_nothing(lines: [Line]) -> Bool {
+  every mark: Mark {
+    every i in 0..lines.size {
+      every j in 0..i { not (covers(lines[i], mark) and covers(lines[j], mark)) }
+    }
+  }
+}
+
+// Rule 5: the length is the number of centimeters that need paint, however many stalls share each.
+pub spec fn is_length_for(length: Int, stalls: [Stall]) -> Bool {
+  any tally: Tally { is_tally_for(tally, stalls) and tally.marks.size == length }
+}
+
+spec data Tally { marks: List<Mark> }
+
+spec fn is_tally_for(tally: Tally, stalls: [Stall]) -> Bool {
+  every mark: Mark {
+    tally.marks.count_of(mark) == Int(any stall in stalls { needs_paint(stall, mark) })
+  }
+}
+
+spec fn length_of(lines: [Line]) -> Int { lines.sum(line => line.along.high - line.along.low) }
+
+spec fn run_forward(lines: [Line]) -> Bool {
+  every line in lines { line.along.low < line.along.high }
+}
+
 // The stalls' lines, with those that overlap or continue each other made into one.
 pub fn lines(stalls: [Stall]) -> List<Line> {
-  // Just what the stalls need is painted, and no centimeter is in two lines.
-  claim every mark: Mark {
-    is_painted(result, mark) == any stall in stalls { needs_paint(stall, mark) }
-  }
-
-  claim every mark: Mark {
-    every i in 0..result.size {
-      every j in 0..i { not (covers(result[i], mark) and covers(result[j], mark)) }
-    }
+  claim are_lines_of(result, stalls)
+  claim if every stall in stalls { not stall.area.is_empty() } {
+    is_length_for(length_of(result), stalls)
+  } by {
+    measured_once(result, stalls)
   }
 
   merged(stalls.flat_map(stall => outline(stall)))
 }
 
-pub fn total_length(lines: [Line]) -> Int { lines.sum(line => line.along.length()) }
+pub fn total_length(lines: [Line]) -> Int {
+  claim result == length_of(lines)
+
+  lines.sum(line => line.along.length())
+}
 
 fn outline(stall: Stall) -> List<Line> {
   claim every mark: Mark { is_painted(result, mark) == needs_paint(stall, mark) }
+  claim stall.area.is_empty() or run_forward(result)
 
   Rect { x, y } = stall.area
   var found = List<Line>()
@@ -75,6 +112,7 @@ spec fn is_before(a: Line, b: Line) -> Bool {
 
 fn merged(pieces: [Line]) -> List<Line> {
   claim every mark: Mark { is_painted(result, mark) == is_painted(pieces, mark) }
+  claim if run_forward(pieces) { run_forward(result) }
   claim every i in 0..result.size {
     every j in 0..i { is_before(result[j], result[i]) }
   }
@@ -83,6 +121,7 @@ fn merged(pieces: [Line]) -> List<Line> {
   var found = List<Line>()
   for done, piece in sorted {
     invariant every mark: Mark { is_painted(found, mark) == is_painted(sorted[..done], mark) }
+    invariant if run_forward(pieces) { run_forward(found) }
 
     // The lines so far are in order and apart, so a piece can only join the last of them.
     invariant every i in 0..found.size {

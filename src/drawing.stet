@@ -3,7 +3,6 @@ import markup
 import printf
 import ./geometry { Point, Polygon, Rect, Segment, Span }
 import ./lots { Entrance, Obstacle }
-import ./paint
 import ./reports { Report }
 
 pub fn to_svg(report: Report) -> Text {
@@ -46,7 +45,7 @@ pub fn to_svg(report: Report) -> Text {
 
   caption =
     "{report.stalls.size.with_noun("stall", "stalls")}, {report.accessible_count()} accessible, "
-      + "{paint.total_length(report.paint).with_commas()} cm of paint"
+      + "{report.paint_length.with_commas()} cm of paint"
   labels.push(
     label(
       Point { x: (bounds.x.low + bounds.x.high) / 2, y: bounds.y.high + 2 * font_size },

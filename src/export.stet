@@ -2,7 +2,6 @@
 import json { Json }
 import ./geometry { Axis, Rect, Segment }
 import ./layouts { AisleKind, Side }
-import ./paint
 import ./reports { Report }
 
 type Pair = (Int, Int)
@@ -36,7 +35,7 @@ pub fn to_json(report: Report) -> Text {
     stall_count: report.stalls.size,
     accessible_count: report.accessible_count(),
     accessible_requested: lot.accessible_wanted(),
-    paint_length: paint.total_length(report.paint),
+    paint_length: report.paint_length,
     pattern: PatternEntry { rows_along: pattern.axis, offset: pattern.offset, patterns_tried },
     entrances: List.filled_by(lot.entrances.size, i => EntranceEntry {
       name: lot.entrances[i].name,

@@ -1,37 +1,54 @@
 // All that the command says about a lot, and its plain-text form.
 import unicode
 import ./geometry { Rect, Segment }
-import ./layouts { Aisle, Apron, Stall }
+import ./layouts { Aisle, Apron, Layout, Stall }
 import ./losses
 import ./lots { Lot }
 import ./paint { Line }
 import ./planner
 import ./rows { Pattern }
+import ./rules
 
-pub data Report {
-  lot: Lot,
-  pattern: Pattern,
-  patterns_tried: Int,
-  stalls: List<Stall>,
-  aisles: List<Aisle>,
-  aprons: List<Apron>,
-  paint: List<Line>,
-  lost_stalls: List<Int>,
+// Only this module can make or change one, so the claims hold of whatever a format is given.
+pub type Report {
+  pub readonly lot: Lot,
+  pub readonly pattern: Pattern,
+  pub readonly patterns_tried: Int,
+  pub readonly stalls: List<Stall>,
+  pub readonly aisles: List<Aisle>,
+  pub readonly aprons: List<Apron>,
+  pub readonly paint: List<Line>,
+  pub readonly paint_length: Int,
+  pub readonly lost_stalls: List<Int>,
 }
+  claim rules.is_sound(@lot, Layout { stalls: @stalls, aisles: @aisles, aprons: @aprons })
+  claim @stalls.count(stall => stall.is_accessible) <= @lot.accessible_wanted()
+  claim paint.are_lines_of(@paint, @stalls)
+  claim paint.is_length_for(@paint_length, @stalls)
 
 pub fn Report.new(lot: Lot) -> Report {
+  // It holds the winner's stalls, with none added, changed or left out.
+  spec winner = planner.plan(lot).layout
+  claim result.lot == lot and is_permutation(result.stalls, winner.stalls)
+  claim result.aisles == winner.aisles and result.aprons == winner.aprons
+
   plan = planner.plan(lot)
   axis = plan.pattern.axis
+  stalls = plan.layout.stalls.sorted_by(
+    stall => (stall.area.on(axis.other()).low, stall.area.on(axis).low)
+  )
+  proof rules.order_is_ignored(lot, plan.layout, Layout { ..plan.layout, stalls })
+
+  lines = paint.lines(stalls)
   Report {
     lot,
     pattern: plan.pattern,
     patterns_tried: plan.patterns_tried,
-    stalls: plan.layout.stalls.sorted_by(
-      stall => (stall.area.on(axis.other()).low, stall.area.on(axis).low)
-    ),
+    stalls,
     aisles: plan.layout.aisles,
     aprons: plan.layout.aprons,
-    paint: paint.lines(plan.layout.stalls),
+    paint: lines,
+    paint_length: paint.total_length(lines),
     lost_stalls: losses.lost_stalls(lot, plan),
   }
 }
@@ -44,6 +61,10 @@ pub fn Report.is_open(self, entrance: Int) -> Bool {
 
 // What keeps the layout from being what was asked for, if anything does.
 pub fn Report.shortfall(self) -> Text? {
+  spec accessible = @stalls.count(stall => stall.is_accessible)
+  claim (result is none) == (@stalls.size > 0 and accessible == (@lot.accessible?.count else 0))
+
+  proof rules.needs_an_entrance(@lot, Layout { stalls: @stalls, aisles: @aisles, aprons: @aprons })
   if @aprons.is_empty() { return "no entrance has room for a full-width driveway" }
   if @stalls.is_empty() { return "found no stall that a car can reach" }
   if @accessible_count() >= @lot.accessible_wanted() { return none }
@@ -58,7 +79,7 @@ pub fn Report.text(self) -> Text {
       "Rows",
       "along {@pattern.axis} at offset {@pattern.offset}, the best of {@patterns_tried} patterns",
     ],
-    ["Paint", "{paint.total_length(@paint)} cm in {@paint.size.with_noun("line", "lines")}"],
+    ["Paint", "{@paint_length} cm in {@paint.size.with_noun("line", "lines")}"],
   ]
 
   var entrances = List<List<Text>>(), obstacles = List<List<Text>>(), stalls = List<List<Text>>()

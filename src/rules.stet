@@ -161,3 +161,27 @@ pub spec fn is_near_enough(lot: Lot, stall: Stall) -> Bool {
   north = min(max(request.doorway.y, y.low), y.high) - request.doorway.y
   not stall.is_accessible or squared(east) + squared(north) <= squared(limit)
 }
+
+pub proof fn order_is_ignored(lot: Lot, layout: Layout, sorted: Layout) {
+  require is_sound(lot, layout), is_permutation(sorted.stalls, layout.stalls)
+  require sorted.aisles == layout.aisles, sorted.aprons == layout.aprons
+  claim is_sound(lot, sorted)
+
+  permutation_all_pairs(sorted.stalls, layout.stalls, (a, b) => are_apart(a.area, b.area))
+}
+
+pub proof fn needs_an_entrance(lot: Lot, layout: Layout) {
+  claim if is_sound(lot, layout) and layout.aprons.size == 0 { layout.stalls.size == 0 }
+
+  if layout.aprons.size == 0 {
+    none_is_reached(lot, layout.aisles, layout.aprons, layout.aisles.size)
+  }
+}
+
+proof fn none_is_reached(lot: Lot, aisles: [Aisle], aprons: [Apron], end: Int) {
+  require aprons.size == 0
+  decreases end
+  claim every i in 0..end { not can_drive_to(lot, aisles, aprons, i) }
+
+  if end > 0 { none_is_reached(lot, aisles, aprons, end - 1) }
+}

@@ -8,8 +8,10 @@ import json
 import math
 import os
 import random
+import re
 import subprocess
 from fractions import Fraction
+from xml.etree import ElementTree
 
 
 def area_within(corners, box):
@@ -34,6 +36,12 @@ def size(box):
 def shared(a, b):
     """How much two boxes have in common in their thinner direction. It's 0 if they only touch."""
     return min(min(a[name][1], b[name][1]) - max(a[name][0], b[name][0]) for name in "xy")
+
+
+def abuts(a, b, length):
+    """Whether two boxes touch along at least this length, and not just at a corner."""
+    common = sorted(min(a[name][1], b[name][1]) - max(a[name][0], b[name][0]) for name in "xy")
+    return common[0] == 0 and common[1] >= length
 
 
 def squared_distance(point, box):
@@ -73,7 +81,7 @@ def check_aisles(lot, plan):
             assert shared(found["apron"], posts) >= -5, "an apron is away from its entrance"
             assert max(size(found["apron"])) >= width, "an apron is narrow"
             assert all(shared(stall, found["apron"]) <= 0 for stall in plan["stalls"])
-            reached += [aisle for aisle in aisles if shared(aisle, found["apron"]) == 0]
+            reached += [aisle for aisle in aisles if abuts(aisle, found["apron"], width)]
     for aisle in reached:  # The list grows as it's walked.
         reached += [each for each in aisles if each not in reached and shared(aisle, each) >= width]
     for aisle in aisles:
@@ -106,7 +114,70 @@ def check_paint(plan):
     assert set(painted) == needed and plan["paint_length"] == len(painted) == len(needed)
 
 
-def made_up_lot(rng):
+def check_text(text, plan):
+    """The text has the same stalls, aisles, lines and losses as the JSON, and the same totals."""
+    summary, *parts = [
+        [" ".join(line.split()) for line in part.splitlines()] for part in text.split("\n\n")
+    ]
+    assert summary[0] == f"Stalls {plan['stall_count']}"
+    assert summary[1].startswith(f"Accessible {plan['accessible_count']} of them")
+    assert summary[3].startswith(f"Paint {plan['paint_length']} cm in {len(plan['paint_lines'])} ")
+
+    def extent(box):
+        return "x {} to {} y {} to {}".format(*box["x"], *box["y"])
+
+    expected = {
+        "Entrances": [f"gate {'open' if each['open'] else 'blocked'}" for each in plan["entrances"]],
+        "Stalls lost to each obstacle": [
+            f"{each['name']} {each['stalls_lost']}" for each in plan["obstacles"]
+        ],
+        "Aisles": [f"{each['kind']} {extent(each)}" for each in plan["aisles"]],
+        "Stalls": [
+            f"{number} {extent(each)} opens {each['opens']} "
+            + ("accessible" if each["accessible"] else "standard")
+            for number, each in enumerate(plan["stalls"], 1)
+        ],
+        "Paint lines": [
+            f"{tuple(each['from'])} to {tuple(each['to'])} {sum(each['to']) - sum(each['from'])} cm"
+            for each in plan["paint_lines"]
+        ],
+    }
+    assert parts == [[title] + rows for title, rows in expected.items() if rows]
+
+
+def check_drawing(svg, lot, plan):
+    """The drawing has the JSON's lines and accessible stalls, and the file's obstacles."""
+    root = ElementTree.fromstring(svg)
+
+    def drawn(tag, color, names):
+        return sorted(
+            [int(number) for name in names.split() for number in re.split("[ ,]", each.get(name))]
+            for each in root.iterfind(".//{*}" + tag)
+            if color in (each.get("fill"), each.get("stroke"))
+        )
+
+    assert drawn("line", "#ffffff", "x1 y1 x2 y2") == sorted(
+        [each["from"][0], -each["from"][1], each["to"][0], -each["to"][1]]
+        for each in plan["paint_lines"]
+    )
+    assert drawn("rect", "#2166c4", "x y width height") == sorted(
+        [each["x"][0], -each["y"][1], *size(each)] for each in plan["stalls"] if each["accessible"]
+    )
+    assert drawn("circle", "#5fb35f", "cx cy r") == sorted(
+        [each["center"][0], -each["center"][1], each["radius"]]
+        for each in lot["obstacles"]
+        if "center" in each
+    )
+    walls = [sorted(zip(each[::2], each[1::2])) for each in drawn("polygon", "#b08d62", "points")]
+    assert sorted(walls) == sorted(
+        sorted((x, -y) for x, y in each["corners"]) for each in lot["obstacles"] if "corners" in each
+    )
+    assert len(drawn("line", "#d62828", "x1")) == sum(not each["open"] for each in plan["entrances"])
+    assert f">{plan['stall_count']} stall" in svg
+    assert f" {plan['accessible_count']} accessible, {plan['paint_length']:,} cm of paint<" in svg
+
+
+def slanted_lot(rng):
     """A star-shaped lot at any angle, which is sometimes tiny, and sometimes far from the origin."""
     unit = rng.choice([2, 7, 100])
     origin = rng.choice([0, 99_990_000, -99_990_000])
@@ -151,28 +222,83 @@ def made_up_lot(rng):
     }
 
 
-def main():
-    seeds, with_stalls = range(int(os.environ.get("LOTS", 100))), 0
-    for seed in seeds:
-        lot = made_up_lot(random.Random(seed))
-        command = [os.environ["PROGRAM"], "-", "--format", "json"]
-        run = subprocess.run(command, input=json.dumps(lot), capture_output=True, text=True)
-        try:
-            assert run.returncode in (0, 1), run.stderr
-            plan = json.loads(run.stdout)
-            is_met = plan["stalls"] and plan["accessible_count"] == lot["accessible"]["count"]
-            assert run.returncode == (0 if is_met else 1)
-            check_aisles(lot, plan)
-            check_stalls(lot, plan)
-            check_paint(plan)
-        except AssertionError:
-            print(f"lot {seed}: {json.dumps(lot)}")
-            raise
-        with_stalls += bool(plan["stalls"])
+def squared_lot(rng):
+    """A lot with a stepped side. It's all on a coarse grid, so many shapes touch or line up."""
+    unit, is_flipped = rng.choice([1, 3, 50]), rng.random() < 0.5
 
-    # A planner that never placed a stall would pass everything above.
-    print(f"{with_stalls} of {len(seeds)} lots have stalls")
-    assert with_stalls >= 0.8 * len(seeds)
+    def at(x, y):
+        return [y * unit, x * unit] if is_flipped else [x * unit, y * unit]
+
+    # Two steps of the same height leave a repeated corner in the middle of a straight side.
+    width, steps = 0, []
+    for _ in range(rng.randint(2, 4)):
+        left, width, height = width, width + rng.randint(9, 20), rng.choice([6, 11, 16, 22, 32])
+        steps += [at(left, height), at(width, height)]
+
+    gate = rng.randint(0, width - 9)
+    entrances = [{"name": "gate", "from": at(gate, 0), "to": at(gate + rng.randint(6, 9), 0)}]
+    if rng.random() < 0.5:
+        entrances.append({"name": "gate", "from": at(width, 0), "to": at(width, 6)})
+
+    obstacles = []
+    for _ in range(rng.randint(0, 4)):
+        x, y, across, up = (rng.randint(1, most) for most in (width, 32, 8, 5))
+        corners = [at(x, y), at(x + across, y), at(x + across, y + up), at(x, y + up)]
+        tree = {"name": "tree", "center": at(x, y), "radius": up * unit}
+        obstacles.append(rng.choice([tree, {"name": "shed", "corners": corners}]))
+
+    doorway = at(gate + rng.randint(0, 9), rng.randint(0, 16))
+    request = {"count": rng.randint(0, 8), "width": 4 * unit, "doorway": doorway}
+    return {
+        "boundary": [at(0, 0), *steps, at(width, 0)],
+        "obstacles": obstacles,
+        "entrances": entrances,
+        "stall_width": rng.randint(2, 3) * unit,
+        "stall_depth": 5 * unit,
+        "aisle_width": 6 * unit,
+        "accessible": request | {"max_distance": rng.randint(1, 12) * unit},
+        "step": unit,
+    }
+
+
+def check_lot(lot):
+    """Checks all three formats, and returns whether the plan has any stalls."""
+    as_json, as_text, as_svg = runs = [
+        subprocess.run(
+            [os.environ["PROGRAM"], "-", "--format", name],
+            input=json.dumps(lot),
+            capture_output=True,
+            text=True,
+        )
+        for name in ("json", "text", "svg")
+    ]
+    assert as_json.returncode in (0, 1), as_json.stderr
+    plan = json.loads(as_json.stdout)
+    is_met = plan["stalls"] and plan["accessible_count"] == lot["accessible"]["count"]
+    assert all(run.returncode == (0 if is_met else 1) for run in runs)
+    check_aisles(lot, plan)
+    check_stalls(lot, plan)
+    check_paint(plan)
+    check_text(as_text.stdout, plan)
+    check_drawing(as_svg.stdout, lot, plan)
+    return bool(plan["stalls"])
+
+
+def main():
+    seeds = range(int(os.environ.get("LOTS", 100)))
+    for make_lot in (slanted_lot, squared_lot):
+        with_stalls = 0
+        for seed in seeds:
+            lot = make_lot(random.Random(seed))
+            try:
+                with_stalls += check_lot(lot)
+            except AssertionError:
+                print(f"{make_lot.__name__} {seed}: {json.dumps(lot)}")
+                raise
+
+        # A planner that never placed a stall would pass everything above.
+        print(f"{make_lot.__name__}: {with_stalls} of {len(seeds)} have stalls")
+        assert with_stalls >= 0.8 * len(seeds)
 
 
 main()

@@ -1,3 +1,4 @@
+import random
 import ./samples { outline, rect }
 
 test "an outline that crosses, touches or doubles back on itself is refused" {
@@ -68,4 +69,39 @@ test "a segment enters a rectangle just when a walk along it does" (
 
   segment = Segment { from: Point { x: from.0, y: from.1 }, to: Point { x: to.0, y: to.1 } }
   expect segment.enters(area) == is_entered
+}
+
+// The outline's points on a grid that's 840 times as fine. With corners from 0 to 2, any two edges
+// that meet share one of those.
+fn walk_around(corners: [(Int, Int)]) -> List<(Int, Int)> {
+  var visited = List<(Int, Int)>()
+  for i, (x, y) in corners {
+    next = corners[(i + 1) % corners.size]
+    (run, rise) = (840 * (next.0 - x), 840 * (next.1 - y))
+    steps = run.abs().gcd(rise.abs())
+    for step in 0..steps {
+      visited.push((840 * x + step * run / steps, 840 * y + step * rise / steps))
+    }
+  }
+
+  visited
+}
+
+// The proofs start from a Polygon's edges, so this ties those to the corners that were given.
+test "an outline is kept as given, with its inside to the left, unless it passes a point twice" (
+  seed: u32,
+) {
+  var rng = random.new(seed), corners = List<(Int, Int)>()
+  for _ in 0..3 + rng.below(4) { corners.push((rng.below(3), rng.below(3))) }
+  walk = walk_around(corners)
+  is_simple = walk.size > 0 and Set.of(walk).size == walk.size
+
+  polygon = outline(corners) catch _ {
+    expect not is_simple
+    return
+  }
+
+  expect is_simple
+  expect Set.of(walk_around(polygon.edges.map(edge => (edge.from.x, edge.from.y)))) == Set.of(walk)
+  expect polygon.edges.sum(edge => edge.from.x * edge.to.y - edge.to.x * edge.from.y) > 0
 }

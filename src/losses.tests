@@ -27,6 +27,19 @@ test "two obstacles in the same stall are each charged nothing" {
   expect losses_to([tree(1100, 100, 20), tree(1100, 300, 20)]) == [0, 0]
 }
 
+test "stalls that could only be gained by giving up an accessible one aren't a loss" {
+  lot = random_lot(278)
+  pattern = Pattern { axis: :x, offset: 500 }
+  layout = planner.lay_out(lot, pattern)
+
+  var cleared = copy lot
+  _ = cleared.obstacles.remove(4)
+  fuller = planner.lay_out(cleared, pattern)
+  expect fuller.stalls.size > layout.stalls.size
+  expect fuller.accessible_count() < layout.accessible_count()
+  expect lost_stalls(lot, Plan { pattern, layout, patterns_tried: 1 })[4] == 0
+}
+
 test "the layout that a loss is counted from passes the audit" (seed: u32, axis: Axis) {
   var lot = random_lot(seed)
   pattern = Pattern { axis, offset: 500 }

@@ -1,3 +1,5 @@
+import ./samples
+
 const sample = """
   \{
     "boundary": [[0, 0], [4000, 0], [5000, 3000], [0, 3000]],
@@ -32,6 +34,12 @@ test "a lot file is read" {
   expect east.axes() == [:x, :y] and not east.leads_up(:x) and east.leads_up(:y)
   expect east.gap(:x) == Span { low: 1000, high: 1570 }
   expect east.inner_post(:x) == 1000 and east.inner_post(:y) == 4524
+}
+
+test "a lot needs an entrance" {
+  expect samples.lot_of([(0, 0), (900, 0), (0, 900)], []) fails InvalidLot {
+    message: `"entrances": the lot needs an entrance`,
+  }
 }
 
 test "an entrance has to be on the boundary" {

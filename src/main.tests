@@ -33,6 +33,13 @@ test "a lot that can't be read ends with 2" with scenarios {
   })
 }
 
+test "a bad command line ends with 2, and prints no plan" with scenarios {
+  with_tool(() => {
+    refused = run_command("lot.json --format pdf")
+    expect refused.exit_code == 2 and refused.stdout == ""
+  })
+}
+
 test "the plan is printed in full" with scenarios {
   expected = """
     Stalls      6

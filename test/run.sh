@@ -27,3 +27,18 @@ expect_text err 'no such file or folder'
 
 expect_exit 0 "$PROGRAM" --help
 expect_text out usage
+
+cat > lot.json <<END
+{
+  "boundary": [[0, 0], [1000, 0], [1000, 1600], [0, 1600]],
+  "entrances": [{"name": "west", "from": [0, 500], "to": [0, 1100]}],
+  "stall_width": 250, "stall_depth": 500, "aisle_width": 600
+}
+END
+expect_exit 0 "$PROGRAM" lot.json
+expect_text out 'Stalls      8'
+
+if [ -c /dev/full ]; then
+  expect_exit 3 sh -c '"$PROGRAM" lot.json > /dev/full'
+  expect_text err 'the output is incomplete'
+fi

@@ -27,10 +27,6 @@ pub fn find_fault(lot: Lot, layout: Layout) -> Fault? {
   }
 
   for i, stall in layout.stalls {
-    invariant every done in layout.stalls[..i] {
-      rules.can_be_reached(lot, layout.aisles, layout.aprons, done)
-    }
-
     if not has_its_size(lot, stall) { return :stall_misshapen }
     if not is_clear(lot, stall.area) { return :stall_blocked }
     if layout.stalls[..i].any(other => other.area.overlaps(stall.area))

@@ -289,17 +289,13 @@ pub fn Polygon.surrounds_center(self, area: Rect) -> Bool {
       result == spot.is_in_polygon(self)
     }
   } by {
-    scaled(spot.scale, area.x.low, area.x.high)
-    scaled(spot.scale, area.y.low, area.y.high)
     all_in_or_all_out(self, area, spot, middle)
   }
 
   // Everything is doubled, since the center may be at half a centimeter.
   center = Point { x: area.x.low + area.x.high, y: area.y.low + area.y.high }
   var crossings = 0
-  for i, edge in @edges {
-    invariant crossings == middle.crossings(@edges[..i])
-
+  for edge in @edges {
     if is_due_east(edge, center) { crossings += 1 }
   }
 

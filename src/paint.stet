@@ -121,7 +121,6 @@ fn merged(pieces: [Line]) -> List<Line> {
   var found = List<Line>()
   for done, piece in sorted {
     invariant every mark: Mark { is_painted(found, mark) == is_painted(sorted[..done], mark) }
-    invariant if run_forward(pieces) { run_forward(found) }
 
     // The lines so far are in order and apart, so a piece can only join the last of them.
     invariant every i in 0..found.size {

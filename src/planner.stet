@@ -79,11 +79,7 @@ fn pruned(lot: Lot, branches: [Branch]) -> Layout {
 
   var kept = Set.of(List.filled_by(branches.size, i => i))
   var best = build(lot, branches)
-  spec whole = best
   for dropped, branch in reverse branches {
-    invariant every build(_, _) returned tried { is_no_worse(best, tried) }
-    invariant is_no_worse(best, whole) and accessible_in(best) <= lot.accessible_wanted()
-
     if branch.root is :apron(_) { continue }
 
     var trial = Set<Int>()

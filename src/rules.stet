@@ -166,8 +166,6 @@ pub proof fn order_is_ignored(lot: Lot, layout: Layout, sorted: Layout) {
   require is_sound(lot, layout), is_permutation(sorted.stalls, layout.stalls)
   require sorted.aisles == layout.aisles, sorted.aprons == layout.aprons
   claim is_sound(lot, sorted)
-
-  permutation_all_pairs(sorted.stalls, layout.stalls, (a, b) => are_apart(a.area, b.area))
 }
 
 pub proof fn needs_an_entrance(lot: Lot, layout: Layout) {

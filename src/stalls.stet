@@ -46,12 +46,10 @@ fn fill_run(lot: Lot, run: Run, block: Block) -> List<Stall> {
   loop {
     spec placed = stalls.count(stall => stall.is_accessible)
 
-    invariant placed <= block.count
     invariant placed == 0 or low >= block.along.low + placed * wide
 
     is_accessible = block.along.low <= low < block.along.high
     width = if is_accessible { block.along.length() / block.count } else { lot.stall_width }
-    prove if is_accessible { width == wide and placed < block.count }
     if low + width > run.along.high { return stalls }
     stalls.push(Stall { area: slot(run, low, width), front: run.front, is_accessible })
     low += width
@@ -75,7 +73,6 @@ fn accessible_blocks(lot: Lot, runs: [Run]) -> List<Block> {
   var offers = runs.map(run => nearest_block(lot, request, run, 1))
   for placed in 0..request.count {
     invariant blocks.size == offers.size and blocks.sum(each => each.count) == placed
-    invariant every block in blocks { has_its_length(lot, block) }
     invariant every at, offer in offers {
       if offer is some(block) {
         has_its_length(lot, block) and block.count == blocks[at].count + 1

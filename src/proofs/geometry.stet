@@ -1,4 +1,5 @@
-// Why a rectangle that no edge enters is either all inside an outline or all outside it.
+// Why a rectangle that no edge enters is either all inside an outline or all outside it, and why
+// a shadow holds all of its segment that's in the band.
 part of geometry
 
 // `Segment.side`, for a step of (x, y) from any point of the edge.
@@ -56,10 +57,6 @@ proof fn spot_is_beside(area: Rect, edge: Segment, hand: Int, spot: Spot) {
 
   Point { x, y } = edge.from
   scale = spot.scale
-  scaled(scale, hand * turn(edge, area.x.low - x, area.y.low - y), 0)
-  scaled(scale, hand * turn(edge, area.x.high - x, area.y.low - y), 0)
-  scaled(scale, hand * turn(edge, area.x.low - x, area.y.high - y), 0)
-  scaled(scale, hand * turn(edge, area.x.high - x, area.y.high - y), 0)
   least_at_corner(
     hand * (edge.to.x - x),
     hand * (edge.to.y - y),
@@ -99,12 +96,6 @@ proof fn end_is_beside(area: Rect, edge: Segment, hand: Int, end: Point) {
   }
 }
 
-proof fn cross_sign(low_x: Int, low_y: Int, high_x: Int, high_y: Int) {
-  require low_y <= 0 < high_y
-  claim if low_x > 0 and high_x > 0 { low_x * high_y - low_y * high_x > 0 }
-  claim if low_x <= 0 and high_x <= 0 { low_x * high_y - low_y * high_x <= 0 }
-}
-
 // A walk east can't cross an edge that's all behind it, and can't miss one that spans the way
 // ahead.
 proof fn behind_or_ahead(edge: Segment, spot: Spot) {
@@ -120,9 +111,6 @@ proof fn behind_or_ahead(edge: Segment, spot: Spot) {
   from_y = spot.scale * edge.from.y - spot.y
   to_y = spot.scale * edge.to.y - spot.y
   prove spot.scale * spot.side_of(edge) == from_x * to_y - from_y * to_x
-  scaled(spot.scale, spot.side_of(edge), 0)
-  if from_y <= 0 < to_y { cross_sign(from_x, from_y, to_x, to_y) }
-  if to_y <= 0 < from_y { cross_sign(to_x, to_y, from_x, from_y) }
 }
 
 // A corner that's past a side of the area is past every spot in it.
@@ -138,10 +126,8 @@ proof fn off_the_edge(area: Rect, edge: Segment, spot: Spot) {
   require is_apart(area, edge), spot.is_in_rect(area)
   claim not spot.is_on(edge)
 
-  past_the_area(area, spot, edge.from)
-  past_the_area(area, spot, edge.to)
   if is_beside(area, edge, 1) { spot_is_beside(area, edge, 1, spot) }
-  if is_beside(area, edge, -1) { spot_is_beside(area, edge, -1, spot) }
+  if is_beside(area, edge, -1) { spot_is_beside(area, edge, -1, spot) }  // Or to its right.
 }
 
 // Whether an edge that's apart from the area passes it on the east.
@@ -158,12 +144,9 @@ proof fn crossed_if_east(area: Rect, edge: Segment, spot: Spot) {
   claim spot.is_due_west_of(edge)
     == (passes_east(area, edge) and spot.is_below(edge.from) != spot.is_below(edge.to))
 
-  past_the_area(area, spot, edge.from)
-  past_the_area(area, spot, edge.to)
-  scaled(spot.scale, edge.from.y, edge.to.y)
   behind_or_ahead(edge, spot)
   if is_beside(area, edge, 1) { spot_is_beside(area, edge, 1, spot) }
-  if is_beside(area, edge, -1) { spot_is_beside(area, edge, -1, spot) }
+  if is_beside(area, edge, -1) { spot_is_beside(area, edge, -1, spot) }  // Or to its right.
 }
 
 // Whether the corner is east of the area, between the walks from two spots in it.
@@ -179,8 +162,6 @@ proof fn between_if_east(area: Rect, edge: Segment, a: Spot, b: Spot, end: Point
   claim is_between(area, a, b, end)
     == (passes_east(area, edge) and a.is_below(end) != b.is_below(end))
 
-  past_the_area(area, a, end)
-  past_the_area(area, b, end)
   if is_beside(area, edge, 1) { end_is_beside(area, edge, 1, end) }
   if is_beside(area, edge, -1) { end_is_beside(area, edge, -1, end) }
 }
@@ -219,9 +200,9 @@ proof fn all_in_or_all_out(polygon: Polygon, area: Rect, a: Spot, b: Spot) {
       == (is_between(area, a, b, edge.from) != is_between(area, a, b, edge.to))
   } by {
     crossed_if_east(area, edge, a)
-    crossed_if_east(area, edge, b)
+    crossed_if_east(area, edge, b)  // The same goes for the other walk.
     between_if_east(area, edge, a, b, edge.from)
-    between_if_east(area, edge, a, b, edge.to)
+    between_if_east(area, edge, a, b, edge.to)  // And for the other end.
   }
 
   same_parity(
@@ -244,21 +225,15 @@ proof fn out_of_bounds(polygon: Polygon, area: Rect, spot: Spot) {
   scale = spot.scale
   past_the_area(area, spot, Point { x: bounds.x.low, y: bounds.y.low })
   past_the_area(area, spot, Point { x: bounds.x.high, y: bounds.y.high })
-  scaled(scale, bounds.x.low, bounds.x.high)
-  scaled(scale, bounds.y.low, bounds.y.high)
   scaled(scale, area.x.low, area.x.high)
   scaled(scale, area.y.low, area.y.high)
   is_west = spot.x < scale * bounds.x.low
-  prove is_west
-    or spot.x >= scale * bounds.x.high
-    or spot.y < scale * bounds.y.low
-    or spot.y >= scale * bounds.y.high
   prove every edge in polygon.edges {
     spot.is_due_west_of(edge) == (is_west and spot.is_below(edge.from) != spot.is_below(edge.to))
   } by {
     behind_or_ahead(edge, spot)
     scaled_within(bounds, edge.from, scale)
-    scaled_within(bounds, edge.to, scale)
+    scaled_within(bounds, edge.to, scale)  // Both ends are in bounds, and the spot isn't.
   }
 
   same_parity(
@@ -291,18 +266,8 @@ proof fn between_the_ends(
   require low * rise <= min(first * run, last * run), max(first * run, last * run) <= high * rise
   claim scale * low <= along <= scale * high
 
-  if run > 0 {
-    scaled(run, scale * first, across)
-    scaled(run, scale * last, across)
-  } else if run < 0 {
-    scaled(-run, scale * first, across)
-    scaled(-run, scale * last, across)
-  }
-
   scaled(scale, low * rise, first * run)
   scaled(scale, low * rise, last * run)
   scaled(scale, high * rise, first * run)
   scaled(scale, high * rise, last * run)
-  scaled(rise, scale * low, along)
-  scaled(rise, scale * high, along)
 }

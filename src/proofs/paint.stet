@@ -43,5 +43,6 @@ proof fn measured_once(lines: [Line], stalls: [Stall]) {
     each_mark_once(lines, mark)
   }
 
+  // So the lines' own marks are the tally that `is_length_for` asks for.
   prove is_tally_for(Tally { marks: marks_of(lines) }, stalls)
 }

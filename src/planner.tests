@@ -81,6 +81,27 @@ test "a detour gets in by the gap that the accessible stalls leave at an entranc
   expect audit.find_fault(lot, layout) is none
 }
 
+test "a request that only such a detour meets is met" {
+  source = """
+    \{
+      "boundary": [[0, 0], [210, 0], [210, 320], [0, 320]],
+      "obstacles": [
+        \{"name": "oak", "center": [90, 50], "radius": 22},
+        \{"name": "elm", "center": [90, 60], "radius": 20},
+        \{"name": "wall", "corners": [[150, 120], [210, 150], [210, 151]]}
+      ],
+      "entrances": [
+        \{"name": "north", "from": [191, 320], "to": [41, 320]},
+        \{"name": "east", "from": [210, 170], "to": [210, 320]}
+      ],
+      "stall_width": 20, "stall_depth": 50, "aisle_width": 60, "step": 10,
+      "accessible": \{"count": 5, "width": 27, "doorway": [191, 320], "max_distance": 96}
+    }
+    """
+  best = plan(lots.parse(source)).layout
+  expect best.accessible_count() == 5 and best.aprons.size == 2
+}
+
 test "a doorway beside an entrance never closes it" (seed: u32, axis: Axis) {
   var rng = random.new(seed)
   gate = rng.below(1000)

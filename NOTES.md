@@ -13,6 +13,8 @@ SPEC.md is a short brief. These are the readings that the owner should confirm.
 - **May an aisle be a dead end?** Yes. Aisles are two-way, and no room is kept for turning around.
 - **Must the entrances be joined to each other?** No. Each stall is reached from some entrance, so
   two entrances may serve separate parts of a lot, if that holds more stalls.
+- **May an entrance be closed to make room for accessible stalls?** No. Such a layout isn't tried, so
+  rule 4 is about those that keep every usable entrance. To try one, leave that entrance out of the file.
 - **Does an accessible stall need a striped strip beside it?** None is added. Include it in `width`.
 
 ## Rules that must always hold

@@ -115,7 +115,7 @@ fn opens_onto(stall: Stall, aisle: Aisle) -> Bool {
 }
 
 fn is_near_doorway(lot: Lot, stall: Stall) -> Bool {
-  claim if result { rules.is_near_enough(lot, stall) }
+  claim if result and not stall.area.is_empty() { rules.is_near_enough(lot, stall) }
 
   request = lot.accessible else return false
   limit = request.max_distance else return true

@@ -77,6 +77,10 @@ pub fn Rect.hull(self, other: Rect) -> Rect { Rect { x: @x.hull(other.x), y: @y.
 
 // The square of the distance from the point to the nearest part of the rectangle.
 pub fn Rect.squared_distance_to(self, point: Point) -> Int {
+  spec east = min(max(point.x, @x.low), @x.high) - point.x
+  spec north = min(max(point.y, @y.low), @y.high) - point.y
+  claim if not @is_empty() { result == squared(east) + squared(north) }
+
   dx = @x.distance_to(point.x)
   dy = @y.distance_to(point.y)
   dx * dx + dy * dy

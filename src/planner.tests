@@ -47,6 +47,13 @@ test "stalls that no car can reach aren't counted" {
   expect stall_count(Lot { ..plain_lot(9000, 1600), obstacles: [tree(0, 800, 20)] }) == 0
 }
 
+test "an entrance is open if a driveway fits between its bollards" {
+  // They're 610 apart, for an aisle of 600.
+  open = lot_of([(0, 0), (5000, 0), (5000, 1600), (0, 1600)], [((1000, 0), (2000, 0))])
+  lot = Lot { ..open, obstacles: [tree(1193, 50, 20), tree(1843, 50, 20)] }
+  expect stall_count(lot) == 20 + 4 + 12
+}
+
 test "a lot with no room for a stall has none" {
   expect stall_count(lot_of([(0, 0), (700, 0), (700, each(1, 700))], [((0, 0), (700, 0))])) == 0
 }

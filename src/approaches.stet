@@ -13,6 +13,13 @@ pub data Approach { axis: Axis, apron: Rect, landing: Rect }
 // The entrance's approaches from one side of it to the other, along the first of its axes that has
 // any. There are none if it's blocked.
 pub fn approaches(lot: Lot, entrance: Entrance) -> List<Approach> {
+  // It's only blocked if there's no way in at any centimeter of its width.
+  claim if result.is_empty() {
+    every axis in entrance.axes() {
+      every lane: Int { approach_at(lot, entrance, axis, lane) is none }
+    }
+  }
+
   for axis in entrance.axes() {
     range = lane_range(lot, entrance, axis)
     var lanes = List<Int>()

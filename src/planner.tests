@@ -1,6 +1,6 @@
 import random
-import ./approaches { approaches }
-import ./geometry { Axis }
+import ./approaches { approach_at, approaches }
+import ./geometry { Axis, Point, Span }
 import ./samples { lot_of, plain_lot, random_lot, shed, tree, with_doorway }
 
 fn stall_count(lot: Lot) -> Int { plan(lot).layout.stalls.size }
@@ -52,6 +52,25 @@ test "an entrance is open if a driveway fits between its bollards" {
   open = lot_of([(0, 0), (5000, 0), (5000, 1600), (0, 1600)], [((1000, 0), (2000, 0))])
   lot = Lot { ..open, obstacles: [tree(1193, 50, 20), tree(1843, 50, 20)] }
   expect stall_count(lot) == 20 + 4 + 12
+}
+
+test "an entrance with room for just one driveway gets it" (seed: u32, axis: Axis) {
+  var lot = random_lot(seed), rng = random.new(seed)
+  inward = rng.choice(lot.entrances[0].axes()) else panic("an entrance has an axis")
+  gap = lot.entrances[0].gap(inward)
+  lane = gap.low + rng.below(max(gap.length() - 600, 0) + 1)
+  way = approach_at(lot, lot.entrances[0], inward, lane) else return
+
+  // Wall off the rest of the entrance, on both sides of that way in.
+  depth = way.apron.hull(way.landing).on(inward)
+  for side in [Span.starting_at(lane - 9000, 9000), Span.starting_at(lane + 600, 9000)] {
+    wall = Rect.oriented(inward, depth, side).outline()
+    lot.obstacles.push(Obstacle { name: "wall", shape: :polygon(wall) })
+  }
+
+  layout = lay_out(lot, Pattern { axis, offset: 500 })
+  expect layout.aprons.any(apron => apron.entrance == 0)
+  expect audit.find_fault(lot, layout) is none
 }
 
 test "a lot with no room for a stall has none" {

@@ -3,16 +3,13 @@ import ./clearance { clear_spans }
 import ./geometry { Axis, Rect, Span }
 import ./lots { Entrance, Lot }
 
-// Driveways are tried at about this many positions for each aisle's width of an entrance.
-const tries_per_width = 12
-
 // A way in along `axis`. `landing` is the first aisle-wide square that's inside the lot, and
 // `apron` leads to it.
 pub data Approach { axis: Axis, apron: Rect, landing: Rect }
 
-// The entrance's approaches from one side of it to the other, along the first of its axes that has
-// any. There are none if it's blocked.
-pub fn approaches(lot: Lot, entrance: Entrance) -> List<Approach> {
+// The entrance's first approach and its last, if that's another, along the first of its axes that
+// has any. There are none if it's blocked.
+pub fn outermost_approaches(lot: Lot, entrance: Entrance) -> List<Approach> {
   // It's only blocked if there's no way in at any centimeter of its width.
   claim if result.is_empty() {
     every axis in entrance.axes() {
@@ -20,17 +17,23 @@ pub fn approaches(lot: Lot, entrance: Entrance) -> List<Approach> {
     }
   }
 
-  for axis in entrance.axes() {
-    range = lane_range(lot, entrance, axis)
-    var lanes = List<Int>()
-    for lane in range.low..range.high by lot.aisle_width.ceil_div(tries_per_width) {
-      lanes.push(lane)
+  axes = entrance.axes()
+  for done, axis in axes {
+    invariant every tried in axes[..done] {
+      every lane: Int { approach_at(lot, entrance, tried, lane) is none }
     }
 
-    lanes.push(range.high)
+    range = lane_range(lot, entrance, axis)
+    for lane in range.low..range.high + 1 {
+      invariant every tried in range.low..lane { approach_at(lot, entrance, axis, tried) is none }
 
-    found = lanes.filter_map(lane => approach_at(lot, entrance, axis, lane))
-    if not found.is_empty() { return found }
+      first = approach_at(lot, entrance, axis, lane) else continue
+      for other in reverse lane + 1..=range.high {
+        if approach_at(lot, entrance, axis, other) is some(last) { return [first, last] }
+      }
+
+      return [first]
+    }
   }
 
   []

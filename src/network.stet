@@ -1,5 +1,5 @@
 // Connects a pattern's bays to the entrances, with driveways and cross aisles.
-import ./approaches { Approach, approach_at, approaches }
+import ./approaches { Approach, approach_at, outermost_approaches }
 import ./geometry { Axis, Rect, Span }
 import ./grid { Grid }
 import ./layouts { Aisle, Apron }
@@ -39,19 +39,12 @@ type Builder {
 }
 
 // Gives each entrance that isn't blocked a driveway. Then it keeps adding the cheapest cross aisle
-// to another bay, until no more can be reached. `known` holds aprons to fall back on.
-pub fn connect(lot: Lot, axis: Axis, bays: [Bay], known: [Apron] = []) -> List<Branch> {
-  ways = List.filled_by(lot.entrances.size, index => ways_in(lot, index, known))
+// to another bay, until no more can be reached.
+pub fn connect(lot: Lot, axis: Axis, bays: [Bay]) -> List<Branch> {
+  ways = lot.entrances.map(entrance => outermost_approaches(lot, entrance))
 
   // Each open entrance has its outermost approaches on the grid, whatever the pattern is.
-  var landings = List<Rect>()
-  for found in ways {
-    if not found.is_empty() {
-      landings += [found[0].landing, found[found.size - 1].landing]
-    }
-  }
-
-  places = Grid(lot, axis, bays, landings)
+  places = Grid(lot, axis, bays, ways.flat_map(found => found.map(way => way.landing)))
   var builder = Builder {
     onward: Search(places),
     grid: places,
@@ -65,18 +58,6 @@ pub fn connect(lot: Lot, axis: Axis, bays: [Bay], known: [Apron] = []) -> List<B
 
   builder.add_cross_aisles()
   builder.branches
-}
-
-// Approaches are tried at steps, which can miss a gap that's just an aisle wide.
-fn ways_in(lot: Lot, index: Int, known: [Apron]) -> List<Approach> {
-  entrance = lot.entrances[index]
-  found = approaches(lot, entrance)
-  if not found.is_empty() { return found }
-  known
-    .filter(apron => apron.entrance == index)
-    .filter_map(
-      apron => approach_at(lot, entrance, apron.axis, apron.area.on(apron.axis.other()).low)
-    )
 }
 
 fn Builder.add_driveway(edit self, lot: Lot, index: Size, axis: Axis) {

@@ -68,7 +68,7 @@ test "every network passes the audit, and serves every open entrance" (
   expect audit.find_fault(lot, layout) is none
 
   for index, entrance in lot.entrances {
-    if not approaches(lot, entrance).is_empty() {
+    if not outermost_approaches(lot, entrance).is_empty() {
       expect aprons.any(apron => apron.entrance == index)
     }
   }

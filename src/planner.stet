@@ -57,7 +57,7 @@ pub fn lay_out(lot: Lot, pattern: Pattern) -> Layout {
   // A cross aisle may have taken the only room near the doorway. Pruning wins that back by giving
   // up the bays beyond it, so also try routing around it.
   reserved = Lot { ..lot, obstacles: lot.obstacles + accessible_places(lot, branches) }
-  detoured = pruned(lot, network.connect(reserved, pattern.axis, bays, plain.aprons))
+  detoured = pruned(lot, network.connect(reserved, pattern.axis, bays))
   if detoured.aprons.size < plain.aprons.size { panic("no driveway's ground is reserved") }
   if ranking.score(lot, detoured).beats(ranking.score(lot, plain)) { detoured } else { plain }
 }

@@ -1,5 +1,5 @@
 import random
-import ./approaches { approach_at, approaches }
+import ./approaches { approach_at, outermost_approaches }
 import ./geometry { Axis, Point, Span }
 import ./samples { lot_of, plain_lot, random_lot, shed, tree, with_doorway }
 
@@ -148,5 +148,6 @@ test "every pattern's layout passes the audit" (seed: u32, axis: Axis, offset: u
   layout = lay_out(lot, Pattern { axis, offset: Int(offset) * 7 % 1600 })
   expect audit.find_fault(lot, layout) is none
   expect layout.accessible_count() <= lot.accessible_wanted()
-  expect layout.aprons.size == lot.entrances.count(each => not approaches(lot, each).is_empty())
+  expect layout.aprons.size
+    == lot.entrances.count(each => not outermost_approaches(lot, each).is_empty())
 }

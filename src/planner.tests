@@ -73,6 +73,13 @@ test "an entrance with room for just one driveway gets it" (seed: u32, axis: Axi
   expect audit.find_fault(lot, layout) is none
 }
 
+test "the stalls behind a fence are reached by its gate" {
+  // The gate is 620 wide. There are 40 stalls on this side of it.
+  west = shed([(0, 1600), (2013, 1600), (2013, 1700), (0, 1700)])
+  east = shed([(2633, 1600), (5000, 1600), (5000, 1700), (2633, 1700)])
+  expect stall_count(Lot { ..plain_lot(5000, 4900), obstacles: [west, east] }) == 91
+}
+
 test "a lot with no room for a stall has none" {
   expect stall_count(lot_of([(0, 0), (700, 0), (700, each(1, 700))], [((0, 0), (700, 0))])) == 0
 }

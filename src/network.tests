@@ -1,3 +1,4 @@
+import random
 import ./audit
 import ./layouts { Layout }
 import ./rows { Pattern }
@@ -54,6 +55,51 @@ test "a bay behind a wall is connected only if it has an entrance of its own" {
 
   lot.obstacles.push(tree(0, 2400, 20))
   expect aisles_of(lot, :x, 500) == [(:row, rect(0, 500, 2000, 1100))]
+}
+
+type Barrier = sheds | trees | notches
+
+// A lot that's cut in two at y = 3000, but for a gap from `left` to `right`.
+fn divided_lot(barrier: Barrier, left: Int, right: Int, is_flipped: Bool) -> Lot {
+  var corners: List<(Int, Int)> = [(0, 0), (3000, 0)]
+  if barrier is :notches { corners += [(3000, 2900), (right, 3000), (3000, 3100)] }
+  corners += [(3000, 6000), (0, 6000)]
+  if barrier is :notches { corners += [(0, 3100), (left, 3000), (0, 2900)] }
+
+  gate = (flipped((0, 500), is_flipped), flipped((0, 1100), is_flipped))
+  var lot = lot_of(corners.map(corner => flipped(corner, is_flipped)), [gate])
+  for (near, far) in [(left, left - 1800), (right, right + 1800)] {
+    wall = [(near, 3000), (far, 3000), (far, 3010), (near, 3010)]
+    (x, y) = flipped(((near + far) / 2, 3000), is_flipped)
+    match barrier {
+      :sheds => lot.obstacles.push(shed(wall.map(corner => flipped(corner, is_flipped))))
+      :trees => lot.obstacles.push(tree(x, y, 900))
+      :notches => {}
+    }
+  }
+
+  lot
+}
+
+fn flipped(point: (Int, Int), is_flipped: Bool) -> (Int, Int) {
+  if is_flipped { (point.1, point.0) } else { point }
+}
+
+test "a gap is driven through just when it's an aisle wide" (
+  seed: u32,
+  barrier: Barrier,
+  axis: Axis,
+  is_flipped: Bool,
+) {
+  var rng = random.new(seed)
+  left = 600 + rng.below(1000)
+  width = each(599, 600, 601 + rng.below(100))
+  lot = divided_lot(barrier, left, left + width, is_flipped)
+
+  bays = rows.bays(lot, Pattern { axis, offset: rng.below(1600) })
+  reached = connect(lot, axis, bays).filter_map(branch => branch.bay)
+  beyond = if is_flipped { Axis.x } else { Axis.y }
+  expect reached.any(bay => bay.aisle.on(beyond).high > 4000) == (width >= 600)
 }
 
 test "every network passes the audit, and serves every open entrance" (

@@ -23,13 +23,16 @@ pub type Grid {
 // Each of `landings` is on the grid, and so is each bay's lane.
 pub fn Grid.new(lot: Lot, axis: Axis, bays: [Bay], landings: [Rect]) -> Grid {
   width = lot.aisle_width
-  columns = positions(lot, axis, lot.stall_width.ceil_div(5), landings)
-  lanes = positions(
+  stepped_columns = positions(lot, axis, lot.stall_width.ceil_div(5), landings)
+  stepped_lanes = positions(
     lot,
     axis.other(),
     rows.pitch(lot).ceil_div(16),
     landings + bays.map(bay => bay.aisle),
   )
+
+  columns = with_narrow_gaps(lot, axis, stepped_columns, stepped_lanes)
+  lanes = with_narrow_gaps(lot, axis.other(), stepped_lanes, stepped_columns)
 
   var is_open = List.filled(columns.size * lanes.size, false)
   for lane, low in lanes {
@@ -82,6 +85,21 @@ fn positions(lot: Lot, axis: Axis, spacing: Int, aligned: [Rect]) -> List<Int> {
   found.sort()
   found.dedup()
   found
+}
+
+// Steps can miss a gap that's barely an aisle wide, such as a gate in a fence. This looks along the
+// axis from each of `across`, and adds a position for each gap that has room for a square but none
+// of `starts`.
+fn with_narrow_gaps(lot: Lot, axis: Axis, starts: [Int], across: [Int]) -> List<Int> {
+  width = lot.aisle_width
+  var found = Set.of(starts)
+  for low in across {
+    for gap in clear_spans(lot, axis, Span.starting_at(low, width)) {
+      if gap.length() >= width and fitting(starts, width, gap).length() <= 0 { found.add(gap.low) }
+    }
+  }
+
+  found.keys().sorted()
 }
 
 // The indexes of the positions at which a square of this width lies within the span.

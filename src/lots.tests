@@ -56,6 +56,19 @@ test "an entrance is measured along its edge, and has to be as wide as an aisle"
     == `"entrances[1]": the entrance is narrower than an aisle`
 }
 
+const triangle: List<(Int, Int)> = [(0, 0), (6000, 6000), (0, 6000)]
+const too_narrow = `"entrances[0]": the entrance is narrower than an aisle`
+
+test "gateposts that are just off a slanted edge are measured where they stand" {
+  // These are 600.3 apart, whichever way they're rounded.
+  expect samples.lot_of(triangle, [((2000, 2000), each((2425, 2424), (2424, 2425)))]) succeeds
+
+  // These are 593 apart.
+  expect samples.lot_of(triangle, [((1997, 2003), (2422, 2416))]) fails InvalidLot {
+    message: too_narrow,
+  }
+}
+
 test "a mistake is reported with its place" {
   expect complaint("[4000, 0], [5000, 3000]", "[5000, 3000], [4000, 0]")
     == `"boundary": crosses or touches itself`

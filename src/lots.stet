@@ -1,6 +1,7 @@
 // What the office gives us: the lot's shapes and dimensions, read from a lot file and checked.
 import json { Json }
 import ./geometry { Axis, Circle, Point, Polygon, Rect, Segment, Shape, Span }
+import ./spots { squared }
 
 // These keep every product of two distances well within an Int. The limit is 1,000 km.
 type Coordinate = Int where -100_000_000 <= it <= 100_000_000
@@ -126,6 +127,11 @@ fn read_obstacle(path: Str, entry: ObstacleEntry) -> Obstacle {
 }
 
 fn read_entrance(path: Str, entry: EntranceEntry, boundary: Polygon, aisle_width: Int) -> Entrance {
+  // The gateposts, as they were given, are at least an aisle's width apart.
+  claim if succeeds and aisle_width > 0 {
+    squared(entry.to.0 - entry.from.0) + squared(entry.to.1 - entry.from.1) >= squared(aisle_width)
+  }
+
   posts = Segment { from: point(entry.from), to: point(entry.to) }
   edge = boundary.edges.first_where(each => is_near(each, posts.from) and is_near(each, posts.to))
     else fail invalid(path, "both gateposts must be on the same edge of the boundary")

@@ -1,3 +1,4 @@
+import random
 import ./samples
 
 const sample = """
@@ -66,6 +67,31 @@ test "gateposts that are just off a slanted edge are measured where they stand" 
   // These are 593 apart.
   expect samples.lot_of(triangle, [((1997, 2003), (2422, 2416))]) fails InvalidLot {
     message: too_narrow,
+  }
+}
+
+test "an entrance at any slant is accepted just when it's an aisle wide" (seed: u32) {
+  var rng = random.new(seed)
+  (x, y) = (rng.below(8000) - 4000, 3000 * each(-1, 1))
+  corners = if each(false, true) { [(0, 0), (x, y), (-y, x)] } else { [(0, 0), (y, x), (-x, y)] }
+  angle = F64(corners[1].1).atan2(F64(corners[1].0))
+
+  // Each post is up to 4 cm to either side of the edge, and then rounded by less than 1 cm.
+  width = each(598, 602)
+  posts = [1000, 1000 + width].map(along => {
+    (at, aside) = (F64(along), F64(rng.below(9) - 4))
+    (
+      (at * angle.cos() - aside * angle.sin()).round().to_int_clamped(-9000, 9000),
+      (at * angle.sin() + aside * angle.cos()).round().to_int_clamped(-9000, 9000),
+    )
+  })
+
+  if width > 600 {
+    expect samples.lot_of(corners[..], [(posts[0], posts[1])]) succeeds
+  } else {
+    expect samples.lot_of(corners[..], [(posts[0], posts[1])]) fails InvalidLot {
+      message: too_narrow,
+    }
   }
 }
 

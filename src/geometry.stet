@@ -101,6 +101,19 @@ pub fn Segment.squared_length(self) -> Int {
   (@to.x - @from.x) * (@to.x - @from.x) + (@to.y - @from.y) * (@to.y - @from.y)
 }
 
+// How far along the segment its nearest part to the point is, from 0 to `squared_length`.
+pub fn Segment.progress(self, point: Point) -> Int {
+  along = (@to.x - @from.x) * (point.x - @from.x) + (@to.y - @from.y) * (point.y - @from.y)
+  along.clamp(0, @squared_length())
+}
+
+// Where the segment is on the axis after that much `progress`, to the nearest centimeter.
+pub fn Segment.position_at(self, axis: Axis, progress: Int) -> Int {
+  run = @to.on(axis) - @from.on(axis)
+  moved = run.mul_div(progress, @squared_length(), :half_even) else panic("it's within the segment")
+  @from.on(axis) + moved
+}
+
 // Positive if the point is to the left of the segment's line, and zero if it's on that line.
 pub fn Segment.side(self, point: Point) -> Int {
   (@to.x - @from.x) * (point.y - @from.y) - (@to.y - @from.y) * (point.x - @from.x)

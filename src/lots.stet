@@ -136,16 +136,17 @@ fn read_entrance(path: Str, entry: EntranceEntry, boundary: Polygon, aisle_width
   edge = boundary.edges.first_where(each => is_near(each, posts.from) and is_near(each, posts.to))
     else fail invalid(path, "both gateposts must be on the same edge of the boundary")
 
-  side = edge.longer_axis()
-  gap = posts.on(side).intersection(edge.on(side))
-
-  // Along a slanted edge, the entrance is longer than its gap by the edge's own ratio.
-  opening = i128(max(gap.length(), 0))
-  needed = i128(aisle_width) * edge.on(side).length()
-  if opening * opening * edge.squared_length() < needed * needed {
+  // A post may be just off the edge, so the entrance is between the edge's nearest points to them.
+  opening = Span.between(edge.progress(posts.from), edge.progress(posts.to))
+  length = i128(opening.length())
+  if length * length < i128(aisle_width) * aisle_width * edge.squared_length() {
     fail invalid(path, "the entrance is narrower than an aisle")
   }
 
+  proof geometry.no_shorter_than_its_progress(edge, posts, aisle_width)
+
+  side = edge.longer_axis()
+  gap = Span.between(edge.position_at(side, opening.low), edge.position_at(side, opening.high))
   Entrance {
     name: entry.name,
     edge,

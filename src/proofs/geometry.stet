@@ -271,3 +271,32 @@ proof fn between_the_ends(
   scaled(scale, high * rise, first * run)
   scaled(scale, high * rise, last * run)
 }
+
+// A segment that makes `length` of headway along an edge is at least that long.
+pub proof fn no_shorter_than_its_progress(edge: Segment, segment: Segment, length: Int) {
+  spec headway = edge.progress(segment.to) - edge.progress(segment.from)
+  spec dx = segment.to.x - segment.from.x
+  spec dy = segment.to.y - segment.from.y
+  claim if edge.from != edge.to and squared(headway) >= squared(length) * edge.squared_length() {
+    squared(dx) + squared(dy) >= squared(length)
+  }
+
+  if edge.from != edge.to and squared(headway) >= squared(length) * edge.squared_length() {
+    no_shorter(edge.to.x - edge.from.x, edge.to.y - edge.from.y, dx, dy, headway, length)
+  }
+}
+
+// The Cauchy-Schwarz inequality.
+proof fn no_shorter(run: Int, rise: Int, dx: Int, dy: Int, headway: Int, length: Int) {
+  spec size = squared(run) + squared(rise)
+
+  require run != 0 or rise != 0, headway.abs() <= (run * dx + rise * dy).abs()
+  require squared(headway) >= squared(length) * size
+
+  claim squared(dx) + squared(dy) >= squared(length)
+
+  squares_rise(headway.abs(), run * dx + rise * dy)
+  prove squared(run * dx + rise * dy) + squared(run * dy - rise * dx)
+    == (squared(dx) + squared(dy)) * size
+  prove size > 0
+}

@@ -2,7 +2,7 @@ import ./audit
 import ./geometry { Axis }
 import ./lots { Obstacle }
 import ./rows { Pattern }
-import ./samples { plain_lot, random_lot, shed, tree }
+import ./samples { lot_of, plain_lot, random_lot, shed, tree }
 
 // The losses in a lot that holds two rows of 20 when it's clear.
 fn losses_to(take obstacles: List<Obstacle>) -> List<Int> {
@@ -25,6 +25,18 @@ test "an obstacle that blocks the way is charged all that's behind it" {
 
 test "two obstacles in the same stall are each charged nothing" {
   expect losses_to([tree(1100, 100, 20), tree(1100, 300, 20)]) == [0, 0]
+}
+
+test "a tree isn't charged for stalls that fit with it standing" {
+  open = lot_of([(0, 0), (5000, 0), (6000, 2600), (500, 3500)], [((0, 0), (700, 0))])
+  trees: List<Obstacle> = [tree(2900, 900, 200), tree(3600, 2200, 200), tree(100, 1700, 200)]
+  lot = Lot { ..open, obstacles: trees, step: 100 }
+  plan = planner.plan(lot)
+
+  // Without the last tree, the search happens on a better route that's nowhere near it.
+  luckier = planner.lay_out(Lot { ..lot, obstacles: trees[..2] }, plan.pattern)
+  expect luckier.stalls.size > plan.layout.stalls.size and audit.find_fault(lot, luckier) is none
+  expect lost_stalls(lot, plan)[2] == 0
 }
 
 test "stalls that could only be gained by giving up an accessible one aren't a loss" {

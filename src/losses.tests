@@ -39,6 +39,20 @@ test "a tree isn't charged for stalls that fit with it standing" {
   expect lost_stalls(lot, plan)[2] == 0
 }
 
+test "an obstacle that frees no ground is never charged, however poor the plan is" (
+  seed: u32,
+  axis: Axis,
+) {
+  // One is far outside the lot, and one is hidden in a larger tree.
+  idle: List<Obstacle> = [tree(9000, 0, 100), tree(500, 500, 50)]
+  open = random_lot(seed)
+  lot = Lot { ..open, obstacles: idle + [tree(500, 500, 100)] + open.obstacles }
+
+  pattern = Pattern { axis, offset: 500 }
+  poor = planner.lay_out(Lot { ..lot, obstacles: lot.obstacles + [tree(-500, 0, 400)] }, pattern)
+  expect lost_stalls(lot, Plan { pattern, layout: poor, patterns_tried: 1 })[..2] == [0, 0]
+}
+
 test "stalls that could only be gained by giving up an accessible one aren't a loss" {
   lot = random_lot(278)
   pattern = Pattern { axis: :x, offset: 500 }

@@ -1,5 +1,6 @@
 // What each obstacle costs: the stalls that the plan's rows would gain if it alone were gone.
 import parallel
+import ./geometry { Shape }
 import ./layouts { Layout }
 import ./lots { Lot }
 import ./planner { Plan }
@@ -10,18 +11,27 @@ import ./stalls
 pub fn lost_stalls(lot: Lot, plan: Plan) -> List<Int> {
   parallel.filled_by(lot.obstacles.size, index => {
     var cleared = copy lot
-    _ = cleared.obstacles.remove(index)
+    removed = cleared.obstacles.remove(index)
 
     // The aisles can stay where they are. Routing them afresh can also reach a bay that was cut
     // off.
     var gain = 0
     for layout in [refilled(cleared, plan), planner.lay_out(cleared, plan.pattern)] {
       if layout.accessible_count() < plan.layout.accessible_count() { continue }
+      if not is_in_the_way(removed.shape, layout) { continue }
       gain = max(gain, layout.stalls.size - plan.layout.stalls.size)
     }
 
     gain
   })
+}
+
+// A fresh search can be luckier than the plan's. If its layout fits with the obstacle standing, the
+// obstacle isn't what cost those stalls.
+fn is_in_the_way(shape: Shape, layout: Layout) -> Bool {
+  layout.stalls.any(stall => shape.overlaps(stall.area))
+    or layout.aisles.any(aisle => shape.overlaps(aisle.area))
+    or layout.aprons.any(apron => shape.overlaps(apron.area))
 }
 
 fn refilled(lot: Lot, plan: Plan) -> Layout {

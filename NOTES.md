@@ -15,6 +15,15 @@ SPEC.md is a short brief. These are the readings that the owner should confirm.
   two entrances may serve separate parts of a lot, if that holds more stalls.
 - **May an entrance be closed to make room for accessible stalls?** No. Such a layout isn't tried, so
   rule 4 is about those that keep every usable entrance. To try one, leave that entrance out of the file.
+- **Should each place in a wide entrance be tried for its driveway?** Only the one that costs the fewest
+  stalls is. It can take the room for accessible stalls at a doorway beside it, or lead to the smaller
+  side of a wall. To try another place, narrow the entrance in the file.
+- **May a driveway go in at an angle?** No. An entrance in a sharp corner can be "blocked" though a car
+  could follow the slanted side, and if it's the only one, the plan has no stalls.
+- **Does an obstacle in the street block an entrance?** Only if it reaches into the lot or an apron.
+  The way to the gateposts is taken to be clear, even with a wall drawn just outside them.
+- **Should a very large job be refused?** None is. Stall sizes given in meters by mistake ask for
+  millions of stalls, and can use up the machine's memory. A limit would need the largest real lot.
 - **Does an accessible stall need a striped strip beside it?** None is added. Include it in `width`.
 
 ## Rules that must always hold
@@ -33,8 +42,11 @@ SPEC.md is a short brief. These are the readings that the owner should confirm.
 - Two aisles are connected only if they share a square that's an aisle's width each way.
 - Each entrance that has room for a driveway gets one, even if that costs stalls. It's one aisle
   wide, and stalls may back onto the rest of a wider entrance.
-- An entrance is "blocked" if no full-width driveway can go straight in from it along an axis, as
-  behind a post or in a sharp corner. That's reported, and stalls may then stand in front of it.
+- An entrance is "blocked" if no full-width driveway can go straight in along an axis from any part of
+  it, as behind a post. That's reported, and stalls may then stand in front of it.
+- A gatepost that's just off its edge counts as being at the edge's nearest point.
+- A cross aisle can go straight through a gap that's exactly an aisle wide. A way that bends or
+  slants, with little room to spare, may be missed.
 - The ground between a slanted entrance and its driveway, the `apron` in the JSON, has no stalls.
 - Stalls line only the row aisles, and not the cross aisles or driveways.
 - The offset is the distance from the lot's south side, or west side for rows along y, to the first
@@ -46,3 +58,4 @@ SPEC.md is a short brief. These are the readings that the owner should confirm.
 - A stall has paint along both sides and its back, even against the boundary, and none at its front.
 - A loss is never negative, and is counted with the winner's direction and offset. Planning again
   without the obstacle may gain more.
+- An obstacle is charged only if the layout that gains the stalls uses some of its ground.

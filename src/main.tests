@@ -92,6 +92,93 @@ test "the example gives what README.md shows" with scenarios {
   })
 }
 
+// `expected` is all that's printed before the list of stalls.
+fn expect_plan(lot: Str, expected: Str) {
+  with_tool(() => {
+    planned = run_command("-", input: lot)
+    expect planned.stdout.cut_text("\n\nStalls\n").0 == expected
+    expect planned.exit_code == 0
+  })
+}
+
+test "a driveway moves to its entrance's high end for the accessible stalls" with scenarios {
+  lot = """
+    \{
+      "boundary": [[0, 0], [2400, 0], [2400, 1600], [0, 1600]],
+      "entrances": [\{"name": "gate", "from": [500, 0], "to": [1320, 0]}],
+      "stall_width": 250, "stall_depth": 500, "aisle_width": 600,
+      "accessible": \{"count": 2, "width": 360, "doorway": [400, 0], "max_distance": 300}
+    }
+    """
+  expected = """
+    Stalls      15
+    Accessible  2 of them, for 2 requested
+    Rows        along x at offset 500, the best of 54 patterns
+    Paint       12970 cm in 21 lines
+
+    Entrances
+      gate  open
+
+    Aisles
+      driveway  x 720 to 1320  y 0 to 1100
+      row       x 0 to 2400    y 500 to 1100
+    """
+  expect_plan(lot, expected)
+}
+
+test "a driveway moves to its entrance's low end for the accessible stalls" with scenarios {
+  lot = """
+    \{
+      "boundary": [[0, 0], [3000, 0], [3000, 1600], [0, 1600]],
+      "entrances": [\{"name": "gate", "from": [1320, 0], "to": [2220, 0]}],
+      "stall_width": 250, "stall_depth": 500, "aisle_width": 600,
+      "accessible": \{"count": 3, "width": 360, "doorway": [2500, 0], "max_distance": 300}
+    }
+    """
+  expected = """
+    Stalls      20
+    Accessible  3 of them, for 3 requested
+    Rows        along x at offset 500, the best of 55 patterns
+    Paint       16830 cm in 26 lines
+
+    Entrances
+      gate  open
+
+    Aisles
+      driveway  x 1320 to 1920  y 0 to 1100
+      row       x 0 to 3000     y 500 to 1100
+    """
+  expect_plan(lot, expected)
+}
+
+test "a driveway leads to the larger side of a wall" with scenarios {
+  lot = """
+    \{
+      "boundary": [[0, 0], [3070, 0], [3070, 1600], [0, 1600]],
+      "obstacles": [\{"name": "wall", "corners": [[1200, 0], [1220, 0], [1220, 1600], [1200, 1600]]}],
+      "entrances": [\{"name": "gate", "from": [500, 0], "to": [1820, 0]}],
+      "stall_width": 250, "stall_depth": 500, "aisle_width": 600
+    }
+    """
+  expected = """
+    Stalls      12
+    Accessible  0 of them, for 0 requested
+    Rows        along x at offset 500, the best of 56 patterns
+    Paint       10000 cm in 16 lines
+
+    Entrances
+      gate  open
+
+    Stalls lost to each obstacle
+      wall  9
+
+    Aisles
+      driveway  x 1220 to 1820  y 0 to 1100
+      row       x 1220 to 3070  y 500 to 1100
+    """
+  expect_plan(lot, expected)
+}
+
 test "the plan is printed as JSON" with scenarios {
   with_tool(() => {
     printed = run_command("lot.json --format json").stdout

@@ -2,7 +2,7 @@ import random
 import ./audit
 import ./layouts { Layout }
 import ./rows { Pattern }
-import ./samples { lot_of, plain_lot, random_lot, rect, shed, tree }
+import ./samples { flipped, lot_of, plain_lot, random_lot, rect, shed, tree }
 
 fn aisles_of(lot: Lot, axis: Axis, offset: Int) -> List<(layouts.AisleKind, Rect)> {
   connect(lot, axis, rows.bays(lot, Pattern { axis, offset }))
@@ -79,10 +79,6 @@ fn divided_lot(barrier: Barrier, left: Int, right: Int, is_flipped: Bool) -> Lot
   }
 
   lot
-}
-
-fn flipped(point: (Int, Int), is_flipped: Bool) -> (Int, Int) {
-  if is_flipped { (point.1, point.0) } else { point }
 }
 
 test "a gap is driven through just when it's an aisle wide" (

@@ -1,7 +1,7 @@
 import random
 import ./approaches { approach_at, outermost_approaches }
 import ./geometry { Axis, Point, Span }
-import ./samples { lot_of, plain_lot, random_lot, shed, tree, with_doorway }
+import ./samples { flipped, lot_of, plain_lot, random_lot, shed, tree, with_doorway }
 
 fn stall_count(lot: Lot) -> Int { plan(lot).layout.stalls.size }
 
@@ -71,6 +71,46 @@ test "an entrance with room for just one driveway gets it" (seed: u32, axis: Axi
   layout = lay_out(lot, Pattern { axis, offset: 500 })
   expect layout.aprons.any(apron => apron.entrance == 0)
   expect audit.find_fault(lot, layout) is none
+}
+
+test "a wide entrance does as well as its first or last place with room would alone" (
+  seed: u32,
+  axis: Axis,
+  is_listed_first: Bool,
+) {
+  // The lot is one bay deep, so that no luck in routing comes into it. A wall may cut it in two.
+  var rng = random.new(seed)
+  is_flipped = axis is :y
+  length = 2600 + rng.below(1000)
+  gate = Span.starting_at(rng.below(1000), 601 + rng.below(1000))
+  wall = Span.starting_at(rng.below(2 * length), 20)
+  side = 1600 * rng.below(2)
+  other = rng.below(length - 600)
+
+  var gates = [
+    ((gate.low, side), (gate.high, side)),
+    ((other, 1600 - side), (other + 600, 1600 - side)),
+  ].map(((from, to)) => (flipped(from, is_flipped), flipped(to, is_flipped)))
+  if is_listed_first { gates.truncate(1 + rng.below(2)) } else { gates.reverse() }
+  corners = [(0, 0), (length, 0), (length, 1600), (0, 1600)]
+  open = lot_of(corners.map(corner => flipped(corner, is_flipped)), gates)
+
+  (x, y) = flipped((gate.low - 300 + rng.below(gate.length() + 600), side), is_flipped)
+  var lot = with_doorway(open, x, y, rng.below(4), lots.Length.of(100 + rng.below(600)))
+  ground = Rect.oriented(axis, wall, Span.starting_at(0, 1600))
+  lot.obstacles.push(Obstacle { name: "wall", shape: :polygon(ground.outline()) })
+  lot.step = 800
+  best = ranking.score(lot, plan(lot).layout)
+
+  places = List
+    .filled_by(gate.length() - 599, i => Span.starting_at(gate.low + i, 600))
+    .filter(place => not place.overlaps(wall))
+  for place in places.first_items(1) + places.last_items(1) {
+    var narrowed = copy lot
+    narrowed.entrances[if is_listed_first { 0 } else { 1 }].posts =
+      Rect.oriented(axis, place, Span.starting_at(side, 0))
+    expect not ranking.score(lot, lay_out(narrowed, Pattern { axis, offset: 500 })).beats(best)
+  }
 }
 
 test "the stalls behind a fence are reached by its gate" {

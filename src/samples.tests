@@ -8,6 +8,10 @@ pub fn rect(left: Int, bottom: Int, right: Int, top: Int) -> Rect {
   Rect { x: Span { low: left, high: right }, y: Span { low: bottom, high: top } }
 }
 
+pub fn flipped(point: (Int, Int), is_flipped: Bool) -> (Int, Int) {
+  if is_flipped { (point.1, point.0) } else { point }
+}
+
 pub fn outline(corners: [(Int, Int)]) -> Polygon {
   Polygon(corners.map(((x, y)) => Point { x, y }))
 }

@@ -15,9 +15,6 @@ SPEC.md is a short brief. These are the readings that the owner should confirm.
   two entrances may serve separate parts of a lot, if that holds more stalls.
 - **May an entrance be closed to make room for accessible stalls?** No. Such a layout isn't tried, so
   rule 4 is about those that keep every usable entrance. To try one, leave that entrance out of the file.
-- **Should each place in a wide entrance be tried for its driveway?** Only the one that costs the fewest
-  stalls is. It can take the room for accessible stalls at a doorway beside it, or lead to the smaller
-  side of a wall. To try another place, narrow the entrance in the file.
 - **May a driveway go in at an angle?** No. An entrance in a sharp corner can be "blocked" though a car
   could follow the slanted side, and if it's the only one, the plan has no stalls.
 - **Does an obstacle in the street block an entrance?** Only if it reaches into the lot or an apron.
@@ -44,6 +41,8 @@ SPEC.md is a short brief. These are the readings that the owner should confirm.
   wide, and stalls may back onto the rest of a wider entrance.
 - An entrance is "blocked" if no full-width driveway can go straight in along an axis from any part of
   it, as behind a post. That's reported, and stalls may then stand in front of it.
+- A slanted entrance's places are all along one axis: the one that's closer to square with its edge,
+  or the other if that has no room and the edge is well slanted.
 - A gatepost that's just off its edge counts as being at the edge's nearest point.
 - A cross aisle can go straight through a gap that's exactly an aisle wide. A way that bends or
   slants, with little room to spare, may be missed.
@@ -56,6 +55,7 @@ SPEC.md is a short brief. These are the readings that the owner should confirm.
   one, unless that would put them past `max_distance`.
 - The count of stalls includes the accessible ones, and there are never more of those than requested.
 - A stall has paint along both sides and its back, even against the boundary, and none at its front.
-- A loss is never negative, and is counted with the winner's direction and offset. Planning again
-  without the obstacle may gain more.
+- A loss is never negative, and is counted with the winner's direction and offset, and with the
+  driveways at whichever of the places that are tried ranks best. Planning again without the obstacle
+  may gain more.
 - An obstacle is charged only if the layout that gains the stalls uses some of its ground.

@@ -16,7 +16,7 @@ pub fn lost_stalls(lot: Lot, plan: Plan) -> List<Int> {
     // The aisles can stay where they are. Routing them afresh can also reach a bay that was cut
     // off.
     var gain = 0
-    for layout in [refilled(cleared, plan), planner.lay_out(cleared, plan.pattern)] {
+    for layout in [refilled(cleared, plan), planner.best_layout(cleared, plan.pattern)] {
       if layout.accessible_count() < plan.layout.accessible_count() { continue }
       if not is_in_the_way(removed.shape, layout) { continue }
       gain = max(gain, layout.stalls.size - plan.layout.stalls.size)

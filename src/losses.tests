@@ -54,16 +54,30 @@ test "an obstacle that frees no ground is never charged, however poor the plan i
 }
 
 test "stalls that could only be gained by giving up an accessible one aren't a loss" {
+  lot = random_lot(679)
+  pattern = Pattern { axis: :x, offset: 500 }
+  layout = planner.best_layout(lot, pattern)
+
+  var cleared = copy lot
+  removed = cleared.obstacles.remove(2)
+  fuller = planner.best_layout(cleared, pattern)
+  expect fuller.stalls.size > layout.stalls.size and is_in_the_way(removed.shape, fuller)
+  expect fuller.accessible_count() < layout.accessible_count()
+  expect lost_stalls(lot, Plan { pattern, layout, patterns_tried: 1 })[2] == 0
+}
+
+test "a loss is counted with a driveway moved, if that keeps the accessible stalls" {
   lot = random_lot(278)
   pattern = Pattern { axis: :x, offset: 500 }
-  layout = planner.lay_out(lot, pattern)
+  layout = planner.best_layout(lot, pattern)
 
   var cleared = copy lot
   _ = cleared.obstacles.remove(4)
-  fuller = planner.lay_out(cleared, pattern)
-  expect fuller.stalls.size > layout.stalls.size
-  expect fuller.accessible_count() < layout.accessible_count()
-  expect lost_stalls(lot, Plan { pattern, layout, patterns_tried: 1 })[4] == 0
+  counts = [layout, planner.lay_out(cleared, pattern), planner.best_layout(cleared, pattern)].map(
+    each => (each.accessible_count(), each.stalls.size)
+  )
+  expect counts == [(4, 24), (3, 29), (4, 26)]
+  expect lost_stalls(lot, Plan { pattern, layout, patterns_tried: 1 })[4] == 2
 }
 
 test "the layout that a loss is counted from passes the audit" (seed: u32, axis: Axis) {

@@ -31,6 +31,22 @@ pub fn Branch.aisles(self) -> List<Aisle> {
   found
 }
 
+// Holds the driveway of one entrance, by its index, at one of its outermost approaches.
+pub data Pin { entrance: Size, approach: Approach }
+
+// The first and the last place in each entrance that has room in more than one.
+pub fn pins(lot: Lot) -> List<Pin> {
+  var found = List<Pin>()
+  for index, entrance in lot.entrances {
+    ends = outermost_approaches(lot, entrance)
+    if ends.size > 1 {
+      found += ends.map(approach => Pin { entrance: index, approach })
+    }
+  }
+
+  found
+}
+
 type Builder {
   grid: Grid,
   unconnected: List<Bay?>,
@@ -38,9 +54,9 @@ type Builder {
   onward: Search,  // starts from everywhere that the branches have reached
 }
 
-// Gives each entrance that isn't blocked a driveway. Then it keeps adding the cheapest cross aisle
-// to another bay, until no more can be reached.
-pub fn connect(lot: Lot, axis: Axis, bays: [Bay]) -> List<Branch> {
+// Gives each entrance that isn't blocked a driveway, at its cheapest place unless it's pinned. Then
+// it keeps adding the cheapest cross aisle to another bay, until no more can be reached.
+pub fn connect(lot: Lot, axis: Axis, bays: [Bay], pin: Pin? = none) -> List<Branch> {
   ways = lot.entrances.map(entrance => outermost_approaches(lot, entrance))
 
   // Each open entrance has its outermost approaches on the grid, whatever the pattern is.
@@ -53,17 +69,20 @@ pub fn connect(lot: Lot, axis: Axis, bays: [Bay]) -> List<Branch> {
   }
 
   for index, found in ways {
-    if found.first() is some(first) { builder.add_driveway(lot, index, first.axis) }
+    if found.first() is some(first) { builder.add_driveway(lot, index, first.axis, pin) }
   }
 
   builder.add_cross_aisles()
   builder.branches
 }
 
-fn Builder.add_driveway(edit self, lot: Lot, index: Size, axis: Axis) {
+fn Builder.add_driveway(edit self, lot: Lot, index: Size, axis: Axis, pin: Pin?) {
   entrance = lot.entrances[index]
-  choices =
+  choices: List<Approach> = if pin is some(held) and held.entrance == index {
+    [held.approach]
+  } else {
     @grid.positions_on(axis.other()).filter_map(lane => approach_at(lot, entrance, axis, lane))
+  }
 
   var search = Search(@grid)
   for choice, approach in choices {

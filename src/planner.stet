@@ -4,13 +4,15 @@ import ./audit
 import ./geometry { Rect }
 import ./layouts { Layout }
 import ./lots { Lot, Obstacle }
-import ./network { Branch }
+import ./network { Branch, Pin }
 import ./ranking
 import ./rows { Pattern, Run }
 import ./rules
 import ./stalls
 
 pub data Plan { pattern: Pattern, layout: Layout, patterns_tried: Int }
+
+data Trial { pattern: Pattern, pin: Pin? }
 
 spec fn accessible_in(layout: Layout) -> Int { layout.stalls.count(stall => stall.is_accessible) }
 
@@ -19,30 +21,48 @@ spec fn is_no_worse(chosen: Layout, other: Layout) -> Bool {
     or (accessible_in(chosen) == accessible_in(other) and chosen.stalls.size >= other.stalls.size)
 }
 
+// It's no worse, and if the other has just the accessible stalls that were requested, so has it.
+spec fn wins_or_ties(lot: Lot, chosen: Layout, other: Layout) -> Bool {
+  wanted = lot.accessible_wanted()
+  is_no_worse(chosen, other) and (accessible_in(other) != wanted or accessible_in(chosen) == wanted)
+}
+
 pub fn plan(lot: Lot) -> Plan {
   claim audit.find_fault(lot, result.layout) is none
   claim rules.is_sound(lot, result.layout)
 
-  // No layout that was tried has more accessible stalls, or as many of those and more in all.
-  claim every pattern in rows.patterns(lot) { is_no_worse(result.layout, lay_out(lot, pattern)) }
-
-  // So if any of them has just the accessible stalls that were requested, the winner has too.
+  // No layout that was tried beats the winner, whether or not it has a driveway pinned.
   claim every pattern in rows.patterns(lot) {
-    if accessible_in(lay_out(lot, pattern)) == lot.accessible_wanted() {
-      accessible_in(result.layout) == lot.accessible_wanted()
-    }
+    wins_or_ties(lot, result.layout, lay_out(lot, pattern))
+  }
+
+  claim every pattern in rows.patterns(lot) {
+    every pin in network.pins(lot) { wins_or_ties(lot, result.layout, lay_out(lot, pattern, pin)) }
   }
 
   patterns = rows.patterns(lot)
-  scores = parallel.map(patterns, pattern => ranking.score(lot, lay_out(lot, pattern)))
-  best = ranking.find_best(scores)
+  trials = trials_of(patterns, network.pins(lot))
+  scores = parallel.map(trials, trial => ranking.score(lot, lay_out(lot, trial.pattern, trial.pin)))
+  best = trials[ranking.find_best(scores)]
 
-  layout = lay_out(lot, patterns[best])
+  layout = lay_out(lot, best.pattern, best.pin)
   if audit.find_fault(lot, layout) is some(fault) { panic("the layout failed its audit: {fault}") }
-  Plan { pattern: patterns[best], layout, patterns_tried: patterns.size }
+  Plan { pattern: best.pattern, layout, patterns_tried: patterns.size }
 }
 
-pub fn lay_out(lot: Lot, pattern: Pattern) -> Layout {
+// The first of equal layouts wins, so every pattern comes unpinned before any comes with a pin.
+fn trials_of(patterns: [Pattern], pins: [Pin]) -> List<Trial> {
+  patterns.map(pattern => Trial { pattern, pin: none })
+    + patterns.flat_map(pattern => pins.map(pin => Trial { pattern, pin }))
+}
+
+// The layout that would win if this were the only pattern.
+pub fn best_layout(lot: Lot, pattern: Pattern) -> Layout {
+  tried = trials_of([pattern], network.pins(lot)).map(trial => lay_out(lot, pattern, trial.pin))
+  tried[ranking.find_best(tried.map(layout => ranking.score(lot, layout)))]
+}
+
+pub fn lay_out(lot: Lot, pattern: Pattern, pin: Pin? = none) -> Layout {
   // No layout that's built on the way, in pruning or for a detour, is better than the result.
   claim every build(_, _) returned tried { is_no_worse(result, tried) }
 
@@ -50,14 +70,14 @@ pub fn lay_out(lot: Lot, pattern: Pattern) -> Layout {
   claim accessible_in(result) <= lot.accessible_wanted()
 
   bays = rows.bays(lot, pattern)
-  branches = network.connect(lot, pattern.axis, bays)
+  branches = network.connect(lot, pattern.axis, bays, pin)
   plain = pruned(lot, branches)
   if build(lot, branches).accessible_count() >= lot.accessible_wanted() { return plain }
 
   // A cross aisle may have taken the only room near the doorway. Pruning wins that back by giving
   // up the bays beyond it, so also try routing around it.
   reserved = Lot { ..lot, obstacles: lot.obstacles + accessible_places(lot, branches) }
-  detoured = pruned(lot, network.connect(reserved, pattern.axis, bays))
+  detoured = pruned(lot, network.connect(reserved, pattern.axis, bays, pin))
   if detoured.aprons.size < plain.aprons.size { panic("no driveway's ground is reserved") }
   if ranking.score(lot, detoured).beats(ranking.score(lot, plain)) { detoured } else { plain }
 }

@@ -198,3 +198,37 @@ test "every pattern's layout passes the audit" (seed: u32, axis: Axis, offset: u
   expect layout.aprons.size
     == lot.entrances.count(each => not outermost_approaches(lot, each).is_empty())
 }
+
+test "a pinned driveway stays where it's put, and no entrance is closed for it" (
+  seed: u32,
+  axis: Axis,
+  offset: u16,
+) {
+  lot = random_lot(seed)
+  pattern = Pattern { axis, offset: Int(offset) * 7 % 1600 }
+  open = lay_out(lot, pattern).aprons.map(apron => apron.entrance)
+  for pin in network.pins(lot) {
+    layout = lay_out(lot, pattern, pin)
+    expect audit.find_fault(lot, layout) is none
+    expect layout.aprons.map(apron => apron.entrance) == open
+    expect layout.aprons.any(
+      apron => apron.entrance == pin.entrance and apron.area == pin.approach.apron
+    )
+  }
+}
+
+test "a pinned layout wins just when it beats every unpinned one" (seed: u32) {
+  set_time_limit(120s)
+  lot = Lot { ..random_lot(seed), step: 1600 }
+  best = plan(lot).layout
+  score = ranking.score(lot, best)
+
+  unpinned = rows.patterns(lot).map(pattern => lay_out(lot, pattern))
+  if unpinned.first_where(each => not score.beats(ranking.score(lot, each))) is some(tied) {
+    expect best == tied
+  }
+
+  for pattern in rows.patterns(lot) {
+    expect not ranking.score(lot, best_layout(lot, pattern)).beats(score)
+  }
+}

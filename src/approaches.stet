@@ -7,6 +7,8 @@ import ./lots { Entrance, Lot }
 // `apron` leads to it.
 pub data Approach { axis: Axis, apron: Rect, landing: Rect }
 
+spec fn lane_of(way: Approach) -> Int { way.landing.on(way.axis.other()).low }
+
 // The entrance's first approach and its last, if that's another, along the first of its axes that
 // has any. There are none if it's blocked.
 pub fn outermost_approaches(lot: Lot, entrance: Entrance) -> List<Approach> {
@@ -14,6 +16,16 @@ pub fn outermost_approaches(lot: Lot, entrance: Entrance) -> List<Approach> {
   claim if result.is_empty() {
     every axis in entrance.axes() {
       every lane: Int { approach_at(lot, entrance, axis, lane) is none }
+    }
+  }
+
+  // Each is a way in, and every other along its axis is between the first and the last.
+  claim every way in result { approach_at(lot, entrance, way.axis, lane_of(way)) == way }
+  claim every lane: Int {
+    if result.first() is some(first)
+        and result.last() is some(last)
+        and approach_at(lot, entrance, first.axis, lane) is not none {
+      last.axis == first.axis and lane_of(first) <= lane <= lane_of(last)
     }
   }
 
@@ -28,7 +40,11 @@ pub fn outermost_approaches(lot: Lot, entrance: Entrance) -> List<Approach> {
       invariant every tried in range.low..lane { approach_at(lot, entrance, axis, tried) is none }
 
       first = approach_at(lot, entrance, axis, lane) else continue
-      for other in reverse lane + 1..=range.high {
+      for other in reverse lane + 1..range.high + 1 {
+        invariant every tried in other..range.high + 1 {
+          approach_at(lot, entrance, axis, tried) is none
+        }
+
         if approach_at(lot, entrance, axis, other) is some(last) { return [first, last] }
       }
 

@@ -36,6 +36,11 @@ pub data Pin { entrance: Size, approach: Approach }
 
 // The first and the last place in each entrance that has room in more than one.
 pub fn pins(lot: Lot) -> List<Pin> {
+  claim every index, entrance in lot.entrances {
+    ends = outermost_approaches(lot, entrance)
+    ends.size == 1 or every approach in ends { result.has(Pin { entrance: index, approach }) }
+  }
+
   var found = List<Pin>()
   for index, entrance in lot.entrances {
     ends = outermost_approaches(lot, entrance)

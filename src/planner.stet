@@ -40,6 +40,15 @@ pub fn plan(lot: Lot) -> Plan {
     every pin in network.pins(lot) { wins_or_ties(lot, result.layout, lay_out(lot, pattern, pin)) }
   }
 
+  // Nor does one beat it on the nearness of its accessible stalls.
+  spec winning = ranking.score(lot, result.layout)
+  claim every pattern in rows.patterns(lot) {
+    not ranking.score(lot, lay_out(lot, pattern)).beats(winning)
+      and every pin in network.pins(lot) {
+        not ranking.score(lot, lay_out(lot, pattern, pin)).beats(winning)
+      }
+  }
+
   patterns = rows.patterns(lot)
   trials = trials_of(patterns, network.pins(lot))
   scores = parallel.map(trials, trial => ranking.score(lot, lay_out(lot, trial.pattern, trial.pin)))
@@ -52,6 +61,11 @@ pub fn plan(lot: Lot) -> Plan {
 
 // The first of equal layouts wins, so every pattern comes unpinned before any comes with a pin.
 fn trials_of(patterns: [Pattern], pins: [Pin]) -> List<Trial> {
+  claim every pattern in patterns {
+    result.has(Trial { pattern, pin: none })
+      and every pin in pins { result.has(Trial { pattern, pin }) }
+  }
+
   patterns.map(pattern => Trial { pattern, pin: none })
     + patterns.flat_map(pattern => pins.map(pin => Trial { pattern, pin }))
 }

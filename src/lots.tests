@@ -108,6 +108,38 @@ test "a mistake is reported with its place" {
   expect complaint("obstacles", "obstacels").contains("obstacels")
 }
 
+// The message for a lot with these corners, an entrance along its first edge, and this stall width,
+// stall depth and aisle width.
+fn verdict(corners: [(Int, Int)], sizes: [Int; 3]) -> Text {
+  source = """
+    \{
+      "boundary": {json.encode(corners)},
+      "entrances": [
+        \{"name": "gate", "from": {json.encode(corners[0])}, "to": {json.encode(corners[1])}}
+      ],
+      "stall_width": {sizes[0]}, "stall_depth": {sizes[1]}, "aisle_width": {sizes[2]}
+    }
+    """
+  _ = parse(source) catch e { return e.message }
+  "accepted"
+}
+
+fn rectangle(width: Int, height: Int) -> List<(Int, Int)> {
+  [(0, 0), (width, 0), (width, height), (0, height)]
+}
+
+test "sizes in meters are refused" {
+  expect verdict(rectangle(5000, 5000), [2, 5, 6])
+    == `"stall_width": must be at least 50, since sizes are in centimeters`
+}
+
+test "a lot is refused once it's past the limit" {
+  expect verdict(rectangle(100_000, 62_500), [250, 500, 600]) == "accepted"
+  expect verdict(rectangle(100_001, 62_500), [250, 500, 600])
+    == `"boundary": spans 100001 by 62500 cm, but the limit is 50,000 times a stall's area, `
+      + "or 6250000000 square cm"
+}
+
 test "a damaged file is read or refused, and never panics" (position: u16, byte: u8) {
   var source = copy sample.bytes
   source[Int(position) % source.size] = byte

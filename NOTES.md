@@ -30,6 +30,7 @@ SPEC.md is a short brief. These are the readings that the owner should confirm.
 3. Every stall is the size that I asked for, and no stall overlaps another stall or an aisle.
 4. A layout without the accessible stalls that I asked for never beats one that has them.
 5. Every stall's lines are painted, and a line that two stalls share is measured once.
+6. A lot file past a limit is refused before any search, and one at the limit isn't.
 
 ## Other rules
 - Touching isn't overlapping: a stall or an aisle may touch the boundary or an obstacle.

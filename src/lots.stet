@@ -1,6 +1,7 @@
 // What the office gives us: the lot's shapes and dimensions, read from a lot file and checked.
 import json { Json }
 import ./geometry { Axis, Circle, Point, Polygon, Rect, Segment, Shape, Span }
+import ./rules
 import ./spots { squared }
 
 // These keep every product of two distances well within an Int. The limit is 1,000 km.
@@ -77,6 +78,8 @@ fn invalid(path: Str, problem: Str) -> InvalidLot {
 }
 
 pub fn parse(source: [u8]) -> Lot {
+  claim if succeeds { rules.is_within_limits(result) }
+
   file = json.decode_strict<LotFile>(source) catch e { fail InvalidLot { message: "{e}" } }
   boundary = read_outline("boundary", file.boundary)
 

@@ -140,6 +140,43 @@ test "a lot is refused once it's past the limit" {
       + "or 6250000000 square cm"
 }
 
+test "the first size that's under 50 is named, even in a lot that's too large" {
+  sizes = [each(1, 49, 50), each(1, 49, 50), each(1, 49, 50)]
+  side = each(5000, 50_000)
+  found = verdict(rectangle(side, side), sizes)
+  if sizes.find_where(size => size < 50) is some(first) {
+    name = ["stall_width", "stall_depth", "aisle_width"][first]
+    expect found == "\"{name}\": must be at least 50, since sizes are in centimeters"
+  } else {
+    expect found.starts_with(if side == 5000 { "accepted" } else { `"boundary": spans` })
+  }
+}
+
+test "the limit is on a lot's extents, whatever its shape and place" (seed: u32) {
+  var rng = random.new(seed)
+  sizes = [50 + rng.below(1000), 50 + rng.below(1000), 50 + rng.below(1000)]
+  (x, y) = (rng.below(200_000) - 100_000, rng.below(200_000) - 100_000)
+  width = 2000 + rng.below(200_000)
+  excess = each(0, 1)
+  height = 50_000 * sizes[0] * sizes[1] / width + excess
+  found =
+    verdict([(x, y), (x + width, y), (x + rng.below(width), y + each(height, -height))], sizes)
+  expect found.starts_with(if excess == 0 { "accepted" } else { `"boundary": spans` })
+}
+
+test "the largest sizes don't overflow the limit" {
+  most = 100_000_000
+  expect verdict([(-most, -most), (most, -most), (most, most)], [most, most, most]) == "accepted"
+}
+
+test "any other mistake is reported before a limit" {
+  small = sample.replace(`"stall_depth": 500`, `"stall_depth": 5`)
+  expect parse(small.replace("[1700, 0]", "[1599, 0]")) fails InvalidLot { message: too_narrow }
+  expect parse(small.replace("360", "250")) fails InvalidLot {
+    message: `"accessible.width": must be more than stall_width`,
+  }
+}
+
 test "a damaged file is read or refused, and never panics" (position: u16, byte: u8) {
   var source = copy sample.bytes
   source[Int(position) % source.size] = byte

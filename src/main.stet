@@ -6,6 +6,7 @@ import ./drawing
 import ./export
 import ./lots
 import ./reports { Report }
+import ./rules
 
 // Lays out rows of parking stalls and aisles in a lot. LOT is a JSON file, or - for standard input.
 data Options {
@@ -22,6 +23,9 @@ fn complain(exit_code: u8, message: Str) -> u8 {
 }
 
 fn main() -> u8 {
+  // No search starts on a lot that's past a limit.
+  claim before Report.new(planned) { rules.is_within_limits(planned) }
+
   options = cli.read<Options>("parkplan") catch e { return cli.report(e) }
   source = io.reader_or_stdin(options.file.path()).read_all() catch e { return complain(2, "{e}") }
   lot = lots.parse(source) catch e { return complain(2, e.message) }

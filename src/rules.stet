@@ -162,6 +162,15 @@ pub spec fn is_near_enough(lot: Lot, stall: Stall) -> Bool {
   not stall.is_accessible or squared(east) + squared(north) <= squared(limit)
 }
 
+// Rule 6.
+pub spec fn is_within_limits(lot: Lot) -> Bool {
+  Rect { x, y } = lot.boundary.bounds
+  lot.stall_width >= 50
+    and lot.stall_depth >= 50
+    and lot.aisle_width >= 50
+    and (x.high - x.low) * (y.high - y.low) <= 50_000 * lot.stall_width * lot.stall_depth
+}
+
 pub proof fn order_is_ignored(lot: Lot, layout: Layout, sorted: Layout) {
   require is_sound(lot, layout), is_permutation(sorted.stalls, layout.stalls)
   require sorted.aisles == layout.aisles, sorted.aprons == layout.aprons

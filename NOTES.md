@@ -19,8 +19,6 @@ SPEC.md is a short brief. These are the readings that the owner should confirm.
   could follow the slanted side, and if it's the only one, the plan has no stalls.
 - **Does an obstacle in the street block an entrance?** Only if it reaches into the lot or an apron.
   The way to the gateposts is taken to be clear, even with a wall drawn just outside them.
-- **Should a very large job be refused?** None is. Stall sizes given in meters by mistake ask for
-  millions of stalls, and can use up the machine's memory. A limit would need the largest real lot.
 - **Does an accessible stall need a striped strip beside it?** None is added. Include it in `width`.
 
 ## Rules that must always hold

@@ -11,6 +11,10 @@ pub type Length = Int where 1 <= it <= 100_000_000
 // How far a gatepost may be from the boundary. Few points on a slanted edge are whole centimeters.
 const post_tolerance = 5
 
+// These keep sizes in meters, or a vast lot, from using up the machine's memory.
+const min_size = 50
+const max_stall_areas = 50_000
+
 pub data Lot {
   boundary: Polygon,
   obstacles: List<Obstacle>,
@@ -96,7 +100,7 @@ pub fn parse(source: [u8]) -> Lot {
     fail invalid("accessible.width", "must be more than stall_width")
   }
 
-  Lot {
+  lot = Lot {
     boundary,
     obstacles,
     entrances,
@@ -110,6 +114,33 @@ pub fn parse(source: [u8]) -> Lot {
       max_distance: entry.max_distance,
     }),
     step: file.step,
+  }
+
+  check_limits(lot)
+  lot
+}
+
+fn check_limits(lot: Lot) {
+  claim succeeds == rules.is_within_limits(lot)
+
+  check_size("stall_width", lot.stall_width)
+  check_size("stall_depth", lot.stall_depth)
+  check_size("aisle_width", lot.aisle_width)
+
+  Rect { x, y } = lot.boundary.bounds
+  limit = i128(max_stall_areas) * lot.stall_width * lot.stall_depth
+  if i128(x.length()) * y.length() > limit {
+    fail invalid(
+      "boundary",
+      "spans {x.length()} by {y.length()} cm, but the limit is {max_stall_areas.with_commas()} "
+        + "times a stall's area, or {limit} square cm",
+    )
+  }
+}
+
+fn check_size(path: Str, size: Length) {
+  if size < min_size {
+    fail invalid(path, "must be at least {min_size}, since sizes are in centimeters")
   }
 }
 

@@ -33,6 +33,19 @@ test "a lot that can't be read ends with 2" with scenarios {
   })
 }
 
+test "a lot that's past a limit ends with 2, and prints no plan" with scenarios {
+  with_tool(() => {
+    expect run_command("-", input: small_lot.replace(`width": 250`, `width": 2`)) == CommandResult {
+      exit_code: 2,
+      stderr: "parkplan: \"stall_width\": must be at least 50, since sizes are in centimeters\n",
+    }
+
+    vast = run_command("-", input: small_lot.replace("[1000, 1600]", "[100001, 62500]"))
+    expect vast.exit_code == 2 and vast.stdout == ""
+    expect vast.stderr.starts_with(`parkplan: "boundary": spans 100001 by 62500 cm`)
+  })
+}
+
 test "a bad command line ends with 2, and prints no plan" with scenarios {
   with_tool(() => {
     refused = run_command("lot.json --format pdf")

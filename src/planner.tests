@@ -167,11 +167,19 @@ test "a request that only such a detour meets is met" {
         \{"name": "north", "from": [191, 320], "to": [41, 320]},
         \{"name": "east", "from": [210, 170], "to": [210, 320]}
       ],
-      "stall_width": 20, "stall_depth": 50, "aisle_width": 60, "step": 10,
-      "accessible": \{"count": 5, "width": 27, "doorway": [191, 320], "max_distance": 96}
+      "stall_width": 50, "stall_depth": 50, "aisle_width": 60, "step": 10
     }
     """
-  best = plan(lots.parse(source)).layout
+
+  // A lot file can't ask for stalls this narrow, but the planner can place them.
+  request = lots.AccessibleRequest {
+    count: 5,
+    width: 27,
+    doorway: Point { x: 191, y: 320 },
+    max_distance: 96,
+  }
+
+  best = plan(Lot { ..lots.parse(source), stall_width: 20, accessible: request }).layout
   expect best.accessible_count() == 5 and best.aprons.size == 2
 }
 

@@ -179,7 +179,7 @@ def check_drawing(svg, lot, plan):
 
 def slanted_lot(rng):
     """A star-shaped lot at any angle, which is sometimes tiny, and sometimes far from the origin."""
-    unit = rng.choice([2, 7, 100])
+    unit = rng.choice([25, 37, 100])
     origin = rng.choice([0, 99_990_000, -99_990_000])
     aisle = rng.randint(4 * unit, 7 * unit)
 
@@ -224,7 +224,7 @@ def slanted_lot(rng):
 
 def squared_lot(rng):
     """A lot with a stepped side. It's all on a coarse grid, so many shapes touch or line up."""
-    unit, is_flipped = rng.choice([1, 3, 50]), rng.random() < 0.5
+    unit, is_flipped = rng.choice([25, 27, 50]), rng.random() < 0.5
 
     def at(x, y):
         return [y * unit, x * unit] if is_flipped else [x * unit, y * unit]

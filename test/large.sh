@@ -1,5 +1,6 @@
 #!/bin/sh
-# Plans a lot of about 300 m by 300 m with 289 lamp posts, which is large for any campus.
+# Plans a lot of about 300 m by 300 m with 289 lamp posts, which is large for any campus,
+# and then an empty one that's just at the limit.
 set -eu
 
 posts=$(awk 'BEGIN {
@@ -24,3 +25,15 @@ grep -q '^Accessible  40 of them' out
 # The lot is 892.5 million square cm, and a stall with its half of the aisle takes 200,000.
 stalls=$(awk 'NR == 1 { print $2 }' out)
 [ "$stalls" -ge 3800 ] && [ "$stalls" -le 4462 ] || { echo "got $stalls stalls"; exit 1; }
+
+cat > limit.json <<END
+{
+  "boundary": [[0, 0], [100000, 0], [100000, 62500], [0, 62500]],
+  "entrances": [{"name": "south", "from": [800, 0], "to": [1700, 0]}],
+  "stall_width": 250, "stall_depth": 500, "aisle_width": 600, "step": 800
+}
+END
+
+"$PROGRAM" limit.json > out
+stalls=$(awk 'NR == 1 { print $2 }' out)
+[ "$stalls" -ge 30900 ] && [ "$stalls" -le 31250 ] || { echo "got $stalls stalls"; exit 1; }

@@ -192,6 +192,34 @@ test "a driveway leads to the larger side of a wall" with scenarios {
   expect_plan(lot, expected)
 }
 
+test "an aisle lines up with its entrance's high end" with scenarios {
+  lot = """
+    \{
+      "boundary": [[0, 0], [750, 0], [750, 1700], [0, 1700]],
+      "obstacles": [\{"name": "south curb", "corners": [[0, 0], [750, 0], [750, 33], [0, 33]]}, \{"name": "north curb", "corners": [[0, 1633], [750, 1633], [750, 1700], [0, 1700]]}],
+      "entrances": [\{"name": "gate", "from": [0, 300], "to": [0, 1133]}],
+      "stall_width": 250, "stall_depth": 500, "aisle_width": 600
+    }
+    """
+  expected = """
+    Stalls      6
+    Accessible  0 of them, for 0 requested
+    Rows        along x at offset 533, the best of 30 patterns
+    Paint       5500 cm in 10 lines
+
+    Entrances
+      gate  open
+
+    Stalls lost to each obstacle
+      south curb  0
+      north curb  0
+
+    Aisles
+      row  x 0 to 750  y 533 to 1133
+    """
+  expect_plan(lot, expected)
+}
+
 test "the plan is printed as JSON" with scenarios {
   with_tool(() => {
     printed = run_command("lot.json --format json").stdout

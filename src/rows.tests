@@ -1,4 +1,5 @@
-import ./samples { plain_lot, rect, tree }
+import random
+import ./samples { lot_of, plain_lot, rect, tree }
 
 test "patterns go in both directions, at every step and flush with the far edge" {
   lot = Lot { ..plain_lot(3200, 3233), step: 400 }
@@ -8,6 +9,62 @@ test "patterns go in both directions, at every step and flush with the far edge"
 
   expect offsets[0] == [0, 100, 500, 533, 900, 1033, 1300]
   expect offsets[1] == [0, 100, 500, 900, 1000, 1300]
+}
+
+test "the offsets are just the steps, and those flush with a straight edge or an entrance" (
+  seed: u32,
+) {
+  // A T on its side, with one corner cut off. Each outer side has an entrance, and so has the cut.
+  var rng = random.new(seed)
+  (west, inner_x, east) = (rng.below(900) - 5000, rng.below(900), rng.below(900) + 5000)
+  (south, inner_y, north) = (rng.below(900) - 5000, rng.below(900), rng.below(900) + 5000)
+  ledge = rng.below(900) - 4000
+  cut = ((west, south + 700 + rng.below(300)), (west + 700 + rng.below(300), south))
+  corners = [
+    cut.0,
+    cut.1,
+    (inner_x, south),
+    (inner_x, ledge),
+    (east, ledge),
+    (east, inner_y),
+    (inner_x, inner_y),
+    (inner_x, north),
+    (west, north),
+  ]
+  gaps = List.filled_by(4, _ => Span.starting_at(rng.below(900) - 3000, 600 + rng.below(900)))
+  gates = [
+    cut,
+    ((west, gaps[0].low), (west, gaps[0].high)),
+    ((east, gaps[1].low), (east, gaps[1].high)),
+    ((gaps[2].low, south), (gaps[2].high, south)),
+    ((gaps[3].low, north), (gaps[3].high, north)),
+  ]
+
+  (depth, width, step) = (400 + rng.below(200), 400 + rng.below(200), 30 + rng.below(300))
+  lot = Lot { ..lot_of(corners[..], gates[..]), stall_depth: depth, aisle_width: width, step }
+  period = depth + width + depth
+
+  var expected = Set<Pattern>()
+  for (axis, lows, highs, openings) in [
+    (Axis.x, [south, ledge], [inner_y, north], [Span.between(south, cut.0.1), gaps[0], gaps[1]]),
+    (Axis.y, [west, west], [inner_x, east], [Span.between(west, cut.1.0), gaps[2], gaps[3]]),
+  ] {
+    low = lows[0]
+    for at in low - period..highs[1] {
+      aisle = Span.starting_at(at, width)
+      is_step = 0 <= at - low < period and (at - depth - low) % step == 0
+      is_flush = lows.has(aisle.low)
+        or lows.has(aisle.low - depth)
+        or highs.has(aisle.high)
+        or highs.has(aisle.high + depth)
+      is_in_line = openings.any(gap => aisle.low == gap.low or aisle.high == gap.high)
+      if is_step or is_flush or is_in_line {
+        expected.add(Pattern { axis, offset: (at - low).floor_mod(period) })
+      }
+    }
+  }
+
+  expect Set.of(patterns(lot)) == expected and patterns(lot).size == expected.size
 }
 
 test "offsets that put no aisle in the lot aren't stepped through" {

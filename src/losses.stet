@@ -5,6 +5,7 @@ import ./layouts { Layout }
 import ./lots { Lot }
 import ./planner { Plan }
 import ./rows
+import ./spots { Spot }
 import ./stalls
 
 // A count for each of the lot's obstacles, in order.
@@ -29,6 +30,15 @@ pub fn lost_stalls(lot: Lot, plan: Plan) -> List<Int> {
 // A fresh search can be luckier than the plan's. If its layout fits with the obstacle standing, the
 // obstacle isn't what cost those stalls.
 fn is_in_the_way(shape: Shape, layout: Layout) -> Bool {
+  // An obstacle is let off only if the layout needs no point of its ground.
+  claim every spot: Spot {
+    if not result and spot.is_in_shape(shape) {
+      (every stall in layout.stalls { not spot.is_in_rect(stall.area) })
+        and (every aisle in layout.aisles { not spot.is_in_rect(aisle.area) })
+        and (every apron in layout.aprons { not spot.is_in_rect(apron.area) })
+    }
+  }
+
   layout.stalls.any(stall => shape.overlaps(stall.area))
     or layout.aisles.any(aisle => shape.overlaps(aisle.area))
     or layout.aprons.any(apron => shape.overlaps(apron.area))

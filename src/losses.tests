@@ -1,3 +1,4 @@
+import random
 import ./audit
 import ./geometry { Axis }
 import ./lots { Obstacle }
@@ -21,6 +22,37 @@ test "an obstacle that's outside the lot, or only touches it, costs nothing" {
 test "an obstacle that blocks the way is charged all that's behind it" {
   expect losses_to([shed([(4000, 0), (4010, 0), (4010, 1600), (4000, 1600)])]) == [8]
   expect losses_to([tree(0, 800, 20)]) == [40]
+}
+
+test "a bollard on the apron of the only entrance is charged every stall" {
+  open = lot_of([(0, 0), (2400, 300), (2400, 2000), (0, 2000)], [((800, 100), (1440, 180))])
+  lot = Lot { ..open, obstacles: [tree(1000, 145, 10)] }
+  plan = planner.plan(lot)
+  expect plan.layout.aprons.is_empty() and lost_stalls(lot, plan) == [9]
+}
+
+test "a post on any ground that a layout needs is charged for it" (seed: u32, axis: Axis) {
+  open = Lot { ..random_lot(seed), obstacles: [] }
+  pattern = Pattern { axis, offset: 500 }
+  full = planner.best_layout(open, pattern)
+  empty = Plan { pattern, layout: Layout { stalls: [], aisles: [], aprons: [] }, patterns_tried: 1 }
+
+  var rng = random.new(seed)
+  for areas in [
+    full.stalls.map(stall => stall.area),
+    full.aisles.map(aisle => aisle.area),
+    full.aprons.map(apron => apron.area),
+  ] {
+    area = rng.choice(areas.filter(each => not each.is_empty())) else continue
+    post = tree((area.x.low + area.x.high) / 2, (area.y.low + area.y.high) / 2, 1)
+    expect lost_stalls(Lot { ..open, obstacles: [post] }, empty) == [full.stalls.size]
+  }
+}
+
+test "a stall beside the plan's own aisles is charged, even if a fresh search does worse" {
+  lot = Lot { ..plain_lot(5000, 1600), obstacles: [tree(1100, 200, 20)] }
+  one_row = Pattern { axis: :x, offset: 0 }
+  expect lost_stalls(lot, Plan { ..planner.plan(lot), pattern: one_row }) == [1]
 }
 
 test "two obstacles in the same stall are each charged nothing" {

@@ -1,25 +1,7 @@
 # Notes
 
 ## Open questions
-SPEC.md is a short brief. These are the readings that the owner should confirm.
-
-- **Which two directions?** The x and y axes of the lot file. Stalls are square to their aisle, and
-  every aisle runs along an axis, so a lot should be measured with one axis along its main edge.
-- **What is a stall "lost to an obstacle"?** One that the chosen rows would gain if that obstacle
-  alone were gone. Two obstacles that spoil the same stall are each charged nothing for it, so the
-  numbers needn't add up to what clearing the whole lot would gain.
-- **How near is "near a doorway"?** As near as the rows allow, in a straight line, unless the file
-  sets `max_distance`. A walking route isn't planned.
-- **May an aisle be a dead end?** Yes. Aisles are two-way, and no room is kept for turning around.
-- **Must the entrances be joined to each other?** No. Each stall is reached from some entrance, so
-  two entrances may serve separate parts of a lot, if that holds more stalls.
-- **May an entrance be closed to make room for accessible stalls?** No. Such a layout isn't tried, so
-  rule 4 is about those that keep every usable entrance. To try one, leave that entrance out of the file.
-- **May a driveway go in at an angle?** No. An entrance in a sharp corner can be "blocked" though a car
-  could follow the slanted side, and if it's the only one, the plan has no stalls.
-- **Does an obstacle in the street block an entrance?** Only if it reaches into the lot or an apron.
-  The way to the gateposts is taken to be clear, even with a wall drawn just outside them.
-- **Does an accessible stall need a striped strip beside it?** None is added. Include it in `width`.
+None.
 
 ## Rules that must always hold
 1. Every stall that's counted lies wholly within the lot, and is clear of every obstacle.
@@ -31,6 +13,26 @@ SPEC.md is a short brief. These are the readings that the owner should confirm.
 6. A lot file past a limit is refused before any search, and one at the limit isn't.
 
 ## Other rules
+The owner has decided these readings of SPEC.md.
+- The two directions are the x and y axes of the lot file. Stalls are square to their aisle, and every
+  aisle runs along an axis.
+- A stall is "lost to an obstacle" if the chosen rows would gain it were that obstacle alone gone. Two
+  obstacles that spoil the same stall are each charged nothing for it, so the numbers needn't add up
+  to what clearing the whole lot would gain.
+- "Near a doorway" is as near as the rows allow, in a straight line, unless the file sets
+  `max_distance`. A walking route isn't planned.
+- An aisle may be a dead end. Aisles are two-way, and no room is kept for turning around.
+- Entrances needn't be joined to each other. Each stall is reached from some entrance, so two
+  entrances may serve separate parts of a lot, if that holds more stalls.
+- An entrance is never closed to make room for accessible stalls, so rule 4 is about the layouts that
+  keep every usable entrance. To try closing one, leave it out of the file.
+- A driveway goes in along an axis. So an entrance in a sharp corner can be "blocked" though a car
+  could follow the slanted side, and if it's the only one, the plan has no stalls.
+- The street isn't planned, so a wall just outside a gate doesn't block it. An obstacle blocks an
+  entrance only if it reaches into the lot or an apron.
+- No striped strip is added beside an accessible stall. Include it in `width`.
+
+A user would notice these too.
 - Touching isn't overlapping: a stall or an aisle may touch the boundary or an obstacle.
 - An obstacle may overlap another, or lie partly or wholly outside the lot.
 - An outline that crosses or touches itself is refused, and so are an unknown member in the lot file

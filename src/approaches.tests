@@ -1,6 +1,6 @@
 import ./audit
 import ./layouts { Aisle, Apron, Layout }
-import ./samples { lot_of, plain_lot, random_lot, rect, tree }
+import ./samples { lot_of, plain_lot, random_lot, rect, shed, tree }
 
 test "an entrance of just an aisle's width has one approach" {
   lot = plain_lot(3000, 3000)
@@ -11,6 +11,12 @@ test "an entrance of just an aisle's width has one approach" {
 test "a post in or just behind an entrance blocks it" {
   lot = Lot { ..plain_lot(3000, 3000), obstacles: [tree(each(0, 100, 500), 800, 10)] }
   expect outermost_approaches(lot, lot.entrances[0]).is_empty()
+}
+
+test "a wall just outside an entrance doesn't block it" {
+  wall = shed([(-20, 0), (0, 0), (0, 3000), (-20, 3000)])
+  lot = Lot { ..plain_lot(3000, 3000), obstacles: [wall] }
+  expect outermost_approaches(lot, lot.entrances[0]).size == 1
 }
 
 test "a driveway slides along a wide entrance to pass a post" {

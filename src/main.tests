@@ -272,6 +272,36 @@ test "a plan that falls short is still printed, and ends with 1" with scenarios 
   })
 }
 
+test "a gate in a sharp corner is blocked, until it reaches farther from the corner"
+    with scenarios {
+  lot = """
+    \{
+      "boundary": [[0, 0], [5000, 0], [5000, 3200], [800, 3200]],
+      "entrances": [\{"name": "gate", "from": [0, 0], "to": [700, 0]}],
+      "stall_width": 250, "stall_depth": 500, "aisle_width": 600
+    }
+    """
+  expected = """
+    Stalls      0
+    Accessible  0 of them, for 0 requested
+    Rows        along x at offset 500, the best of 64 patterns
+    Paint       0 cm in 0 lines
+
+    Entrances
+      gate  blocked
+
+    """
+  with_tool(() => {
+    expect run_command("-", input: lot) == CommandResult {
+      exit_code: 1,
+      stdout: expected,
+      stderr: "parkplan: no entrance has room for a full-width driveway\n",
+    }
+
+    expect run_command("-", input: lot.replace("[700, 0]", "[750, 0]")).exit_code == 0
+  })
+}
+
 test "a reader that goes away ends the tool with 141" with scenarios {
   with_tool(() => {
     process = start_command("lot.json")

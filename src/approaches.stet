@@ -31,6 +31,7 @@ pub fn outermost_approaches(lot: Lot, entrance: Entrance) -> List<Approach> {
 
   axes = entrance.axes()
   for done, axis in axes {
+    // No earlier axis had a way in.
     invariant every tried in axes[..done] {
       every lane: Int { approach_at(lot, entrance, tried, lane) is none }
     }

@@ -225,15 +225,15 @@ proof fn out_of_bounds(polygon: Polygon, area: Rect, spot: Spot) {
   scale = spot.scale
   past_the_area(area, spot, Point { x: bounds.x.low, y: bounds.y.low })
   past_the_area(area, spot, Point { x: bounds.x.high, y: bounds.y.high })
-  scaled(scale, area.x.low, area.x.high)
+  scaled(scale, area.x.low, area.x.high)  // Scaling keeps the order of the sides, on both axes.
   scaled(scale, area.y.low, area.y.high)
   is_west = spot.x < scale * bounds.x.low
   prove every edge in polygon.edges {
     spot.is_due_west_of(edge) == (is_west and spot.is_below(edge.from) != spot.is_below(edge.to))
   } by {
     behind_or_ahead(edge, spot)
-    scaled_within(bounds, edge.from, scale)
-    scaled_within(bounds, edge.to, scale)  // Both ends are in bounds, and the spot isn't.
+    scaled_within(bounds, edge.from, scale)  // This end is in bounds, and the spot isn't.
+    scaled_within(bounds, edge.to, scale)    // The other end is in bounds too.
   }
 
   same_parity(

@@ -1,7 +1,9 @@
 # Notes
 
 ## Open questions
-None.
+- **Should odd proportions be refused too?** They can be within both limits, and still be too much.
+  Stalls of 50 by 5000 with aisles of 50, in a lot 1 km square, took 5 GB in their first 20 seconds.
+  With all three sizes at 50, a lot of 25 km by 50 cm wasn't done after three minutes.
 
 ## Rules that must always hold
 1. Every stall that's counted lies wholly within the lot, and is clear of every obstacle.

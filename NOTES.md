@@ -1,9 +1,9 @@
 # Notes
 
 ## Open questions
-- **Should odd proportions be refused too?** They can be within both limits, and still be too much.
-  Stalls of 50 by 5000 with aisles of 50, in a lot 1 km square, took 5 GB in their first 20 seconds.
-  With all three sizes at 50, a lot of 25 km by 50 cm wasn't done after three minutes.
+- **Should a turning bay stay if it ties, but saves no stall?** The ticket says to take the bay on a
+  tie, and to keep none that the limit doesn't need. At the end of a single row, a bay can take the
+  place of just the stalls that are past the limit. The plan keeps the limit without it, so it's left out.
 
 ## Rules that must always hold
 1. Every stall that's counted lies wholly within the lot, and is clear of every obstacle.
@@ -13,6 +13,13 @@
 4. A layout without the accessible stalls that I asked for never beats one that has them.
 5. Every stall's lines are painted, and a line that two stalls share is measured once.
 6. A lot file past a limit is refused before any search, and one at the limit isn't.
+7. A turning bay is `aisle_width` by `stall_depth`, and keeps a stall's rules on clearance, overlap and
+   reach. All four of its sides are painted, and it isn't counted as a stall.
+8. No dead end in a plan is longer than `max_dead_end`, and the printed parts and dead ends are true.
+9. With `join_entrances` and exit code 0, I can drive from every open entrance to every stall without
+   leaving the lot. Joining never costs an accessible stall, or closes an entrance.
+10. A file without `circulation` gets no joining aisle, turning bay or figure, and loses no stall to a
+    dead end. With neither of its members in force, the figures are all that's added.
 
 ## Other rules
 The owner has decided these readings of SPEC.md.
@@ -23,9 +30,11 @@ The owner has decided these readings of SPEC.md.
   to what clearing the whole lot would gain.
 - "Near a doorway" is as near as the rows allow, in a straight line, unless the file sets
   `max_distance`. A walking route isn't planned.
-- An aisle may be a dead end. Aisles are two-way, and no room is kept for turning around.
-- Entrances needn't be joined to each other. Each stall is reached from some entrance, so two
-  entrances may serve separate parts of a lot, if that holds more stalls.
+- Aisles are two-way. Without `max_dead_end`, a dead end may be of any length, and no room is kept
+  for turning around.
+- Without `join_entrances`, each stall is reached from some entrance, so two entrances may serve
+  separate parts of a lot, if that holds more stalls.
+- Odd proportions are accepted, however much time and memory they take.
 - An entrance is never closed to make room for accessible stalls, so rule 4 is about the layouts that
   keep every usable entrance. To try closing one, leave it out of the file.
 - A driveway goes in along an axis. So an entrance in a sharp corner can be "blocked" though a car
@@ -61,4 +70,12 @@ A user would notice these too.
 - A loss is never negative, and is counted with the winner's direction and offset, and with the
   driveways at whichever of the places that are tried ranks best. Planning again without the obstacle
   may gain more.
-- An obstacle is charged only if the layout that gains the stalls uses some of its ground.
+- An obstacle is charged only if the layout that gains the stalls uses some of its ground,
+  which may be for a turning bay. That layout's turning bays are placed afresh.
+- A stall that's only partly past the outermost outlet makes a dead end, as long as that part.
+- To leave out the stalls past the limit, both rows are cut at the limit and filled again, so the
+  stalls that stay may shift. Rows are cut at the limit beyond a turning bay too. The aisle stays whole.
+- The limit needs a turning bay if the plan's stalls, just as they stand, would break it without that bay.
+- Dead ends are settled one at a time, in the order of the aisles, and west or south end first. Each
+  is then looked at again with the others settled.
+- Joining only adds aisles, and only between separate parts. No cross aisle is added just to be an outlet.

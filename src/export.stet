@@ -17,6 +17,7 @@ data Document {
   aisles: List<AisleEntry>,
   stalls: List<StallEntry>,
   paint_lines: List<LineEntry>,
+  circulation: CirculationEntry?,
 }
 
 data PatternEntry { rows_along: Axis, offset: Int, patterns_tried: Int }
@@ -25,6 +26,7 @@ data ObstacleEntry { name: Text, stalls_lost: Int }
 data AisleEntry { kind: AisleKind, x: Pair, y: Pair }
 data StallEntry { x: Pair, y: Pair, opens: Side, accessible: Bool }
 data LineEntry { from: Pair, to: Pair }
+data CirculationEntry { parts: Int, longest_dead_end: Int }
 data Extent { x: Pair, y: Pair }
 
 Document is Json
@@ -59,6 +61,10 @@ pub fn to_json(report: Report) -> Text {
     paint_lines: report.paint.map(line => {
       Segment { from, to } = line.segment()
       LineEntry { from: (from.x, from.y), to: (to.x, to.y) }
+    }),
+    circulation: report.figures.map(figures => CirculationEntry {
+      parts: figures.parts,
+      longest_dead_end: figures.longest_dead_end,
     }),
   }
 

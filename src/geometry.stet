@@ -40,6 +40,9 @@ pub fn Span.hull(self, other: Span) -> Span {
   Span { low: min(@low, other.low), high: max(@high, other.high) }
 }
 
+// How far it goes past the other span, at the end where it goes farther.
+pub fn Span.overhang(self, other: Span) -> Int { max(max(other.low - @low, @high - other.high), 0) }
+
 pub fn Span.distance_to(self, at: Int) -> Int { max(max(@low - at, at - @high), 0) }
 
 pub data Rect { x: Span, y: Span }
@@ -60,6 +63,8 @@ pub fn Rect.is_empty(self) -> Bool {
 
   @x.high <= @x.low or @y.high <= @y.low
 }
+
+pub fn Rect.covers(self, other: Rect) -> Bool { @x.covers(other.x) and @y.covers(other.y) }
 
 pub fn Rect.overlaps(self, other: Rect) -> Bool {
   claim every spot: Spot {

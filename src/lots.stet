@@ -7,6 +7,7 @@ import ./spots { squared }
 // These keep every product of two distances well within an Int. The limit is 1,000 km.
 type Coordinate = Int where -100_000_000 <= it <= 100_000_000
 pub type Length = Int where 1 <= it <= 100_000_000
+pub type Distance = Int where 0 <= it <= 100_000_000
 
 // How far a gatepost may be from the boundary. Few points on a slanted edge are whole centimeters.
 const post_tolerance = 5
@@ -24,6 +25,7 @@ pub data Lot {
   aisle_width: Length,
   accessible: AccessibleRequest?,
   step: Length,
+  circulation: Circulation?,
 }
 
 pub data Obstacle { name: Text, shape: Shape }
@@ -32,6 +34,8 @@ pub data Obstacle { name: Text, shape: Shape }
 pub data Entrance { name: Text, edge: Segment, posts: Rect }
 
 pub data AccessibleRequest { count: Size, width: Length, doorway: Point, max_distance: Length? }
+
+pub data Circulation { join_entrances: Bool = false, max_dead_end: Distance? = none }
 
 pub fn Lot.accessible_wanted(self) -> Int {
   if @accessible is some(request) { request.count } else { 0 }
@@ -67,6 +71,7 @@ data LotFile {
   aisle_width: Length,
   accessible: AccessibleEntry?,
   step: Length = 50,
+  circulation: Circulation?,
 }
 
 data ObstacleEntry { name: Text, center: Pair?, radius: Length?, corners: List<Pair>? }
@@ -114,6 +119,7 @@ pub fn parse(source: [u8]) -> Lot {
       max_distance: entry.max_distance,
     }),
     step: file.step,
+    circulation: file.circulation,
   }
 
   check_limits(lot)

@@ -108,6 +108,22 @@ test "a mistake is reported with its place" {
   expect complaint("obstacles", "obstacels").contains("obstacels")
 }
 
+fn circulation_complaint(members: Str) -> Text {
+  complaint(`"stall_width"`, "\"circulation\": \{{members}}, \"stall_width\"")
+}
+
+test "circulation has two optional members, and nothing else" {
+  expect circulation_complaint(
+    each("", `"join_entrances": true`, `"max_dead_end": 0`, `"max_dead_end": 100000000`)
+  ) == "accepted"
+  expect circulation_complaint(each(`"max_dead_end": -1`, `"max_dead_end": 100000001`))
+    == `"circulation.max_dead_end": must be 0 to 100000000`
+  expect circulation_complaint(`"max_dead_end": 1.5`).contains("max_dead_end")
+  expect circulation_complaint(`"join_entrances": 1`).contains("join_entrances")
+  expect circulation_complaint(`"one_way": true`)
+    == `"circulation": line 11: the name at column 19 isn't allowed here`
+}
+
 // The message for a lot with these corners, an entrance along its first edge, and this stall width,
 // stall depth and aisle width.
 fn verdict(corners: [(Int, Int)], sizes: [Int; 3]) -> Text {

@@ -309,3 +309,38 @@ test "a reader that goes away ends the tool with 141" with scenarios {
     expect process.wait_for_exit(1m) == 141
   })
 }
+
+// The lot file, with these members in its `circulation`.
+fn circulating(lot: Str, members: Str) -> Text {
+  lot.replace(`"stall_width"`, "\"circulation\": \{{members}}, \"stall_width\"")
+}
+
+test "with neither rule in force, circulation only adds its figures" with scenarios {
+  plain = example.utf8_lossy()
+  lot = circulating(plain, each("", `"join_entrances": false`))
+  with_tool(() => {
+    figures = "Parts       2\nDead ends   up to 3780 cm\n"
+    expect run_command("-", input: lot) == CommandResult {
+      stdout: run_command("-", input: plain).stdout.replace("127 lines\n", "127 lines\n{figures}"),
+    }
+  })
+}
+
+test "the JSON ends with the figures, which are 0 if there are no aisles" with scenarios {
+  lot = circulating(small_lot, "")
+  with_tool(() => {
+    expect run_command("- -f json", input: lot).stdout
+      .contains(`]}],"circulation":{"parts":1,"longest_dead_end":260`)
+    expect run_command("- -f json", input: lot.replace("[900, 100]", "[0, 800]")).stdout
+      .contains(`[],"circulation":{"parts":0,"longest_dead_end":0`)
+  })
+}
+
+test "a negative limit on dead ends is refused" with scenarios {
+  with_tool(() => {
+    expect run_command("-", input: circulating(small_lot, `"max_dead_end": -1`)) == CommandResult {
+      exit_code: 2,
+      stderr: "parkplan: \"circulation.max_dead_end\": must be 0 to 100000000\n",
+    }
+  })
+}

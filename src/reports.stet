@@ -1,5 +1,6 @@
 // All that the command says about a lot, and its plain-text form.
 import unicode
+import ./circulation
 import ./geometry { Rect, Segment }
 import ./layouts { Aisle, Apron, Layout, Stall }
 import ./losses
@@ -8,6 +9,8 @@ import ./paint { Line }
 import ./planner
 import ./rows { Pattern }
 import ./rules
+
+pub data Figures { parts: Int, longest_dead_end: Int }
 
 // Only this module can make or change one, so the claims hold of whatever a format is given.
 pub type Report {
@@ -20,6 +23,7 @@ pub type Report {
   pub readonly paint: List<Line>,
   pub readonly paint_length: Int,
   pub readonly lost_stalls: List<Int>,
+  pub readonly figures: Figures?,  // only if the lot file has `circulation`
 }
   claim rules.is_sound(@lot, Layout { stalls: @stalls, aisles: @aisles, aprons: @aprons })
   claim @stalls.count(stall => stall.is_accessible) <= @lot.accessible_wanted()
@@ -50,6 +54,10 @@ pub fn Report.new(lot: Lot) -> Report {
     paint: lines,
     paint_length: paint.total_length(lines),
     lost_stalls: losses.lost_stalls(lot, plan),
+    figures: lot.circulation.map(_ => Figures {
+      parts: circulation.parts(lot, plan.layout.aisles).size,
+      longest_dead_end: circulation.longest_dead_end(lot, plan.layout),
+    }),
   }
 }
 
@@ -72,7 +80,7 @@ pub fn Report.shortfall(self) -> Text? {
 }
 
 pub fn Report.text(self) -> Text {
-  summary: List<List<Text>> = [
+  var summary: List<List<Text>> = [
     ["Stalls", "{@stalls.size}"],
     ["Accessible", "{@accessible_count()} of them, for {@lot.accessible_wanted()} requested"],
     [
@@ -81,6 +89,11 @@ pub fn Report.text(self) -> Text {
     ],
     ["Paint", "{@paint_length} cm in {@paint.size.with_noun("line", "lines")}"],
   ]
+
+  if @figures is some(figures) {
+    summary.push(["Parts", "{figures.parts}"])
+    summary.push(["Dead ends", "up to {figures.longest_dead_end} cm"])
+  }
 
   var entrances = List<List<Text>>(), obstacles = List<List<Text>>(), stalls = List<List<Text>>()
   for i, entrance in @lot.entrances {

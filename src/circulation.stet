@@ -1,0 +1,102 @@
+// Measures how a layout drives: its parts, and its dead ends.
+import ./geometry { Axis, Rect, Span }
+import ./layouts { Aisle, Apron, Layout, Side }
+import ./lots { Lot }
+
+pub fn are_connected(lot: Lot, a: Rect, b: Rect) -> Bool {
+  Rect { x, y } = a.intersection(b)
+  x.length() >= lot.aisle_width and y.length() >= lot.aisle_width
+}
+
+// The indexes of the aisles in each group that's connected, in the order of their first aisles.
+pub fn parts(lot: Lot, aisles: [Aisle]) -> List<List<Int>> {
+  var found = List<List<Int>>()
+  for first in 0..aisles.size {
+    if not found.any(group => group.has(first)) {
+      found.push(reached_from(lot, aisles, first, stops_at_rows: false))
+    }
+  }
+
+  found
+}
+
+// The indexes of the aisles that a car can get to from one, which is among them.
+fn reached_from(lot: Lot, aisles: [Aisle], start: Int, stops_at_rows: Bool) -> List<Int> {
+  var reached: List<Int> = [start], done = 0
+  while done < reached.size {
+    from = aisles[reached[done]]
+    if not (stops_at_rows and from.kind is :row) {
+      for i, aisle in aisles {
+        if are_connected(lot, from.area, aisle.area) and not reached.has(i) { reached.push(i) }
+      }
+    }
+
+    done += 1
+  }
+
+  reached
+}
+
+// Where a car can turn off a row aisle that runs along the axis. `row` is the aisle's index.
+pub fn outlets(lot: Lot, layout: Layout, row: Int, axis: Axis) -> List<Span> {
+  area = layout.aisles[row].area
+  var found = List<Span>()
+  for i, side in layout.aisles {
+    if are_connected(lot, area, side.area)
+        and not area.on(axis.other()).covers(side.area.on(axis.other()))
+        and leads_elsewhere(lot, layout, i, row) {
+      found.push(area.on(axis).intersection(side.area.on(axis)))
+    }
+  }
+
+  for apron in layout.aprons {
+    square = first_square(lot, apron)
+    if area.covers(square) { found.push(square.on(axis)) }
+  }
+
+  found
+}
+
+// Whether the aisle `side` leads to an entrance or a row aisle, other than by way of `row`.
+fn leads_elsewhere(lot: Lot, layout: Layout, side: Int, row: Int) -> Bool {
+  reached_from(lot, layout.aisles, side, stops_at_rows: true).any(i => {
+    Aisle { area, kind } = layout.aisles[i]
+    i != row and (kind is :row or layout.aprons.any(apron => area.covers(first_square(lot, apron))))
+  })
+}
+
+fn first_square(lot: Lot, apron: Apron) -> Rect {
+  ground_beyond(lot, apron.area, apron.axis, lot.entrances[apron.entrance].leads_up(apron.axis))
+}
+
+fn is_in_front(lot: Lot, aisle: Rect, area: Rect, front: Side) -> Bool {
+  aisle.covers(ground_beyond(lot, area, front.axis, front.is_high))
+}
+
+// The ground that goes out an aisle's width from one side of the area.
+fn ground_beyond(lot: Lot, area: Rect, axis: Axis, is_high: Bool) -> Rect {
+  low = if is_high { area.on(axis).high } else { area.on(axis).low - lot.aisle_width }
+  Rect.oriented(axis, Span.starting_at(low, lot.aisle_width), area.on(axis.other()))
+}
+
+pub fn longest_dead_end(lot: Lot, layout: Layout) -> Int {
+  var longest = 0
+  for row, aisle in layout.aisles {
+    if aisle.kind is not :row { continue }
+    for stall in layout.stalls {
+      if not is_in_front(lot, aisle.area, stall.area, stall.front) { continue }
+      axis = stall.front.axis.other()
+      longest = max(longest, stall.area.on(axis).overhang(between_outlets(lot, layout, row, axis)))
+    }
+  }
+
+  longest
+}
+
+// The stretch from a row aisle's first outlet to its last, with both included.
+pub fn between_outlets(lot: Lot, layout: Layout, row: Int, axis: Axis) -> Span {
+  found = outlets(lot, layout, row, axis)
+  var whole = found.first() else panic("a car gets to each row aisle by one of its outlets")
+  for outlet in found { whole = whole.hull(outlet) }
+  whole
+}

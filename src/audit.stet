@@ -1,5 +1,6 @@
 // Checks a finished layout against the rules, one rectangle at a time. It knows nothing of how the
 // layout was found, and has to stay that way, so that a slip in the search can't also hide itself.
+import ./circulation
 import ./geometry { Rect }
 import ./layouts { Aisle, Apron, Layout, Stall }
 import ./lots { Lot }
@@ -14,6 +15,10 @@ pub type Fault =
   | aisle_narrow
   | aisle_blocked
   | aisle_cut_off
+  | turning_bay_misshapen
+  | turning_bay_blocked
+  | turning_bay_overlaps
+  | turning_bay_off_aisle
 
 pub fn find_fault(lot: Lot, layout: Layout) -> Fault? {
   claim if result is none { rules.is_sound(lot, layout) }
@@ -37,6 +42,31 @@ pub fn find_fault(lot: Lot, layout: Layout) -> Fault? {
 
     if not layout.aisles.any(aisle => opens_onto(stall, aisle)) { return :stall_off_aisle }
     if stall.is_accessible and not is_near_doorway(lot, stall) { return :stall_far_from_doorway }
+  }
+
+  find_turning_bay_fault(lot, layout)
+}
+
+fn find_turning_bay_fault(lot: Lot, layout: Layout) -> Fault? {
+  for i, bay in layout.turning_bays {
+    if bay.area.on(bay.front.axis).length() != lot.stall_depth
+        or bay.area.on(bay.front.axis.other()).length() != lot.aisle_width {
+      return :turning_bay_misshapen
+    }
+
+    if not is_clear(lot, bay.area) { return :turning_bay_blocked }
+    if layout.turning_bays[..i].any(other => other.area.overlaps(bay.area))
+        or layout.stalls.any(stall => stall.area.overlaps(bay.area))
+        or layout.aisles.any(aisle => aisle.area.overlaps(bay.area))
+        or layout.aprons.any(apron => apron.area.overlaps(bay.area)) {
+      return :turning_bay_overlaps
+    }
+
+    if not layout.aisles.any(
+      aisle => circulation.is_in_front(lot, aisle.area, bay.area, bay.front)
+    ) {
+      return :turning_bay_off_aisle
+    }
   }
 
   none

@@ -100,3 +100,24 @@ test "a slanted entrance isn't pinched between its inner post and the driveway's
 
   expect find_fault(lot, layout) == if left == 1880 { none } else { :aisle_cut_off }
 }
+
+test "each way for a turning bay to be wrong is found" {
+  cases: List<(Rect, layouts.Side, Fault?)> = [
+    (rect(250, 0, 850, 500), :north, none),
+    (rect(250, 0, 849, 500), :north, :turning_bay_misshapen),
+    (rect(250, 1, 850, 500), :north, :turning_bay_misshapen),
+    (rect(250, 1100, 850, 1600), :south, :turning_bay_blocked),
+    (rect(500, 0, 1100, 500), :north, :turning_bay_blocked),
+    (rect(249, 0, 849, 500), :north, :turning_bay_overlaps),
+    (rect(250, 1, 850, 501), :north, :turning_bay_overlaps),
+    (rect(1100, 0, 1700, 500), :north, :turning_bay_overlaps),
+    (rect(250, 0, 850, 500), :south, :turning_bay_off_aisle),
+    (rect(1900, 0, 2500, 500), :north, :turning_bay_off_aisle),
+  ]
+  lot = Lot { ..plain_lot(3000, 1550), obstacles: [tree(1000, 250, 10)] }
+  first = layouts.TurningBay { area: rect(1300, 0, 1900, 500), front: :north }
+  for (area, front, fault) in cases {
+    layout = Layout { ..sound_layout(), turning_bays: [first, layouts.TurningBay { area, front }] }
+    expect find_fault(lot, layout) == fault
+  }
+}

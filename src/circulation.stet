@@ -54,6 +54,10 @@ pub fn outlets(lot: Lot, layout: Layout, row: Int, axis: Axis) -> List<Span> {
     if area.covers(square) { found.push(square.on(axis)) }
   }
 
+  for bay in layout.turning_bays {
+    if is_in_front(lot, area, bay.area, bay.front) { found.push(bay.area.on(axis)) }
+  }
+
   found
 }
 
@@ -69,7 +73,7 @@ fn first_square(lot: Lot, apron: Apron) -> Rect {
   ground_beyond(lot, apron.area, apron.axis, lot.entrances[apron.entrance].leads_up(apron.axis))
 }
 
-fn is_in_front(lot: Lot, aisle: Rect, area: Rect, front: Side) -> Bool {
+pub fn is_in_front(lot: Lot, aisle: Rect, area: Rect, front: Side) -> Bool {
   aisle.covers(ground_beyond(lot, area, front.axis, front.is_high))
 }
 

@@ -55,3 +55,10 @@ test "a side aisle that leads nowhere, or back to the same row, is no outlet" {
   ]
   expect longest_dead_end(lot(), layout_with(around[..each(1..=3)])) == 7250 - 600
 }
+
+test "a turning bay is an outlet of the aisle that it opens onto" {
+  var layout = layout_with([])
+  (front, expected) = each((Side.south, 650), (Side.north, 6650))
+  layout.turning_bays.push(layouts.TurningBay { area: rect(6000, 1100, 6600, 1600), front })
+  expect longest_dead_end(lot(), layout) == expected
+}

@@ -24,6 +24,9 @@ pub fn Stall.front_line(self) -> Rect {
   Rect.oriented(@front.axis, Span { low: at, high: at }, @area.on(@front.axis.other()))
 }
 
+// Ground in a row that's kept free for turning around. A plain `Bay`, in rows, is something else.
+pub data TurningBay { area: Rect, front: Side }
+
 // A row aisle runs between rows of stalls, a driveway leads in from an entrance, and a cross aisle
 // joins those up.
 pub type AisleKind = row | cross | driveway
@@ -36,6 +39,11 @@ pub data Aisle { area: Rect, kind: AisleKind }
 pub data Apron { entrance: Size, axis: Axis, area: Rect }
 
 // The aisles are in driving order: each starts at an apron, or joins an earlier one.
-pub data Layout { stalls: List<Stall>, aisles: List<Aisle>, aprons: List<Apron> }
+pub data Layout {
+  stalls: List<Stall>,
+  aisles: List<Aisle>,
+  aprons: List<Apron>,
+  turning_bays: List<TurningBay> = [],
+}
 
 pub fn Layout.accessible_count(self) -> Int { @stalls.count(stall => stall.is_accessible) }

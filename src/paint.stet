@@ -1,6 +1,7 @@
 // The lines to paint. Each stall has a line along both sides and its back, and an open front.
+// A turning bay has all four.
 import ./geometry { Axis, Point, Rect, Segment, Span }
-import ./layouts { Stall }
+import ./layouts { Stall, TurningBay }
 
 part proofs/paint
 
@@ -38,11 +39,20 @@ spec fn needs_paint(stall: Stall, mark: Mark) -> Bool {
   }
 }
 
-// Just what the stalls need is painted, and no centimeter is in two lines.
-pub spec fn are_lines_of(lines: [Line], stalls: [Stall]) -> Bool {
-  share_nothing(lines) and every mark: Mark {
-    is_painted(lines, mark) == any stall in stalls { needs_paint(stall, mark) }
-  }
+spec fn is_on_a_side(area: Rect, mark: Mark) -> Bool {
+  (along, across) = if mark.axis is :x { (area.x, area.y) } else { (area.y, area.x) }
+  along.low <= mark.along < along.high and (mark.at == across.low or mark.at == across.high)
+}
+
+spec fn is_needed(stalls: [Stall], bays: [TurningBay], mark: Mark) -> Bool {
+  (any stall in stalls { needs_paint(stall, mark) })
+    or any bay in bays { is_on_a_side(bay.area, mark) }
+}
+
+// Just what the stalls and turning bays need is painted, and no centimeter is in two lines.
+pub spec fn are_lines_of(lines: [Line], stalls: [Stall], bays: [TurningBay]) -> Bool {
+  share_nothing(lines)
+    and every mark: Mark { is_painted(lines, mark) == is_needed(stalls, bays, mark) }
 }
 
 spec fn share_nothing(lines: [Line]) -> Bool {
@@ -54,15 +64,17 @@ spec fn share_nothing(lines: [Line]) -> Bool {
 }
 
 // Rule 5: the length is the number of centimeters that need paint, however many stalls share each.
-pub spec fn is_length_for(length: Int, stalls: [Stall]) -> Bool {
-  any tally: Tally { is_tally_for(tally, stalls) and tally.marks.size == length }
+pub spec fn is_length_for(length: Int, stalls: [Stall], bays: [TurningBay]) -> Bool {
+  any tally: Tally {
+    is_tally_for(tally, stalls, bays) and tally.marks.size == length
+  }
 }
 
 spec data Tally { marks: List<Mark> }
 
-spec fn is_tally_for(tally: Tally, stalls: [Stall]) -> Bool {
+spec fn is_tally_for(tally: Tally, stalls: [Stall], bays: [TurningBay]) -> Bool {
   every mark: Mark {
-    tally.marks.count_of(mark) == Int(any stall in stalls { needs_paint(stall, mark) })
+    tally.marks.count_of(mark) == Int(is_needed(stalls, bays, mark))
   }
 }
 
@@ -72,16 +84,17 @@ spec fn run_forward(lines: [Line]) -> Bool {
   every line in lines { line.along.low < line.along.high }
 }
 
-// The stalls' lines, with those that overlap or continue each other made into one.
-pub fn lines(stalls: [Stall]) -> List<Line> {
-  claim are_lines_of(result, stalls)
-  claim if every stall in stalls { not stall.area.is_empty() } {
-    is_length_for(length_of(result), stalls)
+// All the lines, with those that overlap or continue each other made into one.
+pub fn lines(stalls: [Stall], bays: [TurningBay] = []) -> List<Line> {
+  claim are_lines_of(result, stalls, bays)
+  claim if (every stall in stalls { not stall.area.is_empty() })
+      and every bay in bays { not bay.area.is_empty() } {
+    is_length_for(length_of(result), stalls, bays)
   } by {
-    measured_once(result, stalls)
+    measured_once(result, stalls, bays)
   }
 
-  merged(stalls.flat_map(stall => outline(stall)))
+  merged(stalls.flat_map(stall => outline(stall)) + bays.flat_map(bay => sides(bay.area)))
 }
 
 pub fn total_length(lines: [Line]) -> Int {
@@ -101,6 +114,19 @@ fn outline(stall: Stall) -> List<Line> {
   if stall.front != :west { found.push(Line { axis: :y, at: x.low, along: y }) }
   if stall.front != :east { found.push(Line { axis: :y, at: x.high, along: y }) }
   found
+}
+
+fn sides(area: Rect) -> List<Line> {
+  claim every mark: Mark { is_painted(result, mark) == is_on_a_side(area, mark) }
+  claim area.is_empty() or run_forward(result)
+
+  Rect { x, y } = area
+  [
+    Line { axis: :x, at: y.low, along: x },
+    Line { axis: :x, at: y.high, along: x },
+    Line { axis: :y, at: x.low, along: y },
+    Line { axis: :y, at: x.high, along: y },
+  ]
 }
 
 fn sort_key(line: Line) -> (Int, Int, Int) { (Int(line.axis), line.at, line.along.low) }

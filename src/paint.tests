@@ -18,6 +18,14 @@ test "neighbors share a side, and back-to-back stalls share what they have of a 
   expect found.size == 6 and total_length(found) == 5 * 500 + 760
 }
 
+test "a turning bay has four sides, and shares one with its neighbor" {
+  found = lines(
+    [Stall { area: rect(0, 0, 250, 500), front: :north }],
+    [TurningBay { area: rect(250, 0, 850, 500), front: :north }],
+  )
+  expect found.size == 5 and total_length(found) == 3 * 500 + 850 + 600
+}
+
 type Small = Int where 0 <= it <= 4
 
 test "the length is the number of different centimeters that get paint" (

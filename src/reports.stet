@@ -2,7 +2,7 @@
 import unicode
 import ./circulation
 import ./geometry { Rect, Segment }
-import ./layouts { Aisle, Apron, Layout, Stall }
+import ./layouts { Aisle, Apron, Layout, Stall, TurningBay }
 import ./losses
 import ./lots { Lot }
 import ./paint { Line }
@@ -20,21 +20,28 @@ pub type Report {
   pub readonly stalls: List<Stall>,
   pub readonly aisles: List<Aisle>,
   pub readonly aprons: List<Apron>,
+  pub readonly turning_bays: List<TurningBay>,
   pub readonly paint: List<Line>,
   pub readonly paint_length: Int,
   pub readonly lost_stalls: List<Int>,
   pub readonly figures: Figures?,  // only if the lot file has `circulation`
 }
-  claim rules.is_sound(@lot, Layout { stalls: @stalls, aisles: @aisles, aprons: @aprons })
+  claim rules.is_sound(@lot, Layout {
+    stalls: @stalls,
+    aisles: @aisles,
+    aprons: @aprons,
+    turning_bays: @turning_bays,
+  })
   claim @stalls.count(stall => stall.is_accessible) <= @lot.accessible_wanted()
-  claim paint.are_lines_of(@paint, @stalls)
-  claim paint.is_length_for(@paint_length, @stalls)
+  claim paint.are_lines_of(@paint, @stalls, @turning_bays)
+  claim paint.is_length_for(@paint_length, @stalls, @turning_bays)
 
 pub fn Report.new(lot: Lot) -> Report {
   // It holds the winner's stalls, with none added, changed or left out.
   spec winner = planner.plan(lot).layout
   claim result.lot == lot and is_permutation(result.stalls, winner.stalls)
   claim result.aisles == winner.aisles and result.aprons == winner.aprons
+  claim result.turning_bays == winner.turning_bays
 
   plan = planner.plan(lot)
   axis = plan.pattern.axis
@@ -43,7 +50,7 @@ pub fn Report.new(lot: Lot) -> Report {
   )
   proof rules.order_is_ignored(lot, plan.layout, Layout { ..plan.layout, stalls })
 
-  lines = paint.lines(stalls)
+  lines = paint.lines(stalls, plan.layout.turning_bays)
   Report {
     lot,
     pattern: plan.pattern,
@@ -51,6 +58,7 @@ pub fn Report.new(lot: Lot) -> Report {
     stalls,
     aisles: plan.layout.aisles,
     aprons: plan.layout.aprons,
+    turning_bays: plan.layout.turning_bays,
     paint: lines,
     paint_length: paint.total_length(lines),
     lost_stalls: losses.lost_stalls(lot, plan),
@@ -72,7 +80,13 @@ pub fn Report.shortfall(self) -> Text? {
   spec accessible = @stalls.count(stall => stall.is_accessible)
   claim (result is none) == (@stalls.size > 0 and accessible == (@lot.accessible?.count else 0))
 
-  proof rules.needs_an_entrance(@lot, Layout { stalls: @stalls, aisles: @aisles, aprons: @aprons })
+  proof rules.needs_an_entrance(@lot, Layout {
+    stalls: @stalls,
+    aisles: @aisles,
+    aprons: @aprons,
+    turning_bays: @turning_bays,
+  })
+
   if @aprons.is_empty() { return "no entrance has room for a full-width driveway" }
   if @stalls.is_empty() { return "found no stall that a car can reach" }
   if @accessible_count() >= @lot.accessible_wanted() { return none }

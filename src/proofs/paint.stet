@@ -32,9 +32,9 @@ proof fn a_mark_for_each_centimeter(lines: [Line]) {
   if lines.size > 0 { a_mark_for_each_centimeter(lines[..lines.size - 1]) }
 }
 
-proof fn measured_once(lines: [Line], stalls: [Stall]) {
-  require are_lines_of(lines, stalls), run_forward(lines)
-  claim is_length_for(length_of(lines), stalls)
+proof fn measured_once(lines: [Line], stalls: [Stall], bays: [TurningBay]) {
+  require are_lines_of(lines, stalls, bays), run_forward(lines)
+  claim is_length_for(length_of(lines), stalls, bays)
 
   a_mark_for_each_centimeter(lines)
   prove every mark: Mark {
@@ -44,5 +44,5 @@ proof fn measured_once(lines: [Line], stalls: [Stall]) {
   }
 
   // So the lines' own marks are the tally that `is_length_for` asks for.
-  prove is_tally_for(Tally { marks: marks_of(lines) }, stalls)
+  prove is_tally_for(Tally { marks: marks_of(lines) }, stalls, bays)
 }

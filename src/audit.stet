@@ -19,6 +19,7 @@ pub type Fault =
   | turning_bay_blocked
   | turning_bay_overlaps
   | turning_bay_off_aisle
+  | dead_end_too_long
 
 pub fn find_fault(lot: Lot, layout: Layout) -> Fault? {
   claim if result is none { rules.is_sound(lot, layout) }
@@ -42,6 +43,11 @@ pub fn find_fault(lot: Lot, layout: Layout) -> Fault? {
 
     if not layout.aisles.any(aisle => opens_onto(stall, aisle)) { return :stall_off_aisle }
     if stall.is_accessible and not is_near_doorway(lot, stall) { return :stall_far_from_doorway }
+  }
+
+  if lot.circulation?.max_dead_end is some(limit)
+      and circulation.longest_dead_end(lot, layout) > limit {
+    return :dead_end_too_long
   }
 
   find_turning_bay_fault(lot, layout)

@@ -1,6 +1,7 @@
 // Lays out each row pattern, and picks the best.
 import parallel
 import ./audit
+import ./dead_ends
 import ./geometry { Rect }
 import ./layouts { Layout }
 import ./lots { Lot, Obstacle }
@@ -133,11 +134,12 @@ fn pruned(lot: Lot, branches: [Branch]) -> Layout {
 }
 
 fn build(lot: Lot, branches: [Branch]) -> Layout {
-  Layout {
-    stalls: stalls.fill(lot, runs_of(branches, branches.flat_map(branch => branch.ground()))),
+  dead_ends.fill(
+    lot,
     aisles: branches.flat_map(branch => branch.aisles()),
     aprons: branches.filter_map(branch => if branch.root is :apron(apron) { apron } else { none }),
-  }
+    runs: runs_of(branches, branches.flat_map(branch => branch.ground())),
+  )
 }
 
 // The runs of the branches' bays, less the ground that's kept open.

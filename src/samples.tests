@@ -48,6 +48,14 @@ pub fn with_doorway(
   Lot { ..lot, accessible: request }
 }
 
+pub fn with_circulation(
+  lot: Lot,
+  max_dead_end: lots.Distance? = none,
+  join_entrances: Bool = false,
+) -> Lot {
+  Lot { ..lot, circulation: lots.Circulation { join_entrances, max_dead_end } }
+}
+
 pub fn tree(x: Int, y: Int, radius: lots.Length) -> lots.Obstacle {
   lots.Obstacle { name: "tree", shape: :circle(geometry.Circle { center: Point { x, y }, radius }) }
 }

@@ -1,0 +1,94 @@
+// Fills a layout's rows so that no dead end is longer than the lot allows.
+import ./circulation
+import ./layouts { Aisle, Apron, Layout, TurningBay }
+import ./lots { Lot }
+import ./ranking { Score }
+import ./remedies { End, Row }
+import ./rows { Run }
+import ./stalls
+
+// `runs` are those of the row aisles, in the same order.
+pub fn fill(lot: Lot, take aisles: List<Aisle>, take aprons: List<Apron>, runs: [Run]) -> Layout {
+  limit = lot.circulation?.max_dead_end
+    else return Layout { stalls: stalls.fill(lot, runs), aisles, aprons }
+
+  bare = Layout { stalls: [], aisles, aprons }
+  var all_rows = rows_of(lot, bare, runs, limit)
+  settle(lot, edit all_rows)
+
+  // Dropping a turning bay can shift the stalls that another was needed for.
+  loop {
+    placed = stalls.fill(lot, free_runs(all_rows))
+    if not drop_an_idle_bay(edit all_rows, placed) {
+      return Layout { ..bare, stalls: placed, turning_bays: turning_bays(all_rows) }
+    }
+  }
+}
+
+fn rows_of(lot: Lot, bare: Layout, runs: [Run], limit: Int) -> List<Row> {
+  var found = List<Row>()
+  for i, aisle in bare.aisles {
+    if aisle.kind is not :row { continue }
+    own = runs.filter(run => circulation.is_in_front(lot, aisle.area, run.area(), run.front))
+    axis = own.first()?.axis() else continue
+    found.push(Row { runs: own, outlets: circulation.between_outlets(lot, bare, i, axis), limit })
+  }
+
+  found
+}
+
+fn free_runs(some_rows: [Row]) -> List<Run> { some_rows.flat_map(row => row.free_runs()) }
+
+// Dead ends share their rows' spare room and the accessible stalls. So each is looked at again once
+// the rest are settled, for as long as that helps.
+fn settle(lot: Lot, edit all_rows: List<Row>) {
+  var before = settle_each(lot, edit all_rows)
+  loop {
+    after = settle_each(lot, edit all_rows)
+    if not after.beats(before) { return }
+    before = after
+  }
+}
+
+fn settle_each(lot: Lot, edit all_rows: List<Row>) -> Score {
+  for i in 0..all_rows.size {
+    earlier = free_runs(all_rows[..i])
+    later = free_runs(all_rows[i + 1..])
+    edit row = all_rows[i]
+    for end in End.all {
+      row.remedy(end) = row.best_remedy(lot, end, runs => score_of(lot, earlier + runs + later))
+    }
+  }
+
+  score_of(lot, free_runs(all_rows))
+}
+
+fn score_of(lot: Lot, runs: [Run]) -> Score {
+  ranking.score(lot, Layout { stalls: stalls.fill(lot, runs), aisles: [], aprons: [] })
+}
+
+// Returns false if the limit needs every turning bay.
+fn drop_an_idle_bay(edit all_rows: List<Row>, placed: [layouts.Stall]) -> Bool {
+  for edit row in all_rows {
+    for end in End.all {
+      if row.remedy(end) is :turning_bay(_) and not row.needs_a_bay(end, placed) {
+        row.remedy(end) = :cut
+        return true
+      }
+    }
+  }
+
+  false
+}
+
+// They're in the order that a report gives the stalls.
+fn turning_bays(all_rows: [Row]) -> List<TurningBay> {
+  all_rows
+    .flat_map(row => row.remedies.filter_map(each => if each is :turning_bay(bay) {
+      bay
+    } else {
+      none
+    }))
+    .sorted_by(bay => (bay.across.low, bay.along.low))
+    .map(bay => TurningBay { area: bay.area(), front: bay.front })
+}

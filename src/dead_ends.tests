@@ -1,0 +1,71 @@
+import ./audit
+import ./geometry { Axis, Rect }
+import ./planner
+import ./rows { Pattern }
+import ./samples { lot_of, plain_lot, random_lot, rect, tree, with_circulation }
+
+// One row along y = 600 to 1100, with its aisle straight in from the west.
+fn single_row(length: Int) -> Lot {
+  lot_of([(0, 0), (length, 0), (length, 1100), (0, 1100)], [((0, 0), (0, 600))])
+}
+
+// The plan's count of stalls, and its turning bays.
+fn outcome(lot: Lot, limit: lots.Distance) -> (Int, List<Rect>) {
+  layout = planner.plan(with_circulation(lot, limit)).layout
+  (layout.stalls.size, layout.turning_bays.map(bay => bay.area))
+}
+
+test "a dead end that's just at the limit is left alone, and then loses a stall" {
+  expect outcome(single_row(3100), 2400) == (12, [])
+  expect outcome(single_row(3100), 2399) == (11, [])
+}
+
+test "a turning bay is taken once it saves a stall" {
+  expect outcome(single_row(3100), each(0, 1899)) == (10, [rect(2500, 600, 3100, 1100)])
+}
+
+test "a turning bay wins a tie, in the south or west row" {
+  expect outcome(plain_lot(3100, 1600), 2399) == (22, [rect(2500, 0, 3100, 500)])
+
+  upright = lot_of([(0, 0), (1600, 0), (1600, 3100), (0, 3100)], [((500, 3100), (1100, 3100))])
+  expect outcome(upright, 2250) == (22, [rect(0, 0, 500, 600)])
+}
+
+test "a turning bay isn't kept if the same stalls keep the limit without it" {
+  expect outcome(single_row(3100), 1900) == (10, [])
+}
+
+test "a turning bay stands short of the end, where it costs fewer stalls" {
+  // Only the north row's first run has room to spare.
+  lot = Lot { ..plain_lot(5000, 1600), obstacles: [tree(4175, 1400, 75)] }
+  expect outcome(lot, 900) == (37, [rect(3500, 1100, 4100, 1600)])
+}
+
+test "a row that's cut at its low end is filled from the cut" {
+  lot = lot_of([(0, 0), (3100, 0), (3100, 1100), (0, 1100)], [((3100, 0), (3100, 600))])
+  placed = planner.plan(with_circulation(lot, 2450)).layout.stalls
+  expect placed.size == 12 and placed[0].area == rect(50, 600, 300, 1100)
+}
+
+test "every layout keeps the limit, and needs each of its turning bays" (
+  seed: u32,
+  axis: Axis,
+  offset: u16,
+) {
+  limit = each(0, 700)
+  lot = with_circulation(random_lot(seed), limit)
+  layout = planner.lay_out(lot, Pattern { axis, offset: Int(offset) * 7 % 1600 })
+  expect audit.find_fault(lot, layout) is none
+  for i in 0..layout.turning_bays.size {
+    var fewer = copy layout
+    _ = fewer.turning_bays.remove(i)
+    expect audit.find_fault(lot, fewer) == :dead_end_too_long
+  }
+}
+
+test "a limit that no dead end passes changes nothing" (seed: u32, axis: Axis) {
+  lot = random_lot(seed)
+  pattern = Pattern { axis, offset: 500 }
+  expect planner.lay_out(with_circulation(lot, 100_000_000), pattern)
+    == planner.lay_out(lot, pattern)
+}

@@ -21,6 +21,8 @@ pub fn to_svg(report: Report) -> Text {
     if stall.is_accessible { ground.push(patch(stall.area, "#2166c4")) }
   }
 
+  ground += report.turning_bays.map(bay => no_parking(bay.area, stroke))
+
   var marks = report.paint.map(each => line(each.segment(), "#ffffff", stroke))
   var labels = List<Html>()
   for i, entrance in lot.entrances {
@@ -93,6 +95,18 @@ fn shape(obstacle: Obstacle) -> Html {
     :circle(circle) => disc(circle.center, circle.radius, "#5fb35f")
     :polygon(polygon) => area(polygon, "#b08d62")
   }
+}
+
+// A crossed-out yellow box, with words that fit inside it.
+fn no_parking(rect: Rect, stroke: Int) -> Html {
+  Rect { x, y } = rect
+  size = min(x.length() / 6, y.length() / 3)
+  (across, down) = ((x.low + x.high) / 2, -(y.low + y.high) / 2)
+  cross = "M{x.low},{-y.low} L{x.high},{-y.high} M{x.low},{-y.high} L{x.high},{-y.low}"
+  """
+    {patch(rect, "#ffe066")}<path d='{cross}' stroke='#f08c00' stroke-width='{2 * stroke}'/>
+    <text x='{across}' y='{down}' font-family='sans-serif' font-weight='bold' font-size='{size}' text-anchor='middle'>NO <tspan x='{across}' dy='1em'>PARKING</tspan></text>
+    """
 }
 
 fn patch(rect: Rect, color: Str) -> Html {

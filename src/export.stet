@@ -26,7 +26,8 @@ data ObstacleEntry { name: Text, stalls_lost: Int }
 data AisleEntry { kind: AisleKind, x: Pair, y: Pair }
 data StallEntry { x: Pair, y: Pair, opens: Side, accessible: Bool }
 data LineEntry { from: Pair, to: Pair }
-data CirculationEntry { parts: Int, longest_dead_end: Int }
+data CirculationEntry { parts: Int, longest_dead_end: Int, turning_bays: List<TurningBayEntry> }
+data TurningBayEntry { x: Pair, y: Pair, opens: Side }
 data Extent { x: Pair, y: Pair }
 
 Document is Json
@@ -65,6 +66,10 @@ pub fn to_json(report: Report) -> Text {
     circulation: report.figures.map(figures => CirculationEntry {
       parts: figures.parts,
       longest_dead_end: figures.longest_dead_end,
+      turning_bays: report.turning_bays.map(bay => {
+        Extent { x, y } = extent(bay.area)
+        TurningBayEntry { x, y, opens: bay.front }
+      }),
     }),
   }
 

@@ -344,3 +344,64 @@ test "a negative limit on dead ends is refused" with scenarios {
     }
   })
 }
+
+test "both ends of an aisle get a turning bay" with scenarios {
+  lot = """
+    \{
+      "boundary": [[0, 0], [4800, 0], [4800, 1600], [0, 1600]],
+      "entrances": [\{"name": "gate", "from": [2100, 0], "to": [2700, 0]}],
+      "stall_width": 250, "stall_depth": 500, "aisle_width": 600,
+      "circulation": \{"max_dead_end": 1000}
+    }
+    """
+  expected = """
+    Stalls      31
+    Accessible  0 of them, for 0 requested
+    Rows        along x at offset 500, the best of 53 patterns
+    Paint       28150 cm in 41 lines
+    Parts       1
+    Dead ends   up to 0 cm
+
+    Entrances
+      gate  open
+
+    Aisles
+      driveway  x 2100 to 2700  y 0 to 1100
+      row       x 0 to 4800     y 500 to 1100
+
+    Turning bays
+      x 0 to 600      y 0 to 500  opens north
+      x 4200 to 4800  y 0 to 500  opens north
+    """
+  expect_plan(lot, expected)
+}
+
+const lamp_lot = """
+  \{
+    "boundary": [[0, 0], [3100, 0], [3100, 1100], [0, 1100]],
+    "entrances": [\{"name": "gate", "from": [0, 0], "to": [0, 600]}],
+    "stall_width": 250, "stall_depth": 500, "aisle_width": 600,
+    "obstacles": [\{"name": "lamp", "center": [2900, 850], "radius": 50}],
+    "circulation": \{"max_dead_end": 0}
+  }
+  """
+
+test "the JSON lists the turning bays" with scenarios {
+  with_tool(() => {
+    printed = run_command("- -f json", input: lamp_lot).stdout
+    expect printed.starts_with(`{"stall_count":9,`) and printed.contains(`"paint_length":8950,`)
+    expect printed.ends_with(
+      `"circulation":{"parts":1,"longest_dead_end":0,`
+        + `"turning_bays":[{"x":[2250,2850],"y":[600,1100],"opens":"south"}]}}`
+        + "\n"
+    )
+  })
+}
+
+test "the drawing marks a turning bay as no parking" with scenarios {
+  with_tool(() => {
+    drawn = run_command("- -f svg", input: lamp_lot).stdout
+    expect drawn.contains("<rect x='2250' y='-1100' width='600' height='500' fill='#ffe066'/>")
+    expect drawn.contains("<text x='2550' y='-850' ") and drawn.count(">NO <tspan") == 1
+  })
+}

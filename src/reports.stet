@@ -124,6 +124,7 @@ pub fn Report.text(self) -> Text {
     + section("Entrances", entrances)
     + section("Stalls lost to each obstacle", obstacles)
     + section("Aisles", @aisles.map(aisle => aisle_cells(aisle)))
+    + section("Turning bays", @turning_bays.map(bay => extent(bay.area) + ["opens {bay.front}"]))
     + section("Stalls", stalls)
     + section("Paint lines", @paint.map(line => line_cells(line)))
 }

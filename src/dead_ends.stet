@@ -4,6 +4,7 @@ import ./layouts { Aisle, Apron, Layout, TurningBay }
 import ./lots { Lot }
 import ./ranking { Score }
 import ./remedies { End, Row }
+import ./rivals { Rivals }
 import ./rows { Run }
 import ./stalls
 
@@ -51,20 +52,42 @@ fn settle(lot: Lot, edit all_rows: List<Row>) {
 }
 
 fn settle_each(lot: Lot, edit all_rows: List<Row>) -> Score {
+  var current = score_of(lot, all_rows)
   for i in 0..all_rows.size {
-    earlier = free_runs(all_rows[..i])
-    later = free_runs(all_rows[i + 1..])
-    edit row = all_rows[i]
-    for end in End.all {
-      row.remedy(end) = row.best_remedy(lot, end, runs => score_of(lot, earlier + runs + later))
+    if could_hold_accessible(lot, all_rows[i], current) {
+      others = Rivals(lot, free_runs(all_rows[..i]), free_runs(all_rows[i + 1..]))
+      settle_row(lot, edit all_rows[i], runs => others.score(lot, runs))
+      current = others.score(lot, all_rows[i].free_runs())
+    } else {
+      settle_row(lot, edit all_rows[i], runs => Score {
+        accessible: 0,
+        stalls: stalls.capacity(lot, runs),
+        farthest: 0,
+      })
     }
   }
 
-  score_of(lot, free_runs(all_rows))
+  score_of(lot, all_rows)
 }
 
-fn score_of(lot: Lot, runs: [Run]) -> Score {
-  ranking.score(lot, Layout { stalls: stalls.fill(lot, runs), aisles: [], aprons: [] })
+fn settle_row(lot: Lot, edit row: Row, score: fn([Run]) -> Score) {
+  for end in End.all { row.remedy(end) = row.best_remedy(lot, end, score) }
+}
+
+// Once the request is met, no accessible stall goes farther away than the farthest is now.
+fn could_hold_accessible(lot: Lot, row: Row, current: Score) -> Bool {
+  request = lot.accessible else return false
+  reach = if current.accessible == request.count {
+    current.farthest
+  } else {
+    request.max_distance.map(limit => limit * limit) else return true
+  }
+
+  row.runs.any(run => run.area().squared_distance_to(request.doorway) <= reach)
+}
+
+fn score_of(lot: Lot, all_rows: [Row]) -> Score {
+  Rivals(lot, [], []).score(lot, free_runs(all_rows))
 }
 
 // Returns false if the limit needs every turning bay.

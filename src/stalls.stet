@@ -87,6 +87,29 @@ fn accessible_blocks(lot: Lot, runs: [Run]) -> List<Block> {
   blocks
 }
 
+// How many stalls the runs hold if none is accessible.
+pub fn capacity(lot: Lot, runs: [Run]) -> Int {
+  runs.sum(run => run.along.length() / lot.stall_width)
+}
+
+// One more accessible stall in a run, by its index. `farthest` is that of the run's block, and
+// `displaced` counts the ordinary stalls that give way to it.
+pub data Placement { run: Int, farthest: Int, displaced: Int }
+
+// Goes through the accessible stalls in the order that `fill` places them, until one is refused.
+pub fn place_while(lot: Lot, runs: [Run], accept: fn(Placement) -> Bool) {
+  request = lot.accessible else return
+  var offers = runs.map(run => nearest_block(lot, request, run, 1))
+  for _ in 0..request.count {
+    i = offers.find_min_by(offer => offer?.farthest else Int.max_value()) else return
+    block = offers[i] else return
+    spare = runs[i].along.length() - block.along.length()
+    displaced = (spare + request.width) / lot.stall_width - spare / lot.stall_width
+    if not accept(Placement { run: i, farthest: block.farthest, displaced }) { return }
+    offers[i] = nearest_block(lot, request, runs[i], block.count + 1)
+  }
+}
+
 // The nearest place for the block that wastes no ordinary stall, unless only one that does is near
 // enough.
 fn nearest_block(lot: Lot, request: AccessibleRequest, run: Run, count: Int) -> Block? {

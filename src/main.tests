@@ -405,3 +405,33 @@ test "the drawing marks a turning bay as no parking" with scenarios {
     expect drawn.contains("<text x='2550' y='-850' ") and drawn.count(">NO <tspan") == 1
   })
 }
+
+test "a turning bay stands short of the end to leave room for an accessible stall" with scenarios {
+  lot = """
+    \{
+      "boundary": [[0, 0], [3210, 0], [3210, 1100], [0, 1100]],
+      "entrances": [\{"name": "gate", "from": [0, 0], "to": [0, 600]}],
+      "stall_width": 250, "stall_depth": 500, "aisle_width": 600,
+      "accessible": \{"count": 1, "width": 360, "doorway": [3210, 1100], "max_distance": 100},
+      "circulation": \{"max_dead_end": 360}
+    }
+    """
+  expected = """
+    Stalls      10
+    Accessible  1 of them, for 1 requested
+    Rows        along x at offset 0, the best of 45 patterns
+    Paint       9810 cm in 14 lines
+    Parts       1
+    Dead ends   up to 360 cm
+
+    Entrances
+      gate  open
+
+    Aisles
+      row  x 0 to 3210  y 0 to 600
+
+    Turning bays
+      x 2250 to 2850  y 600 to 1100  opens south
+    """
+  expect_plan(lot, expected)
+}

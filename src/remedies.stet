@@ -14,6 +14,15 @@ fn End.outward(self, span: Span) -> Span {
   if self is :high { span } else { Span { low: -span.high, high: -span.low } }
 }
 
+// What's left of the runs up to `last`, which is measured outward.
+fn End.cut_at(self, runs: [Run], last: Int) -> List<Run> {
+  runs.filter_map(run => {
+    Span { low, high } = @outward(run.along)
+    if last <= low { return none }
+    Run { ..run, along: @outward(Span { low, high: min(high, last) }) }
+  })
+}
+
 // `cut` leaves out the stalls past the limit. So does a turning bay, for those too far beyond it.
 pub type Remedy = undecided | cut | turning_bay(Run)
 
@@ -37,26 +46,12 @@ fn Row.open_at(self, end: End) -> List<Run> {
 }
 
 fn Row.shortened(self, runs: [Run], end: End, remedy: Remedy) -> List<Run> {
-  outlet = match remedy {
-    :undecided => return runs
-    :cut => @outlets
-    :turning_bay(bay) => bay.along
+  match remedy {
+    :undecided => runs
+    :cut => end.cut_at(runs, end.outward(@outlets).high + @limit)
+    :turning_bay(bay) => end.cut_at(runs, end.outward(bay.along).high + @limit)
+      .flat_map(run => stalls.outside(run, [bay.area()]))
   }
-
-  last = end.outward(outlet).high + @limit
-  var kept = List<Run>()
-  for run in runs {
-    Span { low, high } = end.outward(run.along)
-    if last <= low { continue }
-    cut = Run { ..run, along: end.outward(Span { low, high: min(high, last) }) }
-    if remedy is :turning_bay(bay) {
-      kept += stalls.outside(cut, [bay.area()])
-    } else {
-      kept.push(cut)
-    }
-  }
-
-  kept
 }
 
 // Whether any of the stalls would make this dead end too long, if it had no turning bay.
@@ -68,6 +63,42 @@ pub fn Row.needs_a_bay(self, end: End, placed: [Stall]) -> Bool {
   })
 }
 
+// `score` ranks the whole layout, given what's left of this aisle's runs.
+pub fn Row.best_remedy(self, lot: Lot, end: End, score: fn([Run]) -> Score) -> Remedy {
+  runs = @open_at(end)
+  edge = end.outward(@outlets).high
+  if runs.all(run => end.outward(run.along).high <= edge + @limit) { return :cut }
+
+  accessible = score(runs).accessible
+  var best: Choice? = none
+  for run in runs {
+    Span { low, high } = end.outward(run.along)
+    range = Span { low: max(low + lot.aisle_width, edge + 1), high }
+    if range.length() < 0 { continue }
+
+    for start in @starts(lot, end, run, range, accessible) {
+      // From here in, the stalls past the limit lose it, even if the bay itself took no room.
+      if best is some(known) and has_more(known.score, score(end.cut_at(runs, start + @limit))) {
+        break
+      }
+
+      choice = refined(start, range, place => Choice {
+        score: score(@shortened(runs, end, bay_at(lot, end, run, place))),
+        place,
+        run,
+      })
+
+      if best is not some(known) or choice.beats(known) { best = choice }
+    }
+  }
+
+  chosen = best else return :cut
+  if score(@shortened(runs, end, :cut)).beats(chosen.score) { return :cut }
+  bay_at(lot, end, chosen.run, chosen.place)
+}
+
+fn has_more(a: Score, b: Score) -> Bool { (a.accessible, a.stalls) > (b.accessible, b.stalls) }
+
 // A turning bay's place is the far side of it, measured outward.
 data Choice { score: Score, place: Int, run: Run }
 
@@ -77,29 +108,60 @@ fn Choice.beats(self, other: Choice) -> Bool {
   (@place, @run.front.is_high) > (other.place, other.run.front.is_high)
 }
 
-// `score` ranks the whole layout, given what's left of this aisle's runs.
-pub fn Row.best_remedy(self, lot: Lot, end: End, score: fn([Run]) -> Score) -> Remedy {
-  runs = @open_at(end)
-  edge = end.outward(@outlets).high
-  if runs.all(run => end.outward(run.along).high <= edge + @limit) { return :cut }
+// The places in a run from which one more centimeter could cost a stall, farthest first. For
+// ordinary stalls, none is better than the far end.
+fn Row.starts(self, lot: Lot, end: End, run: Run, range: Span, accessible: Int) -> List<Int> {
+  var found: List<Int> = [range.high]
+  request = lot.accessible else return found
+  if accessible == 0 { return found }
 
-  var best: Choice? = none
-  for run in runs {
-    // No other place in a run leaves room for more ordinary stalls than its far end.
-    place = end.outward(run.along).high
-    if place <= edge or run.along.length() < lot.aisle_width { continue }
-    choice = Choice {
-      score: score(@shortened(runs, end, bay_at(lot, end, run, place))),
-      place,
-      run,
-    }
-
-    if best is not some(known) or choice.beats(known) { best = choice }
+  var stretches: List<Span> = [end.outward(run.along)]
+  if stalls.accessible_zone(request, run) is some(zone) {
+    stretches.push_unique(end.outward(zone.intersection(run.along)))
   }
 
-  chosen = best else return :cut
-  if score(@shortened(runs, end, :cut)).beats(chosen.score) { return :cut }
-  bay_at(lot, end, chosen.run, chosen.place)
+  for stretch in stretches {
+    for count in 0..=min(accessible, stretch.length() / request.width) {
+      // Just too little room before the bay sends one to another run, where it may cost less.
+      length = count * request.width
+      found.push(stretch.low + length + lot.aisle_width - 1)
+
+      // These leave just enough room beyond it.
+      if length > @limit { continue }
+      for shift in 0..=stretch.high - length - range.low by lot.stall_width {
+        found.push(stretch.high - length - shift)
+      }
+    }
+  }
+
+  found.retain(place => range.low <= place <= range.high)
+  found.sort()
+  found.dedup()
+  found.reversed()
+}
+
+// Slides a bay inward while that brings the accessible stalls nearer, and outward while that's
+// free.
+fn refined(start: Int, range: Span, choice_at: fn(Int) -> Choice) -> Choice {
+  var best = choice_at(start)
+  for direction in [-1, 1] {
+    var step = 1
+    while step > 0 {
+      place = best.place + direction * step
+      if range.low <= place <= range.high {
+        next = choice_at(place)
+        if next.beats(best) and (step == 1 or next.beats(choice_at(place - direction))) {
+          best = next
+          step *= 2
+          continue
+        }
+      }
+
+      step /= 2
+    }
+  }
+
+  best
 }
 
 fn bay_at(lot: Lot, end: End, run: Run, place: Int) -> Remedy {

@@ -141,6 +141,16 @@ fn block_at(request: AccessibleRequest, run: Run, shift: Int, count: Int) -> Blo
   Block { along, count, farthest: max(first, last) }
 }
 
+// The stretch of the run's row that `max_distance` keeps accessible stalls in. It's none if there's
+// no such limit, or the whole row is past it.
+pub fn accessible_zone(request: AccessibleRequest, run: Run) -> Span? {
+  limit = try request.max_distance
+  across = run.across.distance_to(request.doorway.on(run.front.axis))
+  if across > limit { return none }
+  reach = (limit * limit - across * across).isqrt() + request.width
+  Span.starting_at(request.doorway.on(run.axis()) - reach, 2 * reach)
+}
+
 fn is_near_enough(request: AccessibleRequest, block: Block) -> Bool {
   limit = request.max_distance else return true
   block.farthest <= limit * limit

@@ -1,0 +1,97 @@
+import random
+import ./clearance
+import ./layouts { Layout, Side }
+import ./samples { plain_lot, with_doorway }
+
+fn filled_score(lot: Lot, runs: [Run]) -> Score {
+  ranking.score(lot, Layout { stalls: stalls.fill(lot, runs), aisles: [], aprons: [] })
+}
+
+// What's left of the runs if `outlet` is the outermost one, and `kept_free` has no stalls.
+fn left_by(row: Row, end: End, outlet: Span, kept_free: [geometry.Rect]) -> List<Run> {
+  allowed = match end {
+    :low => Span { low: outlet.low - row.limit, high: 99_999 }
+    :high => Span { low: -99_999, high: outlet.high + row.limit }
+  }
+
+  row.runs.flat_map(
+    run => stalls.outside(Run { ..run, along: run.along.intersection(allowed) }, kept_free)
+  )
+}
+
+// The rule, tried at every centimeter. The later of two equal remedies is the one to take.
+fn slow_remedy(lot: Lot, row: Row, end: End, others: [Run]) -> Remedy {
+  var best = Remedy.cut, score = filled_score(lot, left_by(row, end, row.outlets, []) + others)
+  for shift in 1..4000 {
+    along = Span.starting_at(row.outlets.low + if end is :low { -shift } else { shift }, 600)
+    for run in reverse row.runs {
+      if not run.along.covers(along) { continue }
+      bay = Run { ..run, along }
+      found = filled_score(lot, left_by(row, end, along, [bay.area()]) + others)
+      if not score.beats(found) {
+        best = :turning_bay(bay)
+        score = found
+      }
+    }
+  }
+
+  best
+}
+
+// An aisle of up to 40 m with one outlet, one or two broken rows, and maybe a third row behind
+// them.
+fn random_row(seed: u32) -> (Lot, Row, List<Run>) {
+  var rng = random.new(seed), runs = List<Run>()
+  whole = Span { low: 0, high: 1500 + rng.below(2500) }
+  for (y, front) in [(0, Side.north), (1100, Side.south)][rng.below(2)..] {
+    posts =
+      List.filled_by(rng.below(3), _ => Span.starting_at(rng.below(whole.high), rng.below(300)))
+    runs += clearance.without(whole, posts)
+      .map(along => Run { along, across: Span.starting_at(y, 500), front })
+  }
+
+  outlets = Span.starting_at(rng.below(whole.high - 600), 600)
+  row = Row { runs, outlets, limit: max(rng.below(1800) - 300, 0) }
+  behind = Run { along: whole, across: Span.starting_at(1600, 500), front: :north }
+  reach = if rng.below(2) == 0 { lots.Length.of(1 + rng.below(1200)) } else { none }
+  lot = with_doorway(
+    plain_lot(4000, 3200),
+    rng.below(whole.high + 600) - 300,
+    rng.below(2100),
+    rng.below(5),
+    reach,
+  )
+  (lot, row, List.filled(rng.below(2), behind))
+}
+
+test "with no accessible stalls, the remedy is the best at any centimeter" (seed: u32, end: End) {
+  (_, row, others) = random_row(seed)
+  lot = plain_lot(4000, 3200)
+  expect row.best_remedy(lot, end, runs => filled_score(lot, runs + others))
+    == slow_remedy(lot, row, end, others)
+}
+
+test "no remedy keeps more accessible stalls" (seed: u32, end: End) {
+  (lot, row, others) = random_row(seed)
+  chosen = row.best_remedy(lot, end, runs => filled_score(lot, runs + others))
+  counts = [chosen, slow_remedy(lot, row, end, others)].map(
+    remedy => filled_score(lot, row.shortened(row.runs, end, remedy) + others).accessible
+  )
+  expect counts[0] == counts[1]
+}
+
+// The search can miss a place that's only good because it crowds an accessible stall out of one
+// spot and into another, as README.md says.
+test "among accessible stalls, the remedy is the best at any centimeter in all but one of 2,000" {
+  set_time_limit(120s)
+  var missed = List<(Int, End)>()
+  for seed in 0..1000 {
+    (lot, row, others) = random_row(u32(seed))
+    for end in End.all {
+      chosen = row.best_remedy(lot, end, runs => filled_score(lot, runs + others))
+      if chosen != slow_remedy(lot, row, end, others) { missed.push((seed, end)) }
+    }
+  }
+
+  expect missed == [(824, :high)]  // It ranks the same, but isn't the farthest that does.
+}

@@ -41,6 +41,8 @@ pub fn Lot.accessible_wanted(self) -> Int {
   if @accessible is some(request) { request.count } else { 0 }
 }
 
+pub fn Lot.joins_entrances(self) -> Bool { @circulation?.join_entrances else false }
+
 // The axes that cars can drive in along, beginning with the one that's closer to square with the
 // edge. The other would only hug the fence, unless the edge is well slanted.
 pub fn Entrance.axes(self) -> List<Axis> {

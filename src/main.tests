@@ -435,3 +435,79 @@ test "a turning bay stands short of the end to leave room for an accessible stal
     """
   expect_plan(lot, expected)
 }
+
+test "separate parts are only reported, unless they're to be joined" with scenarios {
+  lot = """
+    \{
+      "boundary": [[0, 0], [3100, 0], [3100, 2700], [0, 2700]],
+      "entrances": [
+        \{"name": "south gate", "from": [0, 0], "to": [0, 600]},
+        \{"name": "north gate", "from": [0, 1600], "to": [0, 2200]}
+      ],
+      "stall_width": 250, "stall_depth": 500, "aisle_width": 600,
+      "obstacles": [\{"name": "hedge", "corners": [[0, 1100], [2500, 1100], [2500, 1600], [0, 1600]]}],
+      "circulation": \{"max_dead_end": 2400}
+    }
+    """
+  expected = """
+    Stalls      26
+    Accessible  0 of them, for 0 requested
+    Rows        along x at offset 0, the best of 64 patterns
+    Paint       20500 cm in 28 lines
+    Parts       2
+    Dead ends   up to 2400 cm
+
+    Entrances
+      south gate  open
+      north gate  open
+
+    Stalls lost to each obstacle
+      hedge  10
+
+    Aisles
+      row  x 0 to 3100  y 0 to 600
+      row  x 0 to 3100  y 1600 to 2200
+    """
+  expect_plan(lot, expected)
+}
+
+test "a plan whose entrances can't be joined is still printed, and ends with 1" with scenarios {
+  lot = """
+    \{
+      "boundary": [[0, 0], [3100, 0], [3100, 2700], [0, 2700], [0, 1600], [2501, 1600], [2501, 1100], [0, 1100]],
+      "entrances": [
+        \{"name": "south gate", "from": [0, 0], "to": [0, 600]},
+        \{"name": "north gate", "from": [0, 1600], "to": [0, 2200]}
+      ],
+      "stall_width": 250, "stall_depth": 500, "aisle_width": 600,
+      "circulation": \{"join_entrances": true}
+    }
+    """
+  expected = """
+    Stalls      26
+    Accessible  0 of them, for 0 requested
+    Rows        along x at offset 0, the best of 66 patterns
+    Paint       20501 cm in 31 lines
+    Parts       2
+    Dead ends   up to 2401 cm
+
+    Entrances
+      south gate  open
+      north gate  open
+
+    Aisles
+      row  x 0 to 3100  y 0 to 600
+      row  x 0 to 3100  y 1600 to 2200
+    """
+  with_tool(() => {
+    apart = run_command("-", input: lot)
+    expect apart.exit_code == 1 and apart.stdout.cut_text("\n\nStalls\n").0 == expected
+    expect apart.stderr
+      == "parkplan: the entrances couldn't be joined, so the plan has 2 separate parts\n"
+
+    // Any other shortfall comes first.
+    request = `"accessible": {"count": 1, "width": 360, "doorway": [-900, 0], "max_distance": 1}`
+    short = run_command("-", input: lot.replace(`"stall_width"`, request + `, "stall_width"`))
+    expect short.stderr == "parkplan: found room for only 0 of the 1 accessible stalls\n"
+  })
+}

@@ -1,9 +1,11 @@
 // Decides which of two layouts is better.
+import ./circulation
 import ./layouts { Layout }
 import ./lots { Lot }
 
 // `farthest` is the square of the distance from the doorway to the farthest accessible stall.
-pub data Score { accessible: Int, stalls: Int, farthest: Int }
+// `parts` is 0 unless the entrances are to be joined.
+pub data Score { accessible: Int, parts: Int = 0, stalls: Int, farthest: Int }
 
 pub fn score(lot: Lot, layout: Layout) -> Score {
   claim result.accessible == layout.stalls.count(stall => stall.is_accessible)
@@ -18,12 +20,14 @@ pub fn score(lot: Lot, layout: Layout) -> Score {
     }
   }
 
-  Score { accessible: layout.accessible_count(), stalls: layout.stalls.size, farthest }
+  parts = if lot.joins_entrances() { circulation.parts(lot, layout.aisles).size } else { 0 }
+  Score { accessible: layout.accessible_count(), parts, stalls: layout.stalls.size, farthest }
 }
 
 // No layout has more accessible stalls than were requested, so more of them is always better.
 pub fn Score.beats(self, other: Score) -> Bool {
   if @accessible != other.accessible { return @accessible > other.accessible }
+  if @parts != other.parts { return @parts < other.parts }
   if @stalls != other.stalls { return @stalls > other.stalls }
   @farthest < other.farthest
 }
@@ -50,4 +54,10 @@ test "accessible stalls come first, then the total, and then nearness" {
     Score { accessible: 2, stalls: 10, farthest: 901 },
   ]
   expect find_best(others[..] + [best, best]) == 3
+}
+
+test "fewer parts come after accessible stalls, and before the total" {
+  best = Score { accessible: 2, parts: 2, stalls: 10, farthest: 900 }
+  expect best.beats(Score { accessible: 1, parts: 1, stalls: 99, farthest: 0 })
+  expect best.beats(Score { accessible: 2, parts: 3, stalls: 99, farthest: 0 })
 }

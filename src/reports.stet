@@ -78,7 +78,10 @@ pub fn Report.is_open(self, entrance: Int) -> Bool {
 // What keeps the layout from being what was asked for, if anything does.
 pub fn Report.shortfall(self) -> Text? {
   spec accessible = @stalls.count(stall => stall.is_accessible)
-  claim (result is none) == (@stalls.size > 0 and accessible == (@lot.accessible?.count else 0))
+  claim (result is none)
+    == (@stalls.size > 0
+      and accessible == (@lot.accessible?.count else 0)
+      and not (@lot.joins_entrances() and @figures is some(figures) and figures.parts > 1))
 
   proof rules.needs_an_entrance(@lot, Layout {
     stalls: @stalls,
@@ -89,8 +92,16 @@ pub fn Report.shortfall(self) -> Text? {
 
   if @aprons.is_empty() { return "no entrance has room for a full-width driveway" }
   if @stalls.is_empty() { return "found no stall that a car can reach" }
-  if @accessible_count() >= @lot.accessible_wanted() { return none }
-  "found room for only {@accessible_count()} of the {@lot.accessible_wanted()} accessible stalls"
+  if @accessible_count() < @lot.accessible_wanted() {
+    return "found room for only {@accessible_count()} of the {@lot.accessible_wanted()} "
+      + "accessible stalls"
+  }
+
+  if @lot.joins_entrances() and @figures is some(figures) and figures.parts > 1 {
+    return "the entrances couldn't be joined, so the plan has {figures.parts} separate parts"
+  }
+
+  none
 }
 
 pub fn Report.text(self) -> Text {

@@ -1,11 +1,12 @@
 // Fills a layout's rows so that no dead end is longer than the lot allows.
 import ./circulation
+import ./geometry { Axis }
 import ./layouts { Aisle, Apron, Layout, TurningBay }
 import ./lots { Lot }
 import ./ranking { Score }
 import ./remedies { End, Row }
 import ./rivals { Rivals }
-import ./rows { Run }
+import ./rows { Bay, Run }
 import ./stalls
 
 // `runs` are those of the row aisles, in the same order.
@@ -24,6 +25,20 @@ pub fn fill(lot: Lot, take aisles: List<Aisle>, take aprons: List<Apron>, runs: 
       return Layout { ..bare, stalls: placed, turning_bays: turning_bays(all_rows) }
     }
   }
+}
+
+// The same, with the runs found afresh beside row aisles that go along the axis.
+pub fn refill(lot: Lot, axis: Axis, aisles: [Aisle], aprons: [Apron]) -> Layout {
+  fill(lot, aisles, aprons, open_bays(lot, axis, aisles, aprons).flat_map(bay => bay.runs))
+}
+
+// Each row aisle with its runs, less the ground that the aisles and aprons keep open.
+pub fn open_bays(lot: Lot, axis: Axis, aisles: [Aisle], aprons: [Apron]) -> List<Bay> {
+  ground = aisles.map(aisle => aisle.area) + aprons.map(apron => apron.area)
+  aisles.filter(aisle => aisle.kind is :row).map(aisle => Bay {
+    aisle: aisle.area,
+    runs: rows.runs_beside(lot, axis, aisle.area).flat_map(run => stalls.outside(run, ground)),
+  })
 }
 
 fn rows_of(lot: Lot, bare: Layout, runs: [Run], limit: Int) -> List<Row> {

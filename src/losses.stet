@@ -1,15 +1,16 @@
 // What each obstacle costs: the stalls that the plan's rows would gain if it alone were gone.
 import parallel
+import ./dead_ends
 import ./geometry { Shape }
 import ./layouts { Layout }
 import ./lots { Lot }
 import ./planner { Plan }
-import ./rows
+import ./ranking
 import ./spots { Spot }
-import ./stalls
 
 // A count for each of the lot's obstacles, in order.
 pub fn lost_stalls(lot: Lot, plan: Plan) -> List<Int> {
+  planned = ranking.score(lot, plan.layout)
   parallel.filled_by(lot.obstacles.size, index => {
     var cleared = copy lot
     removed = cleared.obstacles.remove(index)
@@ -18,7 +19,8 @@ pub fn lost_stalls(lot: Lot, plan: Plan) -> List<Int> {
     // off.
     var gain = 0
     for layout in [refilled(cleared, plan), planner.best_layout(cleared, plan.pattern)] {
-      if layout.accessible_count() < plan.layout.accessible_count() { continue }
+      score = ranking.score(cleared, layout)
+      if score.accessible < planned.accessible or score.parts > planned.parts { continue }
       if not is_in_the_way(removed.shape, layout) { continue }
       gain = max(gain, layout.stalls.size - plan.layout.stalls.size)
     }
@@ -36,20 +38,16 @@ fn is_in_the_way(shape: Shape, layout: Layout) -> Bool {
       (every stall in layout.stalls { not spot.is_in_rect(stall.area) })
         and (every aisle in layout.aisles { not spot.is_in_rect(aisle.area) })
         and (every apron in layout.aprons { not spot.is_in_rect(apron.area) })
+        and (every bay in layout.turning_bays { not spot.is_in_rect(bay.area) })
     }
   }
 
   layout.stalls.any(stall => shape.overlaps(stall.area))
     or layout.aisles.any(aisle => shape.overlaps(aisle.area))
     or layout.aprons.any(apron => shape.overlaps(apron.area))
+    or layout.turning_bays.any(bay => shape.overlaps(bay.area))
 }
 
 fn refilled(lot: Lot, plan: Plan) -> Layout {
-  Layout { aisles, aprons, .. } = plan.layout
-  ground = aisles.map(aisle => aisle.area) + aprons.map(apron => apron.area)
-  runs = aisles
-    .filter(aisle => aisle.kind is :row)
-    .flat_map(aisle => rows.runs_beside(lot, plan.pattern.axis, aisle.area))
-    .flat_map(run => stalls.outside(run, ground))
-  Layout { stalls: stalls.fill(lot, runs), aisles, aprons }
+  dead_ends.refill(lot, plan.pattern.axis, plan.layout.aisles, plan.layout.aprons)
 }

@@ -3,7 +3,7 @@ import ./audit
 import ./geometry { Axis }
 import ./lots { Obstacle }
 import ./rows { Pattern }
-import ./samples { lot_of, plain_lot, random_lot, shed, tree }
+import ./samples { lot_of, plain_lot, random_lot, shed, tree, with_circulation }
 
 // The losses in a lot that holds two rows of 20 when it's clear.
 fn losses_to(take obstacles: List<Obstacle>) -> List<Int> {
@@ -120,4 +120,30 @@ test "the layout that a loss is counted from passes the audit" (seed: u32, axis:
 
   lot.obstacles.truncate(lot.obstacles.size / 2)
   expect audit.find_fault(lot, refilled(lot, plan)) is none
+}
+
+test "a loss is counted within the limit on dead ends" {
+  // Without the lamp, the turning bay takes its ground, and that makes room for one more stall.
+  open = lot_of([(0, 0), (3100, 0), (3100, 1100), (0, 1100)], [((0, 0), (0, 600))])
+  lot = with_circulation(Lot { ..open, obstacles: [tree(2900, 850, 50)] }, 0)
+  expect lost_stalls(lot, planner.plan(lot)) == [1]
+}
+
+test "a refilled layout keeps the limit on dead ends" (seed: u32, axis: Axis) {
+  var lot = with_circulation(random_lot(seed), each(0, 700))
+  pattern = Pattern { axis, offset: 500 }
+  plan = Plan { pattern, layout: planner.lay_out(lot, pattern), patterns_tried: 1 }
+  expect refilled(lot, plan) == plan.layout
+
+  lot.obstacles.truncate(lot.obstacles.size / 2)
+  expect audit.find_fault(lot, refilled(lot, plan)) is none
+}
+
+test "stalls that could only be gained in a separate part aren't a loss, if parts are to be joined" {
+  gates = [((0, 500), (0, 1100)), ((0, 2100), (0, 2700))]
+  open = lot_of([(0, 0), (2000, 0), (2000, 3200), (0, 3200)], gates[..])
+  wall = shed([(0, 1600), (2000, 1600), (2000, 1610), (0, 1610)])
+  is_joined = each(false, true)
+  lot = with_circulation(Lot { ..open, obstacles: [tree(0, 2400, 20), wall] }, none, is_joined)
+  expect lost_stalls(lot, planner.plan(lot))[0] == if is_joined { 0 } else { 8 }
 }

@@ -43,6 +43,13 @@ pub fn Lot.accessible_wanted(self) -> Int {
 
 pub fn Lot.joins_entrances(self) -> Bool { @circulation?.join_entrances else false }
 
+pub fn Lot.without_joining(self) -> Lot {
+  Lot {
+    ..self,
+    circulation: @circulation.map(given => Circulation { ..given, join_entrances: false }),
+  }
+}
+
 // The axes that cars can drive in along, beginning with the one that's closer to square with the
 // edge. The other would only hug the fence, unless the edge is well slanted.
 pub fn Entrance.axes(self) -> List<Axis> {

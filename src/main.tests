@@ -511,3 +511,39 @@ test "a plan whose entrances can't be joined is still printed, and ends with 1" 
     expect short.stderr == "parkplan: found room for only 0 of the 1 accessible stalls\n"
   })
 }
+
+test "a joining aisle counts as an outlet" with scenarios {
+  lot = """
+    \{
+      "boundary": [[0, 0], [3100, 0], [3100, 2700], [0, 2700]],
+      "entrances": [
+        \{"name": "south gate", "from": [0, 0], "to": [0, 600]},
+        \{"name": "north gate", "from": [0, 1600], "to": [0, 2200]}
+      ],
+      "stall_width": 250, "stall_depth": 500, "aisle_width": 600,
+      "obstacles": [\{"name": "hedge", "corners": [[0, 1100], [2500, 1100], [2500, 1600], [0, 1600]]}],
+      "circulation": \{"join_entrances": true, "max_dead_end": 0}
+    }
+    """
+  expected = """
+    Stalls      22
+    Accessible  0 of them, for 0 requested
+    Rows        along x at offset 0, the best of 64 patterns
+    Paint       17500 cm in 26 lines
+    Parts       1
+    Dead ends   up to 0 cm
+
+    Entrances
+      south gate  open
+      north gate  open
+
+    Stalls lost to each obstacle
+      hedge  10
+
+    Aisles
+      row    x 0 to 3100     y 0 to 600
+      row    x 0 to 3100     y 1600 to 2200
+      cross  x 2500 to 3100  y 0 to 2200
+    """
+  expect_plan(lot, expected)
+}

@@ -25,16 +25,25 @@ pub fn Search.add_start(edit self, grid: Grid, pose: Pose, cost: Int, origin: In
 
 // The cheapest path from a start to a bay that's wanted, if there's any.
 pub fn Search.path_to_bay(edit self, grid: Grid, is_wanted: fn(Int) -> Bool) -> Path? {
+  @path_to_cell(grid, cell => grid.bay_at(cell) is some(bay) and is_wanted(bay))
+}
+
+// The same, to any cell that's wanted.
+pub fn Search.path_to_cell(edit self, grid: Grid, is_wanted: fn(Cell) -> Bool) -> Path? {
   loop {
     Queued { cost, index } = try @queue.pop(is_cheaper)
     if @visit(index).cost < cost { continue }
 
     Pose { cell, is_along } = pose_at(grid, index)
-    bay = grid.bay_at(cell)
-    if bay is some(reached) and is_wanted(reached) { return @path_to(grid, index) }
+    if is_wanted(cell) { return @path_to(grid, index) }
 
     // A bend among the stalls spoils more of them than the steps are charged for.
-    turn_cost = if bay is none { grid.stall_cost() / 2 } else { grid.stall_cost() / 50 }
+    turn_cost = if grid.bay_at(cell) is none {
+      grid.stall_cost() / 2
+    } else {
+      grid.stall_cost() / 50
+    }
+
     turned = index_of(grid, Pose { cell, is_along: not is_along })
     @offer(turned, Visit { cost: cost + turn_cost, link: :after(index) })
 

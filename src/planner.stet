@@ -3,8 +3,9 @@ import parallel
 import ./audit
 import ./dead_ends
 import ./geometry { Rect }
-import ./layouts { Layout }
-import ./lots { Lot, Obstacle }
+import ./joining
+import ./layouts { Layout, Stall }
+import ./lots { Lot }
 import ./network { Branch, Pin }
 import ./ranking
 import ./rows { Pattern, Run }
@@ -78,6 +79,14 @@ pub fn best_layout(lot: Lot, pattern: Pattern) -> Layout {
 }
 
 pub fn lay_out(lot: Lot, pattern: Pattern, pin: Pin? = none) -> Layout {
+  if not lot.joins_entrances() { return unjoined(lot, pattern, pin) }
+
+  // This is the very layout that the lot gets without joining, so no accessible stall is lost.
+  apart = unjoined(lot.without_joining(), pattern, pin)
+  joining.joined(lot, pattern.axis, rows.bays(lot, pattern), apart)
+}
+
+fn unjoined(lot: Lot, pattern: Pattern, pin: Pin?) -> Layout {
   // No layout that's built on the way, in pruning or for a detour, is better than the result.
   claim every build(_, _) returned tried { is_no_worse(result, tried) }
 
@@ -91,19 +100,17 @@ pub fn lay_out(lot: Lot, pattern: Pattern, pin: Pin? = none) -> Layout {
 
   // A cross aisle may have taken the only room near the doorway. Pruning wins that back by giving
   // up the bays beyond it, so also try routing around it.
-  reserved = Lot { ..lot, obstacles: lot.obstacles + accessible_places(lot, branches) }
+  reserved = stalls.reserving(lot, uncrossed_stalls(lot, branches))
   detoured = pruned(lot, network.connect(reserved, pattern.axis, bays, pin))
   if detoured.aprons.size < plain.aprons.size { panic("no driveway's ground is reserved") }
   if ranking.score(lot, detoured).beats(ranking.score(lot, plain)) { detoured } else { plain }
 }
 
-// Where the accessible stalls would be if cross aisles took no room.
-fn accessible_places(lot: Lot, branches: [Branch]) -> List<Obstacle> {
+// Where the stalls would be if cross aisles took no room.
+fn uncrossed_stalls(lot: Lot, branches: [Branch]) -> List<Stall> {
   driveways =
     branches.filter(branch => branch.root is :apron(_)).flat_map(branch => branch.ground())
   stalls.fill(lot, runs_of(branches, driveways))
-    .filter(stall => stall.is_accessible)
-    .map(stall => Obstacle { name: "accessible stall", shape: :polygon(stall.area.outline()) })
 }
 
 // Drops each cross aisle, with all that's reached by it, unless the layout is better for having it.

@@ -1,6 +1,7 @@
 import random
 import ./approaches { approach_at, outermost_approaches }
 import ./geometry { Axis, Point, Span }
+import ./lots { Obstacle }
 import ./samples { flipped, lot_of, plain_lot, random_lot, shed, tree, with_doorway }
 
 fn stall_count(lot: Lot) -> Int { plan(lot).layout.stalls.size }

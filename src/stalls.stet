@@ -2,7 +2,7 @@
 import ./clearance
 import ./geometry { Rect, Span }
 import ./layouts { Stall }
-import ./lots { AccessibleRequest, Lot }
+import ./lots { AccessibleRequest, Lot, Obstacle }
 import ./rows { Run }
 
 // What's left of the run when `ground` is kept open.
@@ -10,6 +10,14 @@ pub fn outside(run: Run, ground: [Rect]) -> List<Run> {
   cuts =
     ground.filter_map(area => if area.overlaps(run.area()) { area.on(run.axis()) } else { none })
   clearance.without(run.along, cuts).map(along => Run { ..run, along })
+}
+
+// The lot, with an obstacle on each of the stalls that's accessible, for a detour to go around.
+pub fn reserving(lot: Lot, placed: [Stall]) -> Lot {
+  reserved = placed
+    .filter(stall => stall.is_accessible)
+    .map(stall => Obstacle { name: "accessible stall", shape: :polygon(stall.area.outline()) })
+  Lot { ..lot, obstacles: lot.obstacles + reserved }
 }
 
 // A run's accessible stalls, side by side. `farthest` is the square of the farthest one's distance

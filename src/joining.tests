@@ -1,0 +1,64 @@
+import random
+import ./audit
+import ./planner
+import ./rows { Pattern }
+import ./samples { lot_of, random_lot, rect, shed, with_circulation, with_doorway }
+
+const flush = Pattern { axis: :x, offset: 500 }
+
+// Bays that lie back to back, each with its own entrance from the west.
+fn stacked_bays(length: Int, count: Size) -> Lot {
+  gates = List.filled_by(count, i => ((0, 1600 * i + 500), (0, 1600 * i + 1100)))
+  lot = lot_of([(0, 0), (length, 0), (length, 1600 * count), (0, 1600 * count)], gates)
+  with_circulation(lot, join_entrances: true)
+}
+
+fn cross_aisles(layout: Layout) -> List<Rect> {
+  layout.aisles.filter(aisle => aisle.kind is :cross).map(aisle => aisle.area)
+}
+
+test "each join costs two stalls in each row that it crosses, and not three" {
+  count = each(1..=4)
+  lot = stacked_bays(3100, count)
+  score = ranking.score(lot, planner.lay_out(lot, flush))
+  expect score.parts == 1 and score.stalls == 24 * count - 4 * (count - 1)
+}
+
+test "parts are joined through a gap just when it's an aisle wide" (seed: u32, axis: Axis) {
+  var lot = stacked_bays(4000, 2), rng = random.new(seed)
+  left = 1 + rng.below(3000)
+  width = each(599, 600, 601 + rng.below(100))
+  for (low, high) in [(0, left), (left + width, 4000)] {
+    lot.obstacles.push(shed([(low, 1590), (high, 1590), (high, 1610), (low, 1610)]))
+  }
+
+  layout = planner.lay_out(lot, Pattern { axis, offset: rng.below(1600) })
+  expect ranking.score(lot, layout).parts == if width >= 600 { 1 } else { 2 }
+}
+
+test "a join goes around the accessible stalls, wherever the doorway is" {
+  lot = with_doorway(stacked_bays(3100, 2), 250 * each(0..=12), 1600, 2, max_distance: 10)
+  score = ranking.score(lot, planner.lay_out(lot, flush))
+  expect score.accessible == 2 and score.parts == 1
+}
+
+test "parts stay apart if the only way is over an accessible stall" {
+  var lot = with_doorway(stacked_bays(3100, 2), 3100, 1600, 1, max_distance: 10)
+  lot.obstacles.push(shed([(0, 1100), (2500, 1100), (2500, 2100), (0, 2100)]))
+  score = ranking.score(lot, planner.plan(lot).layout)
+  expect score.accessible == 1 and score.parts == 2
+}
+
+test "joining passes the audit, and keeps every entrance and accessible stall" (
+  seed: u32,
+  axis: Axis,
+  offset: u16,
+) {
+  limit: lots.Distance? = each(none, 500)
+  lot = with_circulation(random_lot(seed), limit, join_entrances: true)
+  pattern = Pattern { axis, offset: Int(offset) * 7 % 1600 }
+  apart = planner.lay_out(with_circulation(lot, limit), pattern)
+  layout = planner.lay_out(lot, pattern)
+  expect audit.find_fault(lot, layout) is none
+  expect layout.aprons == apart.aprons and layout.accessible_count() >= apart.accessible_count()
+}

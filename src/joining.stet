@@ -1,7 +1,8 @@
 // Joins a layout's separate parts with cross aisles.
 import ./circulation
+import ./clearance { clear_spans }
 import ./dead_ends
-import ./geometry { Axis, Rect }
+import ./geometry { Axis, Rect, Span }
 import ./grid { Grid }
 import ./layouts { Aisle, Layout }
 import ./lots { Lot }
@@ -44,10 +45,54 @@ fn joins(lot: Lot, axis: Axis, bays: [Bay], layout: Layout, part: [Int]) -> List
     ways.push(detour)
   }
 
-  ways.map(way => {
-    aisles = layout.aisles[..] + way.map(area => Aisle { area, kind: :cross })
-    dead_ends.refill(lot, axis, aisles, layout.aprons)
-  })
+  for leg in straight_ways(lot, axis, layout.aisles, part) { ways.push_unique([leg]) }
+
+  var networks = List<List<Aisle>>()
+  for way in ways {
+    networks.push(with_way(lot, layout.aisles, way, []))
+    networks.push_unique(with_way(lot, layout.aisles, way, bays))
+  }
+
+  networks.map(aisles => dead_ends.refill(lot, axis, aisles, layout.aprons))
+}
+
+// The aisles in driving order, with the way, and any more of `bays` that it passes through.
+fn with_way(lot: Lot, aisles: [Aisle], way: [Rect], bays: [Bay]) -> List<Aisle> {
+  var found = copy aisles
+  for leg in way {
+    if not bays.any(bay => bay.aisle.covers(leg)) { found.push(Aisle { area: leg, kind: :cross }) }
+    for bay in bays {
+      if circulation.are_connected(lot, leg, bay.aisle) {
+        found.push_unique(Aisle { area: bay.aisle, kind: :row })
+      }
+    }
+  }
+
+  found
+}
+
+// The ways straight across from the part's row aisles to the next ones in other parts, at both ends
+// of each clear stretch. The grid doesn't know that these may save turning bays, as outlets.
+fn straight_ways(lot: Lot, axis: Axis, aisles: [Aisle], part: [Int]) -> List<Rect> {
+  var found = List<Rect>()
+  for own in part.map(i => aisles[i]).filter(aisle => aisle.kind is :row) {
+    for i, other in aisles {
+      across = own.area.hull(other.area).on(axis.other())
+      is_next = other.kind is :row and across.length() == rows.pitch(lot) + lot.aisle_width
+      if not is_next or part.has(i) { continue }
+
+      beside_both = own.area.on(axis).intersection(other.area.on(axis))
+      for clear in clear_spans(lot, axis, across) {
+        room = clear.intersection(beside_both)
+        if room.length() < lot.aisle_width { continue }
+        for low in [room.low, room.high - lot.aisle_width] {
+          found.push(Rect.oriented(axis, Span.starting_at(low, lot.aisle_width), across))
+        }
+      }
+    }
+  }
+
+  found
 }
 
 fn cheapest_way(lot: Lot, axis: Axis, bays: [Bay], layout: Layout, part: [Int]) -> List<Rect>? {

@@ -49,6 +49,30 @@ test "parts stay apart if the only way is over an accessible stall" {
   expect score.accessible == 1 and score.parts == 2
 }
 
+test "a join goes to the far end, where it saves two turning bays" {
+  lot = with_circulation(stacked_bays(5100, 2), 0, join_entrances: true)
+  layout = planner.lay_out(lot, flush)
+  expect cross_aisles(layout) == [rect(4500, 500, 5100, 2700)]
+  expect layout.stalls.size == 76 and layout.turning_bays.is_empty()
+}
+
+test "a join opens a bay on its way that wasn't worth a cross aisle alone" {
+  // The middle bay is a neck, with room for the join and one stall.
+  var lot = stacked_bays(3000, 3)
+  lot.obstacles.push(shed([
+    (0, 1600),
+    (2150, 1600),
+    (2150, 2700),
+    (2400, 2700),
+    (2400, 3200),
+    (0, 3200),
+  ]))
+  expect planner.lay_out(lot.without_joining(), flush).aisles.size == 2
+
+  layout = planner.lay_out(lot, flush)
+  expect layout.aisles.count(aisle => aisle.kind is :row) == 3 and layout.stalls.size == 48 - 6 + 1
+}
+
 test "joining passes the audit, and keeps every entrance and accessible stall" (
   seed: u32,
   axis: Axis,

@@ -4,19 +4,25 @@ import ./geometry { Axis }
 import ./layouts { Aisle, Apron, Layout, TurningBay }
 import ./lots { Lot }
 import ./ranking { Score }
-import ./remedies { End, Row }
+import ./remedies { Effort, End, Row }
 import ./rivals { Rivals }
 import ./rows { Bay, Run }
 import ./stalls
 
 // `runs` are those of the row aisles, in the same order.
-pub fn fill(lot: Lot, take aisles: List<Aisle>, take aprons: List<Apron>, runs: [Run]) -> Layout {
+pub fn fill(
+  lot: Lot,
+  take aisles: List<Aisle>,
+  take aprons: List<Apron>,
+  runs: [Run],
+  effort: Effort = :quick,
+) -> Layout {
   limit = lot.circulation?.max_dead_end
     else return Layout { stalls: stalls.fill(lot, runs), aisles, aprons }
 
   bare = Layout { stalls: [], aisles, aprons }
   var all_rows = rows_of(lot, bare, runs, limit)
-  settle(lot, edit all_rows)
+  settle(lot, edit all_rows, effort)
 
   // Dropping a turning bay can shift the stalls that another was needed for.
   loop {
@@ -28,8 +34,14 @@ pub fn fill(lot: Lot, take aisles: List<Aisle>, take aprons: List<Apron>, runs: 
 }
 
 // The same, with the runs found afresh beside row aisles that go along the axis.
-pub fn refill(lot: Lot, axis: Axis, aisles: [Aisle], aprons: [Apron]) -> Layout {
-  fill(lot, aisles, aprons, open_bays(lot, axis, aisles, aprons).flat_map(bay => bay.runs))
+pub fn refill(
+  lot: Lot,
+  axis: Axis,
+  aisles: [Aisle],
+  aprons: [Apron],
+  effort: Effort = :quick,
+) -> Layout {
+  fill(lot, aisles, aprons, open_bays(lot, axis, aisles, aprons).flat_map(bay => bay.runs), effort)
 }
 
 // Each row aisle with its runs, less the ground that the aisles and aprons keep open.
@@ -57,24 +69,24 @@ fn free_runs(some_rows: [Row]) -> List<Run> { some_rows.flat_map(row => row.free
 
 // Dead ends share their rows' spare room and the accessible stalls. So each is looked at again once
 // the rest are settled, for as long as that helps.
-fn settle(lot: Lot, edit all_rows: List<Row>) {
-  var before = settle_each(lot, edit all_rows)
+fn settle(lot: Lot, edit all_rows: List<Row>, effort: Effort) {
+  var before = settle_each(lot, edit all_rows, :quick)
   loop {
-    after = settle_each(lot, edit all_rows)
+    after = settle_each(lot, edit all_rows, effort)
     if not after.beats(before) { return }
     before = after
   }
 }
 
-fn settle_each(lot: Lot, edit all_rows: List<Row>) -> Score {
+fn settle_each(lot: Lot, edit all_rows: List<Row>, effort: Effort) -> Score {
   var current = score_of(lot, all_rows)
   for i in 0..all_rows.size {
     if could_hold_accessible(lot, all_rows[i], current) {
       others = Rivals(lot, free_runs(all_rows[..i]), free_runs(all_rows[i + 1..]))
-      settle_row(lot, edit all_rows[i], runs => others.score(lot, runs))
+      settle_row(lot, edit all_rows[i], effort, runs => others.score(lot, runs))
       current = others.score(lot, all_rows[i].free_runs())
     } else {
-      settle_row(lot, edit all_rows[i], runs => Score {
+      settle_row(lot, edit all_rows[i], effort, runs => Score {
         accessible: 0,
         stalls: stalls.capacity(lot, runs),
         farthest: 0,
@@ -85,8 +97,8 @@ fn settle_each(lot: Lot, edit all_rows: List<Row>) -> Score {
   score_of(lot, all_rows)
 }
 
-fn settle_row(lot: Lot, edit row: Row, score: fn([Run]) -> Score) {
-  for end in End.all { row.remedy(end) = row.best_remedy(lot, end, score) }
+fn settle_row(lot: Lot, edit row: Row, effort: Effort, score: fn([Run]) -> Score) {
+  for end in End.all { row.remedy(end) = row.best_remedy(lot, end, effort, score) }
 }
 
 // Once the request is met, no accessible stall goes farther away than the farthest is now.

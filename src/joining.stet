@@ -71,8 +71,8 @@ fn with_way(lot: Lot, aisles: [Aisle], way: [Rect], bays: [Bay]) -> List<Aisle> 
   found
 }
 
-// The ways straight across from the part's row aisles to the next ones in other parts, at both ends
-// of each clear stretch. The grid doesn't know that these may save turning bays, as outlets.
+// The first and the last way straight across from each of the part's row aisles to the next one, if
+// that's in another part. The grid doesn't know that these may save turning bays, as outlets.
 fn straight_ways(lot: Lot, axis: Axis, aisles: [Aisle], part: [Int]) -> List<Rect> {
   var found = List<Rect>()
   for own in part.map(i => aisles[i]).filter(aisle => aisle.kind is :row) {
@@ -82,12 +82,12 @@ fn straight_ways(lot: Lot, axis: Axis, aisles: [Aisle], part: [Int]) -> List<Rec
       if not is_next or part.has(i) { continue }
 
       beside_both = own.area.on(axis).intersection(other.area.on(axis))
-      for clear in clear_spans(lot, axis, across) {
-        room = clear.intersection(beside_both)
-        if room.length() < lot.aisle_width { continue }
-        for low in [room.low, room.high - lot.aisle_width] {
-          found.push(Rect.oriented(axis, Span.starting_at(low, lot.aisle_width), across))
-        }
+      lows = clear_spans(lot, axis, across)
+        .map(clear => clear.intersection(beside_both))
+        .filter(room => room.length() >= lot.aisle_width)
+        .flat_map(room => [room.low, room.high - lot.aisle_width])
+      for low in lows.first_items(1) + lows.last_items(1) {
+        found.push(Rect.oriented(axis, Span.starting_at(low, lot.aisle_width), across))
       }
     }
   }
@@ -103,9 +103,11 @@ fn cheapest_way(lot: Lot, axis: Axis, bays: [Bay], layout: Layout, part: [Int]) 
     layout.aisles.map(aisle => aisle.area) + bays.map(bay => bay.aisle),
   )
 
+  // Searching from the smaller side is quicker.
+  is_smaller = 2 * part.size <= layout.aisles.size
   var search = Search(places), is_goal = List.filled(places.cell_count(), false)
   for i, aisle in layout.aisles {
-    is_start = part.has(i)
+    is_start = part.has(i) == is_smaller
     for cell in places.cells_in(aisle.area) {
       if is_start {
         for is_along in [false, true] { search.add_start(places, Pose { cell, is_along }, 0, i) }

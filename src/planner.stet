@@ -56,9 +56,16 @@ pub fn plan(lot: Lot) -> Plan {
   scores = parallel.map(trials, trial => ranking.score(lot, lay_out(lot, trial.pattern, trial.pin)))
   best = trials[ranking.find_best(scores)]
 
-  layout = lay_out(lot, best.pattern, best.pin)
+  layout = finished(lot, best.pattern, lay_out(lot, best.pattern, best.pin))
   if audit.find_fault(lot, layout) is some(fault) { panic("the layout failed its audit: {fault}") }
   Plan { pattern: best.pattern, layout, patterns_tried: patterns.size }
+}
+
+// The winner alone gets a full search for its turning bays' places.
+fn finished(lot: Lot, pattern: Pattern, take winner: Layout) -> Layout {
+  if lot.circulation?.max_dead_end is none { return winner }
+  again = dead_ends.refill(lot, pattern.axis, winner.aisles, winner.aprons, :full)
+  if ranking.score(lot, winner).beats(ranking.score(lot, again)) { winner } else { again }
 }
 
 // The first of equal layouts wins, so every pattern comes unpinned before any comes with a pin.

@@ -14,15 +14,6 @@ fn End.outward(self, span: Span) -> Span {
   if self is :high { span } else { Span { low: -span.high, high: -span.low } }
 }
 
-// What's left of the runs up to `last`, which is measured outward.
-fn End.cut_at(self, runs: [Run], last: Int) -> List<Run> {
-  runs.filter_map(run => {
-    Span { low, high } = @outward(run.along)
-    if last <= low { return none }
-    Run { ..run, along: @outward(Span { low, high: min(high, last) }) }
-  })
-}
-
 // `cut` leaves out the stalls past the limit. So does a turning bay, for those too far beyond it.
 pub type Remedy = undecided | cut | turning_bay(Run)
 
@@ -49,9 +40,28 @@ fn Row.shortened(self, runs: [Run], end: End, remedy: Remedy) -> List<Run> {
   match remedy {
     :undecided => runs
     :cut => end.cut_at(runs, end.outward(@outlets).high + @limit)
-    :turning_bay(bay) => end.cut_at(runs, end.outward(bay.along).high + @limit)
-      .flat_map(run => stalls.outside(run, [bay.area()]))
+    :turning_bay(bay) => end.cut_at(runs, end.outward(bay.along).high + @limit, bay)
   }
+}
+
+// What's left of the runs up to `last`, which is measured outward, and on both sides of any bay.
+fn End.cut_at(self, runs: [Run], last: Int, bay: Run? = none) -> List<Run> {
+  var kept = List<Run>()
+  kept.reserve(runs.size + 1)
+  for run in runs {
+    Span { low, high } = @outward(run.along)
+    if last <= low { continue }
+
+    var along = @outward(Span { low, high: min(high, last) })
+    if bay is some(hole) and hole.front == run.front and along.covers(hole.along) {
+      kept.push(Run { ..run, along: Span { ..along, high: hole.along.low } })
+      along.low = hole.along.high
+    }
+
+    kept.push(Run { ..run, along })
+  }
+
+  kept
 }
 
 // Whether any of the stalls would make this dead end too long, if it had no turning bay.
@@ -63,41 +73,30 @@ pub fn Row.needs_a_bay(self, end: End, placed: [Stall]) -> Bool {
   })
 }
 
+// Among accessible stalls, a quick search can miss a place that shifts them or crowds one out to
+// good effect. A full one can't, but is too slow for every layout.
+pub type Effort = quick | full
+
 // `score` ranks the whole layout, given what's left of this aisle's runs.
-pub fn Row.best_remedy(self, lot: Lot, end: End, score: fn([Run]) -> Score) -> Remedy {
+pub fn Row.best_remedy(
+  self,
+  lot: Lot,
+  end: End,
+  effort: Effort,
+  score: fn([Run]) -> Score,
+) -> Remedy {
   runs = @open_at(end)
   edge = end.outward(@outlets).high
   if runs.all(run => end.outward(run.along).high <= edge + @limit) { return :cut }
 
-  accessible = score(runs).accessible
-  var best: Choice? = none
-  for run in runs {
-    Span { low, high } = end.outward(run.along)
-    range = Span { low: max(low + lot.aisle_width, edge + 1), high }
-    if range.length() < 0 { continue }
-
-    for start in @starts(lot, end, run, range, accessible) {
-      // From here in, the stalls past the limit lose it, even if the bay itself took no room.
-      if best is some(known) and has_more(known.score, score(end.cut_at(runs, start + @limit))) {
-        break
-      }
-
-      choice = refined(start, range, place => Choice {
-        score: score(@shortened(runs, end, bay_at(lot, end, run, place))),
-        place,
-        run,
-      })
-
-      if best is not some(known) or choice.beats(known) { best = choice }
-    }
-  }
-
-  chosen = best else return :cut
+  dead_end = DeadEnd { lot, runs, end, edge, limit: @limit }
+  chosen = dead_end.best_choice(effort, score) else return :cut
   if score(@shortened(runs, end, :cut)).beats(chosen.score) { return :cut }
-  bay_at(lot, end, chosen.run, chosen.place)
+  :turning_bay(dead_end.bay_at(chosen.run, chosen.place))
 }
 
-fn has_more(a: Score, b: Score) -> Bool { (a.accessible, a.stalls) > (b.accessible, b.stalls) }
+// `edge` is the outer edge of the outermost outlet, measured outward.
+data DeadEnd { lot: read Lot, runs: [Run], end: End, edge: Int, limit: Int }
 
 // A turning bay's place is the far side of it, measured outward.
 data Choice { score: Score, place: Int, run: Run }
@@ -108,65 +107,108 @@ fn Choice.beats(self, other: Choice) -> Bool {
   (@place, @run.front.is_high) > (other.place, other.run.front.is_high)
 }
 
-// The places in a run from which one more centimeter could cost a stall, farthest first. For
-// ordinary stalls, none is better than the far end.
-fn Row.starts(self, lot: Lot, end: End, run: Run, range: Span, accessible: Int) -> List<Int> {
-  var found: List<Int> = [range.high]
-  request = lot.accessible else return found
-  if accessible == 0 { return found }
+fn DeadEnd.best_choice(self, effort: Effort, score: fn([Run]) -> Score) -> Choice? {
+  roomy = @runs.filter(run => @places_in(run).length() >= 0)
 
-  var stretches: List<Span> = [end.outward(run.along)]
-  if stalls.accessible_zone(request, run) is some(zone) {
-    stretches.push_unique(end.outward(zone.intersection(run.along)))
+  // For ordinary stalls, no place in a run is better than its far end.
+  var best: Choice? = none
+  for run in roomy {
+    choice = @choice_at(run, @places_in(run).high, score)
+    if best is not some(known) or choice.beats(known) { best = choice }
   }
 
-  for stretch in stretches {
-    for count in 0..=min(accessible, stretch.length() / request.width) {
-      // Just too little room before the bay sends one to another run, where it may cost less.
-      length = count * request.width
-      found.push(stretch.low + length + lot.aisle_width - 1)
+  var chosen = try copy best
+  untouched = score(@runs)
+  if untouched.accessible == 0 { return chosen }
 
-      // These leave just enough room beyond it.
-      if length > @limit { continue }
-      for shift in 0..=stretch.high - length - range.low by lot.stall_width {
-        found.push(stretch.high - length - shift)
+  for run in roomy {
+    @try_tight_places(run, untouched, edit chosen, score)
+    if effort is :full { @try_every_place(run, edit chosen, score) }
+  }
+
+  @slid(chosen, @places_in(chosen.run).high, score)
+}
+
+// That's every centimeter of a run of up to 1 km. The steps are longer in a longer one.
+fn DeadEnd.try_every_place(self, run: Run, edit best: Choice, score: fn([Run]) -> Score) {
+  range = @places_in(run)
+  for place in range.low..range.high by run.along.length().ceil_div(100_000) {
+    choice = @choice_at(run, place, score)
+    if choice.beats(best) { best = choice }
+  }
+}
+
+fn DeadEnd.try_tight_places(
+  self,
+  run: Run,
+  untouched: Score,
+  edit best: Choice,
+  score: fn([Run]) -> Score,
+) {
+  for place in @tight_places(run, untouched) {
+    choice = @choice_at(run, place, score)
+    if not has_more(best.score, choice.score) {
+      nearer = @slid(choice, @places_in(run).low, score)
+      if nearer.beats(best) { best = nearer }
+    } else if has_more(best.score, score(@end.cut_at(@runs, place + @limit))) {
+      return  // Too many stalls are past the limit, even if the bay itself took no room.
+    }
+  }
+}
+
+fn has_more(a: Score, b: Score) -> Bool { (a.accessible, a.stalls) > (b.accessible, b.stalls) }
+
+// The first and the last place in the run.
+fn DeadEnd.places_in(self, run: Run) -> Span {
+  Span { low, high } = @end.outward(run.along)
+  Span { low: max(low + @lot.aisle_width, @edge + 1), high }
+}
+
+// The places that leave just enough room beyond them for some accessible stalls, farthest first.
+// `untouched` is the score with this dead end left as it is.
+fn DeadEnd.tight_places(self, run: Run, untouched: Score) -> List<Int> {
+  request = @lot.accessible else panic("accessible stalls are only placed on request")
+  range = @places_in(run)
+  var bounds: List<Int> = [range.high]
+  if stalls.accessible_zone(request, run) is some(zone) and @end.outward(zone).high < range.high {
+    bounds.push(@end.outward(zone).high)
+  }
+
+  // A bay that's any farther out has no accessible stall beyond it.
+  door = @end.outward(Span.starting_at(request.doorway.on(run.axis()), 0)).high
+  last = door + untouched.farthest.isqrt() + request.width + @lot.aisle_width
+
+  var found = List<Int>()
+  for bound in bounds {
+    for count in 1..=min(untouched.accessible, @limit / request.width) {
+      for room in count * request.width..=bound - range.low by @lot.stall_width {
+        if bound - room <= last { found.push(bound - room) }
       }
     }
   }
 
-  found.retain(place => range.low <= place <= range.high)
   found.sort()
   found.dedup()
   found.reversed()
 }
 
-// Slides a bay inward while that brings the accessible stalls nearer, and outward while that's
-// free.
-fn refined(start: Int, range: Span, choice_at: fn(Int) -> Choice) -> Choice {
-  var best = choice_at(start)
-  for direction in [-1, 1] {
-    var step = 1
-    while step > 0 {
-      place = best.place + direction * step
-      if range.low <= place <= range.high {
-        next = choice_at(place)
-        if next.beats(best) and (step == 1 or next.beats(choice_at(place - direction))) {
-          best = next
-          step *= 2
-          continue
-        }
-      }
-
-      step /= 2
-    }
+// Slides a bay toward another place, by steps that grow while they make a better choice, and then
+// shrink.
+fn DeadEnd.slid(self, start: Choice, toward: Int, score: fn([Run]) -> Score) -> Choice {
+  var best = start, step = 1, has_overshot = false
+  while step > 0 and best.place != toward {
+    next = @choice_at(start.run, toward.clamp(best.place - step, best.place + step), score)
+    if next.beats(best) { best = next } else { has_overshot = true }
+    step = if has_overshot { step / 2 } else { step * 2 }
   }
 
   best
 }
 
-fn bay_at(lot: Lot, end: End, run: Run, place: Int) -> Remedy {
-  :turning_bay(Run {
-    ..run,
-    along: end.outward(Span { low: place - lot.aisle_width, high: place }),
-  })
+fn DeadEnd.choice_at(self, run: Run, place: Int, score: fn([Run]) -> Score) -> Choice {
+  Choice { score: score(@end.cut_at(@runs, place + @limit, @bay_at(run, place))), place, run }
+}
+
+fn DeadEnd.bay_at(self, run: Run, place: Int) -> Run {
+  Run { ..run, along: @end.outward(Span { low: place - @lot.aisle_width, high: place }) }
 }

@@ -1,6 +1,7 @@
 import random
 import ./clearance
 import ./layouts { Layout, Side }
+import ./rivals { Rivals }
 import ./samples { plain_lot, with_doorway }
 
 fn filled_score(lot: Lot, runs: [Run]) -> Score {
@@ -67,31 +68,27 @@ fn random_row(seed: u32) -> (Lot, Row, List<Run>) {
 test "with no accessible stalls, the remedy is the best at any centimeter" (seed: u32, end: End) {
   (_, row, others) = random_row(seed)
   lot = plain_lot(4000, 3200)
-  expect row.best_remedy(lot, end, runs => filled_score(lot, runs + others))
+  expect row.best_remedy(lot, end, :quick, runs => filled_score(lot, runs + others))
     == slow_remedy(lot, row, end, others)
 }
 
 test "no remedy keeps more accessible stalls" (seed: u32, end: End) {
   (lot, row, others) = random_row(seed)
-  chosen = row.best_remedy(lot, end, runs => filled_score(lot, runs + others))
+  chosen = row.best_remedy(lot, end, :quick, runs => filled_score(lot, runs + others))
   counts = [chosen, slow_remedy(lot, row, end, others)].map(
     remedy => filled_score(lot, row.shortened(row.runs, end, remedy) + others).accessible
   )
   expect counts[0] == counts[1]
 }
 
-// The search can miss a place that's only good because it crowds an accessible stall out of one
-// spot and into another, as README.md says.
-test "among accessible stalls, the remedy is the best at any centimeter in all but one of 2,000" {
+test "a full search finds the best remedy among accessible stalls too" {
   set_time_limit(120s)
-  var missed = List<(Int, End)>()
   for seed in 0..1000 {
     (lot, row, others) = random_row(u32(seed))
+    rivals = Rivals(lot, [], others)
     for end in End.all {
-      chosen = row.best_remedy(lot, end, runs => filled_score(lot, runs + others))
-      if chosen != slow_remedy(lot, row, end, others) { missed.push((seed, end)) }
+      expect row.best_remedy(lot, end, :full, runs => rivals.score(lot, runs))
+        == slow_remedy(lot, row, end, others)
     }
   }
-
-  expect missed == [(824, :high)]  // It ranks the same, but isn't the farthest that does.
 }

@@ -1,7 +1,7 @@
 import random
-import ./geometry { Axis }
+import ./geometry { Axis, Span }
 import ./layouts { Layout }
-import ./samples { random_lot }
+import ./samples { plain_lot, random_lot, with_doorway }
 
 test "the score is that of the filled layout, whichever runs are the aisle's own" (
   seed: u32,
@@ -21,4 +21,15 @@ test "the score is that of the filled layout, whichever runs are the aisle's own
       expect Rivals(lot, runs[..low], runs[high..]).score(lot, runs[low..high]) == filled
     }
   }
+}
+
+test "an ordinary stall that's given up to get within the distance isn't counted" {
+  lot = with_doorway(Lot { ..plain_lot(9000, 9000), stall_width: 300 }, 510, 0, 2, 100)
+  run = Run {
+    along: Span { low: 0, high: 1020 },
+    across: Span { low: 0, high: 500 },
+    front: :north,
+  }
+
+  expect Rivals(lot, [], []).score(lot, [run]).stalls == 2
 }

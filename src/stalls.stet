@@ -108,11 +108,13 @@ pub data Placement { run: Int, farthest: Int, displaced: Int }
 pub fn place_while(lot: Lot, runs: [Run], accept: fn(Placement) -> Bool) {
   request = lot.accessible else return
   var offers = runs.map(run => nearest_block(lot, request, run, 1))
+  var ordinary = runs.map(run => capacity(lot, [run]))
   for _ in 0..request.count {
     i = offers.find_min_by(offer => offer?.farthest else Int.max_value()) else return
     block = offers[i] else return
-    spare = runs[i].along.length() - block.along.length()
-    displaced = (spare + request.width) / lot.stall_width - spare / lot.stall_width
+    kept = (block.along.low - runs[i].along.low) / lot.stall_width
+      + (runs[i].along.high - block.along.high) / lot.stall_width
+    displaced = replace(edit ordinary[i], kept) - kept
     if not accept(Placement { run: i, farthest: block.farthest, displaced }) { return }
     offers[i] = nearest_block(lot, request, runs[i], block.count + 1)
   }

@@ -96,16 +96,73 @@ def check_stalls(lot, plan):
         assert size(stall) == (wanted if stall["opens"] in ("north", "south") else wanted[::-1])
         check_clear(lot, stall)
         assert all(shared(stall, other) <= 0 for other in stalls[:i] + plan["aisles"]), stall
-        front = sides(stall)[stall["opens"]]
-        assert any(all(squared_distance(end, aisle) == 0 for end in front) for aisle in plan["aisles"])
+        assert any(opens_onto(stall, aisle) for aisle in plan["aisles"])
         if stall["accessible"] and "max_distance" in request:
             assert squared_distance(request["doorway"], stall) <= request["max_distance"] ** 2
     assert plan["stall_count"] == len(stalls)
     assert plan["accessible_count"] == sum(stall["accessible"] for stall in stalls) <= request["count"]
 
 
+def turning_bays(plan):
+    return plan.get("circulation", {}).get("turning_bays", [])
+
+
+def opens_onto(box, aisle):
+    return all(squared_distance(end, aisle) == 0 for end in sides(box)[box["opens"]])
+
+
+def groups(aisles, width):
+    """The connected groups, found by merging all those that each aisle touches."""
+    found = []
+    for aisle in aisles:
+        met = [group for group in found if any(shared(aisle, each) >= width for each in group)]
+        found = [group for group in found if group not in met] + [sum(met, [aisle])]
+    return found
+
+
+def longest_dead_end(lot, plan, bays):
+    width, along = lot["aisle_width"], plan["pattern"]["rows_along"]
+    across = "y" if along == "x" else "x"
+    aprons = [each["apron"] for each in plan["entrances"] if each["open"]]
+    lengths = [0]
+    for row in (each for each in plan["aisles"] if each["kind"] == "row"):
+        outlets = [bay[along] for bay in bays if opens_onto(bay, row)]
+        for group in groups([each for each in plan["aisles"] if each is not row], width):
+            has_entrance = any(abuts(each, apron, width) for each in group for apron in aprons)
+            if has_entrance or any(each["kind"] == "row" for each in group):
+                joining = [each for each in group if shared(each, row) >= width]
+                outlets += [each[along] for each in joining if each[across] != row[across]]
+        for apron in (each for each in aprons if abuts(row, each, width)):
+            low = min(max(apron[along][0], row[along][0]), row[along][1] - width)
+            outlets.append([low, low + width])
+        for low, high in (stall[along] for stall in plan["stalls"] if opens_onto(stall, row)):
+            lengths += [min(outlets)[0] - low, high - max(outlets)[1]]
+    return max(lengths)
+
+
+def check_circulation(lot, plan):
+    figures, bays = plan["circulation"], turning_bays(plan)
+    limit = lot["circulation"].get("max_dead_end", math.inf)
+    assert figures["parts"] == len(groups(plan["aisles"], lot["aisle_width"]))
+    assert figures["longest_dead_end"] == longest_dead_end(lot, plan, bays) <= limit
+
+    aprons = [each["apron"] for each in plan["entrances"] if each["open"]]
+    for apron in aprons:
+        assert any(abuts(aisle, apron, lot["aisle_width"]) for aisle in plan["aisles"])
+    for i, bay in enumerate(bays):
+        wanted, others = [lot["aisle_width"], lot["stall_depth"]], bays[:i] + bays[i + 1 :]
+        assert size(bay) == (wanted if bay["opens"] in ("north", "south") else wanted[::-1])
+        check_clear(lot, bay)
+        assert all(shared(bay, each) <= 0 for each in others + plan["stalls"] + plan["aisles"] + aprons)
+        assert any(opens_onto(bay, aisle) for aisle in plan["aisles"])
+        assert longest_dead_end(lot, plan, others) > limit, ("isn't needed", bay)
+
+
 def check_paint(plan):
     needed = set()
+    for bay in turning_bays(plan):
+        for side in sides(bay).values():
+            needed.update(centimeters(*side))
     for stall in plan["stalls"]:
         for name, side in sides(stall).items():
             if name != stall["opens"]:
@@ -122,6 +179,8 @@ def check_text(text, plan):
     assert summary[0] == f"Stalls {plan['stall_count']}"
     assert summary[1].startswith(f"Accessible {plan['accessible_count']} of them")
     assert summary[3].startswith(f"Paint {plan['paint_length']} cm in {len(plan['paint_lines'])} ")
+    figures = ["Parts {parts}", "Dead ends up to {longest_dead_end} cm"] if "circulation" in plan else []
+    assert summary[4:] == [line.format(**plan["circulation"]) for line in figures]
 
     def extent(box):
         return "x {} to {} y {} to {}".format(*box["x"], *box["y"])
@@ -132,6 +191,7 @@ def check_text(text, plan):
             f"{each['name']} {each['stalls_lost']}" for each in plan["obstacles"]
         ],
         "Aisles": [f"{each['kind']} {extent(each)}" for each in plan["aisles"]],
+        "Turning bays": [f"{extent(each)} opens {each['opens']}" for each in turning_bays(plan)],
         "Stalls": [
             f"{number} {extent(each)} opens {each['opens']} "
             + ("accessible" if each["accessible"] else "standard")
@@ -162,6 +222,9 @@ def check_drawing(svg, lot, plan):
     )
     assert drawn("rect", "#2166c4", "x y width height") == sorted(
         [each["x"][0], -each["y"][1], *size(each)] for each in plan["stalls"] if each["accessible"]
+    )
+    assert drawn("rect", "#ffe066", "x y width height") == sorted(
+        [each["x"][0], -each["y"][1], *size(each)] for each in turning_bays(plan)
     )
     assert drawn("circle", "#5fb35f", "cx cy r") == sorted(
         [each["center"][0], -each["center"][1], each["radius"]]
@@ -262,7 +325,7 @@ def squared_lot(rng):
 
 
 def check_lot(lot):
-    """Checks all three formats, and returns whether the plan has any stalls."""
+    """Checks all three formats, and returns the plan."""
     as_json, as_text, as_svg = runs = [
         subprocess.run(
             [os.environ["PROGRAM"], "-", "--format", name],
@@ -275,30 +338,59 @@ def check_lot(lot):
     assert as_json.returncode in (0, 1), as_json.stderr
     plan = json.loads(as_json.stdout)
     is_met = plan["stalls"] and plan["accessible_count"] == lot["accessible"]["count"]
+    assert ("circulation" in plan) == ("circulation" in lot)
+    if "circulation" in lot:
+        check_circulation(lot, plan)
+        if lot["circulation"].get("join_entrances"):
+            is_met = is_met and plan["circulation"]["parts"] == 1
     assert all(run.returncode == (0 if is_met else 1) for run in runs)
     check_aisles(lot, plan)
     check_stalls(lot, plan)
     check_paint(plan)
     check_text(as_text.stdout, plan)
     check_drawing(as_svg.stdout, lot, plan)
-    return bool(plan["stalls"])
+    return plan
+
+
+def check_with_circulation(lot, rng, plain):
+    """Checks the lot with and without joining, and returns both plans' figures."""
+    limit = rng.choice([None, 0, rng.randint(1, 3 * lot["aisle_width"])])
+    rules = {} if limit is None else {"max_dead_end": limit}
+    lot["circulation"] = rules
+    apart = check_lot(lot)
+    assert rules or apart == plain | {"circulation": apart["circulation"]}
+
+    lot["circulation"] = rules | {"join_entrances": True}
+    joined = check_lot(lot)
+    assert joined["accessible_count"] >= apart["accessible_count"]
+    for plan in (apart, joined):
+        assert [each["open"] for each in plan["entrances"]] == [each["open"] for each in plain["entrances"]]
+    return apart["circulation"], joined["circulation"]
 
 
 def main():
     seeds = range(int(os.environ.get("LOTS", 100)))
     for make_lot in (slanted_lot, squared_lot):
-        with_stalls = 0
+        with_stalls = with_bays = with_joins = 0
         for seed in seeds:
-            lot = make_lot(random.Random(seed))
+            rng = random.Random(seed)
+            lot = make_lot(rng)
             try:
-                with_stalls += check_lot(lot)
+                plain = check_lot(lot)
+                if seed % 3 == 0:
+                    apart, joined = check_with_circulation(lot, rng, plain)
+                    with_bays += bool(apart["turning_bays"])
+                    with_joins += joined["parts"] < apart["parts"]
             except AssertionError:
                 print(f"{make_lot.__name__} {seed}: {json.dumps(lot)}")
                 raise
+            with_stalls += bool(plain["stalls"])
 
         # A planner that never placed a stall would pass everything above.
         print(f"{make_lot.__name__}: {with_stalls} of {len(seeds)} have stalls")
         assert with_stalls >= 0.8 * len(seeds)
+        print(f"  {with_bays} have turning bays, and {with_joins} have parts that get joined")
+        assert with_bays >= 0.1 * len(seeds) and with_joins > 0
 
 
 main()

@@ -54,6 +54,12 @@ pub fn find_fault(lot: Lot, layout: Layout) -> Fault? {
 }
 
 fn find_turning_bay_fault(lot: Lot, layout: Layout) -> Fault? {
+  proved require every i in 0..layout.aisles.size {
+    rules.can_drive_to(lot, layout.aisles, layout.aprons, i)
+  }
+
+  claim if result is none { rules.has_sound_turning_bays(lot, layout) }
+
   for i, bay in layout.turning_bays {
     if bay.area.on(bay.front.axis).length() != lot.stall_depth
         or bay.area.on(bay.front.axis.other()).length() != lot.aisle_width {
@@ -142,7 +148,7 @@ fn opens_onto(stall: Stall, aisle: Aisle) -> Bool {
         and rules.has_its_size(lot, stall)
         and rules.share_a_full_width(lot, aisle.area, aisle.area)
         and not aisle.area.overlaps(stall.area) {
-      rules.is_in_front(lot, aisle.area, stall)
+      rules.is_in_front(lot, aisle.area, stall.area, stall.front)
     }
   }
 

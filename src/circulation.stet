@@ -2,6 +2,9 @@
 import ./geometry { Axis, Rect, Span }
 import ./layouts { Aisle, Apron, Layout, Side }
 import ./lots { Lot }
+import ./rules { Turns, can_turn, leads_to, leads_within }
+
+part proofs/circulation
 
 pub fn are_connected(lot: Lot, a: Rect, b: Rect) -> Bool {
   Rect { x, y } = a.intersection(b)
@@ -10,8 +13,17 @@ pub fn are_connected(lot: Lot, a: Rect, b: Rect) -> Bool {
 
 // The indexes of the aisles in each group that's connected, in the order of their first aisles.
 pub fn parts(lot: Lot, aisles: [Aisle]) -> List<List<Int>> {
+  claim result.size == rules.part_count(lot, aisles)
+
+  proof ways_chain(lot, aisles)
   var found = List<List<Int>>()
   for first in 0..aisles.size {
+    invariant found.size == range_list(0, first).count(i => rules.starts_a_part(lot, aisles, i))
+    invariant every i in 0..aisles.size {
+      (any group in found { group.has(i) })
+        == any earlier in 0..first { leads_to(lot, aisles, earlier, i, false) }
+    }
+
     if not found.any(group => group.has(first)) {
       found.push(reached_from(lot, aisles, first, stops_at_rows: false))
     }
@@ -22,8 +34,25 @@ pub fn parts(lot: Lot, aisles: [Aisle]) -> List<List<Int>> {
 
 // The indexes of the aisles that a car can get to from one, which is among them.
 fn reached_from(lot: Lot, aisles: [Aisle], start: Int, stops_at_rows: Bool) -> List<Int> {
+  require 0 <= start < aisles.size
+  claim every i in result {
+    0 <= i < aisles.size and leads_to(lot, aisles, start, i, stops_at_rows)
+  }
+
+  claim every i in 0..aisles.size {
+    if leads_to(lot, aisles, start, i, stops_at_rows) { result.has(i) }
+  }
+
+  proof ways_extend(lot, aisles, start, stops_at_rows)
   var reached: List<Int> = [start], done = 0
   while done < reached.size {
+    invariant 0 <= done <= reached.size and reached.has(start)
+    invariant every i in reached {
+      0 <= i < aisles.size and leads_to(lot, aisles, start, i, stops_at_rows)
+    }
+
+    invariant turns_stay_in(lot, aisles, reached[..done], reached, stops_at_rows)
+
     from = aisles[reached[done]]
     if not (stops_at_rows and from.kind is :row) {
       for i, aisle in aisles {
@@ -34,6 +63,7 @@ fn reached_from(lot: Lot, aisles: [Aisle], start: Int, stops_at_rows: Bool) -> L
     done += 1
   }
 
+  proof ways_stay_in(lot, aisles, start, reached, stops_at_rows)
   reached
 }
 
@@ -74,6 +104,8 @@ fn first_square(lot: Lot, apron: Apron) -> Rect {
 }
 
 pub fn is_in_front(lot: Lot, aisle: Rect, area: Rect, front: Side) -> Bool {
+  claim result == rules.is_in_front(lot, aisle, area, front)
+
   aisle.covers(ground_beyond(lot, area, front.axis, front.is_high))
 }
 

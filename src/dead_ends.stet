@@ -17,6 +17,9 @@ pub fn fill(
   runs: [Run],
   effort: Effort = :quick,
 ) -> Layout {
+  claim result.stalls.count(stall => stall.is_accessible) <= lot.accessible_wanted()
+  claim result.aisles == aisles and result.aprons == aprons
+
   limit = lot.circulation?.max_dead_end
     else return Layout { stalls: stalls.fill(lot, runs), aisles, aprons }
 

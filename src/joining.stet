@@ -9,11 +9,16 @@ import ./lots { Lot }
 import ./paths { Pose, Search, legs }
 import ./ranking
 import ./rows { Bay }
+import ./rules
 import ./stalls
 
 // Each part in turn is joined to others, for as long as that ranks better. `bays` are all of the
 // pattern's, whether or not the layout uses them.
 pub fn joined(lot: Lot, axis: Axis, bays: [Bay], take apart: Layout) -> Layout {
+  // It never costs an accessible stall or an entrance.
+  claim rules.is_no_worse(lot, result, apart) and result.aprons == apart.aprons
+  claim result.accessible_count() <= max(apart.accessible_count(), lot.accessible_wanted())
+
   var best = apart, part = 0
   loop {
     parts = circulation.parts(lot, best.aisles)

@@ -9,24 +9,18 @@ import ./lots { Lot }
 import ./network { Branch, Pin }
 import ./ranking
 import ./rows { Pattern, Run }
-import ./rules
+import ./rules { accessible_in, is_no_worse }
 import ./stalls
 
 pub data Plan { pattern: Pattern, layout: Layout, patterns_tried: Int }
 
 data Trial { pattern: Pattern, pin: Pin? }
 
-spec fn accessible_in(layout: Layout) -> Int { layout.stalls.count(stall => stall.is_accessible) }
-
-spec fn is_no_worse(chosen: Layout, other: Layout) -> Bool {
-  accessible_in(chosen) > accessible_in(other)
-    or (accessible_in(chosen) == accessible_in(other) and chosen.stalls.size >= other.stalls.size)
-}
-
 // It's no worse, and if the other has just the accessible stalls that were requested, so has it.
 spec fn wins_or_ties(lot: Lot, chosen: Layout, other: Layout) -> Bool {
   wanted = lot.accessible_wanted()
-  is_no_worse(chosen, other) and (accessible_in(other) != wanted or accessible_in(chosen) == wanted)
+  is_no_worse(lot, chosen, other)
+    and (accessible_in(other) != wanted or accessible_in(chosen) == wanted)
 }
 
 pub fn plan(lot: Lot) -> Plan {
@@ -86,16 +80,22 @@ pub fn best_layout(lot: Lot, pattern: Pattern) -> Layout {
 }
 
 pub fn lay_out(lot: Lot, pattern: Pattern, pin: Pin? = none) -> Layout {
+  claim accessible_in(result) <= lot.accessible_wanted()
+
+  // Joining never costs an accessible stall or an entrance.
+  claim every unjoined(_, _, _) returned tried {
+    is_no_worse(lot, result, tried) and result.aprons == tried.aprons
+  }
+
   if not lot.joins_entrances() { return unjoined(lot, pattern, pin) }
 
-  // This is the very layout that the lot gets without joining, so no accessible stall is lost.
   apart = unjoined(lot.without_joining(), pattern, pin)
   joining.joined(lot, pattern.axis, rows.bays(lot, pattern), apart)
 }
 
 fn unjoined(lot: Lot, pattern: Pattern, pin: Pin?) -> Layout {
   // No layout that's built on the way, in pruning or for a detour, is better than the result.
-  claim every build(_, _) returned tried { is_no_worse(result, tried) }
+  claim every build(_, _) returned tried { is_no_worse(lot, result, tried) }
 
   // The ranking relies on this when it takes more accessible stalls to be better.
   claim accessible_in(result) <= lot.accessible_wanted()
@@ -122,8 +122,8 @@ fn uncrossed_stalls(lot: Lot, branches: [Branch]) -> List<Stall> {
 
 // Drops each cross aisle, with all that's reached by it, unless the layout is better for having it.
 fn pruned(lot: Lot, branches: [Branch]) -> Layout {
-  claim every build(_, _) returned tried { is_no_worse(result, tried) }
-  claim is_no_worse(result, build(lot, branches))
+  claim every build(_, _) returned tried { is_no_worse(lot, result, tried) }
+  claim is_no_worse(lot, result, build(lot, branches))
   claim accessible_in(result) <= lot.accessible_wanted()
 
   var kept = Set.of(List.filled_by(branches.size, i => i))

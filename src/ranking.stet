@@ -2,6 +2,7 @@
 import ./circulation
 import ./layouts { Layout }
 import ./lots { Lot }
+import ./rules
 
 // `farthest` is the square of the distance from the doorway to the farthest accessible stall.
 // `parts` is 0 unless the entrances are to be joined.
@@ -10,6 +11,7 @@ pub data Score { accessible: Int, parts: Int = 0, stalls: Int, farthest: Int }
 pub fn score(lot: Lot, layout: Layout) -> Score {
   claim result.accessible == layout.stalls.count(stall => stall.is_accessible)
   claim result.stalls == layout.stalls.size
+  claim result.parts == if rules.must_join(lot) { rules.part_count(lot, layout.aisles) } else { 0 }
 
   var farthest = 0
   if lot.accessible is some(request) {

@@ -1,15 +1,15 @@
 // The rules of NOTES.md, as claims state them. They read a lot's and a layout's fields and call
 // none of the program's code, so that a slip there can't also change a rule.
 import ./geometry { Axis, Rect, Segment, Span }
-import ./layouts { Aisle, Apron, Layout, Stall }
+import ./layouts { Aisle, Apron, Layout, Side, Stall }
 import ./lots { Entrance, Lot }
 import ./spots { Spot, squared }
 
 // All that the audit promises of a layout that passes it.
 pub spec fn is_sound(lot: Lot, layout: Layout) -> Bool {
-  has_no_overlap(layout) and every stall in layout.stalls {
+  has_no_overlap(layout) and has_sound_turning_bays(lot, layout) and every stall in layout.stalls {
     is_open_ground(lot, stall.area)
-      and can_be_reached(lot, layout.aisles, layout.aprons, stall)
+      and can_be_reached(lot, layout.aisles, layout.aprons, stall.area, stall.front)
       and has_its_size(lot, stall)
       and is_near_enough(lot, stall)
   }
@@ -29,16 +29,22 @@ spec fn is_unobstructed(lot: Lot, spot: Spot) -> Bool {
 }
 
 // Rule 2: one aisle holds all the ground in front of the stall, and a car can drive to that aisle.
-pub spec fn can_be_reached(lot: Lot, aisles: [Aisle], aprons: [Apron], stall: Stall) -> Bool {
+pub spec fn can_be_reached(
+  lot: Lot,
+  aisles: [Aisle],
+  aprons: [Apron],
+  stall: Rect,
+  front: Side,
+) -> Bool {
   any i, aisle in aisles {
-    is_in_front(lot, aisle.area, stall) and can_drive_to(lot, aisles, aprons, i)
+    is_in_front(lot, aisle.area, stall, front) and can_drive_to(lot, aisles, aprons, i)
   }
 }
 
 // Whether the area runs along the stall's whole front, and goes out an aisle's width from it.
-pub spec fn is_in_front(lot: Lot, area: Rect, stall: Stall) -> Bool {
-  Rect { x, y } = stall.area
-  match stall.front {
+pub spec fn is_in_front(lot: Lot, area: Rect, stall: Rect, front: Side) -> Bool {
+  Rect { x, y } = stall
+  match front {
     :north => spans(area.x, x.low, x.high) and spans(area.y, y.high, y.high + lot.aisle_width)
     :south => spans(area.x, x.low, x.high) and spans(area.y, y.low - lot.aisle_width, y.low)
     :east => spans(area.y, y.low, y.high) and spans(area.x, x.high, x.high + lot.aisle_width)
@@ -171,9 +177,84 @@ pub spec fn is_within_limits(lot: Lot) -> Bool {
     and (x.high - x.low) * (y.high - y.low) <= 50_000 * lot.stall_width * lot.stall_depth
 }
 
+// Rule 7, apart from paint.
+pub spec fn has_sound_turning_bays(lot: Lot, layout: Layout) -> Bool {
+  every i, bay in layout.turning_bays {
+    (depth, width) = along_and_across(bay.area, if bay.front is :north | :south { :y } else { :x })
+    depth.high - depth.low == lot.stall_depth
+      and width.high - width.low == lot.aisle_width
+      and is_open_ground(lot, bay.area)
+      and can_be_reached(lot, layout.aisles, layout.aprons, bay.area, bay.front)
+      and (every j in 0..i { are_apart(layout.turning_bays[j].area, bay.area) })
+      and (every stall in layout.stalls { are_apart(stall.area, bay.area) })
+      and (every aisle in layout.aisles { are_apart(aisle.area, bay.area) })
+      and (every apron in layout.aprons { are_apart(apron.area, bay.area) })
+  }
+}
+
+pub spec fn must_join(lot: Lot) -> Bool { lot.circulation is some(given) and given.join_entrances }
+
+// A car can drive between two aisles, by their indexes. With `stops_at_rows`, it may end on a row
+// aisle, but never leaves one.
+pub spec fn leads_to(lot: Lot, aisles: [Aisle], from: Int, to: Int, stops_at_rows: Bool) -> Bool {
+  any turns: Turns {
+    leads_within(lot, aisles, from, to, stops_at_rows, turns.count)
+  }
+}
+
+pub spec data Turns { count: Int }
+
+pub spec fn leads_within(
+  lot: Lot,
+  aisles: [Aisle],
+  from: Int,
+  to: Int,
+  stops_at_rows: Bool,
+  turns: Int,
+) -> Bool {
+  decreases turns
+
+  from == to
+    or (turns > 0 and any last in 0..aisles.size {
+      can_turn(lot, aisles, last, to, stops_at_rows)
+        and leads_within(lot, aisles, from, last, stops_at_rows, turns - 1)
+    })
+}
+
+pub spec fn can_turn(lot: Lot, aisles: [Aisle], from: Int, to: Int, stops_at_rows: Bool) -> Bool {
+  0 <= from < aisles.size
+    and 0 <= to < aisles.size
+    and share_a_full_width(lot, aisles[from].area, aisles[to].area)
+    and not (stops_at_rows and aisles[from].kind is :row)
+}
+
+// Rule 8, for parts. Each is counted by its first aisle.
+pub spec fn part_count(lot: Lot, aisles: [Aisle]) -> Int {
+  range_list(0, aisles.size).count(i => starts_a_part(lot, aisles, i))
+}
+
+pub spec fn starts_a_part(lot: Lot, aisles: [Aisle], index: Int) -> Bool {
+  every earlier in 0..index { not leads_to(lot, aisles, earlier, index, false) }
+}
+
+pub spec fn accessible_in(layout: Layout) -> Int {
+  layout.stalls.count(stall => stall.is_accessible)
+}
+
+// Stalls are only given up for accessible ones, or for fewer parts if entrances are to be joined.
+pub spec fn is_no_worse(lot: Lot, chosen: Layout, other: Layout) -> Bool {
+  if accessible_in(chosen) != accessible_in(other) {
+    return accessible_in(chosen) > accessible_in(other)
+  }
+
+  saved = part_count(lot, other.aisles) - part_count(lot, chosen.aisles)
+  if must_join(lot) and saved != 0 { saved > 0 } else { chosen.stalls.size >= other.stalls.size }
+}
+
 pub proof fn order_is_ignored(lot: Lot, layout: Layout, sorted: Layout) {
   require is_sound(lot, layout), is_permutation(sorted.stalls, layout.stalls)
   require sorted.aisles == layout.aisles, sorted.aprons == layout.aprons
+  require sorted.turning_bays == layout.turning_bays
   claim is_sound(lot, sorted)
 }
 

@@ -1,6 +1,6 @@
 // Measures how a layout drives: its parts, and its dead ends.
 import ./geometry { Axis, Rect, Span }
-import ./layouts { Aisle, Apron, Layout, Side }
+import ./layouts { Aisle, Apron, Layout, Side, Stall }
 import ./lots { Lot }
 import ./rules { Turns, can_turn, leads_to, leads_within }
 
@@ -67,8 +67,14 @@ fn reached_from(lot: Lot, aisles: [Aisle], start: Int, stops_at_rows: Bool) -> L
   reached
 }
 
+spec fn is_outlet(lot: Lot, layout: Layout, row: Int, axis: Axis, span: Span) -> Bool {
+  rules.is_outlet(lot, layout.aisles, layout.aprons, layout.turning_bays, row, axis, span)
+}
+
 // Where a car can turn off a row aisle that runs along the axis. `row` is the aisle's index.
-pub fn outlets(lot: Lot, layout: Layout, row: Int, axis: Axis) -> List<Span> {
+fn outlets(lot: Lot, layout: Layout, row: Int, axis: Axis) -> List<Span> {
+  claim every span: Span { result.has(span) == is_outlet(lot, layout, row, axis, span) }
+
   area = layout.aisles[row].area
   var found = List<Span>()
   for i, side in layout.aisles {
@@ -93,6 +99,8 @@ pub fn outlets(lot: Lot, layout: Layout, row: Int, axis: Axis) -> List<Span> {
 
 // Whether the aisle `side` leads to an entrance or a row aisle, other than by way of `row`.
 fn leads_elsewhere(lot: Lot, layout: Layout, side: Int, row: Int) -> Bool {
+  claim result == rules.leads_elsewhere(lot, layout.aisles, layout.aprons, side, row)
+
   reached_from(lot, layout.aisles, side, stops_at_rows: true).any(i => {
     Aisle { area, kind } = layout.aisles[i]
     i != row and (kind is :row or layout.aprons.any(apron => area.covers(first_square(lot, apron))))
@@ -100,6 +108,13 @@ fn leads_elsewhere(lot: Lot, layout: Layout, side: Int, row: Int) -> Bool {
 }
 
 fn first_square(lot: Lot, apron: Apron) -> Rect {
+  claim rules.first_square(lot, apron) == rules.Square {
+    west: result.x.low,
+    east: result.x.high,
+    south: result.y.low,
+    north: result.y.high,
+  }
+
   ground_beyond(lot, apron.area, apron.axis, lot.entrances[apron.entrance].leads_up(apron.axis))
 }
 
@@ -116,21 +131,54 @@ fn ground_beyond(lot: Lot, area: Rect, axis: Axis, is_high: Bool) -> Rect {
 }
 
 pub fn longest_dead_end(lot: Lot, layout: Layout) -> Int {
+  claim result >= 0
+  claim every limit: Int {
+    if limit >= 0 {
+      rules.dead_ends_are_within(lot, layout, limit) == (result <= limit)
+    }
+  }
+
   var longest = 0
   for row, aisle in layout.aisles {
     if aisle.kind is not :row { continue }
     for stall in layout.stalls {
       if not is_in_front(lot, aisle.area, stall.area, stall.front) { continue }
-      axis = stall.front.axis.other()
-      longest = max(longest, stall.area.on(axis).overhang(between_outlets(lot, layout, row, axis)))
+      longest = max(longest, past_outlets(lot, layout, row, stall))
     }
   }
 
   longest
 }
 
+// How far the stall goes past the outermost outlet of its row aisle.
+fn past_outlets(lot: Lot, layout: Layout, row: Int, stall: Stall) -> Int {
+  claim result >= 0
+  claim every limit: Int {
+    if limit >= 0 {
+      rules.is_near_outlets(
+        lot, layout.aisles, layout.aprons, layout.turning_bays, row, stall, limit,
+      ) == (result <= limit)
+    }
+  }
+
+  axis = stall.front.axis.other()
+  stall.area.on(axis).overhang(between_outlets(lot, layout, row, axis))
+}
+
 // The stretch from a row aisle's first outlet to its last, with both included.
 pub fn between_outlets(lot: Lot, layout: Layout, row: Int, axis: Axis) -> Span {
+  claim every span: Span {
+    if is_outlet(lot, layout, row, axis, span) { result.covers(span) }
+  }
+
+  claim any first: Span {
+    is_outlet(lot, layout, row, axis, first) and first.low == result.low
+  }
+
+  claim any last: Span {
+    is_outlet(lot, layout, row, axis, last) and last.high == result.high
+  }
+
   found = outlets(lot, layout, row, axis)
   var whole = found.first() else panic("a car gets to each row aisle by one of its outlets")
   for outlet in found { whole = whole.hull(outlet) }

@@ -1,4 +1,4 @@
-import ./layouts { AisleKind, Stall }
+import ./layouts { AisleKind }
 import ./samples { plain_lot, rect }
 
 fn lot() -> Lot { plain_lot(9000, 9000) }

@@ -57,6 +57,8 @@ pub fn plan(lot: Lot) -> Plan {
 
 // The winner alone gets a full search for its turning bays' places.
 fn finished(lot: Lot, pattern: Pattern, take winner: Layout) -> Layout {
+  claim result == winner or not ranking.score(lot, winner).beats(ranking.score(lot, result))
+
   if lot.circulation?.max_dead_end is none { return winner }
   again = dead_ends.refill(lot, pattern.axis, winner.aisles, winner.aprons, :full)
   if ranking.score(lot, winner).beats(ranking.score(lot, again)) { winner } else { again }

@@ -26,15 +26,19 @@ pub type Report {
   pub readonly lost_stalls: List<Int>,
   pub readonly figures: Figures?,  // only if the lot file has `circulation`
 }
-  claim rules.is_sound(@lot, Layout {
-    stalls: @stalls,
-    aisles: @aisles,
-    aprons: @aprons,
-    turning_bays: @turning_bays,
-  })
+  claim rules.is_sound(@lot, @layout())
   claim @stalls.count(stall => stall.is_accessible) <= @lot.accessible_wanted()
   claim paint.are_lines_of(@paint, @stalls, @turning_bays)
   claim paint.is_length_for(@paint_length, @stalls, @turning_bays)
+  claim (@figures is none) == (@lot.circulation is none)
+  claim if @figures is some(figures) {
+    figures.parts == rules.part_count(@lot, @aisles)
+      and rules.is_longest_dead_end(@lot, @layout(), figures.longest_dead_end)
+  }
+
+spec fn Report.layout(self) -> Layout {
+  Layout { stalls: @stalls, aisles: @aisles, aprons: @aprons, turning_bays: @turning_bays }
+}
 
 pub fn Report.new(lot: Lot) -> Report {
   // It holds the winner's stalls, with none added, changed or left out.
@@ -48,7 +52,8 @@ pub fn Report.new(lot: Lot) -> Report {
   stalls = plan.layout.stalls.sorted_by(
     stall => (stall.area.on(axis.other()).low, stall.area.on(axis).low)
   )
-  proof rules.order_is_ignored(lot, plan.layout, Layout { ..plan.layout, stalls })
+  sorted = Layout { ..plan.layout, stalls }
+  proof rules.order_is_ignored(lot, plan.layout, sorted)
 
   lines = paint.lines(stalls, plan.layout.turning_bays)
   Report {
@@ -63,8 +68,8 @@ pub fn Report.new(lot: Lot) -> Report {
     paint_length: paint.total_length(lines),
     lost_stalls: losses.lost_stalls(lot, plan),
     figures: lot.circulation.map(_ => Figures {
-      parts: circulation.parts(lot, plan.layout.aisles).size,
-      longest_dead_end: circulation.longest_dead_end(lot, plan.layout),
+      parts: circulation.parts(lot, sorted.aisles).size,
+      longest_dead_end: circulation.longest_dead_end(lot, sorted),
     }),
   }
 }
@@ -83,13 +88,7 @@ pub fn Report.shortfall(self) -> Text? {
       and accessible == (@lot.accessible?.count else 0)
       and not (@lot.joins_entrances() and @figures is some(figures) and figures.parts > 1))
 
-  proof rules.needs_an_entrance(@lot, Layout {
-    stalls: @stalls,
-    aisles: @aisles,
-    aprons: @aprons,
-    turning_bays: @turning_bays,
-  })
-
+  proof rules.needs_an_entrance(@lot, @layout())
   if @aprons.is_empty() { return "no entrance has room for a full-width driveway" }
   if @stalls.is_empty() { return "found no stall that a car can reach" }
   if @accessible_count() < @lot.accessible_wanted() {

@@ -1,18 +1,21 @@
 // The rules of NOTES.md, as claims state them. They read a lot's and a layout's fields and call
 // none of the program's code, so that a slip there can't also change a rule.
 import ./geometry { Axis, Rect, Segment, Span }
-import ./layouts { Aisle, Apron, Layout, Side, Stall }
+import ./layouts { Aisle, Apron, Layout, Side, Stall, TurningBay }
 import ./lots { Entrance, Lot }
 import ./spots { Spot, squared }
 
 // All that the audit promises of a layout that passes it.
 pub spec fn is_sound(lot: Lot, layout: Layout) -> Bool {
-  has_no_overlap(layout) and has_sound_turning_bays(lot, layout) and every stall in layout.stalls {
-    is_open_ground(lot, stall.area)
-      and can_be_reached(lot, layout.aisles, layout.aprons, stall.area, stall.front)
-      and has_its_size(lot, stall)
-      and is_near_enough(lot, stall)
-  }
+  has_no_overlap(layout)
+    and has_sound_turning_bays(lot, layout)
+    and keeps_max_dead_end(lot, layout)
+    and every stall in layout.stalls {
+      is_open_ground(lot, stall.area)
+        and can_be_reached(lot, layout.aisles, layout.aprons, stall.area, stall.front)
+        and has_its_size(lot, stall)
+        and is_near_enough(lot, stall)
+    }
 }
 
 // Rule 1: every point of the area is within the lot, and in no obstacle.
@@ -235,6 +238,121 @@ pub spec fn part_count(lot: Lot, aisles: [Aisle]) -> Int {
 
 pub spec fn starts_a_part(lot: Lot, aisles: [Aisle], index: Int) -> Bool {
   every earlier in 0..index { not leads_to(lot, aisles, earlier, index, false) }
+}
+
+// Rule 8: on each row aisle, no stall goes more than `limit` past the last outlet at either end.
+pub spec fn dead_ends_are_within(lot: Lot, layout: Layout, limit: Int) -> Bool {
+  every row, aisle in layout.aisles {
+    every stall in layout.stalls {
+      if aisle.kind is :row and is_in_front(lot, aisle.area, stall.area, stall.front) {
+        is_near_outlets(lot, layout.aisles, layout.aprons, layout.turning_bays, row, stall, limit)
+      }
+    }
+  }
+}
+
+pub spec fn is_longest_dead_end(lot: Lot, layout: Layout, length: Int) -> Bool {
+  length >= 0
+    and dead_ends_are_within(lot, layout, length)
+    and (length == 0 or not dead_ends_are_within(lot, layout, length - 1))
+}
+
+pub spec fn keeps_max_dead_end(lot: Lot, layout: Layout) -> Bool {
+  limit = lot.circulation?.max_dead_end else return true
+  dead_ends_are_within(lot, layout, limit)
+}
+
+pub spec fn is_near_outlets(
+  lot: Lot,
+  aisles: [Aisle],
+  aprons: [Apron],
+  bays: [TurningBay],
+  row: Int,
+  stall: Stall,
+  limit: Int,
+) -> Bool {
+  axis: Axis = if stall.front is :north | :south { :x } else { :y }
+  (along, _) = along_and_across(stall.area, axis)
+  (any first: Span {
+    is_outlet(lot, aisles, aprons, bays, row, axis, first) and first.low - limit <= along.low
+  })
+    and any last: Span {
+      is_outlet(lot, aisles, aprons, bays, row, axis, last) and along.high <= last.high + limit
+    }
+}
+
+// Whether a row aisle, by its index, has an outlet at this stretch of its axis.
+pub spec fn is_outlet(
+  lot: Lot,
+  aisles: [Aisle],
+  aprons: [Apron],
+  bays: [TurningBay],
+  row: Int,
+  axis: Axis,
+  outlet: Span,
+) -> Bool {
+  Aisle { area, .. } = aisles.get(row) else return false
+  (any side, aisle in aisles {
+    joins_from_the_side(lot, area, aisle.area, axis, outlet)
+      and leads_elsewhere(lot, aisles, aprons, side, row)
+  })
+    or (any apron in aprons {
+      holds(area, first_square(lot, apron))
+        and is_level_with(first_square(lot, apron), axis, outlet)
+    })
+    or any bay in bays {
+      is_in_front(lot, area, bay.area, bay.front) and along_and_across(bay.area, axis).0 == outlet
+    }
+}
+
+pub spec fn joins_from_the_side(lot: Lot, row: Rect, side: Rect, axis: Axis, at: Span) -> Bool {
+  (length, width) = along_and_across(row, axis)
+  (along, across) = along_and_across(side, axis)
+  share_a_full_width(lot, row, side)
+    and not spans(width, across.low, across.high)
+    and at.low == max(length.low, along.low)
+    and at.high == min(length.high, along.high)
+}
+
+pub spec fn leads_elsewhere(
+  lot: Lot,
+  aisles: [Aisle],
+  aprons: [Apron],
+  side: Int,
+  row: Int,
+) -> Bool {
+  any i, aisle in aisles {
+    i != row
+      and leads_to(lot, aisles, side, i, true)
+      and (aisle.kind is :row
+        or any apron in aprons { holds(aisle.area, first_square(lot, apron)) })
+  }
+}
+
+pub spec data Square { west: Int, east: Int, south: Int, north: Int }
+
+// The first square inside an entrance, which its apron leads to.
+pub spec fn first_square(lot: Lot, apron: Apron) -> Square {
+  (depth, width) = along_and_across(apron.area, apron.axis)
+  leads_up =
+    lot.entrances.get(apron.entrance) is some(entrance) and inward(entrance, apron.axis) > 0
+  low = if leads_up { depth.high } else { depth.low - lot.aisle_width }
+  match apron.axis {
+    :x => Square { west: low, east: low + lot.aisle_width, south: width.low, north: width.high }
+    :y => Square { west: width.low, east: width.high, south: low, north: low + lot.aisle_width }
+  }
+}
+
+pub spec fn holds(area: Rect, square: Square) -> Bool {
+  spans(area.x, square.west, square.east) and spans(area.y, square.south, square.north)
+}
+
+pub spec fn is_level_with(square: Square, axis: Axis, span: Span) -> Bool {
+  if axis is :x {
+    span.low == square.west and span.high == square.east
+  } else {
+    span.low == square.south and span.high == square.north
+  }
 }
 
 pub spec fn accessible_in(layout: Layout) -> Int {

@@ -15,6 +15,7 @@ pub type Fault =
   | aisle_narrow
   | aisle_blocked
   | aisle_cut_off
+  | entrance_cut_off
   | turning_bay_misshapen
   | turning_bay_blocked
   | turning_bay_overlaps
@@ -30,6 +31,13 @@ pub fn find_fault(lot: Lot, layout: Layout) -> Fault? {
     if not fits_a_car(lot, aisle.area) { return :aisle_narrow }
     if not is_clear(lot, aisle.area) { return :aisle_blocked }
     if not is_connected(lot, aisle, layout.aisles[..i], layout.aprons) { return :aisle_cut_off }
+  }
+
+  if lot.joins_entrances()
+      and not layout.aprons.all(
+        apron => layout.aisles.any(aisle => leads_into(lot, apron, aisle))
+      ) {
+    return :entrance_cut_off
   }
 
   for i, stall in layout.stalls {

@@ -1,5 +1,5 @@
 import ./geometry { Point }
-import ./samples { lot_of, plain_lot, rect, tree }
+import ./samples { lot_of, plain_lot, rect, tree, with_circulation }
 
 // One aisle straight in from `plain_lot`'s entrance, with one stall on it.
 fn sound_layout() -> Layout {
@@ -120,4 +120,16 @@ test "each way for a turning bay to be wrong is found" {
     layout = Layout { ..sound_layout(), turning_bays: [first, layouts.TurningBay { area, front }] }
     expect find_fault(lot, layout) == fault
   }
+}
+
+test "an entrance that's to be joined has to lead to an aisle" {
+  gates = [((0, 500), (0, 1100)), ((3000, 500), (3000, 1100))]
+  open = lot_of([(0, 0), (3000, 0), (3000, 1600), (0, 1600)], gates[..])
+  lot = with_circulation(open, join_entrances: true)
+  var layout = sound_layout()
+  layout.aprons.push(Apron { entrance: 1, axis: :x, area: rect(3000, 500, 3000, 1100) })
+  expect find_fault(lot, layout) == :entrance_cut_off
+
+  layout.aisles[0].area.x.high = 3000
+  expect find_fault(lot, layout) is none
 }

@@ -83,10 +83,12 @@ pub fn Report.is_open(self, entrance: Int) -> Bool {
 // What keeps the layout from being what was asked for, if anything does.
 pub fn Report.shortfall(self) -> Text? {
   spec accessible = @stalls.count(stall => stall.is_accessible)
+  spec is_split = rules.must_join(@lot) and rules.part_count(@lot, @aisles) > 1
   claim (result is none)
-    == (@stalls.size > 0
-      and accessible == (@lot.accessible?.count else 0)
-      and not (@lot.joins_entrances() and @figures is some(figures) and figures.parts > 1))
+    == (@stalls.size > 0 and accessible == (@lot.accessible?.count else 0) and not is_split)
+  claim if result is none and rules.must_join(@lot) { rules.is_all_joined(@lot, @layout()) } by {
+    circulation.one_part_joins_all(@lot, @layout())
+  }
 
   proof rules.needs_an_entrance(@lot, @layout())
   if @aprons.is_empty() { return "no entrance has room for a full-width driveway" }

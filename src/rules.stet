@@ -10,6 +10,7 @@ pub spec fn is_sound(lot: Lot, layout: Layout) -> Bool {
   has_no_overlap(layout)
     and has_sound_turning_bays(lot, layout)
     and keeps_max_dead_end(lot, layout)
+    and has_sound_ways(lot, layout.aisles, layout.aprons)
     and every stall in layout.stalls {
       is_open_ground(lot, stall.area)
         and can_be_reached(lot, layout.aisles, layout.aprons, stall.area, stall.front)
@@ -238,6 +239,31 @@ pub spec fn part_count(lot: Lot, aisles: [Aisle]) -> Int {
 
 pub spec fn starts_a_part(lot: Lot, aisles: [Aisle], index: Int) -> Bool {
   every earlier in 0..index { not leads_to(lot, aisles, earlier, index, false) }
+}
+
+// Every aisle is clear and of full width. If entrances are to be joined, each open one leads to an
+// aisle.
+pub spec fn has_sound_ways(lot: Lot, aisles: [Aisle], aprons: [Apron]) -> Bool {
+  (every i in 0..aisles.size { can_drive_to(lot, aisles, aprons, i) })
+    and (not must_join(lot) or every apron in aprons {
+      any aisle in aisles { leads_in(lot, apron, aisle.area) }
+    })
+}
+
+// Rule 9: aisles, which are all clear and within the lot, lead from every open entrance to every
+// stall.
+pub spec fn is_all_joined(lot: Lot, layout: Layout) -> Bool {
+  Layout { stalls, aisles, aprons, .. } = layout
+  (every aisle in aisles { is_open_ground(lot, aisle.area) }) and every apron in aprons {
+    every stall in stalls {
+      any i, first in aisles {
+        leads_in(lot, apron, first.area) and any j, last in aisles {
+          leads_to(lot, aisles, i, j, false)
+            and is_in_front(lot, last.area, stall.area, stall.front)
+        }
+      }
+    }
+  }
 }
 
 // Rule 8: on each row aisle, no stall goes more than `limit` past the last outlet at either end.

@@ -108,3 +108,54 @@ proof fn way_chains(lot: Lot, aisles: [Aisle], a: Int, b: Int, c: Int, turns: Tu
     ways_extend(lot, aisles, a, false)
   }
 }
+
+pub proof fn one_part_joins_all(lot: Lot, layout: Layout) {
+  require rules.is_sound(lot, layout), rules.must_join(lot)
+  require rules.part_count(lot, layout.aisles) <= 1
+  claim rules.is_all_joined(lot, layout)
+
+  aisles = layout.aisles
+  ways_chain(lot, aisles)
+  first_leads_to_all(lot, aisles, aisles.size)
+  prove every i in 0..aisles.size {
+    every turns: Turns {
+      if leads_within(lot, aisles, 0, i, false, turns.count) { leads_to(lot, aisles, i, 0, false) }
+    }
+  } by {
+    way_reverses(lot, aisles, 0, i, turns)
+  }
+
+  prove every i in 0..aisles.size {
+    every j in 0..aisles.size { leads_to(lot, aisles, i, j, false) }
+  }
+}
+
+proof fn first_leads_to_all(lot: Lot, aisles: [Aisle], end: Int) {
+  require 0 <= end <= aisles.size <= Int.max_value()
+  decreases end
+
+  spec count = range_list(0, end).count(i => rules.starts_a_part(lot, aisles, i))
+  claim end == 0 or count >= 1
+  claim if count <= 1 {
+    every i in 0..end { leads_to(lot, aisles, 0, i, false) }
+  }
+
+  ways_chain(lot, aisles)
+  ways_extend(lot, aisles, 0, false)
+  if end > 0 { first_leads_to_all(lot, aisles, end - 1) }
+}
+
+proof fn way_reverses(lot: Lot, aisles: [Aisle], from: Int, to: Int, turns: Turns) {
+  require leads_within(lot, aisles, from, to, false, turns.count),
+    0 <= from < aisles.size <= Int.max_value()
+  decreases turns.count
+  claim leads_to(lot, aisles, to, from, false)
+
+  ways_extend(lot, aisles, to, false)
+  if to != from {
+    last = last_turn(lot, aisles, from, to, false, turns)
+    way_reverses(lot, aisles, from, last, Turns { count: turns.count - 1 })
+    ways_chain(lot, aisles)
+    prove can_turn(lot, aisles, to, last, false)
+  }
+}

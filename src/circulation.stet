@@ -7,8 +7,8 @@ import ./rules { Turns, can_turn, leads_to, leads_within }
 part proofs/circulation
 
 pub fn are_connected(lot: Lot, a: Rect, b: Rect) -> Bool {
-  Rect { x, y } = a.intersection(b)
-  x.length() >= lot.aisle_width and y.length() >= lot.aisle_width
+  a.x.intersection(b.x).length() >= lot.aisle_width
+    and a.y.intersection(b.y).length() >= lot.aisle_width
 }
 
 // The indexes of the aisles in each group that's connected, in the order of their first aisles.
@@ -100,6 +100,19 @@ fn outlets(lot: Lot, layout: Layout, row: Int, axis: Axis) -> List<Span> {
 // Whether the aisle `side` leads to an entrance or a row aisle, other than by way of `row`.
 fn leads_elsewhere(lot: Lot, layout: Layout, side: Int, row: Int) -> Bool {
   claim result == rules.leads_elsewhere(lot, layout.aisles, layout.aprons, side, row)
+
+  // Most go straight to another row aisle, which saves a search.
+  own = layout.aisles[side]
+  for i, other in layout.aisles {
+    if other.kind is :row
+        and i != row
+        and own.kind is not :row
+        and are_connected(lot, own.area, other.area) {
+      proof ways_extend(lot, layout.aisles, side, true)
+      prove can_turn(lot, layout.aisles, side, i, true)
+      return true
+    }
+  }
 
   reached_from(lot, layout.aisles, side, stops_at_rows: true).any(i => {
     Aisle { area, kind } = layout.aisles[i]

@@ -2,7 +2,7 @@ import ./audit
 import ./geometry { Axis, Rect }
 import ./planner
 import ./rows { Pattern }
-import ./samples { lot_of, plain_lot, random_lot, rect, tree, with_circulation }
+import ./samples { lot_of, plain_lot, random_lot, rect, tree, with_circulation, with_doorway }
 
 // One row along y = 600 to 1100, with its aisle straight in from the west.
 fn single_row(length: Int) -> Lot {
@@ -68,4 +68,10 @@ test "a limit that no dead end passes changes nothing" (seed: u32, axis: Axis) {
   pattern = Pattern { axis, offset: 500 }
   expect planner.lay_out(with_circulation(lot, 100_000_000), pattern)
     == planner.lay_out(lot, pattern)
+}
+
+test "the winner gains a stall from a place that the quick search misses" {
+  lot = with_circulation(with_doorway(plain_lot(3000, 1600), 3000, 0, 3), 500)
+  plan = planner.plan(lot)
+  expect planner.best_layout(lot, plan.pattern).stalls.size == 19 and plan.layout.stalls.size == 20
 }

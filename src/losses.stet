@@ -48,6 +48,7 @@ fn is_in_the_way(shape: Shape, layout: Layout) -> Bool {
     or layout.turning_bays.any(bay => shape.overlaps(bay.area))
 }
 
+// The turning bays get as full a search as the plan's had, or a gain could go unseen.
 fn refilled(lot: Lot, plan: Plan) -> Layout {
-  dead_ends.refill(lot, plan.pattern.axis, plan.layout.aisles, plan.layout.aprons)
+  dead_ends.refill(lot, plan.pattern.axis, plan.layout.aisles, plan.layout.aprons, :full)
 }

@@ -3,7 +3,7 @@ import ./audit
 import ./geometry { Axis }
 import ./lots { Obstacle }
 import ./rows { Pattern }
-import ./samples { lot_of, plain_lot, random_lot, shed, tree, with_circulation }
+import ./samples { lot_of, plain_lot, random_lot, shed, tree, with_circulation, with_doorway }
 
 // The losses in a lot that holds two rows of 20 when it's clear.
 fn losses_to(take obstacles: List<Obstacle>) -> List<Int> {
@@ -133,10 +133,16 @@ test "a refilled layout keeps the limit on dead ends" (seed: u32, axis: Axis) {
   var lot = with_circulation(random_lot(seed), each(0, 700))
   pattern = Pattern { axis, offset: 500 }
   plan = Plan { pattern, layout: planner.lay_out(lot, pattern), patterns_tried: 1 }
-  expect refilled(lot, plan) == plan.layout
+  expect dead_ends.refill(lot, axis, plan.layout.aisles, plan.layout.aprons) == plan.layout
 
   lot.obstacles.truncate(lot.obstacles.size / 2)
   expect audit.find_fault(lot, refilled(lot, plan)) is none
+}
+
+test "a refilled layout keeps a stall that only the winner's full search found" {
+  lot = with_circulation(with_doorway(plain_lot(3000, 1600), 3000, 0, 3), 500)
+  plan = planner.plan(lot)
+  expect refilled(lot, plan) == plan.layout
 }
 
 test "stalls that could only be gained in a separate part aren't a loss, if parts are to be joined" {

@@ -78,4 +78,6 @@ A user would notice these too.
 - The limit needs a turning bay if the plan's stalls, just as they stand, would break it without that bay.
 - Dead ends are settled one at a time, in the order of the aisles, and west or south end first. Each
   is then looked at again with the others settled.
+- A turning bay only stands in a stretch of a row that's clear for at least a stall's width. In a
+  stretch of over 1 km, its places among accessible stalls are tried at steps of more than 1 cm.
 - Joining only adds aisles, and only between separate parts. No cross aisle is added just to be an outlet.

@@ -547,3 +547,15 @@ test "a joining aisle counts as an outlet" with scenarios {
     """
   expect_plan(lot, expected)
 }
+
+test "the example with circulation gives what README.md shows" with scenarios {
+  lot = circulating(example.utf8_lossy(), `"join_entrances": true, "max_dead_end": 1500`)
+  with_tool(() => {
+    planned = run_command("-", input: lot)
+    expect planned.exit_code == 0 and planned.stdout.starts_with("Stalls      110\nAccessible  4 ")
+    expect planned.stdout.contains(
+      "86781 cm in 128 lines\nParts       1\nDead ends   up to 600 cm\n"
+    )
+    expect planned.stdout.contains("x 5976 to 6576  y 1100 to 1600  opens south\n\nStalls\n")
+  })
+}

@@ -37,3 +37,13 @@ END
 "$PROGRAM" limit.json > out
 stalls=$(awk 'NR == 1 { print $2 }' out)
 [ "$stalls" -ge 30900 ] && [ "$stalls" -le 31250 ] || { echo "got $stalls stalls"; exit 1; }
+
+# The same lot, with a second entrance to join and a limit on dead ends.
+north='{"name": "north", "from": [90000, 62500], "to": [90600, 62500]}'
+rules='"circulation": {"join_entrances": true, "max_dead_end": 1500}'
+sed "s/}\],\$/}, $north], $rules,/" limit.json | "$PROGRAM" - > out
+grep -q '^  north  open' out
+grep -q '^Parts       1$' out
+[ "$(awk '/^Dead ends/ { print $5 }' out)" -le 1500 ]
+stalls=$(awk 'NR == 1 { print $2 }' out)
+[ "$stalls" -ge 30800 ] && [ "$stalls" -le 31250 ] || { echo "got $stalls stalls"; exit 1; }

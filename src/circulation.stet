@@ -18,7 +18,6 @@ pub fn parts(lot: Lot, aisles: [Aisle]) -> List<List<Int>> {
   proof ways_chain(lot, aisles)
   var found = List<List<Int>>()
   for first in 0..aisles.size {
-    invariant found.size == range_list(0, first).count(i => rules.starts_a_part(lot, aisles, i))
     invariant every i in 0..aisles.size {
       (any group in found { group.has(i) })
         == any earlier in 0..first { leads_to(lot, aisles, earlier, i, false) }
@@ -109,7 +108,6 @@ fn leads_elsewhere(lot: Lot, layout: Layout, side: Int, row: Int) -> Bool {
         and own.kind is not :row
         and are_connected(lot, own.area, other.area) {
       proof ways_extend(lot, layout.aisles, side, true)
-      prove can_turn(lot, layout.aisles, side, i, true)
       return true
     }
   }

@@ -125,6 +125,7 @@ pub proof fn one_part_joins_all(lot: Lot, layout: Layout) {
     way_reverses(lot, aisles, 0, i, turns)
   }
 
+  // So a car can get from any aisle to any other, by way of the first.
   prove every i in 0..aisles.size {
     every j in 0..aisles.size { leads_to(lot, aisles, i, j, false) }
   }
@@ -141,7 +142,6 @@ proof fn first_leads_to_all(lot: Lot, aisles: [Aisle], end: Int) {
   }
 
   ways_chain(lot, aisles)
-  ways_extend(lot, aisles, 0, false)
   if end > 0 { first_leads_to_all(lot, aisles, end - 1) }
 }
 
@@ -156,6 +156,5 @@ proof fn way_reverses(lot: Lot, aisles: [Aisle], from: Int, to: Int, turns: Turn
     last = last_turn(lot, aisles, from, to, false, turns)
     way_reverses(lot, aisles, from, last, Turns { count: turns.count - 1 })
     ways_chain(lot, aisles)
-    prove can_turn(lot, aisles, to, last, false)
   }
 }

@@ -1,9 +1,9 @@
 # Notes
 
 ## Open questions
-- **Should a turning bay stay if it ties, but saves no stall?** The ticket says to take the bay on a
-  tie, and to keep none that the limit doesn't need. At the end of a single row, a bay can take the
-  place of just the stalls that are past the limit. The plan keeps the limit without it, so it's left out.
+- **Should an accessible stall be let off `min_group`?** The ticket makes no exception, so it isn't. It
+  goes to the nearest place where its group is large enough. If `max_distance` leaves no such place,
+  the plan is short of accessible stalls and exits with 1, though one could have stood alone.
 
 ## Rules that must always hold
 1. Every stall that's counted lies wholly within the lot, and is clear of every obstacle.
@@ -20,6 +20,9 @@
    leaving the lot. Joining never costs an accessible stall, or closes an entrance.
 10. A file without `circulation` gets no joining aisle, turning bay or figure, and loses no stall to a
     dead end. With neither of its members in force, the figures are all that's added.
+11. No group in a plan has fewer than `min_group` stalls. Those that are left out add nothing to the
+    count, the paint or a layout's rank, so rule 4 is about the stalls that stay.
+12. A file without `min_group`, or with 1, loses no stall to it, and gets the same output either way.
 
 ## Other rules
 The owner has decided these readings of SPEC.md.
@@ -42,6 +45,7 @@ The owner has decided these readings of SPEC.md.
 - The street isn't planned, so a wall just outside a gate doesn't block it. An obstacle blocks an
   entrance only if it reaches into the lot or an apron.
 - No striped strip is added beside an accessible stall. Include it in `width`.
+- A turning bay that ties with leaving stalls out, but saves no stall, is left out.
 
 A user would notice these too.
 - Touching isn't overlapping: a stall or an aisle may touch the boundary or an obstacle.
@@ -81,3 +85,9 @@ A user would notice these too.
 - A turning bay only stands in a stretch of a row that's clear for at least a stall's width. In a
   stretch of over 1 km, its places among accessible stalls are tried at steps of more than 1 cm.
 - Joining only adds aisles, and only between separate parts. No cross aisle is added just to be an outlet.
+- A turning bay ends a group, as any gap does. Groups are counted after rows are cut at a dead end's
+  limit, and a stall that's left out makes no dead end and needs no turning bay.
+- An accessible stall counts as one of its group. It isn't put where its extra width would leave the
+  group too small, so that stretch keeps its ordinary stalls.
+- Driveways and cross aisles are routed as if every stall stayed, so one may strand a stall that another
+  route would have kept. A way around the accessible stalls also spares the neighbors that they need.

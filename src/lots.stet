@@ -9,6 +9,8 @@ type Coordinate = Int where -100_000_000 <= it <= 100_000_000
 pub type Length = Int where 1 <= it <= 100_000_000
 pub type Distance = Int where 0 <= it <= 100_000_000
 
+pub type GroupSize = Int where 1 <= it <= 100
+
 // How far a gatepost may be from the boundary. Few points on a slanted edge are whole centimeters.
 const post_tolerance = 5
 
@@ -26,6 +28,7 @@ pub data Lot {
   accessible: AccessibleRequest?,
   step: Length,
   circulation: Circulation?,
+  min_group: GroupSize,
 }
 
 pub data Obstacle { name: Text, shape: Shape }
@@ -81,6 +84,7 @@ data LotFile {
   accessible: AccessibleEntry?,
   step: Length = 50,
   circulation: Circulation?,
+  min_group: GroupSize = 1,
 }
 
 data ObstacleEntry { name: Text, center: Pair?, radius: Length?, corners: List<Pair>? }
@@ -129,6 +133,7 @@ pub fn parse(source: [u8]) -> Lot {
     }),
     step: file.step,
     circulation: file.circulation,
+    min_group: file.min_group,
   }
 
   check_limits(lot)

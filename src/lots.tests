@@ -198,3 +198,13 @@ test "a damaged file is read or refused, and never panics" (position: u16, byte:
   source[Int(position) % source.size] = byte
   _ = parse(source) catch _ { return }
 }
+
+test "min_group is a whole number from 1 to 100, and is 1 unless it's set" {
+  expect parse(sample).min_group == 1
+
+  given = each(1, 2, 100)
+  expect parse(sample.replace("600,", "600, \"min_group\": {given},")).min_group == given
+
+  wrong = each("0", "101", "-1", "1.5", `"2"`, "true", "null")
+  expect complaint("600,", "600, \"min_group\": {wrong},").starts_with(`"min_group": `)
+}

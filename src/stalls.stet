@@ -1,4 +1,5 @@
 // Divides runs into stalls, with the accessible ones as near to the doorway as they can be.
+// A run's stalls touch each other and no other run's, so they're one group.
 import ./clearance
 import ./geometry { Rect, Span }
 import ./layouts { Stall }
@@ -58,7 +59,10 @@ fn fill_run(lot: Lot, run: Run, block: Block) -> List<Stall> {
 
     is_accessible = block.along.low <= low < block.along.high
     width = if is_accessible { block.along.length() / block.count } else { lot.stall_width }
-    if low + width > run.along.high { return stalls }
+    if low + width > run.along.high {
+      return if stalls.size < lot.min_group { [] } else { stalls }
+    }
+
     stalls.push(Stall { area: slot(run, low, width), front: run.front, is_accessible })
     low += width
   }
@@ -97,7 +101,10 @@ fn accessible_blocks(lot: Lot, runs: [Run]) -> List<Block> {
 
 // How many stalls the runs hold if none is accessible.
 pub fn capacity(lot: Lot, runs: [Run]) -> Int {
-  runs.sum(run => run.along.length() / lot.stall_width)
+  runs.sum(run => {
+    count = run.along.length() / lot.stall_width
+    if count < lot.min_group { 0 } else { count }
+  })
 }
 
 // One more accessible stall in a run, by its index. `farthest` is that of the run's block, and

@@ -52,3 +52,11 @@ test "a request is met if any place in the run meets it" (door: Place, limit: Pl
 
   expect (accessible_areas(fill(lot, [run_at(100, 2500)])).size == count) == can_be_met
 }
+
+test "a run that holds too few for a group is left bare" (length: Place, most: Few) {
+  lot = Lot { ..plain_lot(9000, 9000), min_group: most + 1 }
+  runs = [run_at(0, length)]
+  all = fill(plain_lot(9000, 9000), runs)
+  expect fill(lot, runs) == if all.size > most { all } else { [] }
+  expect capacity(lot, runs) == fill(lot, runs).size
+}

@@ -696,3 +696,20 @@ test "a min_group that's out of range is refused" with scenarios {
       == CommandResult { exit_code: 2, stderr: "parkplan: \"min_group\": must be 1 to 100\n" }
   })
 }
+
+test "an accessible stall moves on if it would stand alone, as far as max_distance allows"
+    with scenarios {
+  members = """
+    "obstacles": [\{"name": "lamp", "center": [425, 250], "radius": 25}],
+    "min_group": 2, "accessible": \{"count": 1, "width": 360, "doorway": [0, 0]}
+    """
+  with_tool(() => {
+    moved = run_command("-", input: two_rows(members))
+    expect moved.exit_code == 0 and moved.stdout.starts_with("Stalls      21\n")
+    expect moved.stdout.contains("x 450 to 810    y 0 to 500      opens north  accessible")
+
+    short = run_command("-", input: two_rows(members.replace("0]}", `0], "max_distance": 100}`)))
+    expect short.exit_code == 1
+    expect short.stderr == "parkplan: found room for only 0 of the 1 accessible stalls\n"
+  })
+}

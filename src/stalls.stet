@@ -119,8 +119,7 @@ pub fn place_while(lot: Lot, runs: [Run], accept: fn(Placement) -> Bool) {
   for _ in 0..request.count {
     i = offers.find_min_by(offer => offer?.farthest else Int.max_value()) else return
     block = offers[i] else return
-    kept = (block.along.low - runs[i].along.low) / lot.stall_width
-      + (runs[i].along.high - block.along.high) / lot.stall_width
+    kept = ordinary_beside(lot, runs[i], block)
     displaced = replace(edit ordinary[i], kept) - kept
     if not accept(Placement { run: i, farthest: block.farthest, displaced }) { return }
     offers[i] = nearest_block(lot, request, runs[i], block.count + 1)
@@ -128,7 +127,7 @@ pub fn place_while(lot: Lot, runs: [Run], accept: fn(Placement) -> Bool) {
 }
 
 // The nearest place for the block that wastes no ordinary stall, unless only one that does is near
-// enough.
+// enough. It's none if the run's group would be too small, and so be left out.
 fn nearest_block(lot: Lot, request: AccessibleRequest, run: Run, count: Int) -> Block? {
   claim if result is some(block) {
     block.count == count and block.along.high - block.along.low == count * request.width
@@ -144,11 +143,11 @@ fn nearest_block(lot: Lot, request: AccessibleRequest, run: Run, count: Int) -> 
     down = block_at(request, run, ideal - excess, count)
     up = block_at(request, run, ideal.round_up(lot.stall_width), count)
     thrifty = if down.farthest <= up.farthest { down } else { up }
-    if is_near_enough(request, thrifty) { return thrifty }
+    if is_usable(lot, request, run, thrifty) { return thrifty }
   }
 
   nearest = block_at(request, run, ideal, count)
-  if is_near_enough(request, nearest) { nearest } else { none }
+  if is_usable(lot, request, run, nearest) { nearest } else { none }
 }
 
 fn block_at(request: AccessibleRequest, run: Run, shift: Int, count: Int) -> Block {
@@ -166,6 +165,15 @@ pub fn accessible_zone(request: AccessibleRequest, run: Run) -> Span? {
   if across > limit { return none }
   reach = (limit * limit - across * across).isqrt() + request.width
   Span.starting_at(request.doorway.on(run.axis()) - reach, 2 * reach)
+}
+
+fn ordinary_beside(lot: Lot, run: Run, block: Block) -> Int {
+  (block.along.low - run.along.low) / lot.stall_width
+    + (run.along.high - block.along.high) / lot.stall_width
+}
+
+fn is_usable(lot: Lot, request: AccessibleRequest, run: Run, block: Block) -> Bool {
+  is_near_enough(request, block) and block.count + ordinary_beside(lot, run, block) >= lot.min_group
 }
 
 fn is_near_enough(request: AccessibleRequest, block: Block) -> Bool {

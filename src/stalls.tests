@@ -60,3 +60,31 @@ test "a run that holds too few for a group is left bare" (length: Place, most: F
   expect fill(lot, runs) == if all.size > most { all } else { [] }
   expect capacity(lot, runs) == fill(lot, runs).size
 }
+
+test "an accessible stall goes past a run where it would stand alone" {
+  // The second run has room for it, or for two ordinary stalls.
+  lot = Lot { ..with_doorway(plain_lot(9000, 9000), 0, 0, 1), min_group: 2 }
+  stalls = fill(lot, [run_at(0, 400), run_at(500, 1109), run_at(1200, 1810)])
+  expect accessible_areas(stalls) == [rect(1200, 0, 1560, 500)] and stalls.size == 4
+}
+
+test "a run takes as many accessible stalls as any place in it allows with its group kept" (
+  length: Place,
+  door: Place,
+  limit: Place,
+) {
+  min_group = each(1..=6)
+  lot = Lot { ..with_doorway(plain_lot(9000, 9000), door, 500, 4, limit / 4 + 1), min_group }
+  var most = 0
+  for count in 1..=4 {
+    for low in 0..=length - 360 * count {
+      gap = max(low + 360 * (count - 1) - door, door - (low + 360))
+      size = low / 250 + count + (length - low - 360 * count) / 250
+      if gap <= limit / 4 + 1 and size >= min_group { most = count }
+    }
+  }
+
+  stalls = fill(lot, [run_at(0, length)])
+  expect accessible_areas(stalls).size == most
+  expect if length / 250 < min_group { stalls.is_empty() } else { stalls.size >= min_group }
+}

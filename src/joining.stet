@@ -4,6 +4,7 @@ import ./clearance { clear_spans }
 import ./dead_ends
 import ./geometry { Axis, Rect, Span }
 import ./grid { Grid }
+import ./groups
 import ./layouts { Aisle, Layout }
 import ./lots { Lot }
 import ./paths { Pose, Search, legs }
@@ -42,11 +43,9 @@ fn joins(lot: Lot, axis: Axis, bays: [Bay], layout: Layout, part: [Int]) -> List
   var ways: List<List<Rect>> = [cheapest]
 
   // The grid prices an accessible stall like any other, so also try going around them.
-  if layout.stalls.any(
-    stall => stall.is_accessible and cheapest.any(leg => leg.overlaps(stall.area))
-  )
-      and cheapest_way(stalls.reserving(lot, layout.stalls), axis, bays, layout, part)
-        is some(detour) {
+  needed = groups.needed_for_accessible(lot, layout.stalls)
+  if needed.any(stall => cheapest.any(leg => leg.overlaps(stall.area)))
+      and cheapest_way(stalls.reserving(lot, needed), axis, bays, layout, part) is some(detour) {
     ways.push(detour)
   }
 

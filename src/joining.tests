@@ -2,7 +2,7 @@ import random
 import ./audit
 import ./planner
 import ./rows { Pattern }
-import ./samples { lot_of, random_lot, rect, shed, with_circulation, with_doorway }
+import ./samples { lot_of, random_lot, rect, shed, tree, with_circulation, with_doorway }
 
 const flush = Pattern { axis: :x, offset: 500 }
 
@@ -85,4 +85,14 @@ test "joining passes the audit, and keeps every entrance and accessible stall" (
   layout = planner.lay_out(lot, pattern)
   expect audit.find_fault(lot, layout) is none
   expect layout.aprons == apart.aprons and layout.accessible_count() >= apart.accessible_count()
+}
+
+test "a join goes around the neighbors that an accessible stall needs" {
+  // The lot has no middle bay, so there's no way straight across to a next aisle.
+  var lot = with_doorway(stacked_bays(3100, 3), 250 * each(0..=12), 1600, 1, max_distance: 10)
+  _ = lot.entrances.remove(1)
+  lot.obstacles = [600, 1500, 2400].map(x => tree(x, 2400, 1))
+  lot.min_group = each(2..=4)
+  score = ranking.score(lot, planner.lay_out(lot, flush))
+  expect score.accessible == 1 and score.parts == 1
 }

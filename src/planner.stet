@@ -3,6 +3,7 @@ import parallel
 import ./audit
 import ./dead_ends
 import ./geometry { Rect }
+import ./groups
 import ./joining
 import ./layouts { Layout, Stall }
 import ./lots { Lot }
@@ -109,7 +110,8 @@ fn unjoined(lot: Lot, pattern: Pattern, pin: Pin?) -> Layout {
 
   // A cross aisle may have taken the only room near the doorway. Pruning wins that back by giving
   // up the bays beyond it, so also try routing around it.
-  reserved = stalls.reserving(lot, uncrossed_stalls(lot, branches))
+  reserved =
+    stalls.reserving(lot, groups.needed_for_accessible(lot, uncrossed_stalls(lot, branches)))
   detoured = pruned(lot, network.connect(reserved, pattern.axis, bays, pin))
   if detoured.aprons.size < plain.aprons.size { panic("no driveway's ground is reserved") }
   if ranking.score(lot, detoured).beats(ranking.score(lot, plain)) { detoured } else { plain }

@@ -241,3 +241,10 @@ test "a pinned layout wins just when it beats every unpinned one" (seed: u32) {
     expect not ranking.score(lot, best_layout(lot, pattern)).beats(score)
   }
 }
+
+test "a cross aisle makes way for the neighbors that an accessible stall needs" {
+  open = with_doorway(plain_lot(3100, 3200), 250 * each(0..=12), 1600, 2, max_distance: 10)
+  lot = Lot { ..open, min_group: each(2..=4) }
+  layout = lay_out(lot, Pattern { axis: :x, offset: 500 })
+  expect layout.accessible_count() == 2 and layout.aisles.count(aisle => aisle.kind is :row) == 2
+}

@@ -13,11 +13,10 @@ pub fn outside(run: Run, ground: [Rect]) -> List<Run> {
   clearance.without(run.along, cuts).map(along => Run { ..run, along })
 }
 
-// The lot, with an obstacle on each of the stalls that's accessible, for a detour to go around.
-pub fn reserving(lot: Lot, placed: [Stall]) -> Lot {
-  reserved = placed
-    .filter(stall => stall.is_accessible)
-    .map(stall => Obstacle { name: "accessible stall", shape: :polygon(stall.area.outline()) })
+// The lot, with an obstacle on each of the stalls, for a detour to go around.
+pub fn reserving(lot: Lot, needed: [Stall]) -> Lot {
+  reserved =
+    needed.map(stall => Obstacle { name: "reserved stall", shape: :polygon(stall.area.outline()) })
   Lot { ..lot, obstacles: lot.obstacles + reserved }
 }
 

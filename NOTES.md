@@ -45,7 +45,8 @@ The owner has decided these readings of SPEC.md.
 - The street isn't planned, so a wall just outside a gate doesn't block it. An obstacle blocks an
   entrance only if it reaches into the lot or an apron.
 - No striped strip is added beside an accessible stall. Include it in `width`.
-- A turning bay that ties with leaving stalls out, but saves no stall, is left out.
+- A turning bay that ties, but saves no stall, is left out. That happens at the end of a single row,
+  where it would take the place of just the stalls that are past the limit.
 
 A user would notice these too.
 - Touching isn't overlapping: a stall or an aisle may touch the boundary or an obstacle.

@@ -53,7 +53,7 @@ test "every layout keeps the limit, and needs each of its turning bays" (
   offset: u16,
 ) {
   limit = each(0, 700)
-  lot = with_circulation(random_lot(seed), limit)
+  lot = with_circulation(Lot { ..random_lot(seed), min_group: each(1, 3) }, limit)
   layout = planner.lay_out(lot, Pattern { axis, offset: Int(offset) * 7 % 1600 })
   expect audit.find_fault(lot, layout) is none
   for i in 0..layout.turning_bays.size {
@@ -74,4 +74,18 @@ test "the winner gains a stall from a place that the quick search misses" {
   lot = with_circulation(with_doorway(plain_lot(3000, 1600), 3000, 0, 3), 500)
   plan = planner.plan(lot)
   expect planner.best_layout(lot, plan.pattern).stalls.size == 19 and plan.layout.stalls.size == 20
+}
+
+test "a stall that's left out needs no turning bay" {
+  // The last stall in each row is past the limit, and alone behind a post.
+  posts: List<lots.Obstacle> = [tree(2675, 250, 75), tree(2675, 1350, 75)]
+  lot = Lot { ..plain_lot(3000, 1600), obstacles: posts, min_group: 2 }
+  expect outcome(lot, 1900) == (20, [])
+}
+
+test "a turning bay stands where it leaves no group too small" {
+  // Beyond the post there's room for five stalls, or for three and a bay. The limit allows two.
+  lot = Lot { ..single_row(3400), obstacles: [tree(2025, 850, 25)] }
+  expect outcome(Lot { ..lot, min_group: 3 }, 2199) == (11, [rect(2800, 600, 3400, 1100)])
+  expect outcome(Lot { ..lot, min_group: 4 }, 2199) == (10, [rect(1400, 600, 2000, 1100)])
 }

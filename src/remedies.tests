@@ -22,6 +22,9 @@ fn left_by(row: Row, end: End, outlet: Span, kept_free: [geometry.Rect]) -> List
 
 // The rule, tried at every centimeter. The later of two equal remedies is the one to take.
 fn slow_remedy(lot: Lot, row: Row, end: End, others: [Run]) -> Remedy {
+  // A bay costs nothing on ground that's left bare, but a dead end that's short enough gets none.
+  if left_by(row, end, row.outlets, []) == row.runs { return :cut }
+
   var best = Remedy.cut, score = filled_score(lot, left_by(row, end, row.outlets, []) + others)
   for shift in 1..4000 {
     along = Span.starting_at(row.outlets.low + if end is :low { -shift } else { shift }, 600)
@@ -67,13 +70,14 @@ fn random_row(seed: u32) -> (Lot, Row, List<Run>) {
 
 test "with no accessible stalls, the remedy is the best at any centimeter" (seed: u32, end: End) {
   (_, row, others) = random_row(seed)
-  lot = plain_lot(4000, 3200)
+  lot = Lot { ..plain_lot(4000, 3200), min_group: each(1, 2, 4) }
   expect row.best_remedy(lot, end, :quick, runs => filled_score(lot, runs + others))
     == slow_remedy(lot, row, end, others)
 }
 
 test "no remedy keeps more accessible stalls" (seed: u32, end: End) {
-  (lot, row, others) = random_row(seed)
+  (open, row, others) = random_row(seed)
+  lot = Lot { ..open, min_group: each(1, 2, 4) }
   chosen = row.best_remedy(lot, end, :quick, runs => filled_score(lot, runs + others))
   counts = [chosen, slow_remedy(lot, row, end, others)].map(
     remedy => filled_score(lot, row.shortened(row.runs, end, remedy) + others).accessible
@@ -85,6 +89,19 @@ test "a full search finds the best remedy among accessible stalls too" {
   set_time_limit(120s)
   for seed in 0..1000 {
     (lot, row, others) = random_row(u32(seed))
+    rivals = Rivals(lot, [], others)
+    for end in End.all {
+      expect row.best_remedy(lot, end, :full, runs => rivals.score(lot, runs))
+        == slow_remedy(lot, row, end, others)
+    }
+  }
+}
+
+test "a full search finds the best remedy with small groups left out" {
+  set_time_limit(120s)
+  for seed in 0..300 {
+    (open, row, others) = random_row(u32(seed))
+    lot = Lot { ..open, min_group: 2 + seed % 4 }
     rivals = Rivals(lot, [], others)
     for end in End.all {
       expect row.best_remedy(lot, end, :full, runs => rivals.score(lot, runs))

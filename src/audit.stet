@@ -2,6 +2,7 @@
 // layout was found, and has to stay that way, so that a slip in the search can't also hide itself.
 import ./circulation
 import ./geometry { Rect }
+import ./groups
 import ./layouts { Aisle, Apron, Layout, Stall }
 import ./lots { Lot }
 import ./rules
@@ -12,6 +13,7 @@ pub type Fault =
   | stall_overlaps
   | stall_off_aisle
   | stall_far_from_doorway
+  | group_too_small
   | aisle_narrow
   | aisle_blocked
   | aisle_cut_off
@@ -53,6 +55,7 @@ pub fn find_fault(lot: Lot, layout: Layout) -> Fault? {
     if stall.is_accessible and not is_near_doorway(lot, stall) { return :stall_far_from_doorway }
   }
 
+  if not groups.are_large_enough(lot, layout.stalls) { return :group_too_small }
   if lot.circulation?.max_dead_end is some(limit)
       and circulation.longest_dead_end(lot, layout) > limit {
     return :dead_end_too_long

@@ -133,3 +133,17 @@ test "an entrance that's to be joined has to lead to an aisle" {
   layout.aisles[0].area.x.high = 3000
   expect find_fault(lot, layout) is none
 }
+
+test "a group that's too small is found" {
+  cases: List<(Rect, layouts.Side, Fault?)> = [
+    (rect(250, 0, 500, 500), :north, none),
+    (rect(251, 0, 501, 500), :north, :group_too_small),
+    (rect(250, 1100, 500, 1600), :south, :group_too_small),
+  ]
+  lot = Lot { ..plain_lot(3000, 1600), min_group: 2 }
+  for (area, front, fault) in cases {
+    var layout = sound_layout()
+    layout.stalls.insert(0, Stall { area, front })
+    expect find_fault(lot, layout) == fault
+  }
+}

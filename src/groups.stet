@@ -2,9 +2,15 @@
 import ./geometry { Span }
 import ./layouts { Stall }
 import ./lots { Lot }
+import ./rules
 
 // The stalls may be in any order. Each group's are from west to east, or south to north.
 pub fn of(stalls: [Stall]) -> List<List<Stall>> {
+  claim every group in result { rules.is_unbroken_line(stalls, group) }
+  claim every stall in stalls {
+    any group in result { group.has(stall) }
+  }
+
   var found = List<List<Stall>>()
   for stall in stalls.sorted_by(each => (Int(each.front), across(each).low, along(each).low)) {
     if edit found.last() is some(group) and group.last() is some(last) and is_next(last, stall) {
@@ -17,7 +23,15 @@ pub fn of(stalls: [Stall]) -> List<List<Stall>> {
   found
 }
 
+pub fn are_large_enough(lot: Lot, stalls: [Stall]) -> Bool {
+  claim if result { rules.keeps_min_group(lot, stalls) }
+
+  of(stalls).all(group => group.size >= lot.min_group)
+}
+
 fn is_next(a: Stall, b: Stall) -> Bool {
+  claim result == rules.touches_side_to_side(a, b)
+
   a.front == b.front and across(a) == across(b) and along(a).high == along(b).low
 }
 

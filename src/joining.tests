@@ -79,7 +79,11 @@ test "joining passes the audit, and keeps every entrance and accessible stall" (
   offset: u16,
 ) {
   limit: lots.Distance? = each(none, 500)
-  lot = with_circulation(random_lot(seed), limit, join_entrances: true)
+  lot = with_circulation(
+    Lot { ..random_lot(seed), min_group: each(1, 3) },
+    limit,
+    join_entrances: true,
+  )
   pattern = Pattern { axis, offset: Int(offset) * 7 % 1600 }
   apart = planner.lay_out(with_circulation(lot, limit), pattern)
   layout = planner.lay_out(lot, pattern)

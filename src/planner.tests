@@ -200,7 +200,7 @@ test "if the request can't be met, the layout that comes closest wins" {
 }
 
 test "every pattern's layout passes the audit" (seed: u32, axis: Axis, offset: u16) {
-  lot = random_lot(seed)
+  lot = Lot { ..random_lot(seed), min_group: each(1, 2, 5) }
   layout = lay_out(lot, Pattern { axis, offset: Int(offset) * 7 % 1600 })
   expect audit.find_fault(lot, layout) is none
   expect layout.accessible_count() <= lot.accessible_wanted()
@@ -247,4 +247,12 @@ test "a cross aisle makes way for the neighbors that an accessible stall needs" 
   lot = Lot { ..open, min_group: each(2..=4) }
   layout = lay_out(lot, Pattern { axis: :x, offset: 500 })
   expect layout.accessible_count() == 2 and layout.aisles.count(aisle => aisle.kind is :row) == 2
+}
+
+test "on the same aisles, just the small groups are left out" (seed: u32, axis: Axis) {
+  open = Lot { ..random_lot(seed), accessible: none }
+  lot = Lot { ..open, min_group: each(2, 3, 6) }
+  layout = lay_out(lot, Pattern { axis, offset: 500 })
+  all = groups.of(dead_ends.refill(open, axis, layout.aisles, layout.aprons).stalls)
+  expect groups.of(layout.stalls) == all.filter(group => group.size >= lot.min_group)
 }

@@ -10,6 +10,7 @@ pub spec fn is_sound(lot: Lot, layout: Layout) -> Bool {
   has_no_overlap(layout)
     and has_sound_turning_bays(lot, layout)
     and keeps_max_dead_end(lot, layout)
+    and keeps_min_group(lot, layout.stalls)
     and has_sound_ways(lot, layout.aisles, layout.aprons)
     and every stall in layout.stalls {
       is_open_ground(lot, stall.area)
@@ -379,6 +380,30 @@ pub spec fn is_level_with(square: Square, axis: Axis, span: Span) -> Bool {
   } else {
     span.low == square.south and span.high == square.north
   }
+}
+
+// Rule 11: each stall is in an unbroken line of at least `min_group` of them.
+pub spec fn keeps_min_group(lot: Lot, stalls: [Stall]) -> Bool {
+  every stall in stalls {
+    any line: List<Stall> {
+      is_unbroken_line(stalls, line) and line.has(stall) and line.size >= lot.min_group
+    }
+  }
+}
+
+pub spec fn is_unbroken_line(stalls: [Stall], line: [Stall]) -> Bool {
+  (every stall in line { stalls.has(stall) })
+    and every i in 1..line.size { touches_side_to_side(line[i - 1], line[i]) }
+}
+
+// They're in one row, and `b` begins just where `a` ends.
+pub spec fn touches_side_to_side(a: Stall, b: Stall) -> Bool {
+  a.front == b.front
+    and if a.front is :north | :south {
+      a.area.y == b.area.y and a.area.x.high == b.area.x.low
+    } else {
+      a.area.x == b.area.x and a.area.y.high == b.area.y.low
+    }
 }
 
 pub spec fn accessible_in(layout: Layout) -> Int {

@@ -103,6 +103,21 @@ def check_stalls(lot, plan):
     assert plan["accessible_count"] == sum(stall["accessible"] for stall in stalls) <= request["count"]
 
 
+def check_min_group(lot, plan):
+    """Walks from each stall to those that share a whole side with it, and counts them."""
+    for stall in plan["stalls"]:
+        beside = ("west", "east") if stall["opens"] in ("north", "south") else ("north", "south")
+        line = [stall]
+        for each in line:  # The list grows as it's walked.
+            edges = [sides(each)[name] for name in beside]
+            line += [
+                other
+                for other in plan["stalls"]
+                if other not in line and any(sides(other)[name] in edges for name in beside)
+            ]
+        assert len(line) >= lot["min_group"], ("in a small group", stall)
+
+
 def turning_bays(plan):
     return plan.get("circulation", {}).get("turning_bays", [])
 
@@ -346,6 +361,8 @@ def check_lot(lot):
     assert all(run.returncode == (0 if is_met else 1) for run in runs)
     check_aisles(lot, plan)
     check_stalls(lot, plan)
+    if "min_group" in lot:
+        check_min_group(lot, plan)
     check_paint(plan)
     check_text(as_text.stdout, plan)
     check_drawing(as_svg.stdout, lot, plan)
@@ -368,10 +385,20 @@ def check_with_circulation(lot, rng, plain):
     return apart["circulation"], joined["circulation"]
 
 
+def check_with_min_group(lot, rng, plain):
+    """Checks the lot with small groups left out, and returns whether that costs stalls."""
+    lot["min_group"] = rng.choice([2, 3, 5, 8])
+    grouped = check_lot(lot)
+    assert grouped["pattern"]["patterns_tried"] == plain["pattern"]["patterns_tried"]
+    lot["circulation"] = {"max_dead_end": rng.randint(0, 3 * lot["aisle_width"])}
+    check_lot(lot)
+    return 0 < grouped["stall_count"] < plain["stall_count"]
+
+
 def main():
     seeds = range(int(os.environ.get("LOTS", 100)))
     for make_lot in (slanted_lot, squared_lot):
-        with_stalls = with_bays = with_joins = 0
+        with_stalls = with_bays = with_joins = with_fewer = 0
         for seed in seeds:
             rng = random.Random(seed)
             lot = make_lot(rng)
@@ -381,6 +408,8 @@ def main():
                     apart, joined = check_with_circulation(lot, rng, plain)
                     with_bays += bool(apart["turning_bays"])
                     with_joins += joined["parts"] < apart["parts"]
+                elif seed % 6 == 1:
+                    with_fewer += check_with_min_group(lot, rng, plain)
             except AssertionError:
                 print(f"{make_lot.__name__} {seed}: {json.dumps(lot)}")
                 raise
@@ -391,6 +420,8 @@ def main():
         assert with_stalls >= 0.8 * len(seeds)
         print(f"  {with_bays} have turning bays, and {with_joins} have parts that get joined")
         assert with_bays >= 0.1 * len(seeds) and with_joins > 0
+        print(f"  {with_fewer} lose some of their stalls to min_group")
+        assert with_fewer > 0
 
 
 main()

@@ -47,3 +47,8 @@ grep -q '^Parts       1$' out
 [ "$(awk '/^Dead ends/ { print $5 }' out)" -le 1500 ]
 stalls=$(awk 'NR == 1 { print $2 }' out)
 [ "$stalls" -ge 30800 ] && [ "$stalls" -le 31250 ] || { echo "got $stalls stalls"; exit 1; }
+
+# The same lot, with the largest min_group. Its rows are long enough to keep nearly every stall.
+sed 's/"step"/"min_group": 100, &/' limit.json | "$PROGRAM" - > out
+stalls=$(awk 'NR == 1 { print $2 }' out)
+[ "$stalls" -ge 30000 ] && [ "$stalls" -le 31250 ] || { echo "got $stalls stalls"; exit 1; }

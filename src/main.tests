@@ -713,3 +713,12 @@ test "an accessible stall moves on if it would stand alone, as far as max_distan
     expect short.stderr == "parkplan: found room for only 0 of the 1 accessible stalls\n"
   })
 }
+
+test "the example with a min_group of 2 gives what README.md shows" with scenarios {
+  lot = example.utf8_lossy().replace(`"stall_width"`, `"min_group": 2, "stall_width"`)
+  with_tool(() => {
+    planned = run_command("-", input: lot)
+    expect planned.exit_code == 0 and planned.stdout.starts_with("Stalls      118\nAccessible  4 ")
+    expect planned.stdout.contains("the best of 66 patterns\nPaint       87165 cm in 123 lines\n")
+  })
+}

@@ -722,3 +722,60 @@ test "the example with a min_group of 2 gives what README.md shows" with scenari
     expect planned.stdout.contains("the best of 66 patterns\nPaint       87165 cm in 123 lines\n")
   })
 }
+
+// A lot file with one gate, whose posts are `from` and `to`. `more` holds any further members.
+fn lot_file(boundary: Str, from: Str, to: Str, more: [Str] = []) -> Text {
+  """
+    \{
+      "boundary": {boundary},
+      "entrances": [\{"name": "gate", "from": {from}, "to": {to}}],{more.map(each => " {each},").join("")}
+      "stall_width": 250, "stall_depth": 500, "aisle_width": 600
+    }
+    """
+}
+
+test "a lot that's 1 cm out of square keeps both of its rows" with scenarios {
+  lot = lot_file("[[0, 0], [6000, 1], [6000, 1641], [0, 1640]]", "[0, 400]", "[0, 1300]")
+  expected = """
+    Stalls      48
+    Accessible  0 of them, for 0 requested
+    Rows        along x at offset 501, the best of 57 patterns
+    Paint       37000 cm in 52 lines
+
+    Entrances
+      gate  open
+
+    Aisles
+      row  x 0 to 6000  y 501 to 1101
+    """
+  expect_plan(lot, expected)
+}
+
+test "an edge that strays by 1 cm in 50 gets a flush row" with scenarios {
+  lot = lot_file("[[0, 0], [60, 3000], [1720, 3000], [1660, 0]]", "[400, 0]", "[1300, 0]")
+  with_tool(() => {
+    printed = run_command("- -f json", input: lot).stdout
+    expect printed.starts_with(
+      `{"stall_count":24,"accessible_count":0,"accessible_requested":0,"paint_length":19000,`
+        + `"pattern":{"rows_along":"y","offset":560,"patterns_tried":58},`
+    )
+    expect printed.contains(`"aisles":[{"kind":"row","x":[560,1160],"y":[0,3000]}],`)
+  })
+}
+
+test "an edge that strays any more gets none" with scenarios {
+  lot = lot_file("[[0, 0], [61, 3000], [1722, 3000], [1661, 0]]", "[400, 0]", "[1300, 0]")
+  expected = """
+    Stalls      21
+    Accessible  0 of them, for 0 requested
+    Rows        along y at offset 550, the best of 55 patterns
+    Paint       16750 cm in 25 lines
+
+    Entrances
+      gate  open
+
+    Aisles
+      row  x 550 to 1150  y 0 to 3000
+    """
+  expect_plan(lot, expected)
+}

@@ -1,4 +1,5 @@
 import random
+import ./geometry { Segment }
 import ./samples { lot_of, plain_lot, rect, tree }
 
 test "patterns go in both directions, at every step and flush with the far edge" {
@@ -61,6 +62,64 @@ test "the offsets are just the steps, and those flush with a straight edge or an
       if is_step or is_flush or is_in_line {
         expected.add(Pattern { axis, offset: (at - low).floor_mod(period) })
       }
+    }
+  }
+
+  expect Set.of(patterns(lot)) == expected and patterns(lot).size == expected.size
+}
+
+// The first strip of this depth that the edge doesn't enter, as one slides into the lot from
+// outside.
+fn first_clear_strip(edge: Segment, axis: Axis, depth: Int, inward: Int) -> Span {
+  var low = edge.from.on(axis.other()) - depth / 2
+  while edge.enters(Rect.oriented(axis, edge.on(axis), Span.starting_at(low, depth))) {
+    low += inward
+  }
+
+  Span.starting_at(low, depth)
+}
+
+test "a row and an aisle are tried flush with each edge that's within 1 in 50, and with no other" (
+  seed: u32,
+) {
+  // Each side of a square is tilted either way, by anything up to a little past the limit.
+  var rng = random.new(seed)
+  strays = List.filled_by(4, _ => [0, 1, 100, 101, rng.below(120)][rng.below(5)])
+  [a, b, c, d] = strays.map(stray => stray * (2 * rng.below(2) - 1)) else panic("there are four")
+  corners = [
+    (0, -900),
+    (5000, a - 900),
+    (5900, 0),
+    (5900 + b, 5000),
+    (5000, 5900),
+    (0, 5900 + c),
+    (-900, 5000),
+    (d - 900, 0),
+  ]
+  lot = Lot { ..lot_of(corners[..], [(corners[1], corners[2])]), step: 1600 }
+
+  // The first step, and the entrance's two ends, are tried whatever the edges are.
+  var expected = Set<Pattern>()
+  for axis in Axis.all {
+    low = lot.boundary.bounds.on(axis.other()).low
+    gap = lot.entrances[0].gap(axis)
+    for at in [low + 500, gap.low, gap.high - 600] {
+      expected.add(Pattern { axis, offset: (at - low).floor_mod(1600) })
+    }
+  }
+
+  for side, (axis, inward) in [(Axis.x, 1), (Axis.y, -1), (Axis.x, -1), (Axis.y, 1)] {
+    if strays[side] > 100 { continue }
+    edge = lot.boundary.edges[2 * side]
+    row = first_clear_strip(edge, axis, 500, inward)
+    expect patterns(lot).any(pattern => {
+      bays(lot, pattern).any(bay => bay.runs.any(run => run.axis() == axis and run.across == row))
+    })
+
+    low = lot.boundary.bounds.on(axis.other()).low
+    beside_row = if inward > 0 { row.high } else { row.low - 600 }
+    for at in [beside_row, first_clear_strip(edge, axis, 600, inward).low] {
+      expected.add(Pattern { axis, offset: (at - low).floor_mod(1600) })
     }
   }
 

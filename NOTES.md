@@ -23,6 +23,7 @@
 11. No group in a plan has fewer than `min_group` stalls. Those that are left out add nothing to the
     count, the paint or a layout's rank, so rule 4 is about the stalls that stay.
 12. A file without `min_group`, or with 1, loses no stall to it, and gets the same output either way.
+13. A row that fits flush with a nearly straight edge is always tried there.
 
 ## Other rules
 The owner has decided these readings of SPEC.md.
@@ -66,7 +67,9 @@ A user would notice these too.
 - The ground between a slanted entrance and its driveway, the `apron` in the JSON, has no stalls.
 - Stalls line only the row aisles, and not the cross aisles or driveways.
 - The offset is the distance from the lot's south side, or west side for rows along y, to the first
-  aisle. Offsets that are flush with a straight edge or an entrance are tried besides the steps.
+  aisle. Offsets that are flush with a nearly straight edge or an entrance are tried besides the steps.
+  Each counts once. If two in one direction tie, a step comes first, then an edge's, then an entrance's.
+- A cross aisle is only tried flush with an edge that's exactly straight.
 - An accessible stall's distance is from the doorway to the stall's nearest point.
 - A row's accessible stalls are side by side. They shift by up to half a stall to save an ordinary
   one, unless that would put them past `max_distance`.

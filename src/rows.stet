@@ -20,8 +20,11 @@ pub data Bay { aisle: Rect, runs: List<Run> }
 // The distance from one aisle to the next.
 pub fn pitch(lot: Lot) -> Int { 2 * lot.stall_depth + lot.aisle_width }
 
+// An edge is nearly straight if it strays from an axis by at most 1 cm in this many.
+const straight_run = 50
+
 // Every pattern to try. Besides the stepped offsets, it has those that steps would only hit by
-// luck: a row or an aisle flush with a straight edge, and an aisle in line with an entrance.
+// luck: a row or an aisle flush with a nearly straight edge, and an aisle in line with an entrance.
 pub fn patterns(lot: Lot) -> List<Pattern> {
   var found = Set<Pattern>()
   for axis in Axis.all {
@@ -35,9 +38,11 @@ pub fn patterns(lot: Lot) -> List<Pattern> {
 
     for edge in lot.boundary.edges {
       reach = edge.on(axis.other())
-      if reach.length() > 0 { continue }
+      if straight_run * reach.length() > edge.on(axis).length() { continue }
+
+      // They're flush with whichever of its ends is farther into the lot.
       if edge.left_is_high(axis.other()) {
-        starts += [reach.low, reach.low + lot.stall_depth]
+        starts += [reach.high, reach.high + lot.stall_depth]
       } else {
         starts += [reach.low - lot.aisle_width, reach.low - lot.aisle_width - lot.stall_depth]
       }

@@ -779,3 +779,37 @@ test "an edge that strays any more gets none" with scenarios {
     """
   expect_plan(lot, expected)
 }
+
+// With `min_group`, the lot prints just what it does without, which begins with `summary`.
+fn expect_unharmed(lot: Str, min_group: Int, summary: Str) {
+  with_tool(() => {
+    grouped = lot.replace(`"stall_width"`, "\"min_group\": {min_group}, \"stall_width\"")
+    planned = run_command("-", input: grouped)
+    expect planned.exit_code == 0 and planned.stdout.cut_text("\n\n").0 == summary
+    expect planned == run_command("-", input: lot)
+  })
+}
+
+test "a min_group of 4 costs nothing if every group has 4 without it" with scenarios {
+  request = `"accessible": {"count": 4, "width": 360, "doorway": [3150, 1050], "max_distance": 500}`
+  boundary = "[[0, 0], [3000, 0], [3400, 2800], [-100, 2800]]"
+  summary = """
+    Stalls      30
+    Accessible  4 of them, for 4 requested
+    Rows        along x at offset 100, the best of 64 patterns
+    Paint       23259 cm in 38 lines
+    """
+  expect_unharmed(lot_file(boundary, "[600, 0]", "[1200, 0]", [request]), 4, summary)
+}
+
+test "a min_group of 2 costs nothing if no stall stands alone without it" with scenarios {
+  request = `"accessible": {"count": 3, "width": 360, "doorway": [2100, 0], "max_distance": 1000}`
+  boundary = "[[0, 0], [3700, 0], [3700, 2500], [0, 2500]]"
+  summary = """
+    Stalls      30
+    Accessible  3 of them, for 3 requested
+    Rows        along y at offset 950, the best of 64 patterns
+    Paint       23110 cm in 35 lines
+    """
+  expect_unharmed(lot_file(boundary, "[0, 700]", "[0, 100]", [request]), 2, summary)
+}

@@ -24,6 +24,8 @@
     count, the paint or a layout's rank, so rule 4 is about the stalls that stay.
 12. A file without `min_group`, or with 1, loses no stall to it, and gets the same output either way.
 13. A row that fits flush with a nearly straight edge is always tried there.
+14. `min_group` never does worse than crossing off small groups by hand: no plan ranks below the same
+    file's plan without it, with those crossed off.
 
 ## Other rules
 The owner has decided these readings of SPEC.md.

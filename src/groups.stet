@@ -29,6 +29,12 @@ pub fn are_large_enough(lot: Lot, stalls: [Stall]) -> Bool {
   of(stalls).all(group => group.size >= lot.min_group)
 }
 
+// The stalls that stay if each small group is crossed off.
+pub fn without_small(lot: Lot, stalls: [Stall]) -> List<Stall> {
+  kept = Set.of(of(stalls).filter(group => group.size >= lot.min_group).flat_map(group => group))
+  stalls.filter(stall => kept.has(stall))
+}
+
 fn is_next(a: Stall, b: Stall) -> Bool {
   claim result == rules.touches_side_to_side(a, b)
 

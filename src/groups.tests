@@ -15,6 +15,20 @@ test "stalls in different rows aren't a group, even if they touch" {
   expect of([stall_at(0), other]).size == 2
 }
 
+test "crossing off leaves just the stalls that are in a long enough line" (places: List<u8>) {
+  lot = Lot { ..plain_lot(9000, 9000), min_group: each(1, 2, 3, 5) }
+  taken = Set.of(places.map(place => Int(place) % 16))
+  staying = taken.filter(place => {
+    var low = place, high = place
+    while taken.has(low - 1) { low -= 1 }
+    while taken.has(high + 1) { high += 1 }
+    high - low + 1 >= lot.min_group
+  })
+
+  expect without_small(lot, taken.map(place => stall_at(250 * place)))
+    == staying.map(place => stall_at(250 * place))
+}
+
 test "an accessible stall needs its neighbors toward the nearer end first" {
   (accessible, min_group, low, high) =
     each((1, 1, 1, 2), (1, 2, 0, 2), (1, 4, 0, 4), (3, 2, 3, 5), (4, 3, 3, 6), (4, 6, 0, 6))

@@ -56,6 +56,15 @@ pub fn plan(lot: Lot) -> Plan {
   Plan { pattern: best.pattern, layout, patterns_tried: patterns.size }
 }
 
+// Rule 14: `min_group` never does worse than crossing off small groups by hand.
+pub proof fn crossing_off_is_no_better(lot: Lot) {
+  require lot.min_group > 1
+  spec ungrouped = plan(Lot { ..lot, min_group: 1 }).layout
+  spec by_hand = Layout { ..ungrouped, stalls: groups.without_small(lot, ungrouped.stalls) }
+  claim is_no_worse(lot, plan(lot).layout, by_hand)
+  claim not ranking.score(lot, by_hand).beats(ranking.score(lot, plan(lot).layout))
+}
+
 // The winner alone gets a full search for its turning bays' places.
 fn finished(lot: Lot, pattern: Pattern, take winner: Layout) -> Layout {
   claim result == winner or not ranking.score(lot, winner).beats(ranking.score(lot, result))

@@ -134,6 +134,26 @@ fn drop_an_idle_bay(edit all_rows: List<Row>, placed: [layouts.Stall]) -> Bool {
   false
 }
 
+// The turning bays that the layout's stalls need, just as they stand.
+pub fn needed_bays(lot: Lot, layout: Layout) -> List<TurningBay> {
+  limit = lot.circulation?.max_dead_end else return []
+  var trial = copy layout
+  for i, bay in reverse layout.turning_bays {
+    // Only the stalls on the bay's own aisle can need it.
+    aisle = layout.aisles.first_where(each => {
+      each.kind is :row and circulation.is_in_front(lot, each.area, bay.area, bay.front)
+    }) else panic("a turning bay opens onto a row aisle")
+
+    trial.stalls =
+      layout.stalls.filter(each => circulation.is_in_front(lot, aisle.area, each.area, each.front))
+
+    _ = trial.turning_bays.remove(i)
+    if circulation.longest_dead_end(lot, trial) > limit { trial.turning_bays.insert(i, bay) }
+  }
+
+  trial.turning_bays
+}
+
 // They're in the order that a report gives the stalls.
 fn turning_bays(all_rows: [Row]) -> List<TurningBay> {
   all_rows

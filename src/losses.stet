@@ -18,7 +18,7 @@ pub fn lost_stalls(lot: Lot, plan: Plan) -> List<Int> {
     // The aisles can stay where they are. Routing them afresh can also reach a bay that was cut
     // off.
     var gain = 0
-    for layout in [refilled(cleared, plan), planner.best_layout(cleared, plan.pattern)] {
+    for layout in planner.rerouted(cleared, plan) + [refilled(cleared, plan)] {
       score = ranking.score(cleared, layout)
       if score.accessible < planned.accessible or score.parts > planned.parts { continue }
       if not is_in_the_way(removed.shape, layout) { continue }

@@ -153,3 +153,11 @@ test "stalls that could only be gained in a separate part aren't a loss, if part
   lot = with_circulation(Lot { ..open, obstacles: [tree(0, 2400, 20), wall] }, none, is_joined)
   expect lost_stalls(lot, planner.plan(lot))[0] == if is_joined { 0 } else { 8 }
 }
+
+test "if the plan was found without min_group, a loss is counted that way too" {
+  open = lot_of([(0, 0), (3700, 0), (3700, 2500), (0, 2500)], [((0, 700), (0, 100))])
+  near = with_doorway(open, 2100, 0, 3, max_distance: 1000)
+  lot = Lot { ..near, obstacles: [tree(1800, 750, 25)], min_group: each(1, 2) }
+  plan = planner.plan(lot)
+  expect plan.layout.stalls.size == 29 and lost_stalls(lot, plan) == [1]
+}

@@ -53,6 +53,8 @@ pub fn Lot.without_joining(self) -> Lot {
   }
 }
 
+pub fn Lot.without_min_group(self) -> Lot { Lot { ..self, min_group: 1 } }
+
 // The axes that cars can drive in along, beginning with the one that's closer to square with the
 // edge. The other would only hug the fence, unless the edge is well slanted.
 pub fn Entrance.axes(self) -> List<Axis> {

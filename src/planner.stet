@@ -13,7 +13,12 @@ import ./rows { Pattern, Run }
 import ./rules { accessible_in, is_no_worse }
 import ./stalls
 
-pub data Plan { pattern: Pattern, layout: Layout, patterns_tried: Int }
+pub data Plan {
+  pattern: Pattern,
+  layout: Layout,
+  patterns_tried: Int,
+  is_crossed_off: Bool = false,  // its aisles were found without `min_group`
+}
 
 data Trial { pattern: Pattern, pin: Pin? }
 
@@ -46,30 +51,71 @@ pub fn plan(lot: Lot) -> Plan {
       }
   }
 
+  best = no_worse_for_joining(lot, searched_both_ways(lot))
+  if audit.find_fault(lot, best.layout) is some(fault) {
+    panic("the layout failed its audit: {fault}")
+  }
+
+  best
+}
+
+// `min_group` changes where detours go, so the search can miss the plan that it finds without it.
+fn searched_both_ways(lot: Lot) -> Plan {
+  own = searched(lot)
+  if lot.min_group == 1 { return own }
+
+  ungrouped = searched(lot.without_min_group())
+  by_hand = crossed_off(lot, ungrouped.layout)
+  if not is_better(lot, by_hand, own.layout) { return own }
+  Plan { ..ungrouped, layout: finished(lot, ungrouped.pattern, by_hand), is_crossed_off: true }
+}
+
+// Joining can change which plan is crossed off, and that mustn't cost an accessible stall.
+fn no_worse_for_joining(lot: Lot, take best: Plan) -> Plan {
+  is_short = best.layout.accessible_count() < lot.accessible_wanted()
+  if not (is_short and lot.min_group > 1 and lot.joins_entrances()) { return best }
+
+  apart = searched_both_ways(lot.without_joining())
+  if apart.layout.accessible_count() <= best.layout.accessible_count() { return best }
+  joined = joining.joined(lot, apart.pattern.axis, rows.bays(lot, apart.pattern), apart.layout)
+  Plan { ..apart, layout: finished(lot, apart.pattern, joined) }
+}
+
+// The layout without its small groups, or the turning bays that only they needed.
+fn crossed_off(lot: Lot, layout: Layout) -> Layout {
+  fewer = Layout { ..layout, stalls: groups.without_small(lot, layout.stalls) }
+  Layout { ..fewer, turning_bays: dead_ends.needed_bays(lot, fewer) }
+}
+
+fn is_better(lot: Lot, layout: Layout, other: Layout) -> Bool {
+  ranking.score(lot, layout).beats(ranking.score(lot, other))
+}
+
+fn searched(lot: Lot) -> Plan {
   patterns = rows.patterns(lot)
   trials = trials_of(patterns, network.pins(lot))
   scores = parallel.map(trials, trial => ranking.score(lot, lay_out(lot, trial.pattern, trial.pin)))
   best = trials[ranking.find_best(scores)]
 
   layout = finished(lot, best.pattern, lay_out(lot, best.pattern, best.pin))
-  if audit.find_fault(lot, layout) is some(fault) { panic("the layout failed its audit: {fault}") }
   Plan { pattern: best.pattern, layout, patterns_tried: patterns.size }
 }
 
 // Rule 14: `min_group` never does worse than crossing off small groups by hand.
 pub proof fn crossing_off_is_no_better(lot: Lot) {
   require lot.min_group > 1
+
   spec ungrouped = plan(Lot { ..lot, min_group: 1 }).layout
   spec by_hand = Layout { ..ungrouped, stalls: groups.without_small(lot, ungrouped.stalls) }
   claim is_no_worse(lot, plan(lot).layout, by_hand)
   claim not ranking.score(lot, by_hand).beats(ranking.score(lot, plan(lot).layout))
 }
 
-// The winner alone gets a full search for its turning bays' places.
+// The winner alone has its rows filled again, with a full search for its turning bays' places. That
+// can also win back ground that was left bare by crossing off.
 fn finished(lot: Lot, pattern: Pattern, take winner: Layout) -> Layout {
   claim result == winner or not ranking.score(lot, winner).beats(ranking.score(lot, result))
 
-  if lot.circulation?.max_dead_end is none { return winner }
   again = dead_ends.refill(lot, pattern.axis, winner.aisles, winner.aprons, :full)
   if ranking.score(lot, winner).beats(ranking.score(lot, again)) { winner } else { again }
 }
@@ -89,6 +135,16 @@ fn trials_of(patterns: [Pattern], pins: [Pin]) -> List<Trial> {
 pub fn best_layout(lot: Lot, pattern: Pattern) -> Layout {
   tried = trials_of([pattern], network.pins(lot)).map(trial => lay_out(lot, pattern, trial.pin))
   tried[ranking.find_best(tried.map(layout => ranking.score(lot, layout)))]
+}
+
+// What a fresh search finds with the plan's pattern, in each way that led to the plan.
+pub fn rerouted(lot: Lot, chosen: Plan) -> List<Layout> {
+  var found: List<Layout> = [best_layout(lot, chosen.pattern)]
+  if chosen.is_crossed_off {
+    found.push(crossed_off(lot, best_layout(lot.without_min_group(), chosen.pattern)))
+  }
+
+  found
 }
 
 pub fn lay_out(lot: Lot, pattern: Pattern, pin: Pin? = none) -> Layout {

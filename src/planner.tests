@@ -2,7 +2,9 @@ import random
 import ./approaches { approach_at, outermost_approaches }
 import ./geometry { Axis, Point, Span }
 import ./lots { Obstacle }
-import ./samples { flipped, lot_of, plain_lot, random_lot, shed, tree, with_doorway }
+import ./samples {
+  flipped, lot_of, plain_lot, random_lot, shed, tree, with_circulation, with_doorway,
+}
 
 fn stall_count(lot: Lot) -> Int { plan(lot).layout.stalls.size }
 
@@ -255,4 +257,52 @@ test "on the same aisles, just the small groups are left out" (seed: u32, axis: 
   layout = lay_out(lot, Pattern { axis, offset: 500 })
   all = groups.of(dead_ends.refill(open, axis, layout.aisles, layout.aprons).stalls)
   expect groups.of(layout.stalls) == all.filter(group => group.size >= lot.min_group)
+}
+
+test "a layout that's crossed off passes the audit, and needs each of its turning bays" (
+  seed: u32,
+  axis: Axis,
+) {
+  open = with_circulation(random_lot(seed), each(0, 700))
+  lot = Lot { ..open, min_group: each(2, 6) }
+  layout = crossed_off(lot, lay_out(open, Pattern { axis, offset: 500 }))
+  expect audit.find_fault(lot, layout) is none
+  for i in 0..layout.turning_bays.size {
+    var fewer = copy layout
+    _ = fewer.turning_bays.remove(i)
+    expect audit.find_fault(lot, fewer) == :dead_end_too_long
+  }
+}
+
+test "the search's own plan stays if crossing off only ties with it" {
+  open = lot_of([(0, 0), (3300, 0), (3300, 3100), (0, 3100)], [((2200, 0), (2800, 0))])
+  lot = Lot { ..open, step: 1600, min_group: 4 }
+  own = searched(lot)
+  by_hand = crossed_off(lot, plan(lot.without_min_group()).layout)
+  expect ranking.score(lot, by_hand) == ranking.score(lot, own.layout) and by_hand != own.layout
+  expect plan(lot) == own
+}
+
+test "rows that are crossed off are filled again, which can gain stalls" {
+  open = lot_of([(0, 0), (3900, 0), (3900, 2800), (0, 2800)], [((2200, 0), (3000, 0))])
+  limited = with_circulation(with_doorway(open, 2150, 1500, 6, max_distance: 300), 700)
+  lot = Lot { ..limited, step: 1600, min_group: 8 }
+  by_hand = crossed_off(lot, plan(lot.without_min_group()).layout)
+  counts = [searched(lot).layout, by_hand, plan(lot).layout].map(
+    each => (each.accessible_count(), each.stalls.size)
+  )
+  expect counts == [(4, 30), (6, 25), (6, 27)]
+}
+
+test "joining costs no accessible stall that crossing off would keep" {
+  gates = [((700, 0), (1300, 0)), ((1700, 3800), (2300, 3800))]
+  open = lot_of([(0, 0), (3100, 0), (3100, 3800), (-100, 3800)], gates[..])
+  near = with_doorway(open, 1600, 1000, 7, max_distance: 100)
+  lot = Lot { ..near, obstacles: [tree(500, 2850, 100)], step: 1600, min_group: 6 }
+  expect plan(with_circulation(lot, 0)).layout.accessible_count() == 4
+
+  to_join = with_circulation(lot, 0, join_entrances: true)
+  expect searched_both_ways(to_join).layout.accessible_count() == 2
+  joined = ranking.score(to_join, plan(to_join).layout)
+  expect joined.accessible == 4 and joined.parts == 1
 }

@@ -103,19 +103,31 @@ def check_stalls(lot, plan):
     assert plan["accessible_count"] == sum(stall["accessible"] for stall in stalls) <= request["count"]
 
 
+def group_size(plan, stall):
+    """Walks from the stall to those that share a whole side with it, and counts them."""
+    beside = ("west", "east") if stall["opens"] in ("north", "south") else ("north", "south")
+    line = [stall]
+    for each in line:  # The list grows as it's walked.
+        edges = [sides(each)[name] for name in beside]
+        line += [
+            other
+            for other in plan["stalls"]
+            if other not in line and any(sides(other)[name] in edges for name in beside)
+        ]
+    return len(line)
+
+
 def check_min_group(lot, plan):
-    """Walks from each stall to those that share a whole side with it, and counts them."""
     for stall in plan["stalls"]:
-        beside = ("west", "east") if stall["opens"] in ("north", "south") else ("north", "south")
-        line = [stall]
-        for each in line:  # The list grows as it's walked.
-            edges = [sides(each)[name] for name in beside]
-            line += [
-                other
-                for other in plan["stalls"]
-                if other not in line and any(sides(other)[name] in edges for name in beside)
-            ]
-        assert len(line) >= lot["min_group"], ("in a small group", stall)
+        assert group_size(plan, stall) >= lot["min_group"], ("in a small group", stall)
+
+
+def rank(lot, plan):
+    """What the plan is worth without joining, once its small groups are crossed off."""
+    stalls = [each for each in plan["stalls"] if group_size(plan, each) >= lot["min_group"]]
+    doorway = lot["accessible"]["doorway"]
+    distances = [squared_distance(doorway, each) for each in stalls if each["accessible"]]
+    return len(distances), len(stalls), -max(distances, default=0)
 
 
 def turning_bays(plan):
@@ -339,17 +351,14 @@ def squared_lot(rng):
     }
 
 
+def run_program(lot, output):
+    command = [os.environ["PROGRAM"], "-", "--format", output]
+    return subprocess.run(command, input=json.dumps(lot), capture_output=True, text=True)
+
+
 def check_lot(lot):
     """Checks all three formats, and returns the plan."""
-    as_json, as_text, as_svg = runs = [
-        subprocess.run(
-            [os.environ["PROGRAM"], "-", "--format", name],
-            input=json.dumps(lot),
-            capture_output=True,
-            text=True,
-        )
-        for name in ("json", "text", "svg")
-    ]
+    as_json, as_text, as_svg = runs = [run_program(lot, name) for name in ("json", "text", "svg")]
     assert as_json.returncode in (0, 1), as_json.stderr
     plan = json.loads(as_json.stdout)
     is_met = plan["stalls"] and plan["accessible_count"] == lot["accessible"]["count"]
@@ -390,8 +399,10 @@ def check_with_min_group(lot, rng, plain):
     lot["min_group"] = rng.choice([2, 3, 5, 8])
     grouped = check_lot(lot)
     assert grouped["pattern"]["patterns_tried"] == plain["pattern"]["patterns_tried"]
+    assert rank(lot, grouped) >= rank(lot, plain)
     lot["circulation"] = {"max_dead_end": rng.randint(0, 3 * lot["aisle_width"])}
-    check_lot(lot)
+    ungrouped = json.loads(run_program(lot | {"min_group": 1}, "json").stdout)
+    assert rank(lot, check_lot(lot)) >= rank(lot, ungrouped)
     return 0 < grouped["stall_count"] < plain["stall_count"]
 
 

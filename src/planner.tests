@@ -306,3 +306,16 @@ test "joining costs no accessible stall that crossing off would keep" {
   joined = ranking.score(to_join, plan(to_join).layout)
   expect joined.accessible == 4 and joined.parts == 1
 }
+
+test "accessible stalls are as near as a max_distance would make them, if that costs no stall" {
+  open = lot_of([(0, 0), (5000, 0), (5000, 4400), (0, 4400)], [((0, 900), (0, 300))])
+  lot = with_doorway(
+    Lot { ..open, obstacles: [tree(500, 2750, 100)] },
+    3200,
+    0,
+    3,
+    each(lots.Length.of(600), none),
+  )
+  score = ranking.score(lot, plan(lot).layout)
+  expect score.stalls == 89 and score.accessible == 3 and score.farthest <= 600 * 600
+}

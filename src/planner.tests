@@ -319,3 +319,24 @@ test "accessible stalls are as near as a max_distance would make them, if that c
   score = ranking.score(lot, plan(lot).layout)
   expect score.stalls == 89 and score.accessible == 3 and score.farthest <= 600 * 600
 }
+
+test "in the winning rows, no cross aisle takes the nearest places if it's free to go around" (
+  seed: u32,
+) {
+  // The lot is two bays deep and the doorway is between them, so a cross aisle may pass it.
+  var rng = random.new(seed)
+  length = 3400 + rng.below(1500)
+  open = with_doorway(plain_lot(length, 3200), rng.below(length), 1600, 1 + rng.below(4))
+  lot = with_circulation(Lot { ..open, step: 1600 }, none, join_entrances: each(false, true))
+  chosen = plan(lot)
+
+  // Insist on the places that they'd have if cross aisles took no room.
+  runs = rows.bays(lot, chosen.pattern).flat_map(bay => bay.runs)
+  ideal = ranking.score(lot, Layout { ..chosen.layout, stalls: stalls.fill(lot, runs) })
+  var insistent = copy lot
+  if edit insistent.accessible is some(request) {
+    request.max_distance = ideal.farthest.isqrt() + 1
+  }
+
+  expect not is_better(lot, best_layout(insistent, chosen.pattern), chosen.layout)
+}

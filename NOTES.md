@@ -97,6 +97,8 @@ A user would notice these too.
   group too small, so that stretch keeps its ordinary stalls.
 - Driveways and cross aisles are routed as if every stall stayed, so one may strand a stall that another
   route would have kept. A way around the accessible stalls also spares the neighbors that they need.
+- The winning pattern's way around the accessible places is tried with each place for a driveway, and
+  is joined and given turning bays like any winner. If it wins, losses are also counted that way.
 - A plan that's crossed off only wins if it ranks above the search's own. It keeps all of its aisles,
   even one that's left with no stalls, and its losses are also counted by crossing off.
 - If crossing off keeps more accessible stalls without `join_entrances` than the plan has with it, that

@@ -161,3 +161,12 @@ test "if the plan was found without min_group, a loss is counted that way too" {
   plan = planner.plan(lot)
   expect plan.layout.stalls.size == 29 and lost_stalls(lot, plan) == [1]
 }
+
+test "if a detour won, a loss is counted with a detour too" {
+  open = lot_of([(0, 0), (3600, 0), (3300, 2700), (0, 2700)], [((500, 0), (1100, 0))])
+  clear = Lot { ..with_doorway(open, 850, 2300, 2, max_distance: 500), step: 200, min_group: 3 }
+  lot = Lot { ..clear, obstacles: [tree(2400, 2200, 25)] }
+  plan = planner.plan(lot)
+  expect plan.layout.stalls.size == 31 and planner.plan(clear).layout.stalls.size == 35
+  expect lost_stalls(lot, plan) == [4]
+}

@@ -2,14 +2,14 @@
 import parallel
 import ./audit
 import ./dead_ends
-import ./geometry { Rect }
+import ./geometry { Axis, Rect }
 import ./groups
 import ./joining
 import ./layouts { Layout, Stall }
 import ./lots { Lot }
 import ./network { Branch, Pin }
 import ./ranking
-import ./rows { Pattern, Run }
+import ./rows { Bay, Pattern, Run }
 import ./rules { accessible_in, is_no_worse }
 import ./stalls
 
@@ -17,6 +17,7 @@ pub data Plan {
   pattern: Pattern,
   layout: Layout,
   patterns_tried: Int,
+  is_detoured: Bool = false,     // a detour won, though the request was met without it
   is_crossed_off: Bool = false,  // its aisles were found without `min_group`
 }
 
@@ -67,7 +68,7 @@ fn searched_both_ways(lot: Lot) -> Plan {
   ungrouped = searched(lot.without_min_group())
   by_hand = crossed_off(lot, ungrouped.layout)
   if not is_better(lot, by_hand, own.layout) { return own }
-  Plan { ..ungrouped, layout: finished(lot, ungrouped.pattern, by_hand), is_crossed_off: true }
+  polished(lot, Plan { ..ungrouped, layout: by_hand, is_crossed_off: true })
 }
 
 // Joining can change which plan is crossed off, and that mustn't cost an accessible stall.
@@ -78,7 +79,7 @@ fn no_worse_for_joining(lot: Lot, take best: Plan) -> Plan {
   apart = searched_both_ways(lot.without_joining())
   if apart.layout.accessible_count() <= best.layout.accessible_count() { return best }
   joined = joining.joined(lot, apart.pattern.axis, rows.bays(lot, apart.pattern), apart.layout)
-  Plan { ..apart, layout: finished(lot, apart.pattern, joined) }
+  polished(lot, Plan { ..apart, layout: joined })
 }
 
 // The layout without its small groups, or the turning bays that only they needed.
@@ -97,8 +98,22 @@ fn searched(lot: Lot) -> Plan {
   scores = parallel.map(trials, trial => ranking.score(lot, lay_out(lot, trial.pattern, trial.pin)))
   best = trials[ranking.find_best(scores)]
 
-  layout = finished(lot, best.pattern, lay_out(lot, best.pattern, best.pin))
-  Plan { pattern: best.pattern, layout, patterns_tried: patterns.size }
+  layout = lay_out(lot, best.pattern, best.pin)
+  polished(lot, Plan { pattern: best.pattern, layout, patterns_tried: patterns.size })
+}
+
+// Every pattern gets a detour if it's short of accessible stalls. The winning one gets it even if
+// it isn't, since that may bring them nearer.
+fn polished(lot: Lot, take winner: Plan) -> Plan {
+  layout = finished(lot, winner.pattern, winner.layout)
+  if 0 < lot.accessible_wanted() <= layout.accessible_count() {
+    around = finished(lot, winner.pattern, best_detour(lot, winner.pattern))
+    if is_better(lot, around, layout) {
+      return Plan { ..winner, layout: around, is_detoured: true }
+    }
+  }
+
+  Plan { ..winner, layout }
 }
 
 // Rule 14: `min_group` never does worse than crossing off small groups by hand.
@@ -117,7 +132,7 @@ fn finished(lot: Lot, pattern: Pattern, take winner: Layout) -> Layout {
   claim result == winner or not ranking.score(lot, winner).beats(ranking.score(lot, result))
 
   again = dead_ends.refill(lot, pattern.axis, winner.aisles, winner.aprons, :full)
-  if ranking.score(lot, winner).beats(ranking.score(lot, again)) { winner } else { again }
+  if is_better(lot, winner, again) { winner } else { again }
 }
 
 // The first of equal layouts wins, so every pattern comes unpinned before any comes with a pin.
@@ -137,11 +152,21 @@ pub fn best_layout(lot: Lot, pattern: Pattern) -> Layout {
   tried[ranking.find_best(tried.map(layout => ranking.score(lot, layout)))]
 }
 
+// The same, of the pattern's layouts that go around the nearest accessible places.
+fn best_detour(lot: Lot, pattern: Pattern) -> Layout {
+  tried = parallel.map(
+    trials_of([pattern], network.pins(lot)),
+    trial => lay_out_around(lot, pattern, trial.pin),
+  )
+  tried[ranking.find_best(tried.map(layout => ranking.score(lot, layout)))]
+}
+
 // What a fresh search finds with the plan's pattern, in each way that led to the plan.
 pub fn rerouted(lot: Lot, chosen: Plan) -> List<Layout> {
   var found: List<Layout> = [best_layout(lot, chosen.pattern)]
-  if chosen.is_crossed_off {
-    found.push(crossed_off(lot, best_layout(lot.without_min_group(), chosen.pattern)))
+  if chosen.is_detoured { found.push(best_detour(lot, chosen.pattern)) }
+  if chosen.is_crossed_off and lot.min_group > 1 {
+    found += rerouted(lot.without_min_group(), chosen).map(layout => crossed_off(lot, layout))
   }
 
   found
@@ -161,6 +186,13 @@ pub fn lay_out(lot: Lot, pattern: Pattern, pin: Pin? = none) -> Layout {
   joining.joined(lot, pattern.axis, rows.bays(lot, pattern), apart)
 }
 
+fn lay_out_around(lot: Lot, pattern: Pattern, pin: Pin?) -> Layout {
+  bays = rows.bays(lot, pattern)
+  branches = network.connect(lot, pattern.axis, bays, pin)
+  apart = detoured(lot.without_joining(), pattern.axis, bays, pin, branches)
+  if lot.joins_entrances() { joining.joined(lot, pattern.axis, bays, apart) } else { apart }
+}
+
 fn unjoined(lot: Lot, pattern: Pattern, pin: Pin?) -> Layout {
   // No layout that's built on the way, in pruning or for a detour, is better than the result.
   claim every build(_, _) returned tried { is_no_worse(lot, result, tried) }
@@ -175,11 +207,20 @@ fn unjoined(lot: Lot, pattern: Pattern, pin: Pin?) -> Layout {
 
   // A cross aisle may have taken the only room near the doorway. Pruning wins that back by giving
   // up the bays beyond it, so also try routing around it.
+  around = detoured(lot, pattern.axis, bays, pin, branches)
+  if is_better(lot, around, plain) { around } else { plain }
+}
+
+// Routes the branches again, around the places that the accessible stalls would have without them.
+fn detoured(lot: Lot, axis: Axis, bays: [Bay], pin: Pin?, branches: [Branch]) -> Layout {
   reserved =
     stalls.reserving(lot, groups.needed_for_accessible(lot, uncrossed_stalls(lot, branches)))
-  detoured = pruned(lot, network.connect(reserved, pattern.axis, bays, pin))
-  if detoured.aprons.size < plain.aprons.size { panic("no driveway's ground is reserved") }
-  if ranking.score(lot, detoured).beats(ranking.score(lot, plain)) { detoured } else { plain }
+  layout = pruned(lot, network.connect(reserved, axis, bays, pin))
+  if layout.aprons.size < branches.count(branch => branch.root is :apron(_)) {
+    panic("no driveway's ground is reserved")
+  }
+
+  layout
 }
 
 // Where the stalls would be if cross aisles took no room.
@@ -207,7 +248,7 @@ fn pruned(lot: Lot, branches: [Branch]) -> Layout {
     }
 
     layout = build(lot, trial.map(i => branches[i]))
-    if not ranking.score(lot, best).beats(ranking.score(lot, layout)) {
+    if not is_better(lot, best, layout) {
       kept = trial
       best = layout
     }

@@ -340,3 +340,15 @@ test "in the winning rows, no cross aisle takes the nearest places if it's free 
 
   expect not is_better(lot, best_layout(insistent, chosen.pattern), chosen.layout)
 }
+
+test "the winning pattern's detour passes the audit, and closes no entrance" (
+  seed: u32,
+  axis: Axis,
+) {
+  open = Lot { ..random_lot(seed), min_group: each(1, 3) }
+  lot = with_circulation(open, 700, join_entrances: seed % 2 == 0)
+  pattern = Pattern { axis, offset: 500 }
+  layout = lay_out_around(lot, pattern, none)
+  expect audit.find_fault(lot, layout) is none
+  expect layout.aprons.size == lay_out(open, pattern).aprons.size
+}

@@ -687,6 +687,8 @@ test "if no group is large enough, the plan is printed bare and ends with 1" wit
     bare = run_command("-", input: two_rows(`"min_group": 13`))
     expect bare.exit_code == 1 and bare.stdout.starts_with("Stalls      0\n")
     expect bare.stdout.contains("Paint       0 cm in 0 lines\n")
+    expect bare.stderr
+      == "parkplan: found no stall that a car can reach, in groups of at least 13 (min_group)\n"
   })
 }
 
@@ -709,8 +711,10 @@ test "an accessible stall moves on if it would stand alone, as far as max_distan
     expect moved.stdout.contains("x 450 to 810    y 0 to 500      opens north  accessible")
 
     short = run_command("-", input: two_rows(members.replace("0]}", `0], "max_distance": 100}`)))
-    expect short.exit_code == 1
-    expect short.stderr == "parkplan: found room for only 0 of the 1 accessible stalls\n"
+    expect short.exit_code == 1 and short.stdout.starts_with("Stalls      22\nAccessible  0 ")
+    expect short.stderr
+      == "parkplan: found room for only 0 of the 1 accessible stalls, "
+        + "in groups of at least 2 (min_group)\n"
   })
 }
 

@@ -92,10 +92,17 @@ pub fn Report.shortfall(self) -> Text? {
 
   proof rules.needs_an_entrance(@lot, @layout())
   if @aprons.is_empty() { return "no entrance has room for a full-width driveway" }
-  if @stalls.is_empty() { return "found no stall that a car can reach" }
+
+  grouped = if @lot.min_group > 1 {
+    ", in groups of at least {@lot.min_group} (min_group)"
+  } else {
+    ""
+  }
+
+  if @stalls.is_empty() { return "found no stall that a car can reach{grouped}" }
   if @accessible_count() < @lot.accessible_wanted() {
     return "found room for only {@accessible_count()} of the {@lot.accessible_wanted()} "
-      + "accessible stalls"
+      + "accessible stalls{grouped}"
   }
 
   if @lot.joins_entrances() and @figures is some(figures) and figures.parts > 1 {

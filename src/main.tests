@@ -817,3 +817,17 @@ test "a min_group of 2 costs nothing if no stall stands alone without it" with s
     """
   expect_unharmed(lot_file(boundary, "[0, 700]", "[0, 100]", [request]), 2, summary)
 }
+
+test "the drawing of a long north-south lot is wide enough for its caption" with scenarios {
+  lot = lot_file("[[0, 0], [1600, 0], [1600, 10000], [0, 10000]]", "[500, 0]", "[1100, 0]")
+  with_tool(() => {
+    drawn = run_command("- -f svg", input: lot).stdout
+
+    // That's 43 characters of size 167, so they take 2,154.3 on each side of x = 800.
+    expect drawn.contains(`font-size="167"`)
+    expect drawn.contains(
+      "<text x='800' y='-10334' dy='-0.5em'>80 stalls, 0 accessible, 61,000 cm of paint</text>"
+    )
+    expect drawn.contains(`viewBox="-1355 -10835 4310 11670"`)
+  })
+}

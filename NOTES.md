@@ -26,6 +26,8 @@
 13. A row that fits flush with a nearly straight edge is always tried there.
 14. `min_group` never does worse than crossing off small groups by hand: no plan ranks below the same
     file's plan without it, with those crossed off.
+15. The drawing shows its whole caption, allowing 0.6 of the font size for each character. It's only
+    widened if the caption wouldn't fit.
 
 ## Other rules
 The owner has decided these readings of SPEC.md.

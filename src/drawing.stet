@@ -48,15 +48,13 @@ pub fn to_svg(report: Report) -> Text {
   caption =
     "{report.stalls.size.with_noun("stall", "stalls")}, {report.accessible_count()} accessible, "
       + "{report.paint_length.with_commas()} cm of paint"
-  labels.push(
-    label(
-      Point { x: (bounds.x.low + bounds.x.high) / 2, y: bounds.y.high + 2 * font_size },
-      caption,
-    )
-  )
+  middle = (bounds.x.low + bounds.x.high) / 2
+  labels.push(label(Point { x: middle, y: bounds.y.high + 2 * font_size }, caption))
 
+  // Each character is allowed 0.6 of the font size, and half of them are on each side.
+  captioned = widened(Span.starting_at(middle, 0), (3 * font_size * caption.size).ceil_div(10))
   margin = 5 * font_size
-  view = Rect { x: widened(bounds.x, margin), y: widened(bounds.y, margin) }
+  view = Rect { x: widened(bounds.x, margin).hull(captioned), y: widened(bounds.y, margin) }
   drawing: Html = """
     <svg xmlns="http://www.w3.org/2000/svg" viewBox="{view.x.low} {-view.y.high} {view.x.length()} {view.y.length()}">
     <clipPath id="lot">{area(lot.boundary, "#000000")}</clipPath>

@@ -253,7 +253,7 @@ test "a drawing leaves out what XML can't hold, and takes in a doorway outside t
       .replace(`"doorway": [0, 1600]`, `"doorway": [0, 6000]`)
     drawn = run_command("- -f svg", input: lot).stdout
     expect not drawn.contains("\u{0}") and not drawn.contains("\u{FFFF}")
-    expect drawn.contains(`viewBox="-500 -6500 2000 7000"`)
+    expect drawn.contains(`viewBox="-730 -6500 2460 7000"`)
   })
 }
 

@@ -33,6 +33,7 @@ spec fn wins_or_ties(lot: Lot, chosen: Layout, other: Layout) -> Bool {
 pub fn plan(lot: Lot) -> Plan {
   claim audit.find_fault(lot, result.layout) is none
   claim rules.is_sound(lot, result.layout)
+  claim accessible_in(result.layout) <= lot.accessible_wanted()
 
   // No layout that was tried beats the winner, whether or not it has a driveway pinned.
   claim every pattern in rows.patterns(lot) {
@@ -52,7 +53,14 @@ pub fn plan(lot: Lot) -> Plan {
       }
   }
 
+  // `crossing_off_is_no_better` puts these together.
+  claim if lot.min_group == 1 { result == searched(lot) }
+  claim if lot.min_group > 1 {
+    not is_better(lot, crossed_off(lot, searched(lot.without_min_group()).layout), result.layout)
+  }
+
   best = no_worse_for_joining(lot, searched_both_ways(lot))
+  prove not is_better(lot, searched(lot).layout, best.layout)
   if audit.find_fault(lot, best.layout) is some(fault) {
     panic("the layout failed its audit: {fault}")
   }
@@ -60,8 +68,29 @@ pub fn plan(lot: Lot) -> Plan {
   best
 }
 
+// Rule 14: `min_group` never does worse than crossing off small groups by hand.
+pub proof fn crossing_off_is_no_better(lot: Lot) {
+  require lot.min_group > 1
+
+  claim if plan(lot) returns grouped {
+    if plan(Lot { ..lot, min_group: 1 }) returns ungrouped {
+      by_hand = crossed_off(lot, ungrouped.layout)
+      not is_better(lot, by_hand, grouped.layout) and is_no_worse(lot, grouped.layout, by_hand)
+    }
+  }
+}
+
 // `min_group` changes where detours go, so the search can miss the plan that it finds without it.
 fn searched_both_ways(lot: Lot) -> Plan {
+  claim ranking.score(lot, result.layout) returns _
+  claim searched(lot) returns _
+  claim if lot.min_group == 1 { result == searched(lot) }
+  claim accessible_in(result.layout) <= lot.accessible_wanted()
+  claim not is_better(lot, searched(lot).layout, result.layout)
+  claim if lot.min_group > 1 {
+    not is_better(lot, crossed_off(lot, searched(lot.without_min_group()).layout), result.layout)
+  }
+
   own = searched(lot)
   if lot.min_group == 1 { return own }
 
@@ -73,6 +102,9 @@ fn searched_both_ways(lot: Lot) -> Plan {
 
 // Joining can change which plan is crossed off, and that mustn't cost an accessible stall.
 fn no_worse_for_joining(lot: Lot, take best: Plan) -> Plan {
+  claim result == best
+    or accessible_in(best.layout) < accessible_in(result.layout) <= lot.accessible_wanted()
+
   is_short = best.layout.accessible_count() < lot.accessible_wanted()
   if not (is_short and lot.min_group > 1 and lot.joins_entrances()) { return best }
 
@@ -84,6 +116,9 @@ fn no_worse_for_joining(lot: Lot, take best: Plan) -> Plan {
 
 // The layout without its small groups, or the turning bays that only they needed.
 fn crossed_off(lot: Lot, layout: Layout) -> Layout {
+  claim result.stalls == groups.without_small(lot, layout.stalls) and result.aisles == layout.aisles
+  claim accessible_in(result) <= accessible_in(layout)
+
   fewer = Layout { ..layout, stalls: groups.without_small(lot, layout.stalls) }
   Layout { ..fewer, turning_bays: dead_ends.needed_bays(lot, fewer) }
 }
@@ -93,6 +128,16 @@ fn is_better(lot: Lot, layout: Layout, other: Layout) -> Bool {
 }
 
 fn searched(lot: Lot) -> Plan {
+  claim ranking.score(lot, result.layout) returns _
+  claim accessible_in(result.layout) <= lot.accessible_wanted()
+  spec winning = ranking.score(lot, result.layout)
+  claim every pattern in rows.patterns(lot) {
+    not ranking.score(lot, lay_out(lot, pattern)).beats(winning)
+      and every pin in network.pins(lot) {
+        not ranking.score(lot, lay_out(lot, pattern, pin)).beats(winning)
+      }
+  }
+
   patterns = rows.patterns(lot)
   trials = trials_of(patterns, network.pins(lot))
   scores = parallel.map(trials, trial => ranking.score(lot, lay_out(lot, trial.pattern, trial.pin)))
@@ -105,6 +150,10 @@ fn searched(lot: Lot) -> Plan {
 // Every pattern gets a detour if it's short of accessible stalls. The winning one gets it even if
 // it isn't, since that may bring them nearer.
 fn polished(lot: Lot, take winner: Plan) -> Plan {
+  claim ranking.score(lot, result.layout) returns _
+  claim not is_better(lot, winner.layout, result.layout)
+  claim accessible_in(result.layout) <= max(accessible_in(winner.layout), lot.accessible_wanted())
+
   layout = finished(lot, winner.pattern, winner.layout)
   if 0 < lot.accessible_wanted() <= layout.accessible_count() {
     around = finished(lot, winner.pattern, best_detour(lot, winner.pattern))
@@ -116,20 +165,11 @@ fn polished(lot: Lot, take winner: Plan) -> Plan {
   Plan { ..winner, layout }
 }
 
-// Rule 14: `min_group` never does worse than crossing off small groups by hand.
-pub proof fn crossing_off_is_no_better(lot: Lot) {
-  require lot.min_group > 1
-
-  spec ungrouped = plan(Lot { ..lot, min_group: 1 }).layout
-  spec by_hand = Layout { ..ungrouped, stalls: groups.without_small(lot, ungrouped.stalls) }
-  claim is_no_worse(lot, plan(lot).layout, by_hand)
-  claim not ranking.score(lot, by_hand).beats(ranking.score(lot, plan(lot).layout))
-}
-
 // The winner alone has its rows filled again, with a full search for its turning bays' places. That
 // can also win back ground that was left bare by crossing off.
 fn finished(lot: Lot, pattern: Pattern, take winner: Layout) -> Layout {
-  claim result == winner or not ranking.score(lot, winner).beats(ranking.score(lot, result))
+  claim not is_better(lot, winner, result)
+  claim accessible_in(result) <= max(accessible_in(winner), lot.accessible_wanted())
 
   again = dead_ends.refill(lot, pattern.axis, winner.aisles, winner.aprons, :full)
   if is_better(lot, winner, again) { winner } else { again }
@@ -154,6 +194,8 @@ pub fn best_layout(lot: Lot, pattern: Pattern) -> Layout {
 
 // The same, of the pattern's layouts that go around the nearest accessible places.
 fn best_detour(lot: Lot, pattern: Pattern) -> Layout {
+  claim accessible_in(result) <= lot.accessible_wanted()
+
   tried = parallel.map(
     trials_of([pattern], network.pins(lot)),
     trial => lay_out_around(lot, pattern, trial.pin),
@@ -187,6 +229,8 @@ pub fn lay_out(lot: Lot, pattern: Pattern, pin: Pin? = none) -> Layout {
 }
 
 fn lay_out_around(lot: Lot, pattern: Pattern, pin: Pin?) -> Layout {
+  claim accessible_in(result) <= lot.accessible_wanted()
+
   bays = rows.bays(lot, pattern)
   branches = network.connect(lot, pattern.axis, bays, pin)
   apart = detoured(lot.without_joining(), pattern.axis, bays, pin, branches)

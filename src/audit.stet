@@ -28,6 +28,7 @@ pub fn find_fault(lot: Lot, layout: Layout) -> Fault? {
   claim if result is none { rules.is_sound(lot, layout) }
 
   for i, aisle in layout.aisles {
+    // A car can drive to every earlier aisle, so joining one of them is enough.
     invariant every j in 0..i { rules.can_drive_to(lot, layout.aisles, layout.aprons, j) }
 
     if not fits_a_car(lot, aisle.area) { return :aisle_narrow }

@@ -225,8 +225,8 @@ proof fn out_of_bounds(polygon: Polygon, area: Rect, spot: Spot) {
   scale = spot.scale
   past_the_area(area, spot, Point { x: bounds.x.low, y: bounds.y.low })
   past_the_area(area, spot, Point { x: bounds.x.high, y: bounds.y.high })
-  scaled(scale, area.x.low, area.x.high)  // Scaling keeps the order of the sides, on both axes.
-  scaled(scale, area.y.low, area.y.high)
+  scaled(scale, area.x.low, area.x.high)  // Scaling keeps the order of the sides.
+  scaled(scale, area.y.low, area.y.high)  // So it does on the other axis.
   is_west = spot.x < scale * bounds.x.low
   prove every edge in polygon.edges {
     spot.is_due_west_of(edge) == (is_west and spot.is_below(edge.from) != spot.is_below(edge.to))

@@ -1,9 +1,8 @@
 # Notes
 
 ## Open questions
-- **Should an accessible stall be let off `min_group`?** The ticket makes no exception, so it isn't. It
-  goes to the nearest place where its group is large enough. If `max_distance` leaves no such place,
-  the plan is short of accessible stalls and exits with 1, though one could have stood alone.
+- **Should the drawing also be widened for other labels?** A long name of an entrance or an obstacle
+  can run off the side. The ticket leaves a drawing unchanged if its caption fits, so it isn't.
 
 ## Rules that must always hold
 1. Every stall that's counted lies wholly within the lot, and is clear of every obstacle.
@@ -52,6 +51,14 @@ The owner has decided these readings of SPEC.md.
 - No striped strip is added beside an accessible stall. Include it in `width`.
 - A turning bay that ties, but saves no stall, is left out. That happens at the end of a single row,
   where it would take the place of just the stalls that are past the limit.
+- An accessible stall isn't let off `min_group`, even if the plan then falls short.
+- Driveways and cross aisles are routed as if every stall stayed, whatever `min_group` and
+  `max_dead_end` are. So one may strand a stall that another route would have kept.
+- A blocked entrance isn't a shortfall, even with `join_entrances`, unless every entrance is blocked.
+- An aisle with no stalls isn't a dead end.
+- Ground that isn't reached is left empty, with no warning and exit code 0.
+- A loss is counted with the accessible stalls placed afresh. If the plan has no stalls, it's counted
+  with the pattern that's printed, though others tie.
 
 A user would notice these too.
 - Touching isn't overlapping: a stall or an aisle may touch the boundary or an obstacle.
@@ -73,7 +80,7 @@ A user would notice these too.
 - The offset is the distance from the lot's south side, or west side for rows along y, to the first
   aisle. Offsets that are flush with a nearly straight edge or an entrance are tried besides the steps.
   Each counts once. If two in one direction tie, a step comes first, then an edge's, then an entrance's.
-- A cross aisle is only tried flush with an edge that's exactly straight.
+- A cross aisle is always tried flush with an exactly straight edge, but not with a nearly straight one.
 - An accessible stall's distance is from the doorway to the stall's nearest point.
 - A row's accessible stalls are side by side. They shift by up to half a stall to save an ordinary
   one, unless that would put them past `max_distance`.
@@ -97,8 +104,7 @@ A user would notice these too.
   limit, and a stall that's left out makes no dead end and needs no turning bay.
 - An accessible stall counts as one of its group. It isn't put where its extra width would leave the
   group too small, so that stretch keeps its ordinary stalls.
-- Driveways and cross aisles are routed as if every stall stayed, so one may strand a stall that another
-  route would have kept. A way around the accessible stalls also spares the neighbors that they need.
+- A way around the accessible stalls also spares the neighbors that their group needs.
 - The winning pattern's way around the accessible places is tried with each place for a driveway, and
   is joined and given turning bays like any winner. If it wins, losses are also counted that way.
 - A plan that's crossed off only wins if it ranks above the search's own. It keeps all of its aisles,

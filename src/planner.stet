@@ -68,7 +68,7 @@ pub fn plan(lot: Lot) -> Plan {
   best
 }
 
-// Rule 14: `min_group` never does worse than crossing off small groups by hand.
+// Rule 11: `min_group` never does worse than crossing off small groups by hand.
 pub proof fn crossing_off_is_no_better(lot: Lot) {
   require lot.min_group > 1
 

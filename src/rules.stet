@@ -382,7 +382,7 @@ pub spec fn is_level_with(square: Square, axis: Axis, span: Span) -> Bool {
   }
 }
 
-// Rule 11: each stall is in an unbroken line of at least `min_group` of them.
+// Rule 10: each stall is in an unbroken line of at least `min_group` of them.
 pub spec fn keeps_min_group(lot: Lot, stalls: [Stall]) -> Bool {
   every stall in stalls {
     any line: List<Stall> {

@@ -97,6 +97,21 @@ test "the plan is printed in full" with scenarios {
 
 const example: [u8] = embed "../examples/library.json"
 
+const readme: [u8] = embed "../README.md"
+const small_example: [u8] = embed "../examples/small.json"
+
+fn as_code_block(text: Str) -> Text {
+  text.lines().map(line => if line.is_empty() { "\n" } else { "    {line}\n" }).join("")
+}
+
+test "README.md shows the small example whole, and all that it prints" with scenarios {
+  with_tool(() => {
+    printed = run_command("-", input: small_example.utf8_lossy()).stdout
+    expect readme.contains("\n\n{as_code_block(small_example.utf8_lossy())}\n")
+    expect readme.contains("It prints this plan:\n\n{as_code_block(printed)}\nTo get")
+  })
+}
+
 test "the example gives what README.md shows" with scenarios {
   scenarios.run(main, autostart: false, files: [("lot.json", example.utf8_lossy())], () => {
     printed = run_command("lot.json").stdout

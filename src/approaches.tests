@@ -20,7 +20,7 @@ test "a wall just outside an entrance doesn't block it" {
 }
 
 test "a driveway slides along a wide entrance to pass a post" {
-  var lot = lot_of([(0, 0), (3000, 0), (3000, 3000), (0, 3000)], [((1000, 3000), (2000, 3000))])
+  var lot = plain_lot(3000, 3000, [((1000, 3000), (2000, 3000))])
   lot.obstacles.push(tree(1300, 2900, 50))
   expect outermost_approaches(lot, lot.entrances[0]).map(approach => approach.landing)
     == [rect(1350, 2400, 1950, 3000), rect(1400, 2400, 2000, 3000)]

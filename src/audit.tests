@@ -124,7 +124,7 @@ test "each way for a turning bay to be wrong is found" {
 
 test "an entrance that's to be joined has to lead to an aisle" {
   gates = [((0, 500), (0, 1100)), ((3000, 500), (3000, 1100))]
-  open = lot_of([(0, 0), (3000, 0), (3000, 1600), (0, 1600)], gates[..])
+  open = plain_lot(3000, 1600, gates[..])
   lot = with_circulation(open, join_entrances: true)
   var layout = sound_layout()
   layout.aprons.push(Apron { entrance: 1, axis: :x, area: rect(3000, 500, 3000, 1100) })

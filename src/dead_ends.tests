@@ -2,12 +2,13 @@ import ./audit
 import ./geometry { Axis, Rect }
 import ./planner
 import ./rows { Pattern }
-import ./samples { lot_of, plain_lot, random_lot, rect, tree, with_circulation, with_doorway }
+import ./samples {
+  drawn_pattern, expect_each_turning_bay_is_needed, plain_lot, random_lot, rect, tree,
+  with_circulation, with_doorway,
+}
 
 // One row along y = 600 to 1100, with its aisle straight in from the west.
-fn single_row(length: Int) -> Lot {
-  lot_of([(0, 0), (length, 0), (length, 1100), (0, 1100)], [((0, 0), (0, 600))])
-}
+fn single_row(length: Int) -> Lot { plain_lot(length, 1100, [((0, 0), (0, 600))]) }
 
 // The plan's count of stalls, and its turning bays.
 fn outcome(lot: Lot, limit: lots.Distance) -> (Int, List<Rect>) {
@@ -27,7 +28,7 @@ test "a turning bay is taken once it saves a stall" {
 test "a turning bay wins a tie, in the south or west row" {
   expect outcome(plain_lot(3100, 1600), 2399) == (22, [rect(2500, 0, 3100, 500)])
 
-  upright = lot_of([(0, 0), (1600, 0), (1600, 3100), (0, 3100)], [((500, 3100), (1100, 3100))])
+  upright = plain_lot(1600, 3100, [((500, 3100), (1100, 3100))])
   expect outcome(upright, 2250) == (22, [rect(0, 0, 500, 600)])
 }
 
@@ -42,7 +43,7 @@ test "a turning bay stands short of the end, where it costs fewer stalls" {
 }
 
 test "a row that's cut at its low end is filled from the cut" {
-  lot = lot_of([(0, 0), (3100, 0), (3100, 1100), (0, 1100)], [((3100, 0), (3100, 600))])
+  lot = plain_lot(3100, 1100, [((3100, 0), (3100, 600))])
   placed = planner.plan(with_circulation(lot, 2450)).layout.stalls
   expect placed.size == 12 and placed[0].area == rect(50, 600, 300, 1100)
 }
@@ -54,13 +55,9 @@ test "every layout keeps the limit, and needs each of its turning bays" (
 ) {
   limit = each(0, 700)
   lot = with_circulation(Lot { ..random_lot(seed), min_group: each(1, 3) }, limit)
-  layout = planner.lay_out(lot, Pattern { axis, offset: Int(offset) * 7 % 1600 })
+  layout = planner.lay_out(lot, drawn_pattern(axis, offset))
   expect audit.find_fault(lot, layout) is none
-  for i in 0..layout.turning_bays.size {
-    var fewer = copy layout
-    _ = fewer.turning_bays.remove(i)
-    expect audit.find_fault(lot, fewer) == :dead_end_too_long
-  }
+  expect_each_turning_bay_is_needed(lot, layout)
 }
 
 test "a limit that no dead end passes changes nothing" (seed: u32, axis: Axis) {

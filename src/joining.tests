@@ -2,14 +2,16 @@ import random
 import ./audit
 import ./planner
 import ./rows { Pattern }
-import ./samples { lot_of, random_lot, rect, shed, tree, with_circulation, with_doorway }
+import ./samples {
+  drawn_pattern, plain_lot, random_lot, rect, shed, tree, with_circulation, with_doorway,
+}
 
 const flush = Pattern { axis: :x, offset: 500 }
 
 // Bays that lie back to back, each with its own entrance from the west.
 fn stacked_bays(length: Int, count: Size) -> Lot {
   gates = List.filled_by(count, i => ((0, 1600 * i + 500), (0, 1600 * i + 1100)))
-  lot = lot_of([(0, 0), (length, 0), (length, 1600 * count), (0, 1600 * count)], gates)
+  lot = plain_lot(length, 1600 * count, gates)
   with_circulation(lot, join_entrances: true)
 }
 
@@ -84,7 +86,7 @@ test "joining passes the audit, and keeps every entrance and accessible stall" (
     limit,
     join_entrances: true,
   )
-  pattern = Pattern { axis, offset: Int(offset) * 7 % 1600 }
+  pattern = drawn_pattern(axis, offset)
   apart = planner.lay_out(with_circulation(lot, limit), pattern)
   layout = planner.lay_out(lot, pattern)
   expect audit.find_fault(lot, layout) is none

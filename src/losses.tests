@@ -85,31 +85,32 @@ test "an obstacle that frees no ground is never charged, however poor the plan i
   expect lost_stalls(lot, Plan { pattern, layout: poor, patterns_tried: 1 })[..2] == [0, 0]
 }
 
+fn counts(layout: Layout) -> (Int, Int) { (layout.accessible_count(), layout.stalls.size) }
+
 test "stalls that could only be gained by giving up an accessible one aren't a loss" {
-  lot = random_lot(679)
+  // Without the tree, a fresh search finds two more stalls in all, but two fewer accessible ones.
+  clear = with_doorway(plain_lot(2400, 3200, [((500, 0), (1300, 0))]), 1100, 2000, 5, 400)
+  lot = Lot { ..clear, obstacles: [tree(1500, 1700, 50)] }
   pattern = Pattern { axis: :x, offset: 500 }
   layout = planner.best_layout(lot, pattern)
 
-  var cleared = copy lot
-  removed = cleared.obstacles.remove(2)
-  fuller = planner.best_layout(cleared, pattern)
-  expect fuller.stalls.size > layout.stalls.size and is_in_the_way(removed.shape, fuller)
-  expect fuller.accessible_count() < layout.accessible_count()
-  expect lost_stalls(lot, Plan { pattern, layout, patterns_tried: 1 })[2] == 0
+  fuller = planner.best_layout(clear, pattern)
+  expect counts(layout) == (5, 26) and counts(fuller) == (3, 28)
+  expect is_in_the_way(lot.obstacles[0].shape, fuller)
+  expect lost_stalls(lot, Plan { pattern, layout, patterns_tried: 1 }) == [0]
 }
 
 test "a loss is counted with a driveway moved, if that keeps the accessible stalls" {
-  lot = random_lot(278)
+  // The gate is wide and beside the doorway, so the driveway's place decides how many fit there.
+  clear = with_doorway(plain_lot(2700, 3200, [((1100, 0), (2000, 0))]), 700, 0, 3, 300)
+  lot = Lot { ..clear, obstacles: [tree(1600, 2700, 150)] }
   pattern = Pattern { axis: :x, offset: 500 }
   layout = planner.best_layout(lot, pattern)
 
-  var cleared = copy lot
-  _ = cleared.obstacles.remove(4)
-  counts = [layout, planner.lay_out(cleared, pattern), planner.best_layout(cleared, pattern)].map(
-    each => (each.accessible_count(), each.stalls.size)
-  )
-  expect counts == [(4, 24), (3, 29), (4, 26)]
-  expect lost_stalls(lot, Plan { pattern, layout, patterns_tried: 1 })[4] == 2
+  expect counts(layout) == (3, 26)
+  expect counts(planner.lay_out(clear, pattern)) == (2, 33)
+  expect counts(planner.best_layout(clear, pattern)) == (3, 32)
+  expect lost_stalls(lot, Plan { pattern, layout, patterns_tried: 1 }) == [6]
 }
 
 test "the layout that a loss is counted from passes the audit" (seed: u32, axis: Axis) {
@@ -124,7 +125,7 @@ test "the layout that a loss is counted from passes the audit" (seed: u32, axis:
 
 test "a loss is counted within the limit on dead ends" {
   // Without the lamp, the turning bay takes its ground, and that makes room for one more stall.
-  open = lot_of([(0, 0), (3100, 0), (3100, 1100), (0, 1100)], [((0, 0), (0, 600))])
+  open = plain_lot(3100, 1100, [((0, 0), (0, 600))])
   lot = with_circulation(Lot { ..open, obstacles: [tree(2900, 850, 50)] }, 0)
   expect lost_stalls(lot, planner.plan(lot)) == [1]
 }
@@ -147,7 +148,7 @@ test "a refilled layout keeps a stall that only the winner's full search found" 
 
 test "stalls that could only be gained in a separate part aren't a loss, if parts are to be joined" {
   gates = [((0, 500), (0, 1100)), ((0, 2100), (0, 2700))]
-  open = lot_of([(0, 0), (2000, 0), (2000, 3200), (0, 3200)], gates[..])
+  open = plain_lot(2000, 3200, gates[..])
   wall = shed([(0, 1600), (2000, 1600), (2000, 1610), (0, 1610)])
   is_joined = each(false, true)
   lot = with_circulation(Lot { ..open, obstacles: [tree(0, 2400, 20), wall] }, none, is_joined)
@@ -155,7 +156,7 @@ test "stalls that could only be gained in a separate part aren't a loss, if part
 }
 
 test "if the plan was found without min_group, a loss is counted that way too" {
-  open = lot_of([(0, 0), (3700, 0), (3700, 2500), (0, 2500)], [((0, 700), (0, 100))])
+  open = plain_lot(3700, 2500, [((0, 700), (0, 100))])
   near = with_doorway(open, 2100, 0, 3, max_distance: 1000)
   lot = Lot { ..near, obstacles: [tree(1800, 750, 25)], min_group: each(1, 2) }
   plan = planner.plan(lot)

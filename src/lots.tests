@@ -1,5 +1,5 @@
 import random
-import ./samples
+import ./samples { rectangle }
 
 const sample = """
   \{
@@ -138,10 +138,6 @@ fn verdict(corners: [(Int, Int)], sizes: [Int; 3]) -> Text {
     """
   _ = parse(source) catch e { return e.message }
   "accepted"
-}
-
-fn rectangle(width: Int, height: Int) -> List<(Int, Int)> {
-  [(0, 0), (width, 0), (width, height), (0, height)]
 }
 
 test "sizes in meters are refused" {

@@ -2,7 +2,7 @@ import random
 import ./audit
 import ./layouts { Layout }
 import ./rows { Pattern }
-import ./samples { flipped, lot_of, plain_lot, random_lot, rect, shed, tree }
+import ./samples { drawn_pattern, flipped, lot_of, plain_lot, random_lot, rect, shed, tree }
 
 fn aisles_of(lot: Lot, axis: Axis, offset: Int) -> List<(layouts.AisleKind, Rect)> {
   connect(lot, axis, rows.bays(lot, Pattern { axis, offset }))
@@ -45,10 +45,7 @@ test "a driveway follows a narrow lane around a bend" {
 }
 
 test "a bay behind a wall is connected only if it has an entrance of its own" {
-  var lot = lot_of(
-    [(0, 0), (2000, 0), (2000, 3200), (0, 3200)],
-    [((0, 500), (0, 1100)), ((0, 2100), (0, 2700))],
-  )
+  var lot = plain_lot(2000, 3200, [((0, 500), (0, 1100)), ((0, 2100), (0, 2700))])
   lot.obstacles.push(shed([(0, 1590), (2000, 1590), (2000, 1600), (0, 1600)]))
   expect aisles_of(lot, :x, 500)
     == [(:row, rect(0, 500, 2000, 1100)), (:row, rect(0, 2100, 2000, 2700))]
@@ -104,7 +101,7 @@ test "every network passes the audit, and serves every open entrance" (
   offset: u16,
 ) {
   lot = random_lot(seed)
-  branches = connect(lot, axis, rows.bays(lot, Pattern { axis, offset: Int(offset) * 7 % 1600 }))
+  branches = connect(lot, axis, rows.bays(lot, drawn_pattern(axis, offset)))
   aprons = branches.filter_map(branch => if branch.root is :apron(apron) { apron } else { none })
   layout = Layout { stalls: [], aisles: branches.flat_map(branch => branch.aisles()), aprons }
   expect audit.find_fault(lot, layout) is none

@@ -3,7 +3,8 @@ import ./approaches { approach_at, outermost_approaches }
 import ./geometry { Axis, Point, Span }
 import ./lots { Obstacle }
 import ./samples {
-  flipped, lot_of, plain_lot, random_lot, shed, tree, with_circulation, with_doorway,
+  drawn_pattern, expect_each_turning_bay_is_needed, flipped, lot_of, plain_lot, random_lot,
+  rectangle, shed, tree, with_circulation, with_doorway,
 }
 
 fn stall_count(lot: Lot) -> Int { plan(lot).layout.stalls.size }
@@ -52,7 +53,7 @@ test "stalls that no car can reach aren't counted" {
 
 test "an entrance is open if a driveway fits between its bollards" {
   // They're 610 apart, for an aisle of 600.
-  open = lot_of([(0, 0), (5000, 0), (5000, 1600), (0, 1600)], [((1000, 0), (2000, 0))])
+  open = plain_lot(5000, 1600, [((1000, 0), (2000, 0))])
   lot = Lot { ..open, obstacles: [tree(1193, 50, 20), tree(1843, 50, 20)] }
   expect stall_count(lot) == 20 + 4 + 12
 }
@@ -95,8 +96,7 @@ test "a wide entrance does as well as its first or last place with room would al
     ((other, 1600 - side), (other + 600, 1600 - side)),
   ].map(((from, to)) => (flipped(from, is_flipped), flipped(to, is_flipped)))
   if is_listed_first { gates.truncate(1 + rng.below(2)) } else { gates.reverse() }
-  corners = [(0, 0), (length, 0), (length, 1600), (0, 1600)]
-  open = lot_of(corners.map(corner => flipped(corner, is_flipped)), gates)
+  open = lot_of(rectangle(length, 1600).map(corner => flipped(corner, is_flipped)), gates)
 
   (x, y) = flipped((gate.low - 300 + rng.below(gate.length() + 600), side), is_flipped)
   var lot = with_doorway(open, x, y, rng.below(4), lots.Length.of(100 + rng.below(600)))
@@ -144,13 +144,13 @@ test "a cross aisle makes way for the accessible stalls, wherever the doorway is
 
 test "accessible stalls are never put across an entrance" {
   gates = [((0, 500), (0, 1100)), ((1013 + each(0, 100, 200), 0), (1913, 0))]
-  open = lot_of([(0, 0), (3000, 0), (3000, 1600), (0, 1600)], gates[..])
+  open = plain_lot(3000, 1600, gates[..])
   lot = with_doorway(open, 1300 + 100 * each(0..4), 0, 9, max_distance: 550)
   expect lay_out(lot, Pattern { axis: :x, offset: 500 }).aprons.size == 2
 }
 
 test "a detour gets in by the gap that the accessible stalls leave at an entrance" {
-  open = lot_of([(0, 0), (3100, 0), (3100, 2700), (0, 2700)], [((363, 0), (1250, 0))])
+  open = plain_lot(3100, 2700, [((363, 0), (1250, 0))])
   lot = with_doorway(open, 550, 900, 8, max_distance: 750)
   layout = lay_out(lot, Pattern { axis: :x, offset: 500 })
   expect layout.accessible_count() == 8 and layout.aprons.size == 1
@@ -190,7 +190,7 @@ test "a doorway beside an entrance never closes it" (seed: u32, axis: Axis) {
   var rng = random.new(seed)
   gate = rng.below(1000)
   gates = [((gate, 0), (gate + 600 + rng.below(500), 0)), ((0, 500), (0, 1100))]
-  open = lot_of([(0, 0), (3000, 0), (3000, 3200), (0, 3200)], gates[..])
+  open = plain_lot(3000, 3200, gates[..])
   limit = lots.Length.of(100 + rng.below(1000))
   lot = with_doorway(open, gate + rng.below(1000), rng.below(1600), 1 + rng.below(9), limit)
   layout = lay_out(lot, Pattern { axis, offset: 500 })
@@ -203,7 +203,7 @@ test "if the request can't be met, the layout that comes closest wins" {
 
 test "every pattern's layout passes the audit" (seed: u32, axis: Axis, offset: u16) {
   lot = Lot { ..random_lot(seed), min_group: each(1, 2, 5) }
-  layout = lay_out(lot, Pattern { axis, offset: Int(offset) * 7 % 1600 })
+  layout = lay_out(lot, drawn_pattern(axis, offset))
   expect audit.find_fault(lot, layout) is none
   expect layout.accessible_count() <= lot.accessible_wanted()
   expect layout.aprons.size
@@ -216,7 +216,7 @@ test "a pinned driveway stays where it's put, and no entrance is closed for it" 
   offset: u16,
 ) {
   lot = random_lot(seed)
-  pattern = Pattern { axis, offset: Int(offset) * 7 % 1600 }
+  pattern = drawn_pattern(axis, offset)
   open = lay_out(lot, pattern).aprons.map(apron => apron.entrance)
   for pin in network.pins(lot) {
     layout = lay_out(lot, pattern, pin)
@@ -267,15 +267,11 @@ test "a layout that's crossed off passes the audit, and needs each of its turnin
   lot = Lot { ..open, min_group: each(2, 6) }
   layout = crossed_off(lot, lay_out(open, Pattern { axis, offset: 500 }))
   expect audit.find_fault(lot, layout) is none
-  for i in 0..layout.turning_bays.size {
-    var fewer = copy layout
-    _ = fewer.turning_bays.remove(i)
-    expect audit.find_fault(lot, fewer) == :dead_end_too_long
-  }
+  expect_each_turning_bay_is_needed(lot, layout)
 }
 
 test "the search's own plan stays if crossing off only ties with it" {
-  open = lot_of([(0, 0), (3300, 0), (3300, 3100), (0, 3100)], [((2200, 0), (2800, 0))])
+  open = plain_lot(3300, 3100, [((2200, 0), (2800, 0))])
   lot = Lot { ..open, step: 1600, min_group: 4 }
   own = searched(lot)
   by_hand = crossed_off(lot, plan(lot.without_min_group()).layout)
@@ -284,7 +280,7 @@ test "the search's own plan stays if crossing off only ties with it" {
 }
 
 test "rows that are crossed off are filled again, which can gain stalls" {
-  open = lot_of([(0, 0), (3900, 0), (3900, 2800), (0, 2800)], [((2200, 0), (3000, 0))])
+  open = plain_lot(3900, 2800, [((2200, 0), (3000, 0))])
   limited = with_circulation(with_doorway(open, 2150, 1500, 6, max_distance: 300), 700)
   lot = Lot { ..limited, step: 1600, min_group: 8 }
   by_hand = crossed_off(lot, plan(lot.without_min_group()).layout)
@@ -308,7 +304,7 @@ test "joining costs no accessible stall that crossing off would keep" {
 }
 
 test "accessible stalls are as near as a max_distance would make them, if that costs no stall" {
-  open = lot_of([(0, 0), (5000, 0), (5000, 4400), (0, 4400)], [((0, 900), (0, 300))])
+  open = plain_lot(5000, 4400, [((0, 900), (0, 300))])
   lot = with_doorway(
     Lot { ..open, obstacles: [tree(500, 2750, 100)] },
     3200,

@@ -1,11 +1,11 @@
 import random
-import ./samples { lot_of, shed, tree, with_circulation, with_doorway }
+import ./samples { plain_lot, shed, tree, with_circulation, with_doorway }
 
 test "a shortage of stalls names any min_group, and no other shortfall does" (seed: u32) {
   // A wall keeps the two entrances apart, and posts may block them.
   var rng = random.new(seed)
   gates = [((0, 500), (0, 1100)), ((3000, 500), (3000, 1100))]
-  open = lot_of([(0, 0), (3000, 0), (3000, 1600), (0, 1600)], gates[..])
+  open = plain_lot(3000, 1600, gates[..])
   var lot = with_doorway(open, rng.below(3000), 0, rng.below(3), lots.Length.of(rng.below(500)))
   lot = Lot { ..with_circulation(lot, join_entrances: true), step: 1600 }
   lot.min_group = each(1, 2, 5, 100)

@@ -1,8 +1,11 @@
 // Shorthand and sample lots that the tests of several modules share.
 import json
 import random
-import ./geometry { Point, Polygon, Rect, Span }
+import ./audit
+import ./geometry { Axis, Point, Polygon, Rect, Span }
+import ./layouts { Layout }
 import ./lots { Lot }
+import ./rows { Pattern }
 
 pub fn rect(left: Int, bottom: Int, right: Int, top: Int) -> Rect {
   Rect { x: Span { low: left, high: right }, y: Span { low: bottom, high: top } }
@@ -16,24 +19,33 @@ pub fn outline(corners: [(Int, Int)]) -> Polygon {
   Polygon(corners.map(((x, y)) => Point { x, y }))
 }
 
-// A lot with stalls of 250 by 500 and aisles of 600. `more` holds further members of its file.
-pub fn lot_of(corners: [(Int, Int)], gates: [((Int, Int), (Int, Int))], more: [Str] = []) -> Lot {
+// An entrance, by its gateposts.
+pub type Gate = ((Int, Int), (Int, Int))
+
+// A lot with stalls of 250 by 500 and aisles of 600.
+pub fn lot_of(corners: [(Int, Int)], gates: [Gate]) -> Lot {
   entrances = gates.map(((from, to)) => {
     "\{\"name\": \"gate\", \"from\": {json.encode(from)}, \"to\": {json.encode(to)}}"
   })
 
-  var members: List<Text> = [
+  members: List<Text> = [
     "\"boundary\": {json.encode(corners)}",
     "\"entrances\": [{entrances.join(", ")}]",
     `"stall_width": 250, "stall_depth": 500, "aisle_width": 600`,
   ]
-  for member in more { members.push(member) }
   lots.parse("\{{members.join(", ")}}")
 }
 
-// A rectangular lot whose entrance is on its west side, from y = 500 to y = 1100.
-pub fn plain_lot(width: Int, height: Int) -> Lot {
-  lot_of([(0, 0), (width, 0), (width, height), (0, height)], [((0, 500), (0, 1100))])
+pub fn rectangle(width: Int, height: Int) -> List<(Int, Int)> {
+  [(0, 0), (width, 0), (width, height), (0, height)]
+}
+
+// It's in line with the aisle of a first row that's flush with the south side.
+const west_gate: List<Gate> = [((0, 500), (0, 1100))]
+
+// A rectangular lot whose southwest corner is at (0, 0).
+pub fn plain_lot(width: Int, height: Int, gates: [Gate] = west_gate) -> Lot {
+  lot_of(rectangle(width, height), gates)
 }
 
 // The lot, with a request for accessible stalls that are 360 wide.
@@ -88,4 +100,19 @@ pub fn random_lot(seed: u32) -> Lot {
 
   limit = if rng.below(2) == 0 { lots.Length.of(300 + rng.below(1500)) } else { none }
   with_doorway(lot, rng.below(4000) - 2000, rng.below(4000) - 2000, rng.below(6), limit)
+}
+
+// A pattern for a test's generated number. Those lean toward small ones, so multiplying by 7
+// spreads them out. It shares no factor with the 1600 between these lots' aisles, so any offset can
+// come up.
+pub fn drawn_pattern(axis: Axis, number: u16) -> Pattern {
+  Pattern { axis, offset: Int(number) * 7 % 1600 }
+}
+
+pub fn expect_each_turning_bay_is_needed(lot: Lot, layout: Layout) {
+  for i in 0..layout.turning_bays.size {
+    var fewer = copy layout
+    _ = fewer.turning_bays.remove(i)
+    expect audit.find_fault(lot, fewer) == :dead_end_too_long
+  }
 }

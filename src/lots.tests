@@ -1,5 +1,6 @@
 import random
-import ./samples { rectangle }
+import ./lot_files { rectangle, with_one_gate }
+import ./samples
 
 const sample = """
   \{
@@ -127,16 +128,14 @@ test "circulation has two optional members, and nothing else" {
 // The message for a lot with these corners, an entrance along its first edge, and this stall width,
 // stall depth and aisle width.
 fn verdict(corners: [(Int, Int)], sizes: [Int; 3]) -> Text {
-  source = """
-    \{
-      "boundary": {json.encode(corners)},
-      "entrances": [
-        \{"name": "gate", "from": {json.encode(corners[0])}, "to": {json.encode(corners[1])}}
-      ],
-      "stall_width": {sizes[0]}, "stall_depth": {sizes[1]}, "aisle_width": {sizes[2]}
-    }
-    """
-  _ = parse(source) catch e { return e.message }
+  file = lot_files.LotFile {
+    ..with_one_gate(corners, corners[0], corners[1]),
+    stall_width: sizes[0],
+    stall_depth: sizes[1],
+    aisle_width: sizes[2],
+  }
+
+  _ = parse(file.text()) catch e { return e.message }
   "accepted"
 }
 

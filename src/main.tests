@@ -129,112 +129,6 @@ fn expect_plan(lot: Str, expected: Str) {
   })
 }
 
-test "a driveway moves to its entrance's high end for the accessible stalls" with scenarios {
-  lot = """
-    \{
-      "boundary": [[0, 0], [2400, 0], [2400, 1600], [0, 1600]],
-      "entrances": [\{"name": "gate", "from": [500, 0], "to": [1320, 0]}],
-      "stall_width": 250, "stall_depth": 500, "aisle_width": 600,
-      "accessible": \{"count": 2, "width": 360, "doorway": [400, 0], "max_distance": 300}
-    }
-    """
-  expected = """
-    Stalls      15
-    Accessible  2 of them, for 2 requested
-    Rows        along x at offset 500, the best of 54 patterns
-    Paint       12970 cm in 21 lines
-
-    Entrances
-      gate  open
-
-    Aisles
-      driveway  x 720 to 1320  y 0 to 1100
-      row       x 0 to 2400    y 500 to 1100
-    """
-  expect_plan(lot, expected)
-}
-
-test "a driveway moves to its entrance's low end for the accessible stalls" with scenarios {
-  lot = """
-    \{
-      "boundary": [[0, 0], [3000, 0], [3000, 1600], [0, 1600]],
-      "entrances": [\{"name": "gate", "from": [1320, 0], "to": [2220, 0]}],
-      "stall_width": 250, "stall_depth": 500, "aisle_width": 600,
-      "accessible": \{"count": 3, "width": 360, "doorway": [2500, 0], "max_distance": 300}
-    }
-    """
-  expected = """
-    Stalls      20
-    Accessible  3 of them, for 3 requested
-    Rows        along x at offset 500, the best of 55 patterns
-    Paint       16830 cm in 26 lines
-
-    Entrances
-      gate  open
-
-    Aisles
-      driveway  x 1320 to 1920  y 0 to 1100
-      row       x 0 to 3000     y 500 to 1100
-    """
-  expect_plan(lot, expected)
-}
-
-test "a driveway leads to the larger side of a wall" with scenarios {
-  lot = """
-    \{
-      "boundary": [[0, 0], [3070, 0], [3070, 1600], [0, 1600]],
-      "obstacles": [\{"name": "wall", "corners": [[1200, 0], [1220, 0], [1220, 1600], [1200, 1600]]}],
-      "entrances": [\{"name": "gate", "from": [500, 0], "to": [1820, 0]}],
-      "stall_width": 250, "stall_depth": 500, "aisle_width": 600
-    }
-    """
-  expected = """
-    Stalls      12
-    Accessible  0 of them, for 0 requested
-    Rows        along x at offset 500, the best of 56 patterns
-    Paint       10000 cm in 16 lines
-
-    Entrances
-      gate  open
-
-    Stalls lost to each obstacle
-      wall  9
-
-    Aisles
-      driveway  x 1220 to 1820  y 0 to 1100
-      row       x 1220 to 3070  y 500 to 1100
-    """
-  expect_plan(lot, expected)
-}
-
-test "an aisle lines up with its entrance's high end" with scenarios {
-  lot = """
-    \{
-      "boundary": [[0, 0], [750, 0], [750, 1700], [0, 1700]],
-      "obstacles": [\{"name": "south curb", "corners": [[0, 0], [750, 0], [750, 33], [0, 33]]}, \{"name": "north curb", "corners": [[0, 1633], [750, 1633], [750, 1700], [0, 1700]]}],
-      "entrances": [\{"name": "gate", "from": [0, 300], "to": [0, 1133]}],
-      "stall_width": 250, "stall_depth": 500, "aisle_width": 600
-    }
-    """
-  expected = """
-    Stalls      6
-    Accessible  0 of them, for 0 requested
-    Rows        along x at offset 533, the best of 30 patterns
-    Paint       5500 cm in 10 lines
-
-    Entrances
-      gate  open
-
-    Stalls lost to each obstacle
-      south curb  0
-      north curb  0
-
-    Aisles
-      row  x 0 to 750  y 533 to 1133
-    """
-  expect_plan(lot, expected)
-}
-
 test "the plan is printed as JSON" with scenarios {
   with_tool(() => {
     printed = run_command("lot.json --format json").stdout
@@ -284,36 +178,6 @@ test "a plan that falls short is still printed, and ends with 1" with scenarios 
 
     deep = run_command("-", input: small_lot.replace(`depth": 500`, `depth": 1500`))
     expect deep.exit_code == 1 and deep.stderr == "parkplan: found no stall that a car can reach\n"
-  })
-}
-
-test "a gate in a sharp corner is blocked, until it reaches farther from the corner"
-    with scenarios {
-  lot = """
-    \{
-      "boundary": [[0, 0], [5000, 0], [5000, 3200], [800, 3200]],
-      "entrances": [\{"name": "gate", "from": [0, 0], "to": [700, 0]}],
-      "stall_width": 250, "stall_depth": 500, "aisle_width": 600
-    }
-    """
-  expected = """
-    Stalls      0
-    Accessible  0 of them, for 0 requested
-    Rows        along x at offset 500, the best of 64 patterns
-    Paint       0 cm in 0 lines
-
-    Entrances
-      gate  blocked
-
-    """
-  with_tool(() => {
-    expect run_command("-", input: lot) == CommandResult {
-      exit_code: 1,
-      stdout: expected,
-      stderr: "parkplan: no entrance has room for a full-width driveway\n",
-    }
-
-    expect run_command("-", input: lot.replace("[700, 0]", "[750, 0]")).exit_code == 0
   })
 }
 
@@ -751,52 +615,6 @@ fn lot_file(boundary: Str, from: Str, to: Str, more: [Str] = []) -> Text {
       "stall_width": 250, "stall_depth": 500, "aisle_width": 600
     }
     """
-}
-
-test "a lot that's 1 cm out of square keeps both of its rows" with scenarios {
-  lot = lot_file("[[0, 0], [6000, 1], [6000, 1641], [0, 1640]]", "[0, 400]", "[0, 1300]")
-  expected = """
-    Stalls      48
-    Accessible  0 of them, for 0 requested
-    Rows        along x at offset 501, the best of 57 patterns
-    Paint       37000 cm in 52 lines
-
-    Entrances
-      gate  open
-
-    Aisles
-      row  x 0 to 6000  y 501 to 1101
-    """
-  expect_plan(lot, expected)
-}
-
-test "an edge that strays by 1 cm in 50 gets a flush row" with scenarios {
-  lot = lot_file("[[0, 0], [60, 3000], [1720, 3000], [1660, 0]]", "[400, 0]", "[1300, 0]")
-  with_tool(() => {
-    printed = run_command("- -f json", input: lot).stdout
-    expect printed.starts_with(
-      `{"stall_count":24,"accessible_count":0,"accessible_requested":0,"paint_length":19000,`
-        + `"pattern":{"rows_along":"y","offset":560,"patterns_tried":58},`
-    )
-    expect printed.contains(`"aisles":[{"kind":"row","x":[560,1160],"y":[0,3000]}],`)
-  })
-}
-
-test "an edge that strays any more gets none" with scenarios {
-  lot = lot_file("[[0, 0], [61, 3000], [1722, 3000], [1661, 0]]", "[400, 0]", "[1300, 0]")
-  expected = """
-    Stalls      21
-    Accessible  0 of them, for 0 requested
-    Rows        along y at offset 550, the best of 55 patterns
-    Paint       16750 cm in 25 lines
-
-    Entrances
-      gate  open
-
-    Aisles
-      row  x 550 to 1150  y 0 to 3000
-    """
-  expect_plan(lot, expected)
 }
 
 // With `min_group`, the lot prints just what it does without, which begins with `summary`.

@@ -1,10 +1,11 @@
 import random
 import ./approaches { approach_at, outermost_approaches }
 import ./geometry { Axis, Point, Span }
+import ./lot_files { LotFile, rectangle }
 import ./lots { Obstacle }
 import ./samples {
-  drawn_pattern, expect_each_turning_bay_is_needed, flipped, lot_of, plain_lot, random_lot,
-  rectangle, shed, tree, with_circulation, with_doorway,
+  drawn_pattern, expect_each_turning_bay_is_needed, flipped, lot_of, plain_lot, random_lot, shed,
+  tree, with_circulation, with_doorway,
 }
 
 fn stall_count(lot: Lot) -> Int { plan(lot).layout.stalls.size }
@@ -158,21 +159,17 @@ test "a detour gets in by the gap that the accessible stalls leave at an entranc
 }
 
 test "a request that only such a detour meets is met" {
-  source = """
-    \{
-      "boundary": [[0, 0], [210, 0], [210, 320], [0, 320]],
-      "obstacles": [
-        \{"name": "oak", "center": [90, 50], "radius": 22},
-        \{"name": "elm", "center": [90, 60], "radius": 20},
-        \{"name": "wall", "corners": [[150, 120], [210, 150], [210, 151]]}
-      ],
-      "entrances": [
-        \{"name": "north", "from": [191, 320], "to": [41, 320]},
-        \{"name": "east", "from": [210, 170], "to": [210, 320]}
-      ],
-      "stall_width": 50, "stall_depth": 50, "aisle_width": 60, "step": 10
-    }
-    """
+  wall = shed([(150, 120), (210, 150), (210, 151)])
+  file = LotFile {
+    boundary: rectangle(210, 320),
+    entrances: [lot_files.gate((191, 320), (41, 320)), lot_files.gate((210, 170), (210, 320))],
+    stall_width: 50,
+    stall_depth: 50,
+    aisle_width: 60,
+    step: 10,
+  }
+
+  open = Lot { ..lots.parse(file.text()), obstacles: [tree(90, 50, 22), tree(90, 60, 20), wall] }
 
   // A lot file can't ask for stalls this narrow, but the planner can place them.
   request = lots.AccessibleRequest {
@@ -182,7 +179,7 @@ test "a request that only such a detour meets is met" {
     max_distance: 96,
   }
 
-  best = plan(Lot { ..lots.parse(source), stall_width: 20, accessible: request }).layout
+  best = plan(Lot { ..open, stall_width: 20, accessible: request }).layout
   expect best.accessible_count() == 5 and best.aprons.size == 2
 }
 

@@ -1,9 +1,9 @@
 // Shorthand and sample lots that the tests of several modules share.
-import json
 import random
 import ./audit
 import ./geometry { Axis, Point, Polygon, Rect, Span }
 import ./layouts { Layout }
+import ./lot_files { LotFile, Pair, rectangle }
 import ./lots { Lot }
 import ./rows { Pattern }
 
@@ -20,24 +20,12 @@ pub fn outline(corners: [(Int, Int)]) -> Polygon {
 }
 
 // An entrance, by its gateposts.
-pub type Gate = ((Int, Int), (Int, Int))
+pub type Gate = (Pair, Pair)
 
 // A lot with stalls of 250 by 500 and aisles of 600.
-pub fn lot_of(corners: [(Int, Int)], gates: [Gate]) -> Lot {
-  entrances = gates.map(((from, to)) => {
-    "\{\"name\": \"gate\", \"from\": {json.encode(from)}, \"to\": {json.encode(to)}}"
-  })
-
-  members: List<Text> = [
-    "\"boundary\": {json.encode(corners)}",
-    "\"entrances\": [{entrances.join(", ")}]",
-    `"stall_width": 250, "stall_depth": 500, "aisle_width": 600`,
-  ]
-  lots.parse("\{{members.join(", ")}}")
-}
-
-pub fn rectangle(width: Int, height: Int) -> List<(Int, Int)> {
-  [(0, 0), (width, 0), (width, height), (0, height)]
+pub fn lot_of(corners: [Pair], gates: [Gate]) -> Lot {
+  entrances = gates.map(((from, to)) => lot_files.gate(from, to))
+  lots.parse(LotFile { boundary: corners, entrances }.text())
 }
 
 // It's in line with the aisle of a first row that's flush with the south side.

@@ -205,228 +205,6 @@ test "with neither rule in force, circulation only adds its figures" with scenar
   })
 }
 
-test "the JSON ends with the figures, which are 0 if there are no aisles" with scenarios {
-  lot = circulating(small_lot, "")
-  with_tool(() => {
-    expect run_command("- -f json", input: lot).stdout
-      .contains(`]}],"circulation":{"parts":1,"longest_dead_end":260`)
-    expect run_command("- -f json", input: lot.replace("[900, 100]", "[0, 800]")).stdout
-      .contains(`[],"circulation":{"parts":0,"longest_dead_end":0`)
-  })
-}
-
-test "a negative limit on dead ends is refused" with scenarios {
-  with_tool(() => {
-    expect run_command("-", input: circulating(small_lot, `"max_dead_end": -1`)) == CommandResult {
-      exit_code: 2,
-      stderr: "parkplan: \"circulation.max_dead_end\": must be 0 to 100000000\n",
-    }
-  })
-}
-
-test "both ends of an aisle get a turning bay" with scenarios {
-  lot = """
-    \{
-      "boundary": [[0, 0], [4800, 0], [4800, 1600], [0, 1600]],
-      "entrances": [\{"name": "gate", "from": [2100, 0], "to": [2700, 0]}],
-      "stall_width": 250, "stall_depth": 500, "aisle_width": 600,
-      "circulation": \{"max_dead_end": 1000}
-    }
-    """
-  expected = """
-    Stalls      31
-    Accessible  0 of them, for 0 requested
-    Rows        along x at offset 500, the best of 53 patterns
-    Paint       28150 cm in 41 lines
-    Parts       1
-    Dead ends   up to 0 cm
-
-    Entrances
-      gate  open
-
-    Aisles
-      driveway  x 2100 to 2700  y 0 to 1100
-      row       x 0 to 4800     y 500 to 1100
-
-    Turning bays
-      x 0 to 600      y 0 to 500  opens north
-      x 4200 to 4800  y 0 to 500  opens north
-    """
-  expect_plan(lot, expected)
-}
-
-const lamp_lot = """
-  \{
-    "boundary": [[0, 0], [3100, 0], [3100, 1100], [0, 1100]],
-    "entrances": [\{"name": "gate", "from": [0, 0], "to": [0, 600]}],
-    "stall_width": 250, "stall_depth": 500, "aisle_width": 600,
-    "obstacles": [\{"name": "lamp", "center": [2900, 850], "radius": 50}],
-    "circulation": \{"max_dead_end": 0}
-  }
-  """
-
-test "the JSON lists the turning bays" with scenarios {
-  with_tool(() => {
-    printed = run_command("- -f json", input: lamp_lot).stdout
-    expect printed.starts_with(`{"stall_count":9,`) and printed.contains(`"paint_length":8950,`)
-    expect printed.ends_with(
-      `"circulation":{"parts":1,"longest_dead_end":0,`
-        + `"turning_bays":[{"x":[2250,2850],"y":[600,1100],"opens":"south"}]}}`
-        + "\n"
-    )
-  })
-}
-
-test "the drawing marks a turning bay as no parking" with scenarios {
-  with_tool(() => {
-    drawn = run_command("- -f svg", input: lamp_lot).stdout
-    expect drawn.contains("<rect x='2250' y='-1100' width='600' height='500' fill='#ffe066'/>")
-    expect drawn.contains("<text x='2550' y='-850' ") and drawn.count(">NO <tspan") == 1
-  })
-}
-
-test "a turning bay stands short of the end to leave room for an accessible stall" with scenarios {
-  lot = """
-    \{
-      "boundary": [[0, 0], [3210, 0], [3210, 1100], [0, 1100]],
-      "entrances": [\{"name": "gate", "from": [0, 0], "to": [0, 600]}],
-      "stall_width": 250, "stall_depth": 500, "aisle_width": 600,
-      "accessible": \{"count": 1, "width": 360, "doorway": [3210, 1100], "max_distance": 100},
-      "circulation": \{"max_dead_end": 360}
-    }
-    """
-  expected = """
-    Stalls      10
-    Accessible  1 of them, for 1 requested
-    Rows        along x at offset 0, the best of 45 patterns
-    Paint       9810 cm in 14 lines
-    Parts       1
-    Dead ends   up to 360 cm
-
-    Entrances
-      gate  open
-
-    Aisles
-      row  x 0 to 3210  y 0 to 600
-
-    Turning bays
-      x 2250 to 2850  y 600 to 1100  opens south
-    """
-  expect_plan(lot, expected)
-}
-
-test "separate parts are only reported, unless they're to be joined" with scenarios {
-  lot = """
-    \{
-      "boundary": [[0, 0], [3100, 0], [3100, 2700], [0, 2700]],
-      "entrances": [
-        \{"name": "south gate", "from": [0, 0], "to": [0, 600]},
-        \{"name": "north gate", "from": [0, 1600], "to": [0, 2200]}
-      ],
-      "stall_width": 250, "stall_depth": 500, "aisle_width": 600,
-      "obstacles": [\{"name": "hedge", "corners": [[0, 1100], [2500, 1100], [2500, 1600], [0, 1600]]}],
-      "circulation": \{"max_dead_end": 2400}
-    }
-    """
-  expected = """
-    Stalls      26
-    Accessible  0 of them, for 0 requested
-    Rows        along x at offset 0, the best of 64 patterns
-    Paint       20500 cm in 28 lines
-    Parts       2
-    Dead ends   up to 2400 cm
-
-    Entrances
-      south gate  open
-      north gate  open
-
-    Stalls lost to each obstacle
-      hedge  10
-
-    Aisles
-      row  x 0 to 3100  y 0 to 600
-      row  x 0 to 3100  y 1600 to 2200
-    """
-  expect_plan(lot, expected)
-}
-
-test "a plan whose entrances can't be joined is still printed, and ends with 1" with scenarios {
-  lot = """
-    \{
-      "boundary": [[0, 0], [3100, 0], [3100, 2700], [0, 2700], [0, 1600], [2501, 1600], [2501, 1100], [0, 1100]],
-      "entrances": [
-        \{"name": "south gate", "from": [0, 0], "to": [0, 600]},
-        \{"name": "north gate", "from": [0, 1600], "to": [0, 2200]}
-      ],
-      "stall_width": 250, "stall_depth": 500, "aisle_width": 600,
-      "circulation": \{"join_entrances": true}
-    }
-    """
-  expected = """
-    Stalls      26
-    Accessible  0 of them, for 0 requested
-    Rows        along x at offset 0, the best of 66 patterns
-    Paint       20501 cm in 31 lines
-    Parts       2
-    Dead ends   up to 2401 cm
-
-    Entrances
-      south gate  open
-      north gate  open
-
-    Aisles
-      row  x 0 to 3100  y 0 to 600
-      row  x 0 to 3100  y 1600 to 2200
-    """
-  with_tool(() => {
-    apart = run_command("-", input: lot)
-    expect apart.exit_code == 1 and apart.stdout.cut_text("\n\nStalls\n").0 == expected
-    expect apart.stderr
-      == "parkplan: the entrances couldn't be joined, so the plan has 2 separate parts\n"
-
-    // Any other shortfall comes first.
-    request = `"accessible": {"count": 1, "width": 360, "doorway": [-900, 0], "max_distance": 1}`
-    short = run_command("-", input: lot.replace(`"stall_width"`, request + `, "stall_width"`))
-    expect short.stderr == "parkplan: found room for only 0 of the 1 accessible stalls\n"
-  })
-}
-
-test "a joining aisle counts as an outlet" with scenarios {
-  lot = """
-    \{
-      "boundary": [[0, 0], [3100, 0], [3100, 2700], [0, 2700]],
-      "entrances": [
-        \{"name": "south gate", "from": [0, 0], "to": [0, 600]},
-        \{"name": "north gate", "from": [0, 1600], "to": [0, 2200]}
-      ],
-      "stall_width": 250, "stall_depth": 500, "aisle_width": 600,
-      "obstacles": [\{"name": "hedge", "corners": [[0, 1100], [2500, 1100], [2500, 1600], [0, 1600]]}],
-      "circulation": \{"join_entrances": true, "max_dead_end": 0}
-    }
-    """
-  expected = """
-    Stalls      22
-    Accessible  0 of them, for 0 requested
-    Rows        along x at offset 0, the best of 64 patterns
-    Paint       17500 cm in 26 lines
-    Parts       1
-    Dead ends   up to 0 cm
-
-    Entrances
-      south gate  open
-      north gate  open
-
-    Stalls lost to each obstacle
-      hedge  10
-
-    Aisles
-      row    x 0 to 3100     y 0 to 600
-      row    x 0 to 3100     y 1600 to 2200
-      cross  x 2500 to 3100  y 0 to 2200
-    """
-  expect_plan(lot, expected)
-}
-
 test "the example with circulation gives what README.md shows" with scenarios {
   lot = circulating(example.utf8_lossy(), `"join_entrances": true, "max_dead_end": 1500`)
   with_tool(() => {

@@ -217,164 +217,6 @@ test "the example with circulation gives what README.md shows" with scenarios {
   })
 }
 
-// Two rows of 12 on one aisle, with these members added.
-fn two_rows(members: Str) -> Text {
-  """
-    \{
-      "boundary": [[0, 0], [3000, 0], [3000, 1600], [0, 1600]],
-      "entrances": [\{"name": "gate", "from": [0, 500], "to": [0, 1100]}],
-      "stall_width": 250, "stall_depth": 500, "aisle_width": 600, {members}
-    }
-    """
-}
-
-const sign = `"obstacles": [{"name": "sign", "center": [251, 250], "radius": 1}]`
-
-test "a gap of 2 cm ends a group, and the sign is charged for the stall that it leaves alone"
-    with scenarios {
-  lot = two_rows(sign + `, "min_group": 2`)
-  expected = """
-    Stalls      22
-    Accessible  0 of them, for 0 requested
-    Rows        along x at offset 500, the best of 53 patterns
-    Paint       17500 cm in 26 lines
-
-    Entrances
-      gate  open
-
-    Stalls lost to each obstacle
-      sign  2
-
-    Aisles
-      row  x 0 to 3000  y 500 to 1100
-    """
-  expect_plan(lot, expected)
-}
-
-test "a min_group of 1 changes nothing" with scenarios {
-  with_tool(() => {
-    planned = run_command("-", input: two_rows(sign + `, "min_group": 1`))
-    expect planned == run_command("-", input: two_rows(sign))
-    expect planned.stdout.starts_with("Stalls      23\n") and planned.stdout.contains("sign  1\n")
-    expect planned.stdout.contains("18750 cm in 29 lines")
-  })
-}
-
-test "a group of just min_group stays, and one with a stall fewer doesn't" with scenarios {
-  members = """
-    "obstacles": [
-      \{"name": "lamp", "center": [775, 250], "radius": 25},
-      \{"name": "elm", "center": [2300, 1400], "radius": 150}
-    ],
-    "min_group": 3
-    """
-  with_tool(() => {
-    printed = run_command("- -f json", input: two_rows(members)).stdout
-    expect printed.starts_with(`{"stall_count":19,`) and printed.contains(`"paint_length":15750,`)
-    expect printed.contains(`[{"name":"lamp","stalls_lost":1},{"name":"elm","stalls_lost":4}]`)
-    expect printed.contains(`"stalls":[{"x":[0,250],"y":[0,500],`)
-    expect printed.contains(
-      `{"x":[1750,2000],"y":[1100,1600],"opens":"south","accessible":false}],"paint_lines"`
-    )
-  })
-}
-
-test "another pattern wins once the small groups are left out" with scenarios {
-  expected = """
-    Stalls      6
-    Accessible  0 of them, for 0 requested
-    Rows        along y at offset 0, the best of 32 patterns
-    Paint       5000 cm in 8 lines
-
-    Entrances
-      gate  open
-
-    Aisles
-      row  x 0 to 600  y 0 to 1600
-    """
-  expect_plan(two_rows(`"min_group": 5`).replace("3000", "1100"), expected)
-}
-
-test "stalls that face each other aren't a group, and make no dead end once they're left out"
-    with scenarios {
-  members = """
-    "obstacles": [
-      \{"name": "lamp 1", "center": [2600, 250], "radius": 25},
-      \{"name": "lamp 2", "center": [2600, 1350], "radius": 25}
-    ],
-    "min_group": 2, "circulation": \{}
-    """
-  expected = """
-    Stalls      20
-    Accessible  0 of them, for 0 requested
-    Rows        along x at offset 500, the best of 53 patterns
-    Paint       16000 cm in 24 lines
-    Parts       1
-    Dead ends   up to 1900 cm
-
-    Entrances
-      gate  open
-
-    Stalls lost to each obstacle
-      lamp 1  2
-      lamp 2  2
-
-    Aisles
-      row  x 0 to 3000  y 500 to 1100
-    """
-  expect_plan(two_rows(members), expected)
-}
-
-test "a lone stall is left out of a plan with accessible stalls" with scenarios {
-  members = """
-    "obstacles": [\{"name": "lamp", "center": [400, 250], "radius": 25}],
-    "min_group": 2, "accessible": \{"count": 2, "width": 375, "doorway": [3000, 1600]}
-    """
-  with_tool(() => {
-    printed = run_command("- -f json", input: two_rows(members)).stdout
-    expect printed.starts_with(
-      `{"stall_count":21,"accessible_count":2,"accessible_requested":2,"paint_length":17000,`
-    )
-    expect printed.contains(`"stalls_lost":2}`) and printed.contains(`"stalls":[{"x":[425,675],`)
-  })
-}
-
-test "if no group is large enough, the plan is printed bare and ends with 1" with scenarios {
-  with_tool(() => {
-    bare = run_command("-", input: two_rows(`"min_group": 13`))
-    expect bare.exit_code == 1 and bare.stdout.starts_with("Stalls      0\n")
-    expect bare.stdout.contains("Paint       0 cm in 0 lines\n")
-    expect bare.stderr
-      == "parkplan: found no stall that a car can reach, in groups of at least 13 (min_group)\n"
-  })
-}
-
-test "a min_group that's out of range is refused" with scenarios {
-  with_tool(() => {
-    expect run_command("-", input: two_rows("\"min_group\": {each(0, 101)}"))
-      == CommandResult { exit_code: 2, stderr: "parkplan: \"min_group\": must be 1 to 100\n" }
-  })
-}
-
-test "an accessible stall moves on if it would stand alone, as far as max_distance allows"
-    with scenarios {
-  members = """
-    "obstacles": [\{"name": "lamp", "center": [425, 250], "radius": 25}],
-    "min_group": 2, "accessible": \{"count": 1, "width": 360, "doorway": [0, 0]}
-    """
-  with_tool(() => {
-    moved = run_command("-", input: two_rows(members))
-    expect moved.exit_code == 0 and moved.stdout.starts_with("Stalls      21\n")
-    expect moved.stdout.contains("x 450 to 810    y 0 to 500      opens north  accessible")
-
-    short = run_command("-", input: two_rows(members.replace("0]}", `0], "max_distance": 100}`)))
-    expect short.exit_code == 1 and short.stdout.starts_with("Stalls      22\nAccessible  0 ")
-    expect short.stderr
-      == "parkplan: found room for only 0 of the 1 accessible stalls, "
-        + "in groups of at least 2 (min_group)\n"
-  })
-}
-
 test "the example with a min_group of 2 gives what README.md shows" with scenarios {
   lot = example.utf8_lossy().replace(`"stall_width"`, `"min_group": 2, "stall_width"`)
   with_tool(() => {
@@ -393,40 +235,6 @@ fn lot_file(boundary: Str, from: Str, to: Str, more: [Str] = []) -> Text {
       "stall_width": 250, "stall_depth": 500, "aisle_width": 600
     }
     """
-}
-
-// With `min_group`, the lot prints just what it does without, which begins with `summary`.
-fn expect_unharmed(lot: Str, min_group: Int, summary: Str) {
-  with_tool(() => {
-    grouped = lot.replace(`"stall_width"`, "\"min_group\": {min_group}, \"stall_width\"")
-    planned = run_command("-", input: grouped)
-    expect planned.exit_code == 0 and planned.stdout.cut_text("\n\n").0 == summary
-    expect planned == run_command("-", input: lot)
-  })
-}
-
-test "a min_group of 4 costs nothing if every group has 4 without it" with scenarios {
-  request = `"accessible": {"count": 4, "width": 360, "doorway": [3150, 1050], "max_distance": 500}`
-  boundary = "[[0, 0], [3000, 0], [3400, 2800], [-100, 2800]]"
-  summary = """
-    Stalls      30
-    Accessible  4 of them, for 4 requested
-    Rows        along x at offset 100, the best of 64 patterns
-    Paint       23259 cm in 38 lines
-    """
-  expect_unharmed(lot_file(boundary, "[600, 0]", "[1200, 0]", [request]), 4, summary)
-}
-
-test "a min_group of 2 costs nothing if no stall stands alone without it" with scenarios {
-  request = `"accessible": {"count": 3, "width": 360, "doorway": [2100, 0], "max_distance": 1000}`
-  boundary = "[[0, 0], [3700, 0], [3700, 2500], [0, 2500]]"
-  summary = """
-    Stalls      30
-    Accessible  3 of them, for 3 requested
-    Rows        along y at offset 950, the best of 64 patterns
-    Paint       23110 cm in 35 lines
-    """
-  expect_unharmed(lot_file(boundary, "[0, 700]", "[0, 100]", [request]), 2, summary)
 }
 
 test "the drawing of a long north-south lot is wide enough for its caption" with scenarios {

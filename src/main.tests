@@ -1,7 +1,7 @@
 // The command line, reading the lot, and exit codes. command/ has the command's other tests.
 import server/scenarios { CommandResult, run_command, start_command }
 import ./command/running { run, small_lot }
-import ./lot_files { Accessible, LotFile, gate, post }
+import ./lot_files { Accessible, LotFile, gate, post, with_one_gate }
 
 fn with_lot_json(scene: fn()) {
   scenarios.run(main, autostart: false, files: [("lot.json", small_lot().text())], scene)
@@ -31,6 +31,12 @@ test "a lot that can't be read ends with 2" with scenarios {
     exit_code: 2,
     stderr: "parkplan: \"entrances[0]\": the entrance is narrower than an aisle\n",
   }
+}
+
+test "a boundary that crosses itself ends with 2, and prints no plan" with scenarios {
+  lot = with_one_gate([(0, 0), (3000, 1600), (3000, 0), (0, 1600)], (0, 500), (0, 1100))
+  expect run(lot)
+    == CommandResult { exit_code: 2, stderr: "parkplan: \"boundary\": crosses or touches itself\n" }
 }
 
 test "a lot that's past a limit ends with 2, and prints no plan" with scenarios {

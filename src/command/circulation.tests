@@ -190,3 +190,34 @@ test "a plan whose entrances can't be joined is still printed, and ends with 1" 
   lot.accessible = Accessible { count: 1, doorway: (-900, 0), max_distance: 1 }
   expect run(lot).stderr == "parkplan: found room for only 0 of the 1 accessible stalls\n"
 }
+
+test "a blocked entrance needn't be joined" with scenarios {
+  // The post and the sign would each block it alone, and spoil the same stall.
+  lot = LotFile {
+    boundary: rectangle(3000, 1600),
+    obstacles: [post("post", (1800, 10), 10), post("sign", (1800, 300), 10)],
+    entrances: [gate((0, 500), (0, 1100), "west"), gate((1500, 0), (2100, 0), "south")],
+    circulation: Circulation { join_entrances: true },
+  }
+
+  expected = """
+    Stalls      23
+    Accessible  0 of them, for 0 requested
+    Rows        along x at offset 500, the best of 53 patterns
+    Paint       18750 cm in 29 lines
+    Parts       1
+    Dead ends   up to 2400 cm
+
+    Entrances
+      west   open
+      south  blocked
+
+    Stalls lost to each obstacle
+      post  0
+      sign  0
+
+    Aisles
+      row  x 0 to 3000  y 500 to 1100
+    """
+  expect_plan(lot, expected)
+}

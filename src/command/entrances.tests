@@ -93,3 +93,16 @@ test "a gate in a sharp corner is blocked, until it reaches farther from the cor
 
   expect run(with_one_gate(boundary, (0, 0), (750, 0))).exit_code == 0
 }
+
+test "the JSON gives a slanted entrance's apron" with scenarios {
+  lot = with_one_gate([(0, 0), (2160, 0), (2160, 1600), (160, 1600)], (50, 500), (110, 1100))
+  planned = run(lot, "--format json")
+  expect planned.exit_code == 0
+    and planned.stdout.starts_with(
+      `{"stall_count":16,"accessible_count":0,"accessible_requested":0,"paint_length":13000,`
+        + `"pattern":{"rows_along":"x","offset":500,"patterns_tried":55},`
+        + `"entrances":[{"name":"gate","open":true,"apron":{"x":[50,110],"y":[500,1100]}}],`
+        + `"obstacles":[],"aisles":[{"kind":"row","x":[110,2160],"y":[500,1100]}],`
+        + `"stalls":[{"x":[110,360],"y":[0,500],"opens":"north","accessible":false},`
+    )
+}

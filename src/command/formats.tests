@@ -1,6 +1,6 @@
 // The plan as text, as JSON and as a drawing.
 import server/scenarios { CommandResult }
-import /src/lot_files { Accessible, LotFile, post, rectangle, with_one_gate }
+import /src/lot_files { Accessible, Circulation, LotFile, post, rectangle, with_one_gate }
 import ./running { run, small_lot }
 
 test "the plan is printed in full" with scenarios {
@@ -88,4 +88,30 @@ test "the drawing of a long north-south lot is wide enough for its caption" with
     "<text x='800' y='-10334' dy='-0.5em'>80 stalls, 0 accessible, 61,000 cm of paint</text>"
   )
   expect drawn.contains(`viewBox="-1355 -10835 4310 11670"`)
+}
+
+test "the drawing of rows along y has its turning bay, accessible stall and labels" with scenarios {
+  lot = LotFile {
+    ..with_one_gate(rectangle(1100, 6000), (0, 0), (600, 0)),
+    obstacles: [post("lamp <A> & sign", (850, 2100), 20)],
+    accessible: Accessible { count: 1, doorway: (1100, 0) },
+    circulation: Circulation { max_dead_end: 0 },
+  }
+
+  drawn = run(lot, "-f svg")
+  expect drawn.exit_code == 0 and drawn.stdout.count("<line ") == 28 + 1
+  for piece in [
+    `viewBox="-740 -6500 2580 7000"`,
+    "<rect x='600' y='-360' width='500' height='360' fill='#2166c4'/>",
+    "<rect x='600' y='-6000' width='500' height='600' fill='#ffe066'/>",
+    "<path d='M600,-5400 L1100,-6000 M600,-6000 L1100,-5400' stroke='#f08c00' stroke-width='20'/>",
+    "<line x1='0' y1='0' x2='600' y2='0' stroke='#f5b800' stroke-width='40'/>",
+    "<circle cx='1100' cy='0' r='60' fill='#7ab8ff'/>",
+    "<text x='300' y='0' dy='-0.5em'>gate</text>",
+    "<text x='850' y='-2120' dy='-0.5em'>lamp &lt;A&gt; &amp; sign: 1 lost</text>",
+    "<text x='1100' y='0' dy='-0.5em'>doorway</text>",
+    "<text x='550' y='-6200' dy='-0.5em'>20 stalls, 1 accessible, 18,310 cm of paint</text>",
+  ] {
+    expect drawn.stdout.contains(piece)
+  }
 }

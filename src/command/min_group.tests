@@ -1,7 +1,7 @@
 // Leaving out the stalls in groups that are smaller than `min_group`.
 import server/scenarios { CommandResult }
-import /src/lot_files { Accessible, Circulation, LotFile, post, rectangle, with_one_gate }
-import ./running { expect_plan, run }
+import /src/lot_files { Accessible, Circulation, LotFile, gate, post, rectangle, with_one_gate }
+import ./running { expect_plan, head, run }
 
 // Two rows of 12 on one aisle.
 fn two_rows(min_group: Int?) -> LotFile {
@@ -184,4 +184,74 @@ test "a min_group of 2 costs nothing if no stall stands alone without it" with s
     Paint       23110 cm in 35 lines
     """
   expect_unharmed(lot, 2, summary)
+}
+
+test "a tree is charged for its stall when the plan is found by crossing off" with scenarios {
+  lot = LotFile {
+    ..with_one_gate(rectangle(3700, 2500), (0, 700), (0, 100)),
+    obstacles: [post("tree", (1800, 750), 25)],
+    accessible: Accessible { count: 3, doorway: (2100, 0), max_distance: 1000 },
+    min_group: 2,
+  }
+
+  expected = """
+    Stalls      29
+    Accessible  3 of them, for 3 requested
+    Rows        along y at offset 950, the best of 64 patterns
+    Paint       23470 cm in 32 lines
+
+    Entrances
+      gate  open
+
+    Stalls lost to each obstacle
+      tree  1
+
+    Aisles
+      driveway  x 0 to 1550     y 100 to 700
+      row       x 950 to 1550   y 0 to 2500
+      cross     x 950 to 3150   y 850 to 1450
+      row       x 2550 to 3150  y 0 to 2500
+    """
+  expect_plan(lot, expected)
+}
+
+test "a plan that's crossed off is joined afterward, if that keeps more accessible stalls"
+    with scenarios {
+  lot = LotFile {
+    boundary: [(0, 0), (3100, 0), (3100, 3800), (-100, 3800)],
+    obstacles: [post("tree", (500, 2850), 100)],
+    entrances: [gate((700, 0), (1300, 0), "south"), gate((1700, 3800), (2300, 3800), "north")],
+    accessible: Accessible { count: 7, doorway: (1600, 1000), max_distance: 100 },
+    step: 1600,
+    circulation: Circulation { join_entrances: true, max_dead_end: 0 },
+    min_group: 6,
+  }
+
+  expected = """
+    Stalls      22
+    Accessible  4 of them, for 7 requested
+    Rows        along x at offset 0, the best of 7 patterns
+    Paint       18920 cm in 24 lines
+    Parts       1
+    Dead ends   up to 0 cm
+
+    Entrances
+      south  open
+      north  open
+
+    Stalls lost to each obstacle
+      tree  9
+
+    Aisles
+      row    x 0 to 3100     y 0 to 600
+      row    x -84 to 3100   y 3200 to 3800
+      cross  x 2500 to 3100  y 0 to 2200
+      row    x -42 to 3100   y 1600 to 2200
+      cross  x 600 to 1200   y 1600 to 3800
+
+    Turning bays
+      x -42 to 558  y 2200 to 2700  opens south
+    """
+  short = run(lot)
+  expect short.exit_code == 1 and head(short) == expected and short.stderr.contains("min_group")
 }

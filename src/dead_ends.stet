@@ -6,7 +6,7 @@ import ./lots { Lot }
 import ./ranking { Score }
 import ./remedies { Effort, End, Row }
 import ./rivals { Rivals }
-import ./rows { Bay, Run }
+import ./rows { RowAisle, Run }
 import ./stalls
 
 // `runs` are those of the row aisles, in the same order.
@@ -44,14 +44,15 @@ pub fn refill(
   aprons: [Apron],
   effort: Effort = :quick,
 ) -> Layout {
-  fill(lot, aisles, aprons, open_bays(lot, axis, aisles, aprons).flat_map(bay => bay.runs), effort)
+  runs = open_row_aisles(lot, axis, aisles, aprons).flat_map(aisle => aisle.runs)
+  fill(lot, aisles, aprons, runs, effort)
 }
 
 // Each row aisle with its runs, less the ground that the aisles and aprons keep open.
-pub fn open_bays(lot: Lot, axis: Axis, aisles: [Aisle], aprons: [Apron]) -> List<Bay> {
+pub fn open_row_aisles(lot: Lot, axis: Axis, aisles: [Aisle], aprons: [Apron]) -> List<RowAisle> {
   ground = aisles.map(aisle => aisle.area) + aprons.map(apron => apron.area)
-  aisles.filter(aisle => aisle.kind is :row).map(aisle => Bay {
-    aisle: aisle.area,
+  aisles.filter(aisle => aisle.kind is :row).map(aisle => RowAisle {
+    area: aisle.area,
     runs: rows.runs_beside(lot, axis, aisle.area).flat_map(run => stalls.outside(run, ground)),
   })
 }

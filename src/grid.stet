@@ -3,7 +3,7 @@
 import ./clearance { clear_spans }
 import ./geometry { Axis, Rect, Span }
 import ./lots { Lot }
-import ./rows { Bay, Run }
+import ./rows { RowAisle, Run }
 
 // A place in the grid: `column` counts along the rows of stalls, and `lane` counts across them.
 pub data Cell { column: Int, lane: Int }
@@ -15,20 +15,20 @@ pub type Grid {
   columns: List<Int>,  // the square's low side in each column, in order
   lanes: List<Int>,
   is_open: List<Bool>,      // by cell
-  bays: List<Int?>,         // by cell, the bay whose aisle holds the square
+  row_aisles: List<Int?>,   // by cell, the row aisle that holds the square
   rows_under: List<Span>,   // by lane, the indexes of the rows that the square covers
   losses: List<List<Int>>,  // by row and column, the stalls that the row would lose to the square
 }
 
-// Each of `landings` is on the grid, and so is each bay's lane.
-pub fn Grid.new(lot: Lot, axis: Axis, bays: [Bay], landings: [Rect]) -> Grid {
+// Each of `landings` is on the grid, and so is each row aisle's lane.
+pub fn Grid.new(lot: Lot, axis: Axis, row_aisles: [RowAisle], landings: [Rect]) -> Grid {
   width = lot.aisle_width
   stepped_columns = positions(lot, axis, lot.stall_width.ceil_div(5), landings)
   stepped_lanes = positions(
     lot,
     axis.other(),
     rows.pitch(lot).ceil_div(16),
-    landings + bays.map(bay => bay.aisle),
+    landings + row_aisles.map(aisle => aisle.area),
   )
 
   columns = with_narrow_gaps(lot, axis, stepped_columns, stepped_lanes)
@@ -43,13 +43,13 @@ pub fn Grid.new(lot: Lot, axis: Axis, bays: [Bay], landings: [Rect]) -> Grid {
   }
 
   var owners: List<Int?> = List.filled(is_open.size, none)
-  for index, bay in bays {
-    lane = fitting(lanes, width, bay.aisle.on(axis.other())).low
-    inside = fitting(columns, width, bay.aisle.on(axis))
+  for index, row_aisle in row_aisles {
+    lane = fitting(lanes, width, row_aisle.area.on(axis.other())).low
+    inside = fitting(columns, width, row_aisle.area.on(axis))
     for column in inside.low..inside.high { owners[lane * columns.size + column] = index }
   }
 
-  runs = bays.flat_map(bay => bay.runs)
+  runs = row_aisles.flat_map(aisle => aisle.runs)
   bands = Set.of(runs.map(run => run.across)).keys().sorted_by(band => band.low)
   Grid {
     axis,
@@ -63,7 +63,7 @@ pub fn Grid.new(lot: Lot, axis: Axis, bays: [Bay], landings: [Rect]) -> Grid {
     columns,
     lanes,
     is_open,
-    bays: owners,
+    row_aisles: owners,
   }
 }
 
@@ -134,7 +134,7 @@ pub fn Grid.has_room_at(self, cell: Cell) -> Bool {
   0 <= cell.column < @columns.size and 0 <= cell.lane < @lanes.size and @is_open[@index_of(cell)]
 }
 
-pub fn Grid.bay_at(self, cell: Cell) -> Int? { @bays[@index_of(cell)] }
+pub fn Grid.row_aisle_at(self, cell: Cell) -> Int? { @row_aisles[@index_of(cell)] }
 
 pub fn Grid.square(self, cell: Cell) -> Rect {
   along = Span.starting_at(@columns[cell.column], @aisle_width)

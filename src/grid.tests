@@ -2,7 +2,7 @@ import ./rows { Pattern }
 import ./samples { plain_lot, random_lot, rect }
 
 fn grid_of(lot: Lot, pattern: Pattern) -> Grid {
-  Grid(lot, pattern.axis, rows.bays(lot, pattern), [])
+  Grid(lot, pattern.axis, rows.row_aisles(lot, pattern), [])
 }
 
 fn Grid.cell(self, x: Int, y: Int) -> Cell { @cells_in(rect(x, y, x + 600, y + 600))[0] }
@@ -17,10 +17,10 @@ test "a cross aisle costs the stalls that no longer fit on either side of it" {
   expect grid.standing_cost(grid.cell(250, 1300)) == 4 * grid.stall_cost()
 }
 
-test "the grid has the bays' lanes, and reaches the far edge" {
+test "the grid has the row aisles' lanes, and reaches the far edge" {
   grid = grid_of(plain_lot(2033, 3300), Pattern { axis: :x, offset: 517 })
-  expect grid.bay_at(grid.cell(1433, 517)) == 0 and grid.bay_at(grid.cell(0, 2117)) == 1
-  expect grid.bay_at(grid.cell(0, 500)) is none
+  expect grid.row_aisle_at(grid.cell(1433, 517)) == 0 and grid.row_aisle_at(grid.cell(0, 2117)) == 1
+  expect grid.row_aisle_at(grid.cell(0, 500)) is none
 }
 
 test "the ground between two open neighbors is clear" (seed: u32, axis: Axis, pick: u16) {

@@ -9,13 +9,13 @@ import ./layouts { Aisle, Layout }
 import ./lots { Lot }
 import ./paths { Pose, Search, legs }
 import ./ranking
-import ./rows { Bay }
+import ./rows { RowAisle }
 import ./rules
 import ./stalls
 
-// Each part in turn is joined to others, for as long as that ranks better. `bays` are all of the
-// pattern's, whether or not the layout uses them.
-pub fn joined(lot: Lot, axis: Axis, bays: [Bay], take apart: Layout) -> Layout {
+// Each part in turn is joined to others, for as long as that ranks better. `row_aisles` are all of
+// the pattern's, whether or not the layout uses them.
+pub fn joined(lot: Lot, axis: Axis, row_aisles: [RowAisle], take apart: Layout) -> Layout {
   // It never costs an accessible stall or an entrance.
   claim rules.is_no_worse(lot, result, apart) and result.aprons == apart.aprons
   claim result.accessible_count() <= max(apart.accessible_count(), lot.accessible_wanted())
@@ -26,7 +26,7 @@ pub fn joined(lot: Lot, axis: Axis, bays: [Bay], take apart: Layout) -> Layout {
     if part + 1 >= parts.size { return best }
 
     var is_joined = false
-    for layout in joins(lot, axis, bays, best, parts[part]) {
+    for layout in joins(lot, axis, row_aisles, best, parts[part]) {
       if ranking.score(lot, layout).beats(ranking.score(lot, best)) {
         best = layout
         is_joined = true
@@ -38,14 +38,21 @@ pub fn joined(lot: Lot, axis: Axis, bays: [Bay], take apart: Layout) -> Layout {
 }
 
 // The layouts that have one more way, from the part with these aisles to another.
-fn joins(lot: Lot, axis: Axis, bays: [Bay], layout: Layout, part: [Int]) -> List<Layout> {
-  cheapest = cheapest_way(lot, axis, bays, layout, part) else return []
+fn joins(
+  lot: Lot,
+  axis: Axis,
+  row_aisles: [RowAisle],
+  layout: Layout,
+  part: [Int],
+) -> List<Layout> {
+  cheapest = cheapest_way(lot, axis, row_aisles, layout, part) else return []
   var ways: List<List<Rect>> = [cheapest]
 
   // The grid prices an accessible stall like any other, so also try going around them.
   needed = groups.needed_for_accessible(lot, layout.stalls)
   if needed.any(stall => cheapest.any(leg => leg.overlaps(stall.area)))
-      and cheapest_way(stalls.reserving(lot, needed), axis, bays, layout, part) is some(detour) {
+      and cheapest_way(stalls.reserving(lot, needed), axis, row_aisles, layout, part)
+        is some(detour) {
     ways.push(detour)
   }
 
@@ -54,20 +61,23 @@ fn joins(lot: Lot, axis: Axis, bays: [Bay], layout: Layout, part: [Int]) -> List
   var networks = List<List<Aisle>>()
   for way in ways {
     networks.push(with_way(lot, layout.aisles, way, []))
-    networks.push_unique(with_way(lot, layout.aisles, way, bays))
+    networks.push_unique(with_way(lot, layout.aisles, way, row_aisles))
   }
 
   networks.map(aisles => dead_ends.refill(lot, axis, aisles, layout.aprons))
 }
 
-// The aisles in driving order, with the way, and any more of `bays` that it passes through.
-fn with_way(lot: Lot, aisles: [Aisle], way: [Rect], bays: [Bay]) -> List<Aisle> {
+// The aisles in driving order, with the way, and any more of `row_aisles` that it passes through.
+fn with_way(lot: Lot, aisles: [Aisle], way: [Rect], row_aisles: [RowAisle]) -> List<Aisle> {
   var found = copy aisles
   for leg in way {
-    if not bays.any(bay => bay.aisle.covers(leg)) { found.push(Aisle { area: leg, kind: :cross }) }
-    for bay in bays {
-      if circulation.are_connected(lot, leg, bay.aisle) {
-        found.push_unique(Aisle { area: bay.aisle, kind: :row })
+    if not row_aisles.any(aisle => aisle.area.covers(leg)) {
+      found.push(Aisle { area: leg, kind: :cross })
+    }
+
+    for row_aisle in row_aisles {
+      if circulation.are_connected(lot, leg, row_aisle.area) {
+        found.push_unique(Aisle { area: row_aisle.area, kind: :row })
       }
     }
   }
@@ -99,12 +109,18 @@ fn straight_ways(lot: Lot, axis: Axis, aisles: [Aisle], part: [Int]) -> List<Rec
   found
 }
 
-fn cheapest_way(lot: Lot, axis: Axis, bays: [Bay], layout: Layout, part: [Int]) -> List<Rect>? {
+fn cheapest_way(
+  lot: Lot,
+  axis: Axis,
+  row_aisles: [RowAisle],
+  layout: Layout,
+  part: [Int],
+) -> List<Rect>? {
   places = Grid(
     lot,
     axis,
-    dead_ends.open_bays(lot, axis, layout.aisles, layout.aprons),
-    layout.aisles.map(aisle => aisle.area) + bays.map(bay => bay.aisle),
+    dead_ends.open_row_aisles(lot, axis, layout.aisles, layout.aprons),
+    layout.aisles.map(aisle => aisle.area) + row_aisles.map(aisle => aisle.area),
   )
 
   // Searching from the smaller side is quicker.

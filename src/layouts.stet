@@ -24,7 +24,7 @@ pub fn Stall.front_line(self) -> Rect {
   Rect.oriented(@front.axis, Span { low: at, high: at }, @area.on(@front.axis.other()))
 }
 
-// Ground in a row that's kept free for turning around. A plain `Bay`, in rows, is something else.
+// Ground in a row that's kept free for turning around.
 pub data TurningBay { area: Rect, front: Side }
 
 // A row aisle runs between rows of stalls, a driveway leads in from an entrance, and a cross aisle

@@ -15,8 +15,8 @@ pub fn lost_stalls(lot: Lot, plan: Plan) -> List<Int> {
     var cleared = copy lot
     removed = cleared.obstacles.remove(index)
 
-    // The aisles can stay where they are. Routing them afresh can also reach a bay that was cut
-    // off.
+    // The aisles can stay where they are. Routing them afresh can also reach a row aisle that was
+    // cut off.
     var gain = 0
     for layout in planner.rerouted(cleared, plan) + [refilled(cleared, plan)] {
       score = ranking.score(cleared, layout)

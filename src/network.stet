@@ -1,31 +1,31 @@
-// Connects a pattern's bays to the entrances, with driveways and cross aisles.
+// Connects a pattern's row aisles to the entrances, with driveways and cross aisles.
 import ./approaches { Approach, approach_at, outermost_approaches }
 import ./geometry { Axis, Rect, Span }
 import ./grid { Grid }
 import ./layouts { Aisle, Apron }
 import ./lots { Entrance, Lot }
 import ./paths { Path, Pose, Search, legs }
-import ./rows { Bay }
+import ./rows { RowAisle }
 
 // A driveway leaves from an apron, and a cross aisle from an earlier branch, by its index.
 pub type Root = apron(Apron) | branch(Int)
 
-// A way from a root to a bay. `bay` is none if a driveway finds no bay that isn't connected
-// already.
-pub data Branch { root: Root, legs: List<Rect>, bay: Bay? }
+// A way from a root to a row aisle. `row_aisle` is none if a driveway finds no row aisle that isn't
+// connected already.
+pub data Branch { root: Root, legs: List<Rect>, row_aisle: RowAisle? }
 
 // The ground that stalls have to keep off for the branch's sake.
 pub fn Branch.ground(self) -> List<Rect> {
   if @root is :apron(apron) { @legs + [apron.area] } else { @legs }
 }
 
-// The branch's aisles in driving order, leaving out a leg that only runs along its bay's aisle.
+// The branch's aisles in driving order, leaving out a leg that only runs along its row aisle.
 pub fn Branch.aisles(self) -> List<Aisle> {
   kind: layouts.AisleKind = if @root is :apron(_) { :driveway } else { :cross }
   var found = @legs.map(area => Aisle { area, kind })
-  if @bay is some(bay) {
-    found.retain(aisle => bay.aisle.hull(aisle.area) != bay.aisle)
-    found.push(Aisle { area: bay.aisle, kind: :row })
+  if @row_aisle is some(row_aisle) {
+    found.retain(aisle => row_aisle.area.hull(aisle.area) != row_aisle.area)
+    found.push(Aisle { area: row_aisle.area, kind: :row })
   }
 
   found
@@ -54,22 +54,22 @@ pub fn pins(lot: Lot) -> List<Pin> {
 
 type Builder {
   grid: Grid,
-  unconnected: List<Bay?>,
+  unconnected: List<RowAisle?>,
   branches: List<Branch>,
   onward: Search,  // starts from everywhere that the branches have reached
 }
 
 // Gives each entrance that isn't blocked a driveway, at its cheapest place unless it's pinned. Then
-// it keeps adding the cheapest cross aisle to another bay, until no more can be reached.
-pub fn connect(lot: Lot, axis: Axis, bays: [Bay], pin: Pin? = none) -> List<Branch> {
+// it keeps adding the cheapest cross aisle to another row aisle, until no more can be reached.
+pub fn connect(lot: Lot, axis: Axis, row_aisles: [RowAisle], pin: Pin? = none) -> List<Branch> {
   ways = lot.entrances.map(entrance => outermost_approaches(lot, entrance))
 
   // Each open entrance has its outermost approaches on the grid, whatever the pattern is.
-  places = Grid(lot, axis, bays, ways.flat_map(found => found.map(way => way.landing)))
+  places = Grid(lot, axis, row_aisles, ways.flat_map(found => found.map(way => way.landing)))
   var builder = Builder {
     onward: Search(places),
     grid: places,
-    unconnected: bays.map(bay => some(bay)),
+    unconnected: row_aisles.map(aisle => some(aisle)),
     branches: [],
   }
 
@@ -96,8 +96,8 @@ fn Builder.add_driveway(edit self, lot: Lot, index: Size, axis: Axis, pin: Pin?)
     search.add_start(@grid, pose, @grid.standing_cost(cell), origin: choice)
   }
 
-  // With no bay in reach, the driveway is just its landing.
-  path = search.path_to_bay(@grid, _ => true) else Path { origin: 0, poses: [] }
+  // With no row aisle in reach, the driveway is just its landing.
+  path = search.path_to_row_aisle(@grid, _ => true) else Path { origin: 0, poses: [] }
   approach = choices[path.origin]
   @add_branch(
     :apron(Apron { entrance: index, axis, area: approach.apron }),
@@ -118,8 +118,8 @@ fn Builder.first_cell(self, entrance: Entrance, approach: Approach) -> grid.Cell
 }
 
 fn Builder.add_cross_aisles(edit self) {
-  while @unconnected.any(bay => bay is not none) {
-    path = @onward.path_to_bay(@grid, bay => @unconnected[bay] is not none) else return
+  while @unconnected.any(aisle => aisle is not none) {
+    path = @onward.path_to_row_aisle(@grid, index => @unconnected[index] is not none) else return
     @add_branch(:branch(path.origin), [], path)
   }
 }
@@ -128,17 +128,17 @@ fn Builder.add_branch(edit self, root: Root, lead_in: [Rect], path: Path) {
   origin = @branches.size
   for pose in path.poses { @onward.add_start(@grid, pose, 0, origin) }
 
-  var bay: Bay? = none
-  if path.poses.last() is some(end) and @grid.bay_at(end.cell) is some(index) {
-    bay = @unconnected[index].take()
+  var row_aisle: RowAisle? = none
+  if path.poses.last() is some(end) and @grid.row_aisle_at(end.cell) is some(index) {
+    row_aisle = @unconnected[index].take()
   }
 
-  if bay is some(reached) {
-    for cell in @grid.cells_in(reached.aisle) {
+  if row_aisle is some(reached) {
+    for cell in @grid.cells_in(reached.area) {
       @onward.add_start(@grid, Pose { cell, is_along: true }, 0, origin)
     }
   }
 
   trail = lead_in + path.poses.map(pose => @grid.square(pose.cell))
-  @branches.push(Branch { root, legs: legs(trail), bay })
+  @branches.push(Branch { root, legs: legs(trail), row_aisle })
 }

@@ -5,12 +5,12 @@ import ./rows { Pattern }
 import ./samples { drawn_pattern, flipped, lot_of, plain_lot, random_lot, rect, shed, tree }
 
 fn aisles_of(lot: Lot, axis: Axis, offset: Int) -> List<(layouts.AisleKind, Rect)> {
-  connect(lot, axis, rows.bays(lot, Pattern { axis, offset }))
+  connect(lot, axis, rows.row_aisles(lot, Pattern { axis, offset }))
     .flat_map(branch => branch.aisles())
     .map(aisle => (aisle.kind, aisle.area))
 }
 
-test "a bay in line with the entrance needs no driveway, and cross aisles line up" {
+test "a row aisle in line with the entrance needs no driveway, and cross aisles line up" {
   found = aisles_of(plain_lot(2100, 4800), :x, 500)
   expect found.map(each => each.0) == [:row, :cross, :row, :cross, :row]
   expect found[1].1.x == found[3].1.x
@@ -38,13 +38,13 @@ test "a driveway follows a narrow lane around a bend" {
   expect aisles_of(lot, :x, 900) == [
     (:driveway, rect(0, 0, 1637, 600)),
     (:driveway, rect(1037, 0, 1637, 1500)),
-    (:row, rect(1037, 900, 1637, 1500)),  // The pattern has a tiny bay in the lane itself.
+    (:row, rect(1037, 900, 1637, 1500)),  // The pattern has a tiny row aisle in the lane itself.
     (:cross, rect(1037, 900, 1637, 3100)),
     (:row, rect(1037, 2500, 4000, 3100)),
   ]
 }
 
-test "a bay behind a wall is connected only if it has an entrance of its own" {
+test "a row aisle behind a wall is connected only if it has an entrance of its own" {
   var lot = plain_lot(2000, 3200, [((0, 500), (0, 1100)), ((0, 2100), (0, 2700))])
   lot.obstacles.push(shed([(0, 1590), (2000, 1590), (2000, 1600), (0, 1600)]))
   expect aisles_of(lot, :x, 500)
@@ -89,10 +89,10 @@ test "a gap is driven through just when it's an aisle wide" (
   width = each(599, 600, 601 + rng.below(100))
   lot = divided_lot(barrier, left, left + width, is_flipped)
 
-  bays = rows.bays(lot, Pattern { axis, offset: rng.below(1600) })
-  reached = connect(lot, axis, bays).filter_map(branch => branch.bay)
+  row_aisles = rows.row_aisles(lot, Pattern { axis, offset: rng.below(1600) })
+  reached = connect(lot, axis, row_aisles).filter_map(branch => branch.row_aisle)
   beyond = if is_flipped { Axis.x } else { Axis.y }
-  expect reached.any(bay => bay.aisle.on(beyond).high > 4000) == (width >= 600)
+  expect reached.any(aisle => aisle.area.on(beyond).high > 4000) == (width >= 600)
 }
 
 test "every network passes the audit, and serves every open entrance" (
@@ -101,7 +101,7 @@ test "every network passes the audit, and serves every open entrance" (
   offset: u16,
 ) {
   lot = random_lot(seed)
-  branches = connect(lot, axis, rows.bays(lot, drawn_pattern(axis, offset)))
+  branches = connect(lot, axis, rows.row_aisles(lot, drawn_pattern(axis, offset)))
   aprons = branches.filter_map(branch => if branch.root is :apron(apron) { apron } else { none })
   layout = Layout { stalls: [], aisles: branches.flat_map(branch => branch.aisles()), aprons }
   expect audit.find_fault(lot, layout) is none

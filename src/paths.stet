@@ -23,9 +23,9 @@ pub fn Search.add_start(edit self, grid: Grid, pose: Pose, cost: Int, origin: In
   @offer(index_of(grid, pose), Visit { cost, link: :start(origin) })
 }
 
-// The cheapest path from a start to a bay that's wanted, if there's any.
-pub fn Search.path_to_bay(edit self, grid: Grid, is_wanted: fn(Int) -> Bool) -> Path? {
-  @path_to_cell(grid, cell => grid.bay_at(cell) is some(bay) and is_wanted(bay))
+// The cheapest path from a start to a row aisle that's wanted, if there's any.
+pub fn Search.path_to_row_aisle(edit self, grid: Grid, is_wanted: fn(Int) -> Bool) -> Path? {
+  @path_to_cell(grid, cell => grid.row_aisle_at(cell) is some(index) and is_wanted(index))
 }
 
 // The same, to any cell that's wanted.
@@ -38,7 +38,7 @@ pub fn Search.path_to_cell(edit self, grid: Grid, is_wanted: fn(Cell) -> Bool) -
     if is_wanted(cell) { return @path_to(grid, index) }
 
     // A bend among the stalls spoils more of them than the steps are charged for.
-    turn_cost = if grid.bay_at(cell) is none {
+    turn_cost = if grid.row_aisle_at(cell) is none {
       grid.stall_cost() / 2
     } else {
       grid.stall_cost() / 50

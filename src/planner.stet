@@ -9,7 +9,7 @@ import ./layouts { Layout, Stall }
 import ./lots { Lot }
 import ./network { Branch, Pin }
 import ./ranking
-import ./rows { Bay, Pattern, Run }
+import ./rows { Pattern, RowAisle, Run }
 import ./rules { accessible_in, is_no_worse }
 import ./stalls
 
@@ -110,7 +110,8 @@ fn no_worse_for_joining(lot: Lot, take best: Plan) -> Plan {
 
   apart = searched_both_ways(lot.without_joining())
   if apart.layout.accessible_count() <= best.layout.accessible_count() { return best }
-  joined = joining.joined(lot, apart.pattern.axis, rows.bays(lot, apart.pattern), apart.layout)
+  joined =
+    joining.joined(lot, apart.pattern.axis, rows.row_aisles(lot, apart.pattern), apart.layout)
   polished(lot, Plan { ..apart, layout: joined })
 }
 
@@ -225,16 +226,16 @@ pub fn lay_out(lot: Lot, pattern: Pattern, pin: Pin? = none) -> Layout {
   if not lot.joins_entrances() { return unjoined(lot, pattern, pin) }
 
   apart = unjoined(lot.without_joining(), pattern, pin)
-  joining.joined(lot, pattern.axis, rows.bays(lot, pattern), apart)
+  joining.joined(lot, pattern.axis, rows.row_aisles(lot, pattern), apart)
 }
 
 fn lay_out_around(lot: Lot, pattern: Pattern, pin: Pin?) -> Layout {
   claim accessible_in(result) <= lot.accessible_wanted()
 
-  bays = rows.bays(lot, pattern)
-  branches = network.connect(lot, pattern.axis, bays, pin)
-  apart = detoured(lot.without_joining(), pattern.axis, bays, pin, branches)
-  if lot.joins_entrances() { joining.joined(lot, pattern.axis, bays, apart) } else { apart }
+  row_aisles = rows.row_aisles(lot, pattern)
+  branches = network.connect(lot, pattern.axis, row_aisles, pin)
+  apart = detoured(lot.without_joining(), pattern.axis, row_aisles, pin, branches)
+  if lot.joins_entrances() { joining.joined(lot, pattern.axis, row_aisles, apart) } else { apart }
 }
 
 fn unjoined(lot: Lot, pattern: Pattern, pin: Pin?) -> Layout {
@@ -244,22 +245,22 @@ fn unjoined(lot: Lot, pattern: Pattern, pin: Pin?) -> Layout {
   // The ranking relies on this when it takes more accessible stalls to be better.
   claim accessible_in(result) <= lot.accessible_wanted()
 
-  bays = rows.bays(lot, pattern)
-  branches = network.connect(lot, pattern.axis, bays, pin)
+  row_aisles = rows.row_aisles(lot, pattern)
+  branches = network.connect(lot, pattern.axis, row_aisles, pin)
   plain = pruned(lot, branches)
   if build(lot, branches).accessible_count() >= lot.accessible_wanted() { return plain }
 
   // A cross aisle may have taken the only room near the doorway. Pruning wins that back by giving
-  // up the bays beyond it, so also try routing around it.
-  around = detoured(lot, pattern.axis, bays, pin, branches)
+  // up the row aisles beyond it, so also try routing around it.
+  around = detoured(lot, pattern.axis, row_aisles, pin, branches)
   if is_better(lot, around, plain) { around } else { plain }
 }
 
 // Routes the branches again, around the places that the accessible stalls would have without them.
-fn detoured(lot: Lot, axis: Axis, bays: [Bay], pin: Pin?, branches: [Branch]) -> Layout {
+fn detoured(lot: Lot, axis: Axis, row_aisles: [RowAisle], pin: Pin?, branches: [Branch]) -> Layout {
   reserved =
     stalls.reserving(lot, groups.needed_for_accessible(lot, uncrossed_stalls(lot, branches)))
-  layout = pruned(lot, network.connect(reserved, axis, bays, pin))
+  layout = pruned(lot, network.connect(reserved, axis, row_aisles, pin))
   if layout.aprons.size < branches.count(branch => branch.root is :apron(_)) {
     panic("no driveway's ground is reserved")
   }
@@ -310,8 +311,8 @@ fn build(lot: Lot, branches: [Branch]) -> Layout {
   )
 }
 
-// The runs of the branches' bays, less the ground that's kept open.
+// The runs of the branches' row aisles, less the ground that's kept open.
 fn runs_of(branches: [Branch], ground: [Rect]) -> List<Run> {
-  runs = branches.filter_map(branch => branch.bay).flat_map(bay => bay.runs)
+  runs = branches.filter_map(branch => branch.row_aisle).flat_map(aisle => aisle.runs)
   runs.flat_map(run => stalls.outside(run, ground))
 }

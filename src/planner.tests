@@ -10,18 +10,18 @@ import ./samples {
 
 fn stall_count(lot: Lot) -> Int { plan(lot).layout.stalls.size }
 
-test "a lot that's one bay deep is filled" {
+test "a lot that's one aisle deep is filled" {
   expect stall_count(plain_lot(2500, 1600)) == 20
   expect stall_count(plain_lot(2499, 1600)) == 18
 }
 
-test "a second bay costs a cross aisle through two rows" {
+test "a second row aisle costs a cross aisle through two rows" {
   // Four rows of 40, and 600 takes three stalls from each of the middle two.
   expect stall_count(plain_lot(10_000, 3200)) == 154
 }
 
 test "a cross aisle that costs more stalls than it reaches is left out" {
-  // The second bay is a notch with room for two stalls, and reaching it would cost three.
+  // The second row aisle is a notch with room for two stalls, and reaching it would cost three.
   lot = lot_of(
     [(0, 0), (5000, 0), (5000, 1600), (600, 1600), (600, 3200), (0, 3200)],
     [((0, 500), (0, 1100))],
@@ -83,7 +83,7 @@ test "a wide entrance does as well as its first or last place with room would al
   axis: Axis,
   is_listed_first: Bool,
 ) {
-  // The lot is one bay deep, so that no luck in routing comes into it. A wall may cut it in two.
+  // The lot is one aisle deep, so that no luck in routing comes into it. A wall may cut it in two.
   var rng = random.new(seed)
   is_flipped = axis is :y
   length = 2600 + rng.below(1000)
@@ -316,7 +316,7 @@ test "accessible stalls are as near as a max_distance would make them, if that c
 test "in the winning rows, no cross aisle takes the nearest places if it's free to go around" (
   seed: u32,
 ) {
-  // The lot is two bays deep and the doorway is between them, so a cross aisle may pass it.
+  // The lot is two aisles deep and the doorway is between them, so a cross aisle may pass it.
   var rng = random.new(seed)
   length = 3400 + rng.below(1500)
   open = with_doorway(plain_lot(length, 3200), rng.below(length), 1600, 1 + rng.below(4))
@@ -324,7 +324,7 @@ test "in the winning rows, no cross aisle takes the nearest places if it's free 
   chosen = plan(lot)
 
   // Insist on the places that they'd have if cross aisles took no room.
-  runs = rows.bays(lot, chosen.pattern).flat_map(bay => bay.runs)
+  runs = rows.row_aisles(lot, chosen.pattern).flat_map(aisle => aisle.runs)
   ideal = ranking.score(lot, Layout { ..chosen.layout, stalls: stalls.fill(lot, runs) })
   var insistent = copy lot
   if edit insistent.accessible is some(request) {

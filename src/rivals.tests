@@ -9,7 +9,7 @@ test "the score is that of the filled layout, whichever runs are the aisle's own
 ) {
   var lot = random_lot(seed), rng = random.new(seed)
   lot.min_group = each(1, 2, 4)
-  runs = rows.bays(lot, rows.Pattern { axis, offset: 500 }).flat_map(bay => bay.runs)
+  runs = rows.row_aisles(lot, rows.Pattern { axis, offset: 500 }).flat_map(aisle => aisle.runs)
 
   // A doorway at the back of a row is as near to the next row, which makes ties.
   if each(false, true) and edit lot.accessible is some(request) and rng.choice(runs) is some(run) {

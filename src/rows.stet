@@ -14,8 +14,8 @@ pub fn Run.axis(self) -> Axis { @front.axis.other() }
 
 pub fn Run.area(self) -> Rect { Rect.oriented(@axis(), @along, @across) }
 
-// An unbroken piece of a row aisle, with the runs on both sides of it.
-pub data Bay { aisle: Rect, runs: List<Run> }
+// A row aisle, with the runs on both sides of it. An obstacle in its way makes it two of these.
+pub data RowAisle { area: Rect, runs: List<Run> }
 
 // The distance from one aisle to the next.
 pub fn pitch(lot: Lot) -> Int { 2 * lot.stall_depth + lot.aisle_width }
@@ -61,17 +61,17 @@ pub fn patterns(lot: Lot) -> List<Pattern> {
   found.keys()
 }
 
-// The pattern's bays that have room for a stall, whether or not a car can get to them.
-pub fn bays(lot: Lot, pattern: Pattern) -> List<Bay> {
+// The pattern's row aisles that have room for a stall, whether or not a car can get to them.
+pub fn row_aisles(lot: Lot, pattern: Pattern) -> List<RowAisle> {
   extent = lot.boundary.bounds.on(pattern.axis.other())
-  var found = List<Bay>()
+  var found = List<RowAisle>()
   for low in extent.low + pattern.offset..=extent.high - lot.aisle_width by pitch(lot) {
     band = Span.starting_at(low, lot.aisle_width)
     for span in clear_spans(lot, pattern.axis, band) {
       if span.length() < lot.aisle_width { continue }
       aisle = Rect.oriented(pattern.axis, span, band)
       runs = runs_beside(lot, pattern.axis, aisle)
-      if not runs.is_empty() { found.push(Bay { aisle, runs }) }
+      if not runs.is_empty() { found.push(RowAisle { area: aisle, runs }) }
     }
   }
 

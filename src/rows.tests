@@ -113,7 +113,8 @@ test "a row and an aisle are tried flush with each edge that's within 1 in 50, a
     edge = lot.boundary.edges[2 * side]
     row = first_clear_strip(edge, axis, 500, inward)
     expect patterns(lot).any(pattern => {
-      bays(lot, pattern).any(bay => bay.runs.any(run => run.axis() == axis and run.across == row))
+      row_aisles(lot, pattern)
+        .any(aisle => aisle.runs.any(run => run.axis() == axis and run.across == row))
     })
 
     low = lot.boundary.bounds.on(axis.other()).low
@@ -130,18 +131,18 @@ test "offsets that put no aisle in the lot aren't stepped through" {
   expect patterns(Lot { ..plain_lot(1100, 1100), stall_depth: 100_000_000 }).size < 30
 }
 
-test "a bay has a row on each side that fits" {
-  found = bays(plain_lot(2000, 2700), Pattern { axis: :x, offset: 500 })
-  expect found.map(bay => bay.aisle) == [rect(0, 500, 2000, 1100), rect(0, 2100, 2000, 2700)]
+test "a row aisle has a row on each side that fits" {
+  found = row_aisles(plain_lot(2000, 2700), Pattern { axis: :x, offset: 500 })
+  expect found.map(aisle => aisle.area) == [rect(0, 500, 2000, 1100), rect(0, 2100, 2000, 2700)]
   expect found[0].runs.map(run => (run.area(), run.front))
     == [(rect(0, 0, 2000, 500), :north), (rect(0, 1100, 2000, 1600), :south)]
   expect found[1].runs.map(run => run.area()) == [rect(0, 1600, 2000, 2100)]
 }
 
-test "a tree in the aisle splits a bay, and one in a row splits a run" {
+test "a tree in a row aisle splits it, and one in a row splits a run" {
   lot = Lot { ..plain_lot(1600, 3000), obstacles: [tree(800, 1000, 50), tree(200, 2000, 50)] }
-  found = bays(lot, Pattern { axis: :y, offset: 500 })
-  expect found.map(bay => bay.aisle) == [rect(500, 0, 1100, 950), rect(500, 1050, 1100, 3000)]
+  found = row_aisles(lot, Pattern { axis: :y, offset: 500 })
+  expect found.map(aisle => aisle.area) == [rect(500, 0, 1100, 950), rect(500, 1050, 1100, 3000)]
   expect found[1].runs.map(run => run.area())
     == [rect(0, 1050, 500, 1950), rect(0, 2050, 500, 3000), rect(1100, 1050, 1600, 3000)]
 }

@@ -11,7 +11,7 @@ pub fn are_connected(lot: Lot, a: Rect, b: Rect) -> Bool {
     and a.y.intersection(b.y).length() >= lot.aisle_width
 }
 
-// The indexes of the aisles in each group that's connected, in the order of their first aisles.
+// The indexes of the aisles in each part, in the order of their first aisles.
 pub fn parts(lot: Lot, aisles: [Aisle]) -> List<List<Int>> {
   claim result.size == rules.part_count(lot, aisles)
 
@@ -19,12 +19,12 @@ pub fn parts(lot: Lot, aisles: [Aisle]) -> List<List<Int>> {
   var found = List<List<Int>>()
   for first in 0..aisles.size {
     invariant every i in 0..aisles.size {
-      (any group in found { group.has(i) })
+      (any part in found { part.has(i) })
         == any earlier in 0..first { leads_to(lot, aisles, earlier, i, false) }
     }
 
-    if not found.any(group => group.has(first)) {
-      found.push(reached_from(lot, aisles, first, stops_at_rows: false))
+    if not found.any(part => part.has(first)) {
+      found.push(reached_from(lot, aisles, first, stops_at_row_aisles: false))
     }
   }
 
@@ -32,28 +32,28 @@ pub fn parts(lot: Lot, aisles: [Aisle]) -> List<List<Int>> {
 }
 
 // The indexes of the aisles that a car can get to from one, which is among them.
-fn reached_from(lot: Lot, aisles: [Aisle], start: Int, stops_at_rows: Bool) -> List<Int> {
+fn reached_from(lot: Lot, aisles: [Aisle], start: Int, stops_at_row_aisles: Bool) -> List<Int> {
   require 0 <= start < aisles.size
   claim every i in result {
-    0 <= i < aisles.size and leads_to(lot, aisles, start, i, stops_at_rows)
+    0 <= i < aisles.size and leads_to(lot, aisles, start, i, stops_at_row_aisles)
   }
 
   claim every i in 0..aisles.size {
-    if leads_to(lot, aisles, start, i, stops_at_rows) { result.has(i) }
+    if leads_to(lot, aisles, start, i, stops_at_row_aisles) { result.has(i) }
   }
 
-  proof ways_extend(lot, aisles, start, stops_at_rows)
+  proof ways_extend(lot, aisles, start, stops_at_row_aisles)
   var reached: List<Int> = [start], done = 0
   while done < reached.size {
     invariant 0 <= done <= reached.size and reached.has(start)
     invariant every i in reached {
-      0 <= i < aisles.size and leads_to(lot, aisles, start, i, stops_at_rows)
+      0 <= i < aisles.size and leads_to(lot, aisles, start, i, stops_at_row_aisles)
     }
 
-    invariant turns_stay_in(lot, aisles, reached[..done], reached, stops_at_rows)
+    invariant turns_stay_in(lot, aisles, reached[..done], reached, stops_at_row_aisles)
 
     from = aisles[reached[done]]
-    if not (stops_at_rows and from.kind is :row) {
+    if not (stops_at_row_aisles and from.kind is :row) {
       for i, aisle in aisles {
         if are_connected(lot, from.area, aisle.area) and not reached.has(i) { reached.push(i) }
       }
@@ -62,24 +62,26 @@ fn reached_from(lot: Lot, aisles: [Aisle], start: Int, stops_at_rows: Bool) -> L
     done += 1
   }
 
-  proof ways_stay_in(lot, aisles, start, reached, stops_at_rows)
+  proof ways_stay_in(lot, aisles, start, reached, stops_at_row_aisles)
   reached
 }
 
-spec fn is_outlet(lot: Lot, layout: Layout, row: Int, axis: Axis, span: Span) -> Bool {
-  rules.is_outlet(lot, layout.aisles, layout.aprons, layout.turning_bays, row, axis, span)
+spec fn is_outlet(lot: Lot, layout: Layout, row_aisle: Int, axis: Axis, span: Span) -> Bool {
+  rules.is_outlet(lot, layout.aisles, layout.aprons, layout.turning_bays, row_aisle, axis, span)
 }
 
-// Where a car can turn off a row aisle that runs along the axis. `row` is the aisle's index.
-fn outlets(lot: Lot, layout: Layout, row: Int, axis: Axis) -> List<Span> {
-  claim every span: Span { result.has(span) == is_outlet(lot, layout, row, axis, span) }
+// Where a car can turn off a row aisle that runs along the axis. `row_aisle` is the aisle's index.
+fn outlets(lot: Lot, layout: Layout, row_aisle: Int, axis: Axis) -> List<Span> {
+  claim every span: Span {
+    result.has(span) == is_outlet(lot, layout, row_aisle, axis, span)
+  }
 
-  area = layout.aisles[row].area
+  area = layout.aisles[row_aisle].area
   var found = List<Span>()
   for i, side in layout.aisles {
     if are_connected(lot, area, side.area)
         and not area.on(axis.other()).covers(side.area.on(axis.other()))
-        and leads_elsewhere(lot, layout, i, row) {
+        and leads_elsewhere(lot, layout, i, row_aisle) {
       found.push(area.on(axis).intersection(side.area.on(axis)))
     }
   }
@@ -96,15 +98,15 @@ fn outlets(lot: Lot, layout: Layout, row: Int, axis: Axis) -> List<Span> {
   found
 }
 
-// Whether the aisle `side` leads to an entrance or a row aisle, other than by way of `row`.
-fn leads_elsewhere(lot: Lot, layout: Layout, side: Int, row: Int) -> Bool {
-  claim result == rules.leads_elsewhere(lot, layout.aisles, layout.aprons, side, row)
+// Whether the aisle `side` leads to an entrance or a row aisle, other than by way of `row_aisle`.
+fn leads_elsewhere(lot: Lot, layout: Layout, side: Int, row_aisle: Int) -> Bool {
+  claim result == rules.leads_elsewhere(lot, layout.aisles, layout.aprons, side, row_aisle)
 
   // Most go straight to another row aisle, which saves a search.
   own = layout.aisles[side]
   for i, other in layout.aisles {
     if other.kind is :row
-        and i != row
+        and i != row_aisle
         and own.kind is not :row
         and are_connected(lot, own.area, other.area) {
       proof ways_extend(lot, layout.aisles, side, true)
@@ -112,9 +114,10 @@ fn leads_elsewhere(lot: Lot, layout: Layout, side: Int, row: Int) -> Bool {
     }
   }
 
-  reached_from(lot, layout.aisles, side, stops_at_rows: true).any(i => {
+  reached_from(lot, layout.aisles, side, stops_at_row_aisles: true).any(i => {
     Aisle { area, kind } = layout.aisles[i]
-    i != row and (kind is :row or layout.aprons.any(apron => area.covers(first_square(lot, apron))))
+    i != row_aisle
+      and (kind is :row or layout.aprons.any(apron => area.covers(first_square(lot, apron))))
   })
 }
 
@@ -150,11 +153,11 @@ pub fn longest_dead_end(lot: Lot, layout: Layout) -> Int {
   }
 
   var longest = 0
-  for row, aisle in layout.aisles {
+  for row_aisle, aisle in layout.aisles {
     if aisle.kind is not :row { continue }
     for stall in layout.stalls {
       if not is_in_front(lot, aisle.area, stall.area, stall.front) { continue }
-      longest = max(longest, past_outlets(lot, layout, row, stall))
+      longest = max(longest, past_outlets(lot, layout, row_aisle, stall))
     }
   }
 
@@ -162,35 +165,35 @@ pub fn longest_dead_end(lot: Lot, layout: Layout) -> Int {
 }
 
 // How far the stall goes past the outermost outlet of its row aisle.
-fn past_outlets(lot: Lot, layout: Layout, row: Int, stall: Stall) -> Int {
+fn past_outlets(lot: Lot, layout: Layout, row_aisle: Int, stall: Stall) -> Int {
   claim result >= 0
   claim every limit: Int {
     if limit >= 0 {
       rules.is_near_outlets(
-        lot, layout.aisles, layout.aprons, layout.turning_bays, row, stall, limit,
+        lot, layout.aisles, layout.aprons, layout.turning_bays, row_aisle, stall, limit,
       ) == (result <= limit)
     }
   }
 
   axis = stall.front.axis.other()
-  stall.area.on(axis).overhang(between_outlets(lot, layout, row, axis))
+  stall.area.on(axis).overhang(between_outlets(lot, layout, row_aisle, axis))
 }
 
 // The stretch from a row aisle's first outlet to its last, with both included.
-pub fn between_outlets(lot: Lot, layout: Layout, row: Int, axis: Axis) -> Span {
+pub fn between_outlets(lot: Lot, layout: Layout, row_aisle: Int, axis: Axis) -> Span {
   claim every span: Span {
-    if is_outlet(lot, layout, row, axis, span) { result.covers(span) }
+    if is_outlet(lot, layout, row_aisle, axis, span) { result.covers(span) }
   }
 
   claim any first: Span {
-    is_outlet(lot, layout, row, axis, first) and first.low == result.low
+    is_outlet(lot, layout, row_aisle, axis, first) and first.low == result.low
   }
 
   claim any last: Span {
-    is_outlet(lot, layout, row, axis, last) and last.high == result.high
+    is_outlet(lot, layout, row_aisle, axis, last) and last.high == result.high
   }
 
-  found = outlets(lot, layout, row, axis)
+  found = outlets(lot, layout, row_aisle, axis)
   var whole = found.first() else panic("a car gets to each row aisle by one of its outlets")
   for outlet in found { whole = whole.hull(outlet) }
   whole

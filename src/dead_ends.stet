@@ -4,7 +4,7 @@ import ./geometry { Axis }
 import ./layouts { Aisle, Apron, Layout, TurningBay }
 import ./lots { Lot }
 import ./ranking { Score }
-import ./remedies { Effort, End, Row }
+import ./remedies { Effort, End, LimitedAisle }
 import ./rivals { Rivals }
 import ./rows { RowAisle, Run }
 import ./stalls
@@ -24,14 +24,14 @@ pub fn fill(
     else return Layout { stalls: stalls.fill(lot, runs), aisles, aprons }
 
   bare = Layout { stalls: [], aisles, aprons }
-  var all_rows = rows_of(lot, bare, runs, limit)
-  settle(lot, edit all_rows, effort)
+  var limited = limited_aisles(lot, bare, runs, limit)
+  settle(lot, edit limited, effort)
 
   // Dropping a turning bay can shift the stalls that another was needed for.
   loop {
-    placed = stalls.fill(lot, free_runs(all_rows))
-    if not drop_an_idle_bay(edit all_rows, placed) {
-      return Layout { ..bare, stalls: placed, turning_bays: turning_bays(all_rows) }
+    placed = stalls.fill(lot, free_runs(limited))
+    if not drop_an_idle_bay(edit limited, placed) {
+      return Layout { ..bare, stalls: placed, turning_bays: turning_bays(limited) }
     }
   }
 }
@@ -57,40 +57,44 @@ pub fn open_row_aisles(lot: Lot, axis: Axis, aisles: [Aisle], aprons: [Apron]) -
   })
 }
 
-fn rows_of(lot: Lot, bare: Layout, runs: [Run], limit: Int) -> List<Row> {
-  var found = List<Row>()
+fn limited_aisles(lot: Lot, bare: Layout, runs: [Run], limit: Int) -> List<LimitedAisle> {
+  var found = List<LimitedAisle>()
   for i, aisle in bare.aisles {
     if aisle.kind is not :row { continue }
     own = runs.filter(run => circulation.is_in_front(lot, aisle.area, run.area(), run.front))
     axis = own.first()?.axis() else continue
-    found.push(Row { runs: own, outlets: circulation.between_outlets(lot, bare, i, axis), limit })
+    found.push(LimitedAisle {
+      runs: own,
+      outlets: circulation.between_outlets(lot, bare, i, axis),
+      limit,
+    })
   }
 
   found
 }
 
-fn free_runs(some_rows: [Row]) -> List<Run> { some_rows.flat_map(row => row.free_runs()) }
+fn free_runs(limited: [LimitedAisle]) -> List<Run> { limited.flat_map(aisle => aisle.free_runs()) }
 
 // Dead ends share their rows' spare room and the accessible stalls. So each is looked at again once
 // the rest are settled, for as long as that helps.
-fn settle(lot: Lot, edit all_rows: List<Row>, effort: Effort) {
-  var before = settle_each(lot, edit all_rows, :quick)
+fn settle(lot: Lot, edit limited: List<LimitedAisle>, effort: Effort) {
+  var before = settle_each(lot, edit limited, :quick)
   loop {
-    after = settle_each(lot, edit all_rows, effort)
+    after = settle_each(lot, edit limited, effort)
     if not after.beats(before) { return }
     before = after
   }
 }
 
-fn settle_each(lot: Lot, edit all_rows: List<Row>, effort: Effort) -> Score {
-  var current = score_of(lot, all_rows)
-  for i in 0..all_rows.size {
-    if could_hold_accessible(lot, all_rows[i], current) {
-      others = Rivals(lot, free_runs(all_rows[..i]), free_runs(all_rows[i + 1..]))
-      settle_row(lot, edit all_rows[i], effort, runs => others.score(lot, runs))
-      current = others.score(lot, all_rows[i].free_runs())
+fn settle_each(lot: Lot, edit limited: List<LimitedAisle>, effort: Effort) -> Score {
+  var current = score_of(lot, limited)
+  for i in 0..limited.size {
+    if could_hold_accessible(lot, limited[i], current) {
+      others = Rivals(lot, free_runs(limited[..i]), free_runs(limited[i + 1..]))
+      settle_ends(lot, edit limited[i], effort, runs => others.score(lot, runs))
+      current = others.score(lot, limited[i].free_runs())
     } else {
-      settle_row(lot, edit all_rows[i], effort, runs => Score {
+      settle_ends(lot, edit limited[i], effort, runs => Score {
         accessible: 0,
         stalls: stalls.capacity(lot, runs),
         farthest: 0,
@@ -98,15 +102,17 @@ fn settle_each(lot: Lot, edit all_rows: List<Row>, effort: Effort) -> Score {
     }
   }
 
-  score_of(lot, all_rows)
+  score_of(lot, limited)
 }
 
-fn settle_row(lot: Lot, edit row: Row, effort: Effort, score: fn([Run]) -> Score) {
-  for end in End.all { row.remedy(end) = row.best_remedy(lot, end, effort, score) }
+fn settle_ends(lot: Lot, edit aisle: LimitedAisle, effort: Effort, score: fn([Run]) -> Score) {
+  for end in End.all {
+    aisle.remedy(end) = aisle.best_remedy(lot, end, effort, score)
+  }
 }
 
 // Once the request is met, no accessible stall goes farther away than the farthest is now.
-fn could_hold_accessible(lot: Lot, row: Row, current: Score) -> Bool {
+fn could_hold_accessible(lot: Lot, aisle: LimitedAisle, current: Score) -> Bool {
   request = lot.accessible else return false
   reach = if current.accessible == request.count {
     current.farthest
@@ -114,19 +120,19 @@ fn could_hold_accessible(lot: Lot, row: Row, current: Score) -> Bool {
     request.max_distance.map(limit => limit * limit) else return true
   }
 
-  row.runs.any(run => run.area().squared_distance_to(request.doorway) <= reach)
+  aisle.runs.any(run => run.area().squared_distance_to(request.doorway) <= reach)
 }
 
-fn score_of(lot: Lot, all_rows: [Row]) -> Score {
-  Rivals(lot, [], []).score(lot, free_runs(all_rows))
+fn score_of(lot: Lot, limited: [LimitedAisle]) -> Score {
+  Rivals(lot, [], []).score(lot, free_runs(limited))
 }
 
 // Returns false if the limit needs every turning bay.
-fn drop_an_idle_bay(edit all_rows: List<Row>, placed: [layouts.Stall]) -> Bool {
-  for edit row in all_rows {
+fn drop_an_idle_bay(edit limited: List<LimitedAisle>, placed: [layouts.Stall]) -> Bool {
+  for edit aisle in limited {
     for end in End.all {
-      if row.remedy(end) is :turning_bay(_) and not row.needs_a_bay(end, placed) {
-        row.remedy(end) = :cut
+      if aisle.remedy(end) is :turning_bay(_) and not aisle.needs_a_bay(end, placed) {
+        aisle.remedy(end) = :cut
         return true
       }
     }
@@ -156,9 +162,9 @@ pub fn needed_bays(lot: Lot, layout: Layout) -> List<TurningBay> {
 }
 
 // They're in the order that a report gives the stalls.
-fn turning_bays(all_rows: [Row]) -> List<TurningBay> {
-  all_rows
-    .flat_map(row => row.remedies.filter_map(each => if each is :turning_bay(bay) {
+fn turning_bays(limited: [LimitedAisle]) -> List<TurningBay> {
+  limited
+    .flat_map(aisle => aisle.remedies.filter_map(each => if each is :turning_bay(bay) {
       bay
     } else {
       none

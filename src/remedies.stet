@@ -17,26 +17,29 @@ fn End.outward(self, span: Span) -> Span {
 // `cut` leaves out the stalls past the limit. So does a turning bay, for those too far beyond it.
 pub type Remedy = undecided | cut | turning_bay(Run)
 
-// A row aisle's runs before any remedy, and the stretch between its outlets, with no turning bay.
-pub data Row {
+// A row aisle whose dead ends have a limit. `runs` are those of both of its rows before any remedy,
+// and `outlets` is the stretch between its outlets, with no turning bay.
+pub data LimitedAisle {
   runs: List<Run>,
   outlets: Span,
   limit: Int,
   remedies: [Remedy; 2] = [:undecided, :undecided],  // by end
 }
 
-pub fn Row.remedy(self, end: End) -> edit Remedy { @remedies[Int(end)] }
+pub fn LimitedAisle.remedy(self, end: End) -> edit Remedy { @remedies[Int(end)] }
 
 // What's left for stalls.
-pub fn Row.free_runs(self) -> List<Run> { @shortened(@open_at(:high), :high, @remedy(:high)) }
+pub fn LimitedAisle.free_runs(self) -> List<Run> {
+  @shortened(@open_at(:high), :high, @remedy(:high))
+}
 
 // The runs, with only the other end's remedy applied.
-fn Row.open_at(self, end: End) -> List<Run> {
+fn LimitedAisle.open_at(self, end: End) -> List<Run> {
   other: End = if end is :low { :high } else { :low }
   @shortened(@runs, other, @remedy(other))
 }
 
-fn Row.shortened(self, runs: [Run], end: End, remedy: Remedy) -> List<Run> {
+fn LimitedAisle.shortened(self, runs: [Run], end: End, remedy: Remedy) -> List<Run> {
   match remedy {
     :undecided => runs
     :cut => end.cut_at(runs, end.outward(@outlets).high + @limit)
@@ -65,7 +68,7 @@ fn End.cut_at(self, runs: [Run], last: Int, bay: Run? = none) -> List<Run> {
 }
 
 // Whether any of the stalls would make this dead end too long, if it had no turning bay.
-pub fn Row.needs_a_bay(self, end: End, placed: [Stall]) -> Bool {
+pub fn LimitedAisle.needs_a_bay(self, end: End, placed: [Stall]) -> Bool {
   last = end.outward(@outlets).high + @limit
   placed.any(stall => {
     end.outward(stall.area.on(stall.front.axis.other())).high > last
@@ -78,7 +81,7 @@ pub fn Row.needs_a_bay(self, end: End, placed: [Stall]) -> Bool {
 pub type Effort = quick | full
 
 // `score` ranks the whole layout, given what's left of this aisle's runs.
-pub fn Row.best_remedy(
+pub fn LimitedAisle.best_remedy(
   self,
   lot: Lot,
   end: End,

@@ -199,11 +199,17 @@ pub spec fn has_sound_turning_bays(lot: Lot, layout: Layout) -> Bool {
 
 pub spec fn must_join(lot: Lot) -> Bool { lot.circulation is some(given) and given.join_entrances }
 
-// A car can drive between two aisles, by their indexes. With `stops_at_rows`, it may end on a row
-// aisle, but never leaves one.
-pub spec fn leads_to(lot: Lot, aisles: [Aisle], from: Int, to: Int, stops_at_rows: Bool) -> Bool {
+// A car can drive between two aisles, by their indexes. With `stops_at_row_aisles`, it may end on a
+// row aisle, but never leaves one.
+pub spec fn leads_to(
+  lot: Lot,
+  aisles: [Aisle],
+  from: Int,
+  to: Int,
+  stops_at_row_aisles: Bool,
+) -> Bool {
   any turns: Turns {
-    leads_within(lot, aisles, from, to, stops_at_rows, turns.count)
+    leads_within(lot, aisles, from, to, stops_at_row_aisles, turns.count)
   }
 }
 
@@ -214,23 +220,29 @@ pub spec fn leads_within(
   aisles: [Aisle],
   from: Int,
   to: Int,
-  stops_at_rows: Bool,
+  stops_at_row_aisles: Bool,
   turns: Int,
 ) -> Bool {
   decreases turns
 
   from == to
     or (turns > 0 and any last in 0..aisles.size {
-      can_turn(lot, aisles, last, to, stops_at_rows)
-        and leads_within(lot, aisles, from, last, stops_at_rows, turns - 1)
+      can_turn(lot, aisles, last, to, stops_at_row_aisles)
+        and leads_within(lot, aisles, from, last, stops_at_row_aisles, turns - 1)
     })
 }
 
-pub spec fn can_turn(lot: Lot, aisles: [Aisle], from: Int, to: Int, stops_at_rows: Bool) -> Bool {
+pub spec fn can_turn(
+  lot: Lot,
+  aisles: [Aisle],
+  from: Int,
+  to: Int,
+  stops_at_row_aisles: Bool,
+) -> Bool {
   0 <= from < aisles.size
     and 0 <= to < aisles.size
     and share_a_full_width(lot, aisles[from].area, aisles[to].area)
-    and not (stops_at_rows and aisles[from].kind is :row)
+    and not (stops_at_row_aisles and aisles[from].kind is :row)
 }
 
 // Rule 8, for parts. Each is counted by its first aisle.
@@ -269,10 +281,12 @@ pub spec fn is_all_joined(lot: Lot, layout: Layout) -> Bool {
 
 // Rule 8: on each row aisle, no stall goes more than `limit` past the last outlet at either end.
 pub spec fn dead_ends_are_within(lot: Lot, layout: Layout, limit: Int) -> Bool {
-  every row, aisle in layout.aisles {
+  every row_aisle, aisle in layout.aisles {
     every stall in layout.stalls {
       if aisle.kind is :row and is_in_front(lot, aisle.area, stall.area, stall.front) {
-        is_near_outlets(lot, layout.aisles, layout.aprons, layout.turning_bays, row, stall, limit)
+        is_near_outlets(
+          lot, layout.aisles, layout.aprons, layout.turning_bays, row_aisle, stall, limit,
+        )
       }
     }
   }
@@ -294,17 +308,18 @@ pub spec fn is_near_outlets(
   aisles: [Aisle],
   aprons: [Apron],
   bays: [TurningBay],
-  row: Int,
+  row_aisle: Int,
   stall: Stall,
   limit: Int,
 ) -> Bool {
   axis: Axis = if stall.front is :north | :south { :x } else { :y }
   (along, _) = along_and_across(stall.area, axis)
   (any first: Span {
-    is_outlet(lot, aisles, aprons, bays, row, axis, first) and first.low - limit <= along.low
+    is_outlet(lot, aisles, aprons, bays, row_aisle, axis, first) and first.low - limit <= along.low
   })
     and any last: Span {
-      is_outlet(lot, aisles, aprons, bays, row, axis, last) and along.high <= last.high + limit
+      is_outlet(lot, aisles, aprons, bays, row_aisle, axis, last)
+        and along.high <= last.high + limit
     }
 }
 
@@ -314,14 +329,14 @@ pub spec fn is_outlet(
   aisles: [Aisle],
   aprons: [Apron],
   bays: [TurningBay],
-  row: Int,
+  row_aisle: Int,
   axis: Axis,
   outlet: Span,
 ) -> Bool {
-  Aisle { area, .. } = aisles.get(row) else return false
+  Aisle { area, .. } = aisles.get(row_aisle) else return false
   (any side, aisle in aisles {
     joins_from_the_side(lot, area, aisle.area, axis, outlet)
-      and leads_elsewhere(lot, aisles, aprons, side, row)
+      and leads_elsewhere(lot, aisles, aprons, side, row_aisle)
   })
     or (any apron in aprons {
       holds(area, first_square(lot, apron))
@@ -332,10 +347,16 @@ pub spec fn is_outlet(
     }
 }
 
-pub spec fn joins_from_the_side(lot: Lot, row: Rect, side: Rect, axis: Axis, at: Span) -> Bool {
-  (length, width) = along_and_across(row, axis)
+pub spec fn joins_from_the_side(
+  lot: Lot,
+  row_aisle: Rect,
+  side: Rect,
+  axis: Axis,
+  at: Span,
+) -> Bool {
+  (length, width) = along_and_across(row_aisle, axis)
   (along, across) = along_and_across(side, axis)
-  share_a_full_width(lot, row, side)
+  share_a_full_width(lot, row_aisle, side)
     and not spans(width, across.low, across.high)
     and at.low == max(length.low, along.low)
     and at.high == min(length.high, along.high)
@@ -346,10 +367,10 @@ pub spec fn leads_elsewhere(
   aisles: [Aisle],
   aprons: [Apron],
   side: Int,
-  row: Int,
+  row_aisle: Int,
 ) -> Bool {
   any i, aisle in aisles {
-    i != row
+    i != row_aisle
       and leads_to(lot, aisles, side, i, true)
       and (aisle.kind is :row
         or any apron in aprons { holds(aisle.area, first_square(lot, apron)) })

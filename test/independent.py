@@ -138,12 +138,12 @@ def opens_onto(box, aisle):
     return all(squared_distance(end, aisle) == 0 for end in sides(box)[box["opens"]])
 
 
-def groups(aisles, width):
-    """The connected groups, found by merging all those that each aisle touches."""
+def parts(aisles, width):
+    """The parts, or sets of connected aisles, found by merging all those that each aisle touches."""
     found = []
     for aisle in aisles:
-        met = [group for group in found if any(shared(aisle, each) >= width for each in group)]
-        found = [group for group in found if group not in met] + [sum(met, [aisle])]
+        met = [part for part in found if any(shared(aisle, each) >= width for each in part)]
+        found = [part for part in found if part not in met] + [sum(met, [aisle])]
     return found
 
 
@@ -152,17 +152,17 @@ def longest_dead_end(lot, plan, bays):
     across = "y" if along == "x" else "x"
     aprons = [each["apron"] for each in plan["entrances"] if each["open"]]
     lengths = [0]
-    for row in (each for each in plan["aisles"] if each["kind"] == "row"):
-        outlets = [bay[along] for bay in bays if opens_onto(bay, row)]
-        for group in groups([each for each in plan["aisles"] if each is not row], width):
-            has_entrance = any(abuts(each, apron, width) for each in group for apron in aprons)
-            if has_entrance or any(each["kind"] == "row" for each in group):
-                joining = [each for each in group if shared(each, row) >= width]
-                outlets += [each[along] for each in joining if each[across] != row[across]]
-        for apron in (each for each in aprons if abuts(row, each, width)):
-            low = min(max(apron[along][0], row[along][0]), row[along][1] - width)
+    for row_aisle in (each for each in plan["aisles"] if each["kind"] == "row"):
+        outlets = [bay[along] for bay in bays if opens_onto(bay, row_aisle)]
+        for part in parts([each for each in plan["aisles"] if each is not row_aisle], width):
+            has_entrance = any(abuts(each, apron, width) for each in part for apron in aprons)
+            if has_entrance or any(each["kind"] == "row" for each in part):
+                joining = [each for each in part if shared(each, row_aisle) >= width]
+                outlets += [each[along] for each in joining if each[across] != row_aisle[across]]
+        for apron in (each for each in aprons if abuts(row_aisle, each, width)):
+            low = min(max(apron[along][0], row_aisle[along][0]), row_aisle[along][1] - width)
             outlets.append([low, low + width])
-        for low, high in (stall[along] for stall in plan["stalls"] if opens_onto(stall, row)):
+        for low, high in (stall[along] for stall in plan["stalls"] if opens_onto(stall, row_aisle)):
             lengths += [min(outlets)[0] - low, high - max(outlets)[1]]
     return max(lengths)
 
@@ -170,7 +170,7 @@ def longest_dead_end(lot, plan, bays):
 def check_circulation(lot, plan):
     figures, bays = plan["circulation"], turning_bays(plan)
     limit = lot["circulation"].get("max_dead_end", math.inf)
-    assert figures["parts"] == len(groups(plan["aisles"], lot["aisle_width"]))
+    assert figures["parts"] == len(parts(plan["aisles"], lot["aisle_width"]))
     assert figures["longest_dead_end"] == longest_dead_end(lot, plan, bays) <= limit
 
     aprons = [each["apron"] for each in plan["entrances"] if each["open"]]
@@ -200,8 +200,8 @@ def check_paint(plan):
 
 def check_text(text, plan):
     """The text has the same stalls, aisles, lines and losses as the JSON, and the same totals."""
-    summary, *parts = [
-        [" ".join(line.split()) for line in part.splitlines()] for part in text.split("\n\n")
+    summary, *sections = [
+        [" ".join(line.split()) for line in each.splitlines()] for each in text.split("\n\n")
     ]
     assert summary[0] == f"Stalls {plan['stall_count']}"
     assert summary[1].startswith(f"Accessible {plan['accessible_count']} of them")
@@ -229,7 +229,7 @@ def check_text(text, plan):
             for each in plan["paint_lines"]
         ],
     }
-    assert parts == [[title] + rows for title, rows in expected.items() if rows]
+    assert sections == [[title] + rows for title, rows in expected.items() if rows]
 
 
 def check_drawing(svg, lot, plan):

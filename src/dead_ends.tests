@@ -6,6 +6,7 @@ import ./samples {
   drawn_pattern, expect_each_turning_bay_is_needed, plain_lot, random_lot, rect, tree,
   with_circulation, with_doorway,
 }
+import ./trials
 
 // One row along y = 600 to 1100, with its aisle straight in from the west.
 fn single_row(length: Int) -> Lot { plain_lot(length, 1100, [((0, 0), (0, 600))]) }
@@ -55,7 +56,7 @@ test "every layout keeps the limit, and needs each of its turning bays" (
 ) {
   limit = each(0, 700)
   lot = with_circulation(Lot { ..random_lot(seed), min_group: each(1, 3) }, limit)
-  layout = planner.lay_out(lot, drawn_pattern(axis, offset))
+  layout = trials.lay_out(lot, drawn_pattern(axis, offset))
   expect audit.find_fault(lot, layout) is none
   expect_each_turning_bay_is_needed(lot, layout)
 }
@@ -63,14 +64,13 @@ test "every layout keeps the limit, and needs each of its turning bays" (
 test "a limit that no dead end passes changes nothing" (seed: u32, axis: Axis) {
   lot = random_lot(seed)
   pattern = Pattern { axis, offset: 500 }
-  expect planner.lay_out(with_circulation(lot, 100_000_000), pattern)
-    == planner.lay_out(lot, pattern)
+  expect trials.lay_out(with_circulation(lot, 100_000_000), pattern) == trials.lay_out(lot, pattern)
 }
 
 test "the winner gains a stall from a place that the quick search misses" {
   lot = with_circulation(with_doorway(plain_lot(3000, 1600), 3000, 0, 3), 500)
   plan = planner.plan(lot)
-  expect planner.best_layout(lot, plan.pattern).stalls.size == 19 and plan.layout.stalls.size == 20
+  expect trials.best_layout(lot, plan.pattern).stalls.size == 19 and plan.layout.stalls.size == 20
 }
 
 test "a stall that's left out needs no turning bay" {

@@ -5,6 +5,7 @@ import ./rows { Pattern }
 import ./samples {
   drawn_pattern, plain_lot, random_lot, rect, shed, tree, with_circulation, with_doorway,
 }
+import ./trials
 
 const flush = Pattern { axis: :x, offset: 500 }
 
@@ -22,7 +23,7 @@ fn cross_aisles(layout: Layout) -> List<Rect> {
 test "each join costs two stalls in each row that it crosses, and not three" {
   count = each(1..=4)
   lot = stacked_aisles(3100, count)
-  score = ranking.score(lot, planner.lay_out(lot, flush))
+  score = ranking.score(lot, trials.lay_out(lot, flush))
   expect score.parts == 1 and score.stalls == 24 * count - 4 * (count - 1)
 }
 
@@ -34,13 +35,13 @@ test "parts are joined through a gap just when it's an aisle wide" (seed: u32, a
     lot.obstacles.push(shed([(low, 1590), (high, 1590), (high, 1610), (low, 1610)]))
   }
 
-  layout = planner.lay_out(lot, Pattern { axis, offset: rng.below(1600) })
+  layout = trials.lay_out(lot, Pattern { axis, offset: rng.below(1600) })
   expect ranking.score(lot, layout).parts == if width >= 600 { 1 } else { 2 }
 }
 
 test "a join goes around the accessible stalls, wherever the doorway is" {
   lot = with_doorway(stacked_aisles(3100, 2), 250 * each(0..=12), 1600, 2, max_distance: 10)
-  score = ranking.score(lot, planner.lay_out(lot, flush))
+  score = ranking.score(lot, trials.lay_out(lot, flush))
   expect score.accessible == 2 and score.parts == 1
 }
 
@@ -53,7 +54,7 @@ test "parts stay apart if the only way is over an accessible stall" {
 
 test "a join goes to the far end, where it saves two turning bays" {
   lot = with_circulation(stacked_aisles(5100, 2), 0, join_entrances: true)
-  layout = planner.lay_out(lot, flush)
+  layout = trials.lay_out(lot, flush)
   expect cross_aisles(layout) == [rect(4500, 500, 5100, 2700)]
   expect layout.stalls.size == 76 and layout.turning_bays.is_empty()
 }
@@ -69,9 +70,9 @@ test "a join opens a row aisle on its way that wasn't worth a cross aisle alone"
     (2400, 3200),
     (0, 3200),
   ]))
-  expect planner.lay_out(lot.without_joining(), flush).aisles.size == 2
+  expect trials.lay_out(lot.without_joining(), flush).aisles.size == 2
 
-  layout = planner.lay_out(lot, flush)
+  layout = trials.lay_out(lot, flush)
   expect layout.aisles.count(aisle => aisle.kind is :row) == 3 and layout.stalls.size == 48 - 6 + 1
 }
 
@@ -87,8 +88,8 @@ test "joining passes the audit, and keeps every entrance and accessible stall" (
     join_entrances: true,
   )
   pattern = drawn_pattern(axis, offset)
-  apart = planner.lay_out(with_circulation(lot, limit), pattern)
-  layout = planner.lay_out(lot, pattern)
+  apart = trials.lay_out(with_circulation(lot, limit), pattern)
+  layout = trials.lay_out(lot, pattern)
   expect audit.find_fault(lot, layout) is none
   expect layout.aprons == apart.aprons and layout.accessible_count() >= apart.accessible_count()
 }
@@ -99,6 +100,6 @@ test "a join goes around the neighbors that an accessible stall needs" {
   _ = lot.entrances.remove(1)
   lot.obstacles = [600, 1500, 2400].map(x => tree(x, 2400, 1))
   lot.min_group = each(2..=4)
-  score = ranking.score(lot, planner.lay_out(lot, flush))
+  score = ranking.score(lot, trials.lay_out(lot, flush))
   expect score.accessible == 1 and score.parts == 1
 }

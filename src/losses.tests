@@ -4,6 +4,7 @@ import ./geometry { Axis }
 import ./lots { Obstacle }
 import ./rows { Pattern }
 import ./samples { lot_of, plain_lot, random_lot, shed, tree, with_circulation, with_doorway }
+import ./trials
 
 // The losses in a lot that holds two rows of 20 when it's clear.
 fn losses_to(take obstacles: List<Obstacle>) -> List<Int> {
@@ -34,7 +35,7 @@ test "a bollard on the apron of the only entrance is charged every stall" {
 test "a post on any ground that a layout needs is charged for it" (seed: u32, axis: Axis) {
   open = Lot { ..random_lot(seed), obstacles: [] }
   pattern = Pattern { axis, offset: 500 }
-  full = planner.best_layout(open, pattern)
+  full = trials.best_layout(open, pattern)
   empty = Plan { pattern, layout: Layout { stalls: [], aisles: [], aprons: [] }, patterns_tried: 1 }
 
   var rng = random.new(seed)
@@ -66,7 +67,7 @@ test "a tree isn't charged for stalls that fit with it standing" {
   plan = planner.plan(lot)
 
   // Without the last tree, the search happens on a better route that's nowhere near it.
-  luckier = planner.lay_out(Lot { ..lot, obstacles: trees[..2] }, plan.pattern)
+  luckier = trials.lay_out(Lot { ..lot, obstacles: trees[..2] }, plan.pattern)
   expect luckier.stalls.size > plan.layout.stalls.size and audit.find_fault(lot, luckier) is none
   expect lost_stalls(lot, plan)[2] == 0
 }
@@ -81,7 +82,7 @@ test "an obstacle that frees no ground is never charged, however poor the plan i
   lot = Lot { ..open, obstacles: idle + [tree(500, 500, 100)] + open.obstacles }
 
   pattern = Pattern { axis, offset: 500 }
-  poor = planner.lay_out(Lot { ..lot, obstacles: lot.obstacles + [tree(-500, 0, 400)] }, pattern)
+  poor = trials.lay_out(Lot { ..lot, obstacles: lot.obstacles + [tree(-500, 0, 400)] }, pattern)
   expect lost_stalls(lot, Plan { pattern, layout: poor, patterns_tried: 1 })[..2] == [0, 0]
 }
 
@@ -92,9 +93,9 @@ test "stalls that could only be gained by giving up an accessible one aren't a l
   clear = with_doorway(plain_lot(2400, 3200, [((500, 0), (1300, 0))]), 1100, 2000, 5, 400)
   lot = Lot { ..clear, obstacles: [tree(1500, 1700, 50)] }
   pattern = Pattern { axis: :x, offset: 500 }
-  layout = planner.best_layout(lot, pattern)
+  layout = trials.best_layout(lot, pattern)
 
-  fuller = planner.best_layout(clear, pattern)
+  fuller = trials.best_layout(clear, pattern)
   expect counts(layout) == (5, 26) and counts(fuller) == (3, 28)
   expect is_in_the_way(lot.obstacles[0].shape, fuller)
   expect lost_stalls(lot, Plan { pattern, layout, patterns_tried: 1 }) == [0]
@@ -105,18 +106,18 @@ test "a loss is counted with a driveway moved, if that keeps the accessible stal
   clear = with_doorway(plain_lot(2700, 3200, [((1100, 0), (2000, 0))]), 700, 0, 3, 300)
   lot = Lot { ..clear, obstacles: [tree(1600, 2700, 150)] }
   pattern = Pattern { axis: :x, offset: 500 }
-  layout = planner.best_layout(lot, pattern)
+  layout = trials.best_layout(lot, pattern)
 
   expect counts(layout) == (3, 26)
-  expect counts(planner.lay_out(clear, pattern)) == (2, 33)
-  expect counts(planner.best_layout(clear, pattern)) == (3, 32)
+  expect counts(trials.lay_out(clear, pattern)) == (2, 33)
+  expect counts(trials.best_layout(clear, pattern)) == (3, 32)
   expect lost_stalls(lot, Plan { pattern, layout, patterns_tried: 1 }) == [6]
 }
 
 test "the layout that a loss is counted from passes the audit" (seed: u32, axis: Axis) {
   var lot = random_lot(seed)
   pattern = Pattern { axis, offset: 500 }
-  plan = Plan { pattern, layout: planner.lay_out(lot, pattern), patterns_tried: 1 }
+  plan = Plan { pattern, layout: trials.lay_out(lot, pattern), patterns_tried: 1 }
   expect refilled(lot, plan) == plan.layout
 
   lot.obstacles.truncate(lot.obstacles.size / 2)
@@ -133,7 +134,7 @@ test "a loss is counted within the limit on dead ends" {
 test "a refilled layout keeps the limit on dead ends" (seed: u32, axis: Axis) {
   var lot = with_circulation(random_lot(seed), each(0, 700))
   pattern = Pattern { axis, offset: 500 }
-  plan = Plan { pattern, layout: planner.lay_out(lot, pattern), patterns_tried: 1 }
+  plan = Plan { pattern, layout: trials.lay_out(lot, pattern), patterns_tried: 1 }
   expect dead_ends.refill(lot, axis, plan.layout.aisles, plan.layout.aprons) == plan.layout
 
   lot.obstacles.truncate(lot.obstacles.size / 2)

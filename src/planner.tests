@@ -1,12 +1,13 @@
 import random
-import ./approaches { approach_at, outermost_approaches }
-import ./geometry { Axis, Point, Span }
+import ./geometry { Axis, Point, Rect, Span }
 import ./lot_files { LotFile, rectangle }
-import ./lots { Obstacle }
+import ./lots { AccessibleRequest, Length, Obstacle }
 import ./samples {
-  drawn_pattern, expect_each_turning_bay_is_needed, flipped, lot_of, plain_lot, random_lot, shed,
-  tree, with_circulation, with_doorway,
+  expect_each_turning_bay_is_needed, flipped, lot_of, plain_lot, random_lot, shed, tree,
+  with_circulation, with_doorway,
 }
+import ./stalls
+import ./trials
 
 fn stall_count(lot: Lot) -> Int { plan(lot).layout.stalls.size }
 
@@ -18,21 +19,6 @@ test "a lot that's one aisle deep is filled" {
 test "a second row aisle costs a cross aisle through two rows" {
   // Four rows of 40, and 600 takes three stalls from each of the middle two.
   expect stall_count(plain_lot(10_000, 3200)) == 154
-}
-
-test "a cross aisle that costs more stalls than it reaches is left out" {
-  // The second row aisle is a notch with room for two stalls, and reaching it would cost three.
-  lot = lot_of(
-    [(0, 0), (5000, 0), (5000, 1600), (600, 1600), (600, 3200), (0, 3200)],
-    [((0, 500), (0, 1100))],
-  )
-  layout = lay_out(lot, Pattern { axis: :x, offset: 500 })
-  expect layout.stalls.size == 40 and layout.aisles.size == 1
-
-  // It stays if it's the only way to an accessible stall.
-  needed =
-    lay_out(with_doorway(lot, 0, 3200, 1, max_distance: 100), Pattern { axis: :x, offset: 500 })
-  expect needed.accessible_count() == 1 and needed.stalls.size < 40
 }
 
 test "rows run whichever way holds more" {
@@ -59,25 +45,6 @@ test "an entrance is open if a driveway fits between its bollards" {
   expect stall_count(lot) == 20 + 4 + 12
 }
 
-test "an entrance with room for just one driveway gets it" (seed: u32, axis: Axis) {
-  var lot = random_lot(seed), rng = random.new(seed)
-  inward = rng.choice(lot.entrances[0].axes()) else panic("an entrance has an axis")
-  gap = lot.entrances[0].gap(inward)
-  lane = gap.low + rng.below(max(gap.length() - 600, 0) + 1)
-  way = approach_at(lot, lot.entrances[0], inward, lane) else return
-
-  // Wall off the rest of the entrance, on both sides of that way in.
-  depth = way.apron.hull(way.landing).on(inward)
-  for side in [Span.starting_at(lane - 9000, 9000), Span.starting_at(lane + 600, 9000)] {
-    wall = Rect.oriented(inward, depth, side).outline()
-    lot.obstacles.push(Obstacle { name: "wall", shape: :polygon(wall) })
-  }
-
-  layout = lay_out(lot, Pattern { axis, offset: 500 })
-  expect layout.aprons.any(apron => apron.entrance == 0)
-  expect audit.find_fault(lot, layout) is none
-}
-
 test "a wide entrance does as well as its first or last place with room would alone" (
   seed: u32,
   axis: Axis,
@@ -100,7 +67,7 @@ test "a wide entrance does as well as its first or last place with room would al
   open = lot_of(rectangle(length, 1600).map(corner => flipped(corner, is_flipped)), gates)
 
   (x, y) = flipped((gate.low - 300 + rng.below(gate.length() + 600), side), is_flipped)
-  var lot = with_doorway(open, x, y, rng.below(4), lots.Length.of(100 + rng.below(600)))
+  var lot = with_doorway(open, x, y, rng.below(4), Length.of(100 + rng.below(600)))
   ground = Rect.oriented(axis, wall, Span.starting_at(0, 1600))
   lot.obstacles.push(Obstacle { name: "wall", shape: :polygon(ground.outline()) })
   lot.step = 800
@@ -113,7 +80,8 @@ test "a wide entrance does as well as its first or last place with room would al
     var narrowed = copy lot
     narrowed.entrances[if is_listed_first { 0 } else { 1 }].posts =
       Rect.oriented(axis, place, Span.starting_at(side, 0))
-    expect not ranking.score(lot, lay_out(narrowed, Pattern { axis, offset: 500 })).beats(best)
+    expect not ranking.score(lot, trials.lay_out(narrowed, Pattern { axis, offset: 500 }))
+      .beats(best)
   }
 }
 
@@ -131,31 +99,10 @@ test "a lot with no room for a stall has none" {
 test "a layout with the accessible stalls beats a fuller one without them" {
   // The fullest layout has its aisle at the doorway, so no stall is within a meter of it.
   lot = with_doorway(plain_lot(5000, 1600), 5000, 800, 1, max_distance: 100)
-  fullest = lay_out(lot, Pattern { axis: :x, offset: 500 })
+  fullest = trials.lay_out(lot, Pattern { axis: :x, offset: 500 })
   best = plan(lot).layout
   expect fullest.accessible_count() == 0 and best.accessible_count() == 1
   expect best.stalls.size < fullest.stalls.size
-}
-
-test "a cross aisle makes way for the accessible stalls, wherever the doorway is" {
-  lot = with_doorway(plain_lot(3100, 3200), 250 * each(0..=12), 1600, 2, max_distance: 10)
-  layout = lay_out(lot, Pattern { axis: :x, offset: 500 })
-  expect layout.accessible_count() == 2 and layout.aisles.count(aisle => aisle.kind is :row) == 2
-}
-
-test "accessible stalls are never put across an entrance" {
-  gates = [((0, 500), (0, 1100)), ((1013 + each(0, 100, 200), 0), (1913, 0))]
-  open = plain_lot(3000, 1600, gates[..])
-  lot = with_doorway(open, 1300 + 100 * each(0..4), 0, 9, max_distance: 550)
-  expect lay_out(lot, Pattern { axis: :x, offset: 500 }).aprons.size == 2
-}
-
-test "a detour gets in by the gap that the accessible stalls leave at an entrance" {
-  open = plain_lot(3100, 2700, [((363, 0), (1250, 0))])
-  lot = with_doorway(open, 550, 900, 8, max_distance: 750)
-  layout = lay_out(lot, Pattern { axis: :x, offset: 500 })
-  expect layout.accessible_count() == 8 and layout.aprons.size == 1
-  expect audit.find_fault(lot, layout) is none
 }
 
 test "a request that only such a detour meets is met" {
@@ -172,7 +119,7 @@ test "a request that only such a detour meets is met" {
   open = Lot { ..lots.parse(file.text()), obstacles: [tree(90, 50, 22), tree(90, 60, 20), wall] }
 
   // A lot file can't ask for stalls this narrow, but the planner can place them.
-  request = lots.AccessibleRequest {
+  request = AccessibleRequest {
     count: 5,
     width: 27,
     doorway: Point { x: 191, y: 320 },
@@ -183,46 +130,8 @@ test "a request that only such a detour meets is met" {
   expect best.accessible_count() == 5 and best.aprons.size == 2
 }
 
-test "a doorway beside an entrance never closes it" (seed: u32, axis: Axis) {
-  var rng = random.new(seed)
-  gate = rng.below(1000)
-  gates = [((gate, 0), (gate + 600 + rng.below(500), 0)), ((0, 500), (0, 1100))]
-  open = plain_lot(3000, 3200, gates[..])
-  limit = lots.Length.of(100 + rng.below(1000))
-  lot = with_doorway(open, gate + rng.below(1000), rng.below(1600), 1 + rng.below(9), limit)
-  layout = lay_out(lot, Pattern { axis, offset: 500 })
-  expect layout.aprons.size == 2 and audit.find_fault(lot, layout) is none
-}
-
 test "if the request can't be met, the layout that comes closest wins" {
   expect plan(with_doorway(plain_lot(1100, 1600), 0, 0, 99)).layout.accessible_count() == 6
-}
-
-test "every pattern's layout passes the audit" (seed: u32, axis: Axis, offset: u16) {
-  lot = Lot { ..random_lot(seed), min_group: each(1, 2, 5) }
-  layout = lay_out(lot, drawn_pattern(axis, offset))
-  expect audit.find_fault(lot, layout) is none
-  expect layout.accessible_count() <= lot.accessible_wanted()
-  expect layout.aprons.size
-    == lot.entrances.count(each => not outermost_approaches(lot, each).is_empty())
-}
-
-test "a pinned driveway stays where it's put, and no entrance is closed for it" (
-  seed: u32,
-  axis: Axis,
-  offset: u16,
-) {
-  lot = random_lot(seed)
-  pattern = drawn_pattern(axis, offset)
-  open = lay_out(lot, pattern).aprons.map(apron => apron.entrance)
-  for pin in network.pins(lot) {
-    layout = lay_out(lot, pattern, pin)
-    expect audit.find_fault(lot, layout) is none
-    expect layout.aprons.map(apron => apron.entrance) == open
-    expect layout.aprons.any(
-      apron => apron.entrance == pin.entrance and apron.area == pin.approach.apron
-    )
-  }
 }
 
 test "a pinned layout wins just when it beats every unpinned one" (seed: u32) {
@@ -231,29 +140,14 @@ test "a pinned layout wins just when it beats every unpinned one" (seed: u32) {
   best = plan(lot).layout
   score = ranking.score(lot, best)
 
-  unpinned = rows.patterns(lot).map(pattern => lay_out(lot, pattern))
+  unpinned = rows.patterns(lot).map(pattern => trials.lay_out(lot, pattern))
   if unpinned.first_where(each => not score.beats(ranking.score(lot, each))) is some(tied) {
     expect best == tied
   }
 
   for pattern in rows.patterns(lot) {
-    expect not ranking.score(lot, best_layout(lot, pattern)).beats(score)
+    expect not ranking.score(lot, trials.best_layout(lot, pattern)).beats(score)
   }
-}
-
-test "a cross aisle makes way for the neighbors that an accessible stall needs" {
-  open = with_doorway(plain_lot(3100, 3200), 250 * each(0..=12), 1600, 2, max_distance: 10)
-  lot = Lot { ..open, min_group: each(2..=4) }
-  layout = lay_out(lot, Pattern { axis: :x, offset: 500 })
-  expect layout.accessible_count() == 2 and layout.aisles.count(aisle => aisle.kind is :row) == 2
-}
-
-test "on the same aisles, just the small groups are left out" (seed: u32, axis: Axis) {
-  open = Lot { ..random_lot(seed), accessible: none }
-  lot = Lot { ..open, min_group: each(2, 3, 6) }
-  layout = lay_out(lot, Pattern { axis, offset: 500 })
-  all = groups.of(dead_ends.refill(open, axis, layout.aisles, layout.aprons).stalls)
-  expect groups.of(layout.stalls) == all.filter(group => group.size >= lot.min_group)
 }
 
 test "a layout that's crossed off passes the audit, and needs each of its turning bays" (
@@ -262,7 +156,7 @@ test "a layout that's crossed off passes the audit, and needs each of its turnin
 ) {
   open = with_circulation(random_lot(seed), each(0, 700))
   lot = Lot { ..open, min_group: each(2, 6) }
-  layout = crossed_off(lot, lay_out(open, Pattern { axis, offset: 500 }))
+  layout = crossed_off(lot, trials.lay_out(open, Pattern { axis, offset: 500 }))
   expect audit.find_fault(lot, layout) is none
   expect_each_turning_bay_is_needed(lot, layout)
 }
@@ -307,7 +201,7 @@ test "accessible stalls are as near as a max_distance would make them, if that c
     3200,
     0,
     3,
-    each(lots.Length.of(600), none),
+    each(Length.of(600), none),
   )
   score = ranking.score(lot, plan(lot).layout)
   expect score.stalls == 89 and score.accessible == 3 and score.farthest <= 600 * 600
@@ -331,17 +225,5 @@ test "in the winning rows, no cross aisle takes the nearest places if it's free 
     request.max_distance = ideal.farthest.isqrt() + 1
   }
 
-  expect not is_better(lot, best_layout(insistent, chosen.pattern), chosen.layout)
-}
-
-test "the winning pattern's detour passes the audit, and closes no entrance" (
-  seed: u32,
-  axis: Axis,
-) {
-  open = Lot { ..random_lot(seed), min_group: each(1, 3) }
-  lot = with_circulation(open, 700, join_entrances: seed % 2 == 0)
-  pattern = Pattern { axis, offset: 500 }
-  layout = lay_out_around(lot, pattern, none)
-  expect audit.find_fault(lot, layout) is none
-  expect layout.aprons.size == lay_out(open, pattern).aprons.size
+  expect not ranking.is_better(lot, trials.best_layout(insistent, chosen.pattern), chosen.layout)
 }

@@ -34,6 +34,10 @@ pub fn Score.beats(self, other: Score) -> Bool {
   @farthest < other.farthest
 }
 
+pub fn is_better(lot: Lot, layout: Layout, other: Layout) -> Bool {
+  score(lot, layout).beats(score(lot, other))
+}
+
 // The index of the best score. Of equal ones, it's the first.
 pub fn find_best(scores: [Score]) -> Size {
   require not scores.is_empty()

@@ -162,7 +162,7 @@ fn polished(lot: Lot, take winner: Plan) -> Plan {
 
   layout = finished(lot, winner.pattern, winner.layout)
   if 0 < lot.accessible_wanted() <= layout.accessible_count() {
-    around = finished(lot, winner.pattern, trials.best_detour(lot, winner.pattern))
+    around = finished(lot, winner.pattern, trials.best_layout(lot, winner.pattern, :detour))
     if ranking.is_better(lot, around, layout) {
       return Plan { ..winner, layout: around, is_detoured: true }
     }
@@ -184,7 +184,7 @@ fn finished(lot: Lot, pattern: Pattern, take winner: Layout) -> Layout {
 // What a fresh search finds with the plan's pattern, in each way that led to the plan.
 pub fn rerouted(lot: Lot, chosen: Plan) -> List<Layout> {
   var found: List<Layout> = [trials.best_layout(lot, chosen.pattern)]
-  if chosen.is_detoured { found.push(trials.best_detour(lot, chosen.pattern)) }
+  if chosen.is_detoured { found.push(trials.best_layout(lot, chosen.pattern, :detour)) }
   if chosen.is_crossed_off and lot.min_group > 1 {
     found += rerouted(lot.without_min_group(), chosen).map(layout => crossed_off(lot, layout))
   }

@@ -14,6 +14,10 @@ import ./stalls
 
 pub data Trial { pattern: Pattern, pin: Pin? }
 
+// A detour takes the cross aisles around the nearest accessible places. The usual routing only
+// tries one if it's short of accessible stalls.
+pub type Routing = usual | detour
+
 // The first of equal layouts wins, so every pattern comes unpinned before any comes with a pin.
 pub fn all(patterns: [Pattern], pins: [Pin]) -> List<Trial> {
   claim every pattern in patterns {
@@ -26,68 +30,54 @@ pub fn all(patterns: [Pattern], pins: [Pin]) -> List<Trial> {
 }
 
 // The layout that would win if this were the only pattern.
-pub fn best_layout(lot: Lot, pattern: Pattern) -> Layout {
-  tried = all([pattern], network.pins(lot)).map(trial => lay_out(lot, pattern, trial.pin))
-  tried[ranking.find_best(tried.map(layout => ranking.score(lot, layout)))]
-}
-
-// The same, of the pattern's layouts that go around the nearest accessible places.
-pub fn best_detour(lot: Lot, pattern: Pattern) -> Layout {
+pub fn best_layout(lot: Lot, pattern: Pattern, routing: Routing = :usual) -> Layout {
   claim accessible_in(result) <= lot.accessible_wanted()
 
   tried = parallel.map(
     all([pattern], network.pins(lot)),
-    trial => lay_out_around(lot, pattern, trial.pin),
+    trial => lay_out(lot, pattern, trial.pin, routing),
   )
   tried[ranking.find_best(tried.map(layout => ranking.score(lot, layout)))]
 }
 
-pub fn lay_out(lot: Lot, pattern: Pattern, pin: Pin? = none) -> Layout {
+pub fn lay_out(lot: Lot, pattern: Pattern, pin: Pin? = none, routing: Routing = :usual) -> Layout {
   claim accessible_in(result) <= lot.accessible_wanted()
 
   // Joining never costs an accessible stall or an entrance.
-  claim every unjoined(_, _, _) returned tried {
+  claim every unjoined(_, _, _, _, _) returned tried {
     is_no_worse(lot, result, tried) and result.aprons == tried.aprons
   }
 
-  if not lot.joins_entrances() { return unjoined(lot, pattern, pin) }
-
-  apart = unjoined(lot.without_joining(), pattern, pin)
-  joining.joined(lot, pattern.axis, rows.row_aisles(lot, pattern), apart)
-}
-
-fn lay_out_around(lot: Lot, pattern: Pattern, pin: Pin?) -> Layout {
-  claim accessible_in(result) <= lot.accessible_wanted()
-
   row_aisles = rows.row_aisles(lot, pattern)
-  branches = network.connect(lot, pattern.axis, row_aisles, pin)
-  apart = detoured(lot.without_joining(), pattern.axis, row_aisles, pin, branches)
-  if lot.joins_entrances() { joining.joined(lot, pattern.axis, row_aisles, apart) } else { apart }
+  if not lot.joins_entrances() { return unjoined(lot, pattern.axis, row_aisles, pin, routing) }
+
+  apart = unjoined(lot.without_joining(), pattern.axis, row_aisles, pin, routing)
+  joining.joined(lot, pattern.axis, row_aisles, apart)
 }
 
-fn unjoined(lot: Lot, pattern: Pattern, pin: Pin?) -> Layout {
+fn unjoined(lot: Lot, axis: Axis, row_aisles: [RowAisle], pin: Pin?, routing: Routing) -> Layout {
   // No layout that's built on the way, in pruning or for a detour, is better than the result.
   claim every build(_, _) returned tried { is_no_worse(lot, result, tried) }
 
   // The ranking relies on this when it takes more accessible stalls to be better.
   claim accessible_in(result) <= lot.accessible_wanted()
 
-  row_aisles = rows.row_aisles(lot, pattern)
-  branches = network.connect(lot, pattern.axis, row_aisles, pin)
+  branches = network.connect(lot, axis, row_aisles, pin)
+  if routing is :detour { return detoured(lot, axis, row_aisles, pin, branches) }
+
   plain = pruned(lot, branches)
   if build(lot, branches).accessible_count() >= lot.accessible_wanted() { return plain }
 
   // A cross aisle may have taken the only room near the doorway. Pruning wins that back by giving
   // up the row aisles beyond it, so also try routing around it.
-  around = detoured(lot, pattern.axis, row_aisles, pin, branches)
+  around = detoured(lot, axis, row_aisles, pin, branches)
   if ranking.is_better(lot, around, plain) { around } else { plain }
 }
 
 // Routes the branches again, around the places that the accessible stalls would have without them.
 fn detoured(lot: Lot, axis: Axis, row_aisles: [RowAisle], pin: Pin?, branches: [Branch]) -> Layout {
-  reserved =
-    stalls.reserving(lot, groups.needed_for_accessible(lot, uncrossed_stalls(lot, branches)))
-  layout = pruned(lot, network.connect(reserved, axis, row_aisles, pin))
+  needed = groups.needed_for_accessible(lot, stalls_without_cross_aisles(lot, branches))
+  layout = pruned(lot, network.connect(stalls.reserving(lot, needed), axis, row_aisles, pin))
   if layout.aprons.size < branches.count(branch => branch.root is :apron(_)) {
     panic("no driveway's ground is reserved")
   }
@@ -96,7 +86,7 @@ fn detoured(lot: Lot, axis: Axis, row_aisles: [RowAisle], pin: Pin?, branches: [
 }
 
 // Where the stalls would be if cross aisles took no room.
-fn uncrossed_stalls(lot: Lot, branches: [Branch]) -> List<Stall> {
+fn stalls_without_cross_aisles(lot: Lot, branches: [Branch]) -> List<Stall> {
   driveways =
     branches.filter(branch => branch.root is :apron(_)).flat_map(branch => branch.ground())
   stalls.fill(lot, runs_of(branches, driveways))
@@ -113,15 +103,15 @@ fn pruned(lot: Lot, branches: [Branch]) -> Layout {
   for dropped, branch in reverse branches {
     if branch.root is :apron(_) { continue }
 
-    var trial = Set<Int>()
+    var fewer = Set<Int>()
     for i in kept {
-      is_cut_off = i == dropped or (branches[i].root is :branch(parent) and not trial.has(parent))
-      if not is_cut_off { trial.add(i) }
+      is_cut_off = i == dropped or (branches[i].root is :branch(parent) and not fewer.has(parent))
+      if not is_cut_off { fewer.add(i) }
     }
 
-    layout = build(lot, trial.map(i => branches[i]))
+    layout = build(lot, fewer.map(i => branches[i]))
     if not ranking.is_better(lot, best, layout) {
-      kept = trial
+      kept = fewer
       best = layout
     }
   }

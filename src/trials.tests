@@ -121,7 +121,7 @@ test "the winning pattern's detour passes the audit, and closes no entrance" (
   open = Lot { ..random_lot(seed), min_group: each(1, 3) }
   lot = with_circulation(open, 700, join_entrances: seed % 2 == 0)
   pattern = Pattern { axis, offset: 500 }
-  layout = lay_out_around(lot, pattern, none)
+  layout = lay_out(lot, pattern, routing: :detour)
   expect audit.find_fault(lot, layout) is none
   expect layout.aprons.size == lay_out(open, pattern).aprons.size
 }

@@ -17,8 +17,9 @@ pub fn lost_stalls(lot: Lot, plan: Plan) -> List<Int> {
 
     // The aisles can stay where they are. Routing them afresh can also reach a row aisle that was
     // cut off.
+    rerouted = plan.methods.map(method => method.best_layout(cleared, plan.pattern))
     var gain = 0
-    for layout in planner.rerouted(cleared, plan) + [refilled(cleared, plan)] {
+    for layout in rerouted + [refilled(cleared, plan)] {
       score = ranking.score(cleared, layout)
       if score.accessible < planned.accessible or score.parts > planned.parts { continue }
       if not is_in_the_way(removed.shape, layout) { continue }

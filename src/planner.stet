@@ -2,10 +2,10 @@
 import parallel
 import ./audit
 import ./dead_ends
-import ./groups
 import ./joining
 import ./layouts { Layout }
 import ./lots { Lot }
+import ./methods { Method, crossed_off }
 import ./network
 import ./ranking
 import ./rows { Pattern }
@@ -16,8 +16,14 @@ pub data Plan {
   pattern: Pattern,
   layout: Layout,
   patterns_tried: Int,
-  is_detoured: Bool = false,     // a detour won, though the request was met without it
-  is_crossed_off: Bool = false,  // its aisles were found without `min_group`
+  methods: List<Method> = [Method {}],  // all that led to the layout
+}
+
+// The plan, after a step has found a better layout. `vary` says what that step does to a method.
+fn Plan.improved_to(self, take layout: Layout, vary: fn(Method) -> Method) -> Plan {
+  claim result.layout == layout
+
+  Plan { ..self, layout, methods: Set.of(@methods + @methods.map(vary)).keys() }
 }
 
 // It's no worse, and if the other has just the accessible stalls that were requested, so has it.
@@ -105,7 +111,7 @@ fn searched_both_ways(lot: Lot) -> Plan {
   ungrouped = searched(lot.without_min_group())
   by_hand = crossed_off(lot, ungrouped.layout)
   if not ranking.is_better(lot, by_hand, own.layout) { return own }
-  polished(lot, Plan { ..ungrouped, layout: by_hand, is_crossed_off: true })
+  polished(lot, ungrouped.improved_to(by_hand, method => Method { ..method, crosses_off: true }))
 }
 
 // Joining can change which plan is crossed off, and that mustn't cost an accessible stall.
@@ -121,15 +127,6 @@ fn no_worse_for_joining(lot: Lot, take best: Plan) -> Plan {
   joined =
     joining.joined(lot, apart.pattern.axis, rows.row_aisles(lot, apart.pattern), apart.layout)
   polished(lot, Plan { ..apart, layout: joined })
-}
-
-// The layout without its small groups, or the turning bays that only they needed.
-fn crossed_off(lot: Lot, layout: Layout) -> Layout {
-  claim result.stalls == groups.without_small(lot, layout.stalls) and result.aisles == layout.aisles
-  claim accessible_in(result) <= accessible_in(layout)
-
-  fewer = Layout { ..layout, stalls: groups.without_small(lot, layout.stalls) }
-  Layout { ..fewer, turning_bays: dead_ends.needed_bays(lot, fewer) }
 }
 
 fn searched(lot: Lot) -> Plan {
@@ -164,7 +161,7 @@ fn polished(lot: Lot, take winner: Plan) -> Plan {
   if 0 < lot.accessible_wanted() <= layout.accessible_count() {
     around = finished(lot, winner.pattern, trials.best_layout(lot, winner.pattern, :detour))
     if ranking.is_better(lot, around, layout) {
-      return Plan { ..winner, layout: around, is_detoured: true }
+      return winner.improved_to(around, method => Method { ..method, routing: :detour })
     }
   }
 
@@ -179,15 +176,4 @@ fn finished(lot: Lot, pattern: Pattern, take winner: Layout) -> Layout {
 
   again = dead_ends.refill(lot, pattern.axis, winner.aisles, winner.aprons, :full)
   if ranking.is_better(lot, winner, again) { winner } else { again }
-}
-
-// What a fresh search finds with the plan's pattern, in each way that led to the plan.
-pub fn rerouted(lot: Lot, chosen: Plan) -> List<Layout> {
-  var found: List<Layout> = [trials.best_layout(lot, chosen.pattern)]
-  if chosen.is_detoured { found.push(trials.best_layout(lot, chosen.pattern, :detour)) }
-  if chosen.is_crossed_off and lot.min_group > 1 {
-    found += rerouted(lot.without_min_group(), chosen).map(layout => crossed_off(lot, layout))
-  }
-
-  found
 }

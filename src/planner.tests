@@ -3,8 +3,7 @@ import ./geometry { Axis, Point, Rect, Span }
 import ./lot_files { LotFile, rectangle }
 import ./lots { AccessibleRequest, Length, Obstacle }
 import ./samples {
-  expect_each_turning_bay_is_needed, flipped, lot_of, plain_lot, random_lot, shed, tree,
-  with_circulation, with_doorway,
+  flipped, lot_of, plain_lot, random_lot, shed, tree, with_circulation, with_doorway,
 }
 import ./stalls
 import ./trials
@@ -148,17 +147,6 @@ test "a pinned layout wins just when it beats every unpinned one" (seed: u32) {
   for pattern in rows.patterns(lot) {
     expect not ranking.score(lot, trials.best_layout(lot, pattern)).beats(score)
   }
-}
-
-test "a layout that's crossed off passes the audit, and needs each of its turning bays" (
-  seed: u32,
-  axis: Axis,
-) {
-  open = with_circulation(random_lot(seed), each(0, 700))
-  lot = Lot { ..open, min_group: each(2, 6) }
-  layout = crossed_off(lot, trials.lay_out(open, Pattern { axis, offset: 500 }))
-  expect audit.find_fault(lot, layout) is none
-  expect_each_turning_bay_is_needed(lot, layout)
 }
 
 test "the search's own plan stays if crossing off only ties with it" {

@@ -4,7 +4,7 @@ import ./dead_ends
 import ./geometry { Shape }
 import ./layouts { Layout }
 import ./lots { Lot }
-import ./planner { Plan }
+import ./plans { Plan }
 import ./ranking
 import ./spots { Spot }
 

@@ -2,6 +2,7 @@ import random
 import ./audit
 import ./geometry { Axis }
 import ./lots { Obstacle }
+import ./planner
 import ./rows { Pattern }
 import ./samples { lot_of, plain_lot, random_lot, shed, tree, with_circulation, with_doorway }
 import ./trials

@@ -2,11 +2,11 @@ import random
 import ./geometry { Axis, Point, Rect, Span }
 import ./lot_files { LotFile, rectangle }
 import ./lots { AccessibleRequest, Length, Obstacle }
+import ./rows { Pattern }
 import ./samples {
   flipped, lot_of, plain_lot, random_lot, shed, tree, with_circulation, with_doorway,
 }
 import ./stalls
-import ./trials
 
 fn stall_count(lot: Lot) -> Int { plan(lot).layout.stalls.size }
 
@@ -79,8 +79,7 @@ test "a wide entrance does as well as its first or last place with room would al
     var narrowed = copy lot
     narrowed.entrances[if is_listed_first { 0 } else { 1 }].posts =
       Rect.oriented(axis, place, Span.starting_at(side, 0))
-    expect not ranking.score(lot, trials.lay_out(narrowed, Pattern { axis, offset: 500 }))
-      .beats(best)
+    expect not ranking.score(lot, lay_out(narrowed, Pattern { axis, offset: 500 })).beats(best)
   }
 }
 
@@ -98,7 +97,7 @@ test "a lot with no room for a stall has none" {
 test "a layout with the accessible stalls beats a fuller one without them" {
   // The fullest layout has its aisle at the doorway, so no stall is within a meter of it.
   lot = with_doorway(plain_lot(5000, 1600), 5000, 800, 1, max_distance: 100)
-  fullest = trials.lay_out(lot, Pattern { axis: :x, offset: 500 })
+  fullest = lay_out(lot, Pattern { axis: :x, offset: 500 })
   best = plan(lot).layout
   expect fullest.accessible_count() == 0 and best.accessible_count() == 1
   expect best.stalls.size < fullest.stalls.size
@@ -139,7 +138,7 @@ test "a pinned layout wins just when it beats every unpinned one" (seed: u32) {
   best = plan(lot).layout
   score = ranking.score(lot, best)
 
-  unpinned = rows.patterns(lot).map(pattern => trials.lay_out(lot, pattern))
+  unpinned = rows.patterns(lot).map(pattern => lay_out(lot, pattern))
   if unpinned.first_where(each => not score.beats(ranking.score(lot, each))) is some(tied) {
     expect best == tied
   }
@@ -152,7 +151,7 @@ test "a pinned layout wins just when it beats every unpinned one" (seed: u32) {
 test "the search's own plan stays if crossing off only ties with it" {
   open = plain_lot(3300, 3100, [((2200, 0), (2800, 0))])
   lot = Lot { ..open, step: 1600, min_group: 4 }
-  own = searched(lot)
+  own = search.best_plan(lot)
   by_hand = crossed_off(lot, plan(lot.without_min_group()).layout)
   expect ranking.score(lot, by_hand) == ranking.score(lot, own.layout) and by_hand != own.layout
   expect plan(lot) == own
@@ -163,7 +162,7 @@ test "rows that are crossed off are filled again, which can gain stalls" {
   limited = with_circulation(with_doorway(open, 2150, 1500, 6, max_distance: 300), 700)
   lot = Lot { ..limited, step: 1600, min_group: 8 }
   by_hand = crossed_off(lot, plan(lot.without_min_group()).layout)
-  counts = [searched(lot).layout, by_hand, plan(lot).layout].map(
+  counts = [search.best_plan(lot).layout, by_hand, plan(lot).layout].map(
     each => (each.accessible_count(), each.stalls.size)
   )
   expect counts == [(4, 30), (6, 25), (6, 27)]
@@ -177,7 +176,7 @@ test "joining costs no accessible stall that crossing off would keep" {
   expect plan(with_circulation(lot, 0)).layout.accessible_count() == 4
 
   to_join = with_circulation(lot, 0, join_entrances: true)
-  expect searched_both_ways(to_join).layout.accessible_count() == 2
+  expect or_crossed_off(to_join, search.best_plan(to_join)).layout.accessible_count() == 2
   joined = ranking.score(to_join, plan(to_join).layout)
   expect joined.accessible == 4 and joined.parts == 1
 }
@@ -213,5 +212,5 @@ test "in the winning rows, no cross aisle takes the nearest places if it's free 
     request.max_distance = ideal.farthest.isqrt() + 1
   }
 
-  expect not ranking.is_better(lot, trials.best_layout(insistent, chosen.pattern), chosen.layout)
+  expect not is_better(lot, trials.best_layout(insistent, chosen.pattern), chosen.layout)
 }

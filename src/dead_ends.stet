@@ -1,29 +1,18 @@
 // Fills a layout's rows so that no dead end is longer than the lot allows.
 import ./circulation
-import ./geometry { Axis }
-import ./layouts { Aisle, Apron, Layout, TurningBay }
+import ./layouts { Layout, Stall, TurningBay }
 import ./lots { Lot }
 import ./ranking { Score }
 import ./remedies { Effort, End, LimitedAisle }
 import ./rivals { Rivals }
-import ./rows { RowAisle, Run }
+import ./rows { Run }
 import ./stalls
 
-// `runs` are those of the row aisles, in the same order.
-pub fn fill(
-  lot: Lot,
-  take aisles: List<Aisle>,
-  take aprons: List<Apron>,
-  runs: [Run],
-  effort: Effort = :quick,
-) -> Layout {
+// `bare` has the aisles and aprons, and `runs` are those of its row aisles, in the same order.
+pub fn fill_within(lot: Lot, limit: Int, take bare: Layout, runs: [Run], effort: Effort) -> Layout {
   claim result.stalls.count(stall => stall.is_accessible) <= lot.accessible_wanted()
-  claim result.aisles == aisles and result.aprons == aprons
+  claim result.aisles == bare.aisles and result.aprons == bare.aprons
 
-  limit = lot.circulation?.max_dead_end
-    else return Layout { stalls: stalls.fill(lot, runs), aisles, aprons }
-
-  bare = Layout { stalls: [], aisles, aprons }
   var limited = limited_aisles(lot, bare, runs, limit)
   settle(lot, edit limited, effort)
 
@@ -34,27 +23,6 @@ pub fn fill(
       return Layout { ..bare, stalls: placed, turning_bays: turning_bays(limited) }
     }
   }
-}
-
-// The same, with the runs found afresh beside row aisles that go along the axis.
-pub fn refill(
-  lot: Lot,
-  axis: Axis,
-  aisles: [Aisle],
-  aprons: [Apron],
-  effort: Effort = :quick,
-) -> Layout {
-  runs = open_row_aisles(lot, axis, aisles, aprons).flat_map(aisle => aisle.runs)
-  fill(lot, aisles, aprons, runs, effort)
-}
-
-// Each row aisle with its runs, less the ground that the aisles and aprons keep open.
-pub fn open_row_aisles(lot: Lot, axis: Axis, aisles: [Aisle], aprons: [Apron]) -> List<RowAisle> {
-  ground = aisles.map(aisle => aisle.area) + aprons.map(apron => apron.area)
-  aisles.filter(aisle => aisle.kind is :row).map(aisle => RowAisle {
-    area: aisle.area,
-    runs: rows.runs_beside(lot, axis, aisle.area).flat_map(run => stalls.outside(run, ground)),
-  })
 }
 
 fn limited_aisles(lot: Lot, bare: Layout, runs: [Run], limit: Int) -> List<LimitedAisle> {
@@ -128,7 +96,7 @@ fn score_of(lot: Lot, limited: [LimitedAisle]) -> Score {
 }
 
 // Returns false if the limit needs every turning bay.
-fn drop_an_idle_bay(edit limited: List<LimitedAisle>, placed: [layouts.Stall]) -> Bool {
+fn drop_an_idle_bay(edit limited: List<LimitedAisle>, placed: [Stall]) -> Bool {
   for edit aisle in limited {
     for end in End.all {
       if aisle.remedy(end) is :turning_bay(_) and not aisle.needs_a_bay(end, placed) {

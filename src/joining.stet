@@ -1,7 +1,7 @@
 // Joins a layout's separate parts with cross aisles.
 import ./circulation
 import ./clearance { clear_spans }
-import ./dead_ends
+import ./filling
 import ./geometry { Axis, Rect, Span }
 import ./grid { Grid }
 import ./groups
@@ -10,14 +10,14 @@ import ./lots { Lot }
 import ./paths { Pose, Search, legs }
 import ./ranking
 import ./rows { RowAisle }
-import ./rules
+import ./rules { is_no_worse }
 import ./stalls
 
 // Each part in turn is joined to others, for as long as that ranks better. `row_aisles` are all of
 // the pattern's, whether or not the layout uses them.
 pub fn joined(lot: Lot, axis: Axis, row_aisles: [RowAisle], take apart: Layout) -> Layout {
   // It never costs an accessible stall or an entrance.
-  claim rules.is_no_worse(lot, result, apart) and result.aprons == apart.aprons
+  claim is_no_worse(lot, result, apart) and result.aprons == apart.aprons
   claim result.accessible_count() <= max(apart.accessible_count(), lot.accessible_wanted())
 
   var best = apart, part = 0
@@ -64,7 +64,7 @@ fn joins(
     networks.push_unique(with_way(lot, layout.aisles, way, row_aisles))
   }
 
-  networks.map(aisles => dead_ends.refill(lot, axis, aisles, layout.aprons))
+  networks.map(aisles => filling.refill(lot, axis, aisles, layout.aprons))
 }
 
 // The aisles in driving order, with the way, and any more of `row_aisles` that it passes through.
@@ -119,7 +119,7 @@ fn cheapest_way(
   places = Grid(
     lot,
     axis,
-    dead_ends.open_row_aisles(lot, axis, layout.aisles, layout.aprons),
+    filling.open_row_aisles(lot, axis, layout.aisles, layout.aprons),
     layout.aisles.map(aisle => aisle.area) + row_aisles.map(aisle => aisle.area),
   )
 

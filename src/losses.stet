@@ -1,6 +1,6 @@
 // What each obstacle costs: the stalls that the plan's rows would gain if it alone were gone.
 import parallel
-import ./dead_ends
+import ./filling
 import ./geometry { Shape }
 import ./layouts { Layout }
 import ./lots { Lot }
@@ -51,5 +51,5 @@ fn is_in_the_way(shape: Shape, layout: Layout) -> Bool {
 
 // The turning bays get as full a search as the plan's had, or a gain could go unseen.
 fn refilled(lot: Lot, plan: Plan) -> Layout {
-  dead_ends.refill(lot, plan.pattern.axis, plan.layout.aisles, plan.layout.aprons, :full)
+  filling.refill(lot, plan.pattern.axis, plan.layout.aisles, plan.layout.aprons, :full)
 }

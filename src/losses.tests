@@ -136,7 +136,7 @@ test "a refilled layout keeps the limit on dead ends" (seed: u32, axis: Axis) {
   var lot = with_circulation(random_lot(seed), each(0, 700))
   pattern = Pattern { axis, offset: 500 }
   plan = Plan { pattern, layout: trials.lay_out(lot, pattern), patterns_tried: 1 }
-  expect dead_ends.refill(lot, axis, plan.layout.aisles, plan.layout.aprons) == plan.layout
+  expect filling.refill(lot, axis, plan.layout.aisles, plan.layout.aprons) == plan.layout
 
   lot.obstacles.truncate(lot.obstacles.size / 2)
   expect audit.find_fault(lot, refilled(lot, plan)) is none

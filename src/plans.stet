@@ -1,5 +1,5 @@
 // A plan, and the work that's too slow to do for any but a winning one.
-import ./dead_ends
+import ./filling
 import ./layouts { Layout }
 import ./lots { Lot }
 import ./methods { Method }
@@ -46,6 +46,6 @@ fn or_refilled(lot: Lot, pattern: Pattern, take layout: Layout) -> Layout {
   claim not is_better(lot, layout, result)
   claim accessible_in(result) <= max(accessible_in(layout), lot.accessible_wanted())
 
-  again = dead_ends.refill(lot, pattern.axis, layout.aisles, layout.aprons, :full)
+  again = filling.refill(lot, pattern.axis, layout.aisles, layout.aprons, :full)
   if is_better(lot, layout, again) { layout } else { again }
 }

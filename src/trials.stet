@@ -1,6 +1,6 @@
 // Trials, each of which lays out one pattern with its driveways in one place.
 import parallel
-import ./dead_ends
+import ./filling
 import ./geometry { Axis, Rect }
 import ./groups
 import ./joining
@@ -120,7 +120,7 @@ fn pruned(lot: Lot, branches: [Branch]) -> Layout {
 }
 
 fn build(lot: Lot, branches: [Branch]) -> Layout {
-  dead_ends.fill(
+  filling.fill(
     lot,
     aisles: branches.flat_map(branch => branch.aisles()),
     aprons: branches.filter_map(branch => if branch.root is :apron(apron) { apron } else { none }),

@@ -110,7 +110,7 @@ test "on the same aisles, just the small groups are left out" (seed: u32, axis: 
   open = Lot { ..random_lot(seed), accessible: none }
   lot = Lot { ..open, min_group: each(2, 3, 6) }
   layout = lay_out(lot, Pattern { axis, offset: 500 })
-  all = groups.of(dead_ends.refill(open, axis, layout.aisles, layout.aprons).stalls)
+  all = groups.of(filling.refill(open, axis, layout.aisles, layout.aprons).stalls)
   expect groups.of(layout.stalls) == all.filter(group => group.size >= lot.min_group)
 }
 

@@ -1,5 +1,6 @@
 // Fills a layout's rows so that no dead end is longer than the lot allows.
 import ./circulation
+import ./geometry { Rect, Span }
 import ./layouts { Layout, Stall, TurningBay }
 import ./lots { Lot }
 import ./ranking { Score }
@@ -19,7 +20,7 @@ pub fn fill_within(lot: Lot, limit: Int, take bare: Layout, runs: [Run], effort:
   // Dropping a turning bay can shift the stalls that another was needed for.
   loop {
     placed = stalls.fill(lot, free_runs(limited))
-    if not drop_an_idle_bay(edit limited, placed) {
+    if not drop_an_idle_bay(lot, edit limited, placed) {
       return Layout { ..bare, stalls: placed, turning_bays: turning_bays(limited) }
     }
   }
@@ -32,6 +33,7 @@ fn limited_aisles(lot: Lot, bare: Layout, runs: [Run], limit: Int) -> List<Limit
     own = runs.filter(run => circulation.is_in_front(lot, aisle.area, run.area(), run.front))
     axis = own.first()?.axis() else continue
     found.push(LimitedAisle {
+      area: aisle.area,
       runs: own,
       outlets: circulation.between_outlets(lot, bare, i, axis),
       limit,
@@ -96,10 +98,11 @@ fn score_of(lot: Lot, limited: [LimitedAisle]) -> Score {
 }
 
 // Returns false if the limit needs every turning bay.
-fn drop_an_idle_bay(edit limited: List<LimitedAisle>, placed: [Stall]) -> Bool {
+fn drop_an_idle_bay(lot: Lot, edit limited: List<LimitedAisle>, placed: [Stall]) -> Bool {
   for edit aisle in limited {
     for end in End.all {
-      if aisle.remedy(end) is :turning_bay(_) and not aisle.needs_a_bay(end, placed) {
+      bay = aisle.turning_bay(end) else continue
+      if not is_needed(lot, bay, aisle.area, aisle.outlets, aisle.limit, placed) {
         aisle.remedy(end) = :cut
         return true
       }
@@ -109,34 +112,43 @@ fn drop_an_idle_bay(edit limited: List<LimitedAisle>, placed: [Stall]) -> Bool {
   false
 }
 
-// The turning bays that the layout's stalls need, just as they stand.
-pub fn needed_bays(lot: Lot, layout: Layout) -> List<TurningBay> {
+// The turning bays that the layout's stalls need, just as they stand. Unlike `fill_within`, this
+// moves no stall, so dropping one bay can't change whether another is needed.
+pub fn needed_turning_bays(lot: Lot, layout: Layout) -> List<TurningBay> {
   limit = lot.circulation?.max_dead_end else return []
-  var trial = copy layout
-  for i, bay in reverse layout.turning_bays {
-    // Only the stalls on the bay's own aisle can need it.
-    aisle = layout.aisles.first_where(each => {
-      each.kind is :row and circulation.is_in_front(lot, each.area, bay.area, bay.front)
+  bare = Layout { stalls: [], aisles: layout.aisles, aprons: layout.aprons }
+  layout.turning_bays.filter(bay => {
+    i = bare.aisles.find_where(aisle => {
+      aisle.kind is :row and circulation.is_in_front(lot, aisle.area, bay.area, bay.front)
     }) else panic("a turning bay opens onto a row aisle")
 
-    trial.stalls =
-      layout.stalls.filter(each => circulation.is_in_front(lot, aisle.area, each.area, each.front))
+    outlets = circulation.between_outlets(lot, bare, i, bay.front.axis.other())
+    is_needed(lot, bay, bare.aisles[i].area, outlets, limit, layout.stalls)
+  })
+}
 
-    _ = trial.turning_bays.remove(i)
-    if circulation.longest_dead_end(lot, trial) > limit { trial.turning_bays.insert(i, bay) }
-  }
-
-  trial.turning_bays
+// Whether a stall on the bay's aisle would be past the limit at the bay's end, were the bay gone.
+// `outlets` is the stretch between that aisle's outlets, with no turning bay.
+fn is_needed(
+  lot: Lot,
+  bay: TurningBay,
+  aisle: Rect,
+  outlets: Span,
+  limit: Int,
+  placed: [Stall],
+) -> Bool {
+  axis = bay.front.axis.other()
+  end: End = if bay.area.on(axis).high > outlets.high { :high } else { :low }
+  last = end.outward(outlets).high + limit
+  placed.any(stall => {
+    end.outward(stall.area.on(axis)).high > last
+      and circulation.is_in_front(lot, aisle, stall.area, stall.front)
+  })
 }
 
 // They're in the order that a report gives the stalls.
 fn turning_bays(limited: [LimitedAisle]) -> List<TurningBay> {
   limited
-    .flat_map(aisle => aisle.remedies.filter_map(each => if each is :turning_bay(bay) {
-      bay
-    } else {
-      none
-    }))
-    .sorted_by(bay => (bay.across.low, bay.along.low))
-    .map(bay => TurningBay { area: bay.area(), front: bay.front })
+    .flat_map(aisle => End.all.filter_map(end => aisle.turning_bay(end)))
+    .sorted_by(bay => (bay.area.on(bay.front.axis).low, bay.area.on(bay.front.axis.other()).low))
 }

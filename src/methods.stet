@@ -22,5 +22,5 @@ pub fn crossed_off(lot: Lot, layout: Layout) -> Layout {
   claim accessible_in(result) <= accessible_in(layout)
 
   fewer = Layout { ..layout, stalls: groups.without_small(lot, layout.stalls) }
-  Layout { ..fewer, turning_bays: dead_ends.needed_bays(lot, fewer) }
+  Layout { ..fewer, turning_bays: dead_ends.needed_turning_bays(lot, fewer) }
 }

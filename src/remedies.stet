@@ -1,6 +1,6 @@
 // The ways to shorten one dead end, and the choice among them.
-import ./geometry { Span }
-import ./layouts { Stall }
+import ./geometry { Rect, Span }
+import ./layouts { TurningBay }
 import ./lots { Lot }
 import ./ranking { Score }
 import ./rows { Run }
@@ -10,7 +10,7 @@ pub type End = low | high
 
 // Mirrors a span for the low end, so that higher is always farther into the dead end. Doing it
 // again undoes it.
-fn End.outward(self, span: Span) -> Span {
+pub fn End.outward(self, span: Span) -> Span {
   if self is :high { span } else { Span { low: -span.high, high: -span.low } }
 }
 
@@ -20,6 +20,7 @@ pub type Remedy = undecided | cut | turning_bay(Run)
 // A row aisle whose dead ends have a limit. `runs` are those of both of its rows before any remedy,
 // and `outlets` is the stretch between its outlets, with no turning bay.
 pub data LimitedAisle {
+  area: Rect,
   runs: List<Run>,
   outlets: Span,
   limit: Int,
@@ -27,6 +28,11 @@ pub data LimitedAisle {
 }
 
 pub fn LimitedAisle.remedy(self, end: End) -> edit Remedy { @remedies[Int(end)] }
+
+pub fn LimitedAisle.turning_bay(self, end: End) -> TurningBay? {
+  :turning_bay(bay) = @remedy(end) else return none
+  TurningBay { area: bay.area(), front: bay.front }
+}
 
 // What's left for stalls.
 pub fn LimitedAisle.free_runs(self) -> List<Run> {
@@ -65,15 +71,6 @@ fn End.cut_at(self, runs: [Run], last: Int, bay: Run? = none) -> List<Run> {
   }
 
   kept
-}
-
-// Whether any of the stalls would make this dead end too long, if it had no turning bay.
-pub fn LimitedAisle.needs_a_bay(self, end: End, placed: [Stall]) -> Bool {
-  last = end.outward(@outlets).high + @limit
-  placed.any(stall => {
-    end.outward(stall.area.on(stall.front.axis.other())).high > last
-      and @runs.any(run => run.area().covers(stall.area))
-  })
 }
 
 // Among accessible stalls, a quick search can miss a place that shifts them or crowds one out to

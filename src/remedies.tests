@@ -2,14 +2,14 @@ import random
 import ./clearance
 import ./layouts { Layout, Side }
 import ./rivals { Rivals }
-import ./samples { plain_lot, with_doorway }
+import ./samples { plain_lot, rect, with_doorway }
 
 fn filled_score(lot: Lot, runs: [Run]) -> Score {
   ranking.score(lot, Layout { stalls: stalls.fill(lot, runs), aisles: [], aprons: [] })
 }
 
 // What's left of the runs if `outlet` is the outermost one, and `kept_free` has no stalls.
-fn left_by(aisle: LimitedAisle, end: End, outlet: Span, kept_free: [geometry.Rect]) -> List<Run> {
+fn left_by(aisle: LimitedAisle, end: End, outlet: Span, kept_free: [Rect]) -> List<Run> {
   allowed = match end {
     :low => Span { low: outlet.low - aisle.limit, high: 99_999 }
     :high => Span { low: -99_999, high: outlet.high + aisle.limit }
@@ -55,7 +55,13 @@ fn random_aisle(seed: u32) -> (Lot, LimitedAisle, List<Run>) {
   }
 
   outlets = Span.starting_at(rng.below(whole.high - 600), 600)
-  aisle = LimitedAisle { runs, outlets, limit: max(rng.below(1800) - 300, 0) }
+  aisle = LimitedAisle {
+    area: rect(0, 500, whole.high, 1100),
+    runs,
+    outlets,
+    limit: max(rng.below(1800) - 300, 0),
+  }
+
   behind = Run { along: whole, across: Span.starting_at(1600, 500), front: :north }
   reach = if rng.below(2) == 0 { lots.Length.of(1 + rng.below(1200)) } else { none }
   lot = with_doorway(

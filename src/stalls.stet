@@ -33,7 +33,7 @@ pub fn fill(lot: Lot, runs: [Run]) -> List<Stall> {
   claim result.count(stall => stall.is_accessible) <= lot.accessible_wanted()
 
   var stalls = List<Stall>()
-  blocks = accessible_blocks(lot, runs)
+  blocks = accessible_blocks(lot, runs, (_, _, _) => true)
   for i, block in blocks {
     invariant stalls.count(stall => stall.is_accessible) <= blocks[..i].sum(each => each.count)
 
@@ -72,8 +72,9 @@ fn slot(run: Run, low: Int, width: Int) -> Rect {
 }
 
 // A block for each run, most of them empty. Each stall goes to the run that can take it nearest to
-// the doorway, until there are enough or no run can take another.
-fn accessible_blocks(lot: Lot, runs: [Run]) -> List<Block> {
+// the doorway, until there are enough, no run can take another, or `accept` refuses one. That's
+// given the run's index, and its block before and after.
+fn accessible_blocks(lot: Lot, runs: [Run], accept: fn(Int, Block, Block) -> Bool) -> List<Block> {
   claim result.sum(each => each.count) <= lot.accessible_wanted()
   claim every block in result { has_its_length(lot, block) }
 
@@ -91,7 +92,9 @@ fn accessible_blocks(lot: Lot, runs: [Run]) -> List<Block> {
     }
 
     i = offers.find_min_by(offer => offer?.farthest else Int.max_value()) else break
-    blocks[i] = offers[i] else break
+    grown = offers[i] else break
+    if not accept(i, blocks[i], grown) { break }
+    blocks[i] = grown
     offers[i] = nearest_block(lot, request, runs[i], blocks[i].count + 1)
   }
 
@@ -112,17 +115,16 @@ pub data Placement { run: Int, farthest: Int, displaced: Int }
 
 // Goes through the accessible stalls in the order that `fill` places them, until one is refused.
 pub fn place_while(lot: Lot, runs: [Run], accept: fn(Placement) -> Bool) {
-  request = lot.accessible else return
-  var offers = runs.map(run => nearest_block(lot, request, run, 1))
-  var ordinary = runs.map(run => capacity(lot, [run]))
-  for _ in 0..request.count {
-    i = offers.find_min_by(offer => offer?.farthest else Int.max_value()) else return
-    block = offers[i] else return
-    kept = ordinary_beside(lot, runs[i], block)
-    displaced = replace(edit ordinary[i], kept) - kept
-    if not accept(Placement { run: i, farthest: block.farthest, displaced }) { return }
-    offers[i] = nearest_block(lot, request, runs[i], block.count + 1)
-  }
+  _ = accessible_blocks(lot, runs, (i, before, after) => {
+    had = if before.count == 0 {
+      capacity(lot, [runs[i]])
+    } else {
+      ordinary_beside(lot, runs[i], before)
+    }
+
+    displaced = had - ordinary_beside(lot, runs[i], after)
+    accept(Placement { run: i, farthest: after.farthest, displaced })
+  })
 }
 
 // The nearest place for the block that wastes no ordinary stall, unless only one that does is near

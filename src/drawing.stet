@@ -6,7 +6,7 @@ import ./lots { Entrance, Obstacle }
 import ./reports { Report }
 
 pub fn to_svg(report: Report) -> Text {
-  lot = report.lot
+  Report { lot, layout, .. } = report
   var bounds = lot.boundary.bounds
   if lot.accessible?.doorway is some(door) {
     bounds = bounds.hull(Rect { x: Span.starting_at(door.x, 0), y: Span.starting_at(door.y, 0) })
@@ -15,13 +15,13 @@ pub fn to_svg(report: Report) -> Text {
   font_size = max(bounds.x.length(), bounds.y.length()).ceil_div(60)
   stroke = lot.stall_width.ceil_div(25)
 
-  var ground = report.aprons.map(apron => patch(apron.area, "#737a82"))
-  ground += report.aisles.map(aisle => patch(aisle.area, "#737a82"))
-  for stall in report.stalls {
+  var ground = layout.aprons.map(apron => patch(apron.area, "#737a82"))
+  ground += layout.aisles.map(aisle => patch(aisle.area, "#737a82"))
+  for stall in layout.stalls {
     if stall.is_accessible { ground.push(patch(stall.area, "#2166c4")) }
   }
 
-  ground += report.turning_bays.map(bay => no_parking(bay.area, stroke))
+  ground += layout.turning_bays.map(bay => no_parking(bay.area, stroke))
 
   var marks = report.paint.map(each => line(each.segment(), "#ffffff", stroke))
   var labels = List<Html>()
@@ -46,7 +46,7 @@ pub fn to_svg(report: Report) -> Text {
   }
 
   caption =
-    "{report.stalls.size.with_noun("stall", "stalls")}, {report.accessible_count()} accessible, "
+    "{layout.stalls.size.with_noun("stall", "stalls")}, {layout.accessible_count()} accessible, "
       + "{report.paint_length.with_commas()} cm of paint"
   middle = (bounds.x.low + bounds.x.high) / 2
   labels.push(label(Point { x: middle, y: bounds.y.high + 2 * font_size }, caption))

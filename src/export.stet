@@ -33,17 +33,17 @@ data Extent { x: Pair, y: Pair }
 Document is Json
 
 pub fn to_json(report: Report) -> Text {
-  Report { lot, pattern, patterns_tried, .. } = report
+  Report { lot, pattern, patterns_tried, layout, .. } = report
   document = Document {
-    stall_count: report.stalls.size,
-    accessible_count: report.accessible_count(),
+    stall_count: layout.stalls.size,
+    accessible_count: layout.accessible_count(),
     accessible_requested: lot.accessible_wanted(),
     paint_length: report.paint_length,
     pattern: PatternEntry { rows_along: pattern.axis, offset: pattern.offset, patterns_tried },
     entrances: List.filled_by(lot.entrances.size, i => EntranceEntry {
       name: lot.entrances[i].name,
       open: report.is_open(i),
-      apron: report.aprons
+      apron: layout.aprons
         .first_where(apron => apron.entrance == i)
         .map(apron => extent(apron.area)),
     }),
@@ -51,11 +51,11 @@ pub fn to_json(report: Report) -> Text {
       name: lot.obstacles[i].name,
       stalls_lost: report.lost_stalls[i],
     }),
-    aisles: report.aisles.map(aisle => {
+    aisles: layout.aisles.map(aisle => {
       Extent { x, y } = extent(aisle.area)
       AisleEntry { kind: aisle.kind, x, y }
     }),
-    stalls: report.stalls.map(stall => {
+    stalls: layout.stalls.map(stall => {
       Extent { x, y } = extent(stall.area)
       StallEntry { x, y, opens: stall.front, accessible: stall.is_accessible }
     }),
@@ -66,7 +66,7 @@ pub fn to_json(report: Report) -> Text {
     circulation: report.figures.map(figures => CirculationEntry {
       parts: figures.parts,
       longest_dead_end: figures.longest_dead_end,
-      turning_bays: report.turning_bays.map(bay => {
+      turning_bays: layout.turning_bays.map(bay => {
         Extent { x, y } = extent(bay.area)
         TurningBayEntry { x, y, opens: bay.front }
       }),

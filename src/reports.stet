@@ -2,7 +2,7 @@
 import unicode
 import ./circulation
 import ./geometry { Rect, Segment }
-import ./layouts { Aisle, Apron, Layout, Stall, TurningBay }
+import ./layouts { Aisle, Layout }
 import ./losses
 import ./lots { Lot }
 import ./paint { Line }
@@ -17,35 +17,28 @@ pub type Report {
   pub readonly lot: Lot,
   pub readonly pattern: Pattern,
   pub readonly patterns_tried: Int,
-  pub readonly stalls: List<Stall>,
-  pub readonly aisles: List<Aisle>,
-  pub readonly aprons: List<Apron>,
-  pub readonly turning_bays: List<TurningBay>,
+  pub readonly layout: Layout,
   pub readonly paint: List<Line>,
   pub readonly paint_length: Int,
   pub readonly lost_stalls: List<Int>,
   pub readonly figures: Figures?,  // only if the lot file has `circulation`
 }
-  claim rules.is_sound(@lot, @layout())
-  claim @stalls.count(stall => stall.is_accessible) <= @lot.accessible_wanted()
-  claim paint.are_lines_of(@paint, @stalls, @turning_bays)
-  claim paint.is_length_for(@paint_length, @stalls, @turning_bays)
+  claim rules.is_sound(@lot, @layout)
+  claim rules.accessible_in(@layout) <= @lot.accessible_wanted()
+  claim paint.are_lines_of(@paint, @layout.stalls, @layout.turning_bays)
+  claim paint.is_length_for(@paint_length, @layout.stalls, @layout.turning_bays)
   claim (@figures is none) == (@lot.circulation is none)
   claim if @figures is some(figures) {
-    figures.parts == rules.part_count(@lot, @aisles)
-      and rules.is_longest_dead_end(@lot, @layout(), figures.longest_dead_end)
+    figures.parts == rules.part_count(@lot, @layout.aisles)
+      and rules.is_longest_dead_end(@lot, @layout, figures.longest_dead_end)
   }
-
-spec fn Report.layout(self) -> Layout {
-  Layout { stalls: @stalls, aisles: @aisles, aprons: @aprons, turning_bays: @turning_bays }
-}
 
 pub fn Report.new(lot: Lot) -> Report {
   // It holds the winner's stalls, with none added, changed or left out.
   spec winner = planner.plan(lot).layout
-  claim result.lot == lot and is_permutation(result.stalls, winner.stalls)
-  claim result.aisles == winner.aisles and result.aprons == winner.aprons
-  claim result.turning_bays == winner.turning_bays
+  claim result.lot == lot and is_permutation(result.layout.stalls, winner.stalls)
+  claim result.layout.aisles == winner.aisles and result.layout.aprons == winner.aprons
+  claim result.layout.turning_bays == winner.turning_bays
 
   plan = planner.plan(lot)
   axis = plan.pattern.axis
@@ -60,10 +53,7 @@ pub fn Report.new(lot: Lot) -> Report {
     lot,
     pattern: plan.pattern,
     patterns_tried: plan.patterns_tried,
-    stalls,
-    aisles: plan.layout.aisles,
-    aprons: plan.layout.aprons,
-    turning_bays: plan.layout.turning_bays,
+    layout: sorted,
     paint: lines,
     paint_length: paint.total_length(lines),
     lost_stalls: losses.lost_stalls(lot, plan),
@@ -74,24 +64,22 @@ pub fn Report.new(lot: Lot) -> Report {
   }
 }
 
-pub fn Report.accessible_count(self) -> Int { @stalls.count(stall => stall.is_accessible) }
-
 pub fn Report.is_open(self, entrance: Int) -> Bool {
-  @aprons.any(apron => apron.entrance == entrance)
+  @layout.aprons.any(apron => apron.entrance == entrance)
 }
 
 // What keeps the layout from being what was asked for, if anything does.
 pub fn Report.shortfall(self) -> Text? {
-  spec accessible = @stalls.count(stall => stall.is_accessible)
-  spec is_split = rules.must_join(@lot) and rules.part_count(@lot, @aisles) > 1
+  spec accessible = rules.accessible_in(@layout)
+  spec is_split = rules.must_join(@lot) and rules.part_count(@lot, @layout.aisles) > 1
   claim (result is none)
-    == (@stalls.size > 0 and accessible == (@lot.accessible?.count else 0) and not is_split)
-  claim if result is none and rules.must_join(@lot) { rules.is_all_joined(@lot, @layout()) } by {
-    circulation.one_part_joins_all(@lot, @layout())
+    == (@layout.stalls.size > 0 and accessible == (@lot.accessible?.count else 0) and not is_split)
+  claim if result is none and rules.must_join(@lot) { rules.is_all_joined(@lot, @layout) } by {
+    circulation.one_part_joins_all(@lot, @layout)
   }
 
-  proof rules.needs_an_entrance(@lot, @layout())
-  if @aprons.is_empty() { return "no entrance has room for a full-width driveway" }
+  proof rules.needs_an_entrance(@lot, @layout)
+  if @layout.aprons.is_empty() { return "no entrance has room for a full-width driveway" }
 
   grouped = if @lot.min_group > 1 {
     ", in groups of at least {@lot.min_group} (min_group)"
@@ -99,10 +87,10 @@ pub fn Report.shortfall(self) -> Text? {
     ""
   }
 
-  if @stalls.is_empty() { return "found no stall that a car can reach{grouped}" }
-  if @accessible_count() < @lot.accessible_wanted() {
-    return "found room for only {@accessible_count()} of the {@lot.accessible_wanted()} "
-      + "accessible stalls{grouped}"
+  if @layout.stalls.is_empty() { return "found no stall that a car can reach{grouped}" }
+  (placed, wanted) = (@layout.accessible_count(), @lot.accessible_wanted())
+  if placed < wanted {
+    return "found room for only {placed} of the {wanted} accessible stalls{grouped}"
   }
 
   if @lot.joins_entrances() and @figures is some(figures) and figures.parts > 1 {
@@ -114,8 +102,11 @@ pub fn Report.shortfall(self) -> Text? {
 
 pub fn Report.text(self) -> Text {
   var summary: List<List<Text>> = [
-    ["Stalls", "{@stalls.size}"],
-    ["Accessible", "{@accessible_count()} of them, for {@lot.accessible_wanted()} requested"],
+    ["Stalls", "{@layout.stalls.size}"],
+    [
+      "Accessible",
+      "{@layout.accessible_count()} of them, for {@lot.accessible_wanted()} requested",
+    ],
     [
       "Rows",
       "along {@pattern.axis} at offset {@pattern.offset}, the best of {@patterns_tried} patterns",
@@ -134,7 +125,7 @@ pub fn Report.text(self) -> Text {
   }
 
   for i, obstacle in @lot.obstacles { obstacles.push([obstacle.name, "{@lost_stalls[i]}"]) }
-  for i, stall in @stalls {
+  for i, stall in @layout.stalls {
     kind = if stall.is_accessible { "accessible" } else { "standard" }
     stalls.push(["{i + 1}"] + extent(stall.area) + ["opens {stall.front}", kind])
   }
@@ -142,8 +133,11 @@ pub fn Report.text(self) -> Text {
   unicode.format_table(summary, [])
     + section("Entrances", entrances)
     + section("Stalls lost to each obstacle", obstacles)
-    + section("Aisles", @aisles.map(aisle => aisle_cells(aisle)))
-    + section("Turning bays", @turning_bays.map(bay => extent(bay.area) + ["opens {bay.front}"]))
+    + section("Aisles", @layout.aisles.map(aisle => aisle_cells(aisle)))
+    + section(
+      "Turning bays",
+      @layout.turning_bays.map(bay => extent(bay.area) + ["opens {bay.front}"]),
+    )
     + section("Stalls", stalls)
     + section("Paint lines", @paint.map(line => line_cells(line)))
 }

@@ -16,8 +16,9 @@ test "a shortage of stalls names any min_group, and no other shortfall does" (se
 
   report = Report(lot)
   message = report.shortfall() else return
-  is_short = report.stalls.is_empty() or report.accessible_count() < lot.accessible_wanted()
-  if is_short and lot.min_group > 1 and not report.aprons.is_empty() {
+  is_short =
+    report.layout.stalls.is_empty() or report.layout.accessible_count() < lot.accessible_wanted()
+  if is_short and lot.min_group > 1 and not report.layout.aprons.is_empty() {
     expect message.ends_with(", in groups of at least {lot.min_group} (min_group)")
   } else {
     expect not message.contains("group")

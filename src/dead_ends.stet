@@ -57,7 +57,7 @@ fn settle(lot: Lot, edit limited: List<LimitedAisle>, effort: Effort) {
 }
 
 fn settle_each(lot: Lot, edit limited: List<LimitedAisle>, effort: Effort) -> Score {
-  var current = score_of(lot, limited)
+  var current = rivals.score_of(lot, free_runs(limited))
   for i in 0..limited.size {
     if could_hold_accessible(lot, limited[i], current) {
       others = Rivals(lot, free_runs(limited[..i]), free_runs(limited[i + 1..]))
@@ -72,7 +72,7 @@ fn settle_each(lot: Lot, edit limited: List<LimitedAisle>, effort: Effort) -> Sc
     }
   }
 
-  score_of(lot, limited)
+  rivals.score_of(lot, free_runs(limited))
 }
 
 fn settle_ends(lot: Lot, edit aisle: LimitedAisle, effort: Effort, score: fn([Run]) -> Score) {
@@ -91,10 +91,6 @@ fn could_hold_accessible(lot: Lot, aisle: LimitedAisle, current: Score) -> Bool 
   }
 
   aisle.runs.any(run => run.area().squared_distance_to(request.doorway) <= reach)
-}
-
-fn score_of(lot: Lot, limited: [LimitedAisle]) -> Score {
-  Rivals(lot, [], []).score(lot, free_runs(limited))
 }
 
 // Returns false if the limit needs every turning bay.

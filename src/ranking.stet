@@ -34,6 +34,11 @@ pub fn Score.beats(self, other: Score) -> Bool {
   @farthest < other.farthest
 }
 
+// Whether it would still win if both had their accessible stalls equally near.
+pub fn Score.beats_on_counts(self, other: Score) -> Bool {
+  @beats(Score { ..other, farthest: @farthest })
+}
+
 pub fn is_better(lot: Lot, layout: Layout, other: Layout) -> Bool {
   score(lot, layout).beats(score(lot, other))
 }

@@ -147,16 +147,16 @@ fn DeadEnd.try_tight_places(
 ) {
   for place in @tight_places(run, untouched) {
     choice = @choice_at(run, place, score)
-    if not has_more(best.score, choice.score) {
+
+    // Sliding may bring the accessible stalls nearer, so a place isn't given up for its distance.
+    if not best.score.beats_on_counts(choice.score) {
       nearer = @slid(choice, @places_in(run).low, score)
       if nearer.beats(best) { best = nearer }
-    } else if has_more(best.score, score(@end.cut_at(@runs, place + @limit))) {
+    } else if best.score.beats_on_counts(score(@end.cut_at(@runs, place + @limit))) {
       return  // Too many stalls are past the limit, even if the bay itself took no room.
     }
   }
 }
-
-fn has_more(a: Score, b: Score) -> Bool { (a.accessible, a.stalls) > (b.accessible, b.stalls) }
 
 // The first and the last place in the run.
 fn DeadEnd.places_in(self, run: Run) -> Span {

@@ -5,6 +5,17 @@ import ./ranking { Score }
 import ./rows { Run }
 import ./stalls { Placement }
 
+// The score that the runs would have once they were filled, if they were the whole layout.
+pub fn score_of(lot: Lot, runs: [Run]) -> Score {
+  var score = Score { accessible: 0, stalls: stalls.capacity(lot, runs), farthest: 0 }
+  stalls.place_while(lot, runs, placement => {
+    add(edit score, placement)
+    true
+  })
+
+  score
+}
+
 pub type Rivals {
   placements: List<Placement>,  // the accessible stalls, if the aisle takes none
   earlier_runs: Int,

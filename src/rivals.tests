@@ -17,6 +17,7 @@ test "the score is that of the filled layout, whichever runs are the aisle's own
   }
 
   filled = ranking.score(lot, Layout { stalls: stalls.fill(lot, runs), aisles: [], aprons: [] })
+  expect score_of(lot, runs) == filled
   for high in 0..=runs.size {
     for low in 0..=high {
       expect Rivals(lot, runs[..low], runs[high..]).score(lot, runs[low..high]) == filled
@@ -32,5 +33,5 @@ test "an ordinary stall that's given up to get within the distance isn't counted
     front: :north,
   }
 
-  expect Rivals(lot, [], []).score(lot, [run]).stalls == 2
+  expect Rivals(lot, [], []).score(lot, [run]).stalls == 2 and score_of(lot, [run]).stalls == 2
 }

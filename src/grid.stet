@@ -20,14 +20,20 @@ pub type Grid {
   losses: List<List<Int>>,  // by row and column, the stalls that the row would lose to the square
 }
 
+// How fine the grid is. A finer one fits more ways, but its cells take most of the search's time.
+// Columns are the closer, since a cross aisle's place along a row decides how many stalls it costs.
+// With stalls of 250 by 500 and aisles of 600, columns are 50 cm apart and lanes 100 cm.
+const columns_per_stall = 5
+const lanes_per_pitch = 16
+
 // Each of `landings` is on the grid, and so is each row aisle's lane.
 pub fn Grid.new(lot: Lot, axis: Axis, row_aisles: [RowAisle], landings: [Rect]) -> Grid {
   width = lot.aisle_width
-  stepped_columns = positions(lot, axis, lot.stall_width.ceil_div(5), landings)
+  stepped_columns = positions(lot, axis, lot.stall_width.ceil_div(columns_per_stall), landings)
   stepped_lanes = positions(
     lot,
     axis.other(),
-    rows.pitch(lot).ceil_div(16),
+    rows.pitch(lot).ceil_div(lanes_per_pitch),
     landings + row_aisles.map(aisle => aisle.area),
   )
 

@@ -58,17 +58,18 @@ fn joins(
 
   for leg in straight_ways(lot, axis, layout.aisles, part) { ways.push_unique([leg]) }
 
+  // The first of equal layouts wins, so the row aisles on a way are only opened if that's better.
   var networks = List<List<Aisle>>()
   for way in ways {
-    networks.push(with_way(lot, layout.aisles, way, []))
-    networks.push_unique(with_way(lot, layout.aisles, way, row_aisles))
+    networks.push(layout.aisles + way.map(leg => Aisle { area: leg, kind: :cross }))
+    networks.push_unique(with_way_opened(lot, layout.aisles, way, row_aisles))
   }
 
   networks.map(aisles => filling.refill(lot, axis, aisles, layout.aprons))
 }
 
 // The aisles in driving order, with the way, and any more of `row_aisles` that it passes through.
-fn with_way(lot: Lot, aisles: [Aisle], way: [Rect], row_aisles: [RowAisle]) -> List<Aisle> {
+fn with_way_opened(lot: Lot, aisles: [Aisle], way: [Rect], row_aisles: [RowAisle]) -> List<Aisle> {
   var found = copy aisles
   for leg in way {
     if not row_aisles.any(aisle => aisle.area.covers(leg)) {

@@ -37,15 +37,8 @@ pub fn Search.path_to_cell(edit self, grid: Grid, is_wanted: fn(Cell) -> Bool) -
     Pose { cell, is_along } = pose_at(grid, index)
     if is_wanted(cell) { return @path_to(grid, index) }
 
-    // A bend among the stalls spoils more of them than the steps are charged for.
-    turn_cost = if grid.row_aisle_at(cell) is none {
-      grid.stall_cost() / 2
-    } else {
-      grid.stall_cost() / 50
-    }
-
     turned = index_of(grid, Pose { cell, is_along: not is_along })
-    @offer(turned, Visit { cost: cost + turn_cost, link: :after(index) })
+    @offer(turned, Visit { cost: cost + bend_cost(grid, cell), link: :after(index) })
 
     for step in [-1, 1] {
       next = if is_along {
@@ -59,6 +52,13 @@ pub fn Search.path_to_cell(edit self, grid: Grid, is_wanted: fn(Cell) -> Bool) -
       @offer(index_of(grid, Pose { cell: next, is_along }), visit)
     }
   }
+}
+
+// A bend among the stalls spoils more of them than the steps are charged for, so it costs half a
+// stall. One in a row aisle spoils none. It costs a fiftieth of a stall, which is too little to
+// give up a stall for, but makes the straighter of two paths win.
+fn bend_cost(grid: Grid, cell: Cell) -> Int {
+  if grid.row_aisle_at(cell) is none { grid.stall_cost() / 2 } else { grid.stall_cost() / 50 }
 }
 
 fn is_cheaper(a: Queued, b: Queued) -> Bool { a.cost < b.cost }

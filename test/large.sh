@@ -1,6 +1,6 @@
 #!/bin/sh
-# Plans a lot of about 300 m by 300 m with 289 lamp posts, which is large for any campus,
-# and then an empty one that's just at the limit.
+# Plans four large lots. The first is about 300 m by 300 m with 289 lamp posts, which is large for any
+# campus. The others are empty and just at the limit: plain, with circulation, and with min_group.
 set -eu
 
 posts=$(awk 'BEGIN {
@@ -48,7 +48,7 @@ grep -q '^Parts       1$' out
 stalls=$(awk 'NR == 1 { print $2 }' out)
 [ "$stalls" -ge 30800 ] && [ "$stalls" -le 31250 ] || { echo "got $stalls stalls"; exit 1; }
 
-# The same lot, with the largest min_group. Its rows are long enough to keep nearly every stall.
+# The empty lot again, with the largest min_group. Its rows are long enough to keep nearly every stall.
 sed 's/"step"/"min_group": 100, &/' limit.json | "$PROGRAM" - > out
 stalls=$(awk 'NR == 1 { print $2 }' out)
 [ "$stalls" -ge 30000 ] && [ "$stalls" -le 31250 ] || { echo "got $stalls stalls"; exit 1; }

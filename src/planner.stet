@@ -72,7 +72,8 @@ pub proof fn crossing_off_is_no_better(lot: Lot) {
 }
 
 // `min_group` changes where detours go, so the search can miss the plan that it finds without it.
-// That plan, crossed off, takes the place of `found` if it's better.
+// That plan, crossed off, takes the place of `found` if it's better. It's the best of all patterns,
+// so it doesn't come from `Method.best_layout`, which only has one.
 fn or_crossed_off(lot: Lot, take found: Plan) -> Plan {
   claim if lot.min_group == 1 { result == found }
   claim accessible_in(result.layout) <= max(accessible_in(found.layout), lot.accessible_wanted())

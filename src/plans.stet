@@ -16,6 +16,7 @@ pub data Plan {
 }
 
 // The plan, after a step has found a better layout. `vary` says what that step does to a method.
+// The methods without the step stay too, since one of them may gain more once an obstacle is gone.
 pub fn Plan.improved_to(self, take layout: Layout, vary: fn(Method) -> Method) -> Plan {
   claim result.layout == layout
 

@@ -224,7 +224,7 @@ proof fn out_of_bounds(polygon: Polygon, area: Rect, spot: Spot) {
 
   scale = spot.scale
   past_the_area(area, spot, Point { x: bounds.x.low, y: bounds.y.low })
-  past_the_area(area, spot, Point { x: bounds.x.high, y: bounds.y.high })
+  past_the_area(area, spot, Point { x: bounds.x.high, y: bounds.y.high })  // And the far corner.
   scaled(scale, area.x.low, area.x.high)  // Scaling keeps the order of the sides.
   scaled(scale, area.y.low, area.y.high)  // So it does on the other axis.
   is_west = spot.x < scale * bounds.x.low

@@ -59,8 +59,8 @@ Neither SPEC.md nor README.md gives these. The owner decided the ones that are m
   bays like any winner.
 
 ### Accessible stalls and groups
-- There are never more accessible stalls than were requested, and a row's are side by side. They shift
-  by up to half a stall to save an ordinary one, unless that would put them past `max_distance`.
+- A row's accessible stalls are side by side. They shift by up to half a stall to save an ordinary
+  one, unless that would put them past `max_distance`.
 - An accessible stall isn't put where its extra width would leave its group too small, so that stretch
   keeps its ordinary stalls.
 - If crossing off keeps more accessible stalls without `join_entrances` than the plan has with it, that
